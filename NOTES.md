@@ -1,0 +1,14 @@
+# Notes
+
+## Open questions
+- **How wide is an index?** SPEC.md doesn't say. Rows and columns are u32s, so that an entry with an F64 takes 16 bytes and not 24. A matrix can have up to 2^32 rows and 2^32 columns, and any number of entries.
+- **In what order are float duplicates added?** SPEC.md promises exact sums only for integers. Chasing entries in place loses the order they came in, so it's unspecified, though the same input always gives the same bits.
+
+## Rules that must always hold
+1. Every entry that I put in is counted once, at its own coordinate, and nothing else appears.
+2. Each coordinate is stored once, with columns rising within every row (or rows within every column).
+3. An integer sum is exact, or I'm told that it overflowed. A call that fails loses none of my data.
+4. An entry that's zero stays until I ask for zeros to be removed.
+5. Transposing, or switching order, never loses or alters a value.
+6. Refilling gives the matrix that assembling the new values would, apart from how floats round.
+7. Without a placement map, the extra memory that I need is bounded by the dimensions, however many entries I have.
