@@ -78,14 +78,7 @@ fn radix_sort<V: Plain>(
   edit keys: [u32],
   edit values: [V],
 ) {
-  require not from_keys.is_empty()
-
-  var smallest = u32.max_value(), largest: u32 = 0
-  for key in from_keys {
-    smallest = min(smallest, key)
-    largest = max(largest, key)
-  }
-
+  (smallest, largest) = key_range(from_keys)
   passes = (largest - smallest).bit_width().ceil_div(digit_bits)
   for pass in 0..passes {
     if pass % 2 == 0 {
@@ -122,4 +115,17 @@ fn sort_by_digit<V: Plain>(
     keys[at] = key
     values[at] = from_values[i]
   }
+}
+
+// Returns the smallest key and the largest.
+pub simd fn key_range(keys: [u32]) -> (u32, u32) {
+  require not keys.is_empty()
+
+  var smallest = u32.max_value(), largest: u32 = 0
+  for key in keys {
+    smallest = min(smallest, key)
+    largest = max(largest, key)
+  }
+
+  (smallest, largest)
 }
