@@ -1,0 +1,22 @@
+test "a sum fits if its total does, whatever happens on the way" {
+  (largest, smallest) = (Int.max_value(), Int.min_value())
+  expect sum_fits([largest, largest, smallest, smallest])
+  expect sum_fits([largest, 1, -1]) and sum_fits([smallest, -1, 1])
+  expect not sum_fits([largest, 1]) and not sum_fits([smallest, -1])
+}
+
+test "a sum that wraps all the way round doesn't fit" {
+  expect not sum_fits([u8(128), 128])
+  expect not sum_fits([Int.min_value(); 4])
+}
+
+test "sum_fits agrees with wider arithmetic" (signed: List<i8>, unsigned: List<u64>) {
+  expect sum_fits(signed) == (-128 <= signed.sum(n => Int(n)) <= 127)
+  expect sum_fits(unsigned) == (unsigned.sum(n => i128(n)) <= u64.max_value())
+}
+
+test "floats never overflow, and their zero keeps a sign" {
+  expect sum_fits([F64.max_value(); 2])
+  value = each(0.0, -0.0)
+  expect F64.zero.plus(value).bits() == value.bits()
+}
