@@ -49,6 +49,11 @@ pub fn sort_entries<V: Plain>(
   sorter.sort_bands(starts, edit columns, edit values, row_count)
 }
 
+// Writes each sorted entry's row.
+pub fn fill_rows(offsets: [Int], edit rows: [u32]) {
+  for row in 0..offsets.size - 1 { rows[offsets[row]..offsets[row + 1]].fill(u32(row)) }
+}
+
 // An entry's band, and its key within that band.
 fn Packing.route(self, row: u32, column: u32) -> Route {
   row_in_band = Int(row) & ((1 << @row_bits) - 1)
@@ -116,9 +121,8 @@ fn Sorter.sort_bands(
 
 // Sorts all or part of a band, and adds its entries to the sizes of the band's rows. What's too
 // large for the scratch space, which may be one long row, is first chased into ranges of keys.
+// Each split takes at least one bit off that range, so splits nest at most 32 deep.
 fn Sorter.sort(edit self, edit keys: [u32], edit values: [V], edit row_sizes: [Int]) {
-  max_depth 33  // Each level takes at least one bit off the range of the keys.
-
   if keys.is_empty() { return }
 
   (smallest, largest) = stretch.key_range(keys)

@@ -1,0 +1,104 @@
+import sparse { Entries, OutOfRange, Overflow, Shape, UnevenLists }
+import ./model { Cell, SmallEntry, small }
+
+fn check_assembly(cells: [Cell<i8>], shape: Shape) {
+  totals = model.sums(cells)
+  var entries = model.entries_of(cells)
+  matrix = sparse.assemble(edit entries, shape) catch Overflow(overflow) {
+    expect model.first_overflow(totals) == overflow
+    expect model.cells_of(entries).sorted() == cells.sorted()
+    return
+  }
+
+  model.expect_matrix(matrix, shape, totals)
+  expect entries == Entries<i8> {}
+
+  var visited = List<Cell<Int>>()
+  matrix.each((row, column, value) => {
+    expect matrix.get(row, column) == value
+    visited.push((row, column, Int(value)))
+  })
+
+  expect visited == totals
+}
+
+test "assembly gives the true sums, or reports the first that overflows" (
+  entries: List<SmallEntry>,
+) {
+  check_assembly(model.small_cells(entries), small)
+}
+
+test "larger matrices, from one long row to mostly empty rows" {
+  shape = Shape { rows: each(1, 50, 5000), columns: each(30, 1000, 1 << 32) }
+  check_assembly(model.random_cells(shape, 2000), shape)
+}
+
+test "a row that's longer than the scratch space" {
+  shape = Shape { rows: 1, columns: 3000 }
+  check_assembly(model.random_cells(shape, 140_000), shape)
+}
+
+test "a matrix with no entries, or no rows or columns" {
+  check_assembly([], Shape { rows: each(0, 1, 4), columns: each(0, 1, 4) })
+}
+
+test "entries that cancel stay, and neighboring rows don't merge" {
+  var entries = Entries<F64> { rows: [1, 0, 0], columns: [2, 2, 2], values: [4.0, 1.5, -1.5] }
+  matrix = sparse.assemble(edit entries, small)
+  expect matrix.get(0, 2) == 0.0
+  expect matrix.get(each(-1, 2, 3, Int.max_value()), 2) is none
+  expect matrix.get(0, each(-1, 1, 3, (1 << 32) + 2)) is none
+  expect matrix.into_lists() == ([0, 1, 2, 2], [2, 2], [0.0, 4.0])
+}
+
+test "after an overflow, the entries can be mended and assembled again" {
+  var entries = Entries<Int> {
+    rows: [2, 0, 2],
+    columns: [1, 4, 1],
+    values: [Int.max_value(), 7, 1],
+  }
+
+  expect sparse.assemble(edit entries, small) fails Overflow { row: 2, column: 1 }
+
+  entries.add(2, 1, -1)
+  expect sparse.assemble(edit entries, small).values == [7, Int.max_value()]
+}
+
+test "an entry outside the shape is refused, and nothing changes" {
+  (row, column) = each((u32(3), u32(0)), (u32(0), u32(5)))
+  var entries = Entries<Int> { rows: [2, row, 0], columns: [4, column, 0], values: [1, 2, 3] }
+  before = copy entries
+  expect sparse.assemble(edit entries, small) fails OutOfRange { entry: 1, .. }
+  expect entries == before
+}
+
+test "lists of different sizes are refused" {
+  var entries = Entries<Int> { rows: [0, 0], columns: [0], values: [1, 2] }
+  expect sparse.assemble(edit entries, small) fails UnevenLists { rows: 2, columns: 1, values: 2 }
+
+  entries = Entries { rows: [0], columns: [0], values: [] }
+  expect sparse.assemble(edit entries, small) fails UnevenLists { rows: 1, columns: 1, values: 0 }
+}
+
+test "a lone float is stored as it came" {
+  value = each(-0.0, 0.0, F64.infinity(), 0.0 / 0.0)
+  var entries = Entries<F64> { rows: [0, 0], columns: [0, 1], values: [value, 1.0] }
+  matrix = sparse.assemble(edit entries, small)
+  expect matrix.values[0].bits() == value.bits() and matrix.values[1] == 1.0
+}
+
+data Complex { real: F64, imaginary: F64 }
+
+Complex is sparse.Value {
+  zero = Complex { real: 0.0, imaginary: 0.0 }
+  fn plus(self, other: Complex) -> Complex {
+    Complex { real: @real + other.real, imaginary: @imaginary + other.imaginary }
+  }
+}
+
+test "a caller's own type of value" {
+  var entries = Entries<Complex> {}
+  entries.add(1, 1, Complex { real: 1.0, imaginary: 2.0 })
+  entries.add(1, 1, Complex { real: 3.0, imaginary: 4.0 })
+  expect sparse.assemble(edit entries, small).values == [Complex { real: 4.0, imaginary: 6.0 }]
+}

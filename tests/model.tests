@@ -1,0 +1,55 @@
+// A plain version of the package, written from the spec, and the inputs to compare them on.
+import random
+import sparse { Entries, Matrix, Shape, Value }
+
+pub type Cell<V> = (u32, u32, V)
+
+// With so few coordinates, generated entries often collide, and sums of i8s often overflow.
+pub const small = Shape { rows: 3, columns: 5 }
+pub type SmallRow = u32 where it < 3
+pub type SmallColumn = u32 where it < 5
+pub data SmallEntry { row: SmallRow, column: SmallColumn, value: i8 }
+
+pub fn small_cells(entries: [SmallEntry]) -> List<Cell<i8>> {
+  entries.map(entry => (u32(entry.row), u32(entry.column), entry.value))
+}
+
+// The values are small, so that some sums cancel.
+pub fn random_cells(shape: Shape, size: Size) -> List<Cell<i8>> {
+  var rng = random.new(shape.rows + size)
+  List.filled_by(
+    size,
+    _ => (u32(rng.below(shape.rows)), u32(rng.below(shape.columns)), i8(rng.below(9) - 4)),
+  )
+}
+
+// The true sum at each coordinate, by row and then by column.
+pub fn sums(cells: [Cell<i8>]) -> List<Cell<Int>> {
+  var totals = Map<(u32, u32), Int>()
+  for (row, column, value) in cells { totals.get_or_insert((row, column), 0) += value }
+  totals.map((coordinate, total) => (coordinate.0, coordinate.1, total)).sorted()
+}
+
+pub fn first_overflow(totals: [Cell<Int>]) -> sparse.Overflow? {
+  (row, column, _) = try totals.first_where(cell => not -128 <= cell.2 <= 127)
+  sparse.Overflow { row, column }
+}
+
+pub fn entries_of<V: Value>(cells: [Cell<V>]) -> Entries<V> {
+  var entries = Entries<V> {}
+  for (row, column, value) in cells { entries.add(row, column, value) }
+  entries
+}
+
+pub fn cells_of<V: Value>(entries: Entries<V>) -> List<Cell<V>> {
+  List.filled_by(entries.rows.size, i => (entries.rows[i], entries.columns[i], entries.values[i]))
+}
+
+// Compares the matrix's own lists with the ones that the sums call for.
+pub fn expect_matrix(matrix: Matrix<i8>, shape: Shape, totals: [Cell<Int>]) {
+  expect matrix.shape == shape
+  expect matrix.offsets
+    == List.filled_by(shape.rows + 1, row => totals.partition_point(cell => cell.0 < row))
+  expect matrix.indexes == totals.map(cell => cell.1)
+  expect matrix.values.map(Int) == totals.map(cell => cell.2)
+}
