@@ -117,6 +117,18 @@ pub fn Matrix.each<V: Value, E>(self, visit: fn(u32, u32, V) fails E) fails E {
   }
 }
 
+// Removes each entry that's zero, whether it came that way or its duplicates canceled.
+pub fn Matrix.remove_zeros(edit self) {
+  compact.remove_zeros(edit @offsets, edit @indexes, edit @values)
+}
+
+// Frees the room that duplicates and removed zeros left at the ends of the lists. It's never done
+// unasked, because it copies each list in turn.
+pub fn Matrix.shrink_to_fit(edit self) {
+  @indexes.shrink_to_fit()
+  @values.shrink_to_fit()
+}
+
 // Gives up the offsets, indexes and values, for a caller that wants to own or change them.
 pub fn Matrix.into_lists(take self) -> (List<Int>, List<u32>, List<V>) {
   Matrix { offsets, indexes, values, .. } = take self

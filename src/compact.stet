@@ -50,3 +50,23 @@ pub fn combine_duplicates<V: Value>(
   columns.truncate(kept)
   values.truncate(kept)
 }
+
+pub fn remove_zeros<V: Value>(edit offsets: [Int], edit columns: List<u32>, edit values: List<V>) {
+  require values.size == columns.size
+  claim never allocates
+
+  var start = 0, kept = 0
+  for edit end in offsets[1..] {
+    for at in start..end {
+      value = values[at]
+      columns[kept] = columns[at]
+      values[kept] = value
+      kept += Int(value != V.zero)
+    }
+
+    start = replace(edit end, kept)
+  }
+
+  columns.truncate(kept)
+  values.truncate(kept)
+}
