@@ -117,6 +117,12 @@ pub fn Matrix.each<V: Value, E>(self, visit: fn(u32, u32, V) fails E) fails E {
   }
 }
 
+// Replaces the matrix with its transpose, within the same lists.
+pub fn Matrix.transpose(edit self) {
+  @offsets = bands.transpose(@offsets, edit @indexes, edit @values, @shape.columns)
+  @shape = Shape { rows: @shape.columns, columns: @shape.rows }
+}
+
 // Removes each entry that's zero, whether it came that way or its duplicates canceled.
 pub fn Matrix.remove_zeros(edit self) {
   compact.remove_zeros(edit @offsets, edit @indexes, edit @values)

@@ -49,6 +49,38 @@ pub fn sort_entries<V: Plain>(
   sorter.sort_bands(starts, edit columns, edit values, row_count)
 }
 
+// Turns compressed rows into those of the transpose, and returns the new offsets. No list of rows
+// is made, since an entry's row follows from the position that the chase picks it up from.
+pub fn transpose<V: Plain>(
+  offsets: [Int],
+  edit columns: [u32],
+  edit values: [V],
+  column_count: Dimension,
+  scratch_size: Size = default_scratch_size,
+) -> List<Int> {
+  require offsets.last() == columns.size
+
+  var sorter = Sorter.new(column_count, offsets.size - 1, values, scratch_size)
+  packing = sorter.packing
+  starts = packing.band_starts(columns, column_count)
+
+  // For each band, the old row that the chase has got to in that band's stretch.
+  var reached = starts.map(start => offsets.partition_point(offset => offset <= start) - 1)
+  chase(
+    edit columns,
+    edit values,
+    starts,
+    (at, band, column) => {
+      edit row = reached[band]
+      while offsets[row + 1] <= at { row += 1 }
+      packing.route(column, u32(row))
+    },
+    _ => {},
+  )
+
+  sorter.sort_bands(starts, edit columns, edit values, column_count)
+}
+
 // Writes each sorted entry's row.
 pub fn fill_rows(offsets: [Int], edit rows: [u32]) {
   for row in 0..offsets.size - 1 { rows[offsets[row]..offsets[row + 1]].fill(u32(row)) }

@@ -33,3 +33,18 @@ test "entries are sorted whatever the shape, and however little scratch space th
   expect offsets.size == row_count + 1
   check_sorted(rows, columns, offsets, keys, values)
 }
+
+test "transposing sorts by column and then by row" {
+  row_count = each(1, 37, 257, 200_000)
+  column_count = each(1, 5, 256, 200_000)
+  var rng = random.new(row_count + column_count)
+  rows = lopsided_indexes(edit rng, 600, row_count)
+  columns = lopsided_indexes(edit rng, 600, column_count)
+
+  var keys = copy columns, values = List.filled_by(600, at => at)
+  by_row = sort_entries(rows, edit keys, edit values, row_count, column_count)
+  offsets =
+    transpose(by_row, edit keys, edit values, column_count, each(1, 40, default_scratch_size))
+  expect offsets.size == column_count + 1
+  check_sorted(columns, rows, offsets, keys, values)
+}

@@ -30,6 +30,10 @@ pub fn sums(cells: [Cell<i8>]) -> List<Cell<Int>> {
   totals.map((coordinate, total) => (coordinate.0, coordinate.1, total)).sorted()
 }
 
+pub fn transposed(totals: [Cell<Int>]) -> List<Cell<Int>> {
+  totals.map(((row, column, total)) => (column, row, total)).sorted()
+}
+
 pub fn first_overflow(totals: [Cell<Int>]) -> sparse.Overflow? {
   (row, column, _) = try totals.first_where(cell => not -128 <= cell.2 <= 127)
   sparse.Overflow { row, column }
