@@ -18,10 +18,15 @@ pub data Shape { rows: Dimension, columns: Dimension }
 // Loose entries, in any order. Entry i has values[i] at rows[i] and columns[i], counting from 0.
 pub data Entries<V: Value> { rows: List<u32> = [], columns: List<u32> = [], values: List<V> = [] }
 
-// Row r has the entries at offsets[r]..offsets[r + 1] of `indexes` and `values`. Its indexes are
-// columns, and rise strictly.
+// Whether a matrix is stored as compressed rows (CSR) or compressed columns (CSC).
+pub type Order = by_row | by_column
+
+// A *line* is a row or a column, as `order` says. Line i has the entries at offsets[i]..offsets[i +
+// 1] of `indexes` and `values`. An index is an entry's place along its line, and they rise
+// strictly.
 pub type Matrix<V: Value> {
   pub readonly shape: Shape,
+  pub readonly order: Order,
   pub readonly offsets: List<Int>,
   pub readonly indexes: List<u32>,
   pub readonly values: List<V>,
@@ -54,6 +59,15 @@ Overflow is Shown {
   fn text(self) -> LogLine { "the sum at row {@row} and column {@column} overflows" }
 }
 
+// Turns a row and a column into a line and an index, or the other way round.
+fn Order.orient<T: Plain>(self, first: T, second: T) -> (T, T) {
+  if self is :by_row { (first, second) } else { (second, first) }
+}
+
+fn Order.opposite(self) -> Order {
+  if self is :by_row { :by_column } else { :by_row }
+}
+
 pub fn Entries.add(edit self, row: u32, column: u32, value: V) {
   @rows.push(row)
   @columns.push(column)
@@ -77,25 +91,42 @@ fn Entries.validate(self, shape: Shape) fails UnevenLists | OutOfRange {
 
 // Makes a matrix from the entries, adding up those that share a coordinate, and keeping zeros.
 //
-// The matrix takes over the lists of columns and values, and the list of rows is freed, so
-// `entries` is left empty. If the call fails, every entry is still there, though an Overflow sorts
-// them.
-pub fn assemble<V: Value>(edit entries: Entries<V>, shape: Shape) -> Matrix<V>
-    fails UnevenLists | OutOfRange | Overflow {
+// The matrix takes over two of the entries' lists and the third is freed, so `entries` is left
+// empty. If the call fails, every entry is still there, though an Overflow leaves them sorted.
+pub fn assemble<V: Value>(
+  edit entries: Entries<V>,
+  shape: Shape,
+  order: Order = :by_row,
+) -> Matrix<V> fails UnevenLists | OutOfRange | Overflow {
   entries.validate(shape)
+  entries.compress(shape, order)
+}
 
-  edit rows = entries.rows
-  edit indexes = entries.columns
-  edit values = entries.values
-  var offsets = bands.sort_entries(rows, edit indexes, edit values, shape.rows, shape.columns)
-  if compact.find_overflow(offsets, indexes, values) is some((row, column)) {
-    bands.fill_rows(offsets, edit rows)
+fn Entries.compress(edit self, shape: Shape, order: Order) -> Matrix<V> fails Overflow {
+  match order {
+    :by_row => compress_lines(edit @rows, edit @columns, edit @values, shape, order)
+    :by_column => compress_lines(edit @columns, edit @rows, edit @values, shape, order)
+  }
+}
+
+fn compress_lines<V: Value>(
+  edit lines: List<u32>,
+  edit indexes: List<u32>,
+  edit values: List<V>,
+  shape: Shape,
+  order: Order,
+) -> Matrix<V> fails Overflow {
+  (line_count, line_length) = order.orient(shape.rows, shape.columns)
+  var offsets = bands.sort_entries(lines, edit indexes, edit values, line_count, line_length)
+  if compact.find_overflow(offsets, indexes, values) is some((line, index)) {
+    bands.fill_rows(offsets, edit lines)
+    (row, column) = order.orient(line, index)
     fail Overflow { row, column }
   }
 
-  rows = []
+  lines = []
   compact.combine_duplicates(edit offsets, edit indexes, edit values)
-  Matrix { shape, offsets, indexes: indexes.take(), values: values.take() }
+  Matrix { shape, order, offsets, indexes: indexes.take(), values: values.take() }
 }
 
 // Returns the value that's stored at a coordinate, if there is one.
@@ -103,24 +134,49 @@ pub fn Matrix.get(self, row: Int, column: Int) -> V? { @values[try @position(row
 
 // Returns where a coordinate is stored in `indexes` and `values`, by a binary search.
 pub fn Matrix.position(self, row: Int, column: Int) -> Int? {
-  if not 0 <= row < @offsets.size - 1 { return none }
+  (line, index) = @order.orient(row, column)
+  if not 0 <= line < @offsets.size - 1 { return none }
 
-  stretch = @indexes[@offsets[row]..@offsets[row + 1]]
-  at = stretch.partition_point(other => other < column)
-  if try stretch.get(at) == column { @offsets[row] + at } else { none }
+  stretch = @indexes[@offsets[line]..@offsets[line + 1]]
+  at = stretch.partition_point(other => other < index)
+  if try stretch.get(at) == index { @offsets[line] + at } else { none }
 }
 
 // Calls `visit` with each entry's row, column and value, in the order that they're stored.
 pub fn Matrix.each<V: Value, E>(self, visit: fn(u32, u32, V) fails E) fails E {
-  for row in 0..@offsets.size - 1 {
-    for at in @offsets[row]..@offsets[row + 1] { visit(u32(row), @indexes[at], @values[at]) }
+  for line in 0..@offsets.size - 1 {
+    for at in @offsets[line]..@offsets[line + 1] {
+      (row, column) = @order.orient(u32(line), @indexes[at])
+      visit(row, column, @values[at])
+    }
   }
 }
 
-// Replaces the matrix with its transpose, within the same lists.
+// Stores the same matrix in the given order, within the same lists.
+pub fn Matrix.switch_order(edit self, order: Order) {
+  if order == @order { return }
+
+  (_, line_length) = @order.orient(@shape.rows, @shape.columns)
+  @offsets = bands.transpose(@offsets, edit @indexes, edit @values, line_length)
+  @order = order
+}
+
+// Replaces the matrix with its transpose, in the same order and within the same lists.
 pub fn Matrix.transpose(edit self) {
-  @offsets = bands.transpose(@offsets, edit @indexes, edit @values, @shape.columns)
+  order = @order
+  @transpose_and_switch_order()
+  @switch_order(order)
+}
+
+// Replaces the matrix with its transpose in the other order. That moves nothing, since a matrix's
+// rows are its transpose's columns.
+pub fn Matrix.transpose_and_switch_order(edit self) {
+  claim every row: Int {
+    every column: Int { identical(@get(column, row), (old self).get(row, column)) }
+  }
+
   @shape = Shape { rows: @shape.columns, columns: @shape.rows }
+  @order = @order.opposite()
 }
 
 // Removes each entry that's zero, whether it came that way or its duplicates canceled.

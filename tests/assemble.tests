@@ -1,16 +1,16 @@
-import sparse { Entries, OutOfRange, Overflow, Shape, UnevenLists }
+import sparse { Entries, Order, OutOfRange, Overflow, Shape, UnevenLists }
 import ./model { Cell, SmallEntry, small }
 
-fn check_assembly(cells: [Cell<i8>], shape: Shape) {
+fn check_assembly(cells: [Cell<i8>], shape: Shape, order: Order) {
   totals = model.sums(cells)
   var entries = model.entries_of(cells)
-  matrix = sparse.assemble(edit entries, shape) catch Overflow(overflow) {
-    expect model.first_overflow(totals) == overflow
+  matrix = sparse.assemble(edit entries, shape, order) catch Overflow(overflow) {
+    expect model.first_overflow(totals, order) == overflow
     expect model.cells_of(entries).sorted() == cells.sorted()
     return
   }
 
-  model.expect_matrix(matrix, shape, totals)
+  model.expect_matrix(matrix, shape, order, totals)
   expect entries == Entries<i8> {}
 
   var visited = List<Cell<Int>>()
@@ -19,27 +19,30 @@ fn check_assembly(cells: [Cell<i8>], shape: Shape) {
     visited.push((row, column, Int(value)))
   })
 
-  expect visited == totals
+  expect visited == model.in_order(totals, order)
 }
 
 test "assembly gives the true sums, or reports the first that overflows" (
   entries: List<SmallEntry>,
 ) {
-  check_assembly(model.small_cells(entries), small)
+  check_assembly(model.small_cells(entries), small, each(Order.all))
 }
 
 test "larger matrices, from one long row to mostly empty rows" {
   shape = Shape { rows: each(1, 50, 5000), columns: each(30, 1000, 1 << 32) }
-  check_assembly(model.random_cells(shape, 2000), shape)
+  check_assembly(model.random_cells(shape, 2000), shape, :by_row)
+
+  mirrored = Shape { rows: shape.columns, columns: shape.rows }
+  check_assembly(model.random_cells(mirrored, 2000), mirrored, :by_column)
 }
 
 test "a row that's longer than the scratch space" {
   shape = Shape { rows: 1, columns: 3000 }
-  check_assembly(model.random_cells(shape, 140_000), shape)
+  check_assembly(model.random_cells(shape, 140_000), shape, :by_row)
 }
 
 test "a matrix with no entries, or no rows or columns" {
-  check_assembly([], Shape { rows: each(0, 1, 4), columns: each(0, 1, 4) })
+  check_assembly([], Shape { rows: each(0, 1, 4), columns: each(0, 1, 4) }, each(Order.all))
 }
 
 test "entries that cancel stay, and neighboring rows don't merge" {

@@ -1,6 +1,6 @@
 // A plain version of the package, written from the spec, and the inputs to compare them on.
 import random
-import sparse { Entries, Matrix, Shape, Value }
+import sparse { Entries, Matrix, Order, Shape, Value }
 
 pub type Cell<V> = (u32, u32, V)
 
@@ -34,8 +34,16 @@ pub fn transposed(totals: [Cell<Int>]) -> List<Cell<Int>> {
   totals.map(((row, column, total)) => (column, row, total)).sorted()
 }
 
-pub fn first_overflow(totals: [Cell<Int>]) -> sparse.Overflow? {
-  (row, column, _) = try totals.first_where(cell => not -128 <= cell.2 <= 127)
+pub fn in_order(totals: [Cell<Int>], order: Order) -> List<Cell<Int>> {
+  totals.sorted_by(((row, column, _)) => if order is :by_row {
+    (row, column)
+  } else {
+    (column, row)
+  })
+}
+
+pub fn first_overflow(totals: [Cell<Int>], order: Order) -> sparse.Overflow? {
+  (row, column, _) = try in_order(totals, order).first_where(cell => not -128 <= cell.2 <= 127)
   sparse.Overflow { row, column }
 }
 
@@ -50,10 +58,13 @@ pub fn cells_of<V: Value>(entries: Entries<V>) -> List<Cell<V>> {
 }
 
 // Compares the matrix's own lists with the ones that the sums call for.
-pub fn expect_matrix(matrix: Matrix<i8>, shape: Shape, totals: [Cell<Int>]) {
-  expect matrix.shape == shape
-  expect matrix.offsets
-    == List.filled_by(shape.rows + 1, row => totals.partition_point(cell => cell.0 < row))
-  expect matrix.indexes == totals.map(cell => cell.1)
-  expect matrix.values.map(Int) == totals.map(cell => cell.2)
+pub fn expect_matrix(matrix: Matrix<i8>, shape: Shape, order: Order, totals: [Cell<Int>]) {
+  stored = if order is :by_row { copy totals } else { transposed(totals) }
+  line_count = if order is :by_row { shape.rows } else { shape.columns }
+  offsets = List.filled_by(line_count + 1, line => stored.partition_point(cell => cell.0 < line))
+
+  expect matrix.shape == shape and matrix.order == order
+  expect matrix.offsets == offsets
+  expect matrix.indexes == stored.map(cell => cell.1)
+  expect matrix.values.map(Int) == stored.map(cell => cell.2)
 }
