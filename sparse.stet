@@ -3,6 +3,8 @@
 
 pub module
 
+part refillable
+
 import ./src/bands
 import ./src/compact
 import ./src/value as arithmetic

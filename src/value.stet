@@ -13,6 +13,9 @@ pub trait Value: Plain + Equal {
 
   // 1 if `plus` wraps past the largest value, -1 if it wraps past the smallest, and otherwise 0.
   carry(self, _other: Self) -> Int uses nothing { 0 }
+
+  // A quick test that no choice among these values can overflow. It's always safe to say false.
+  are_small(_values: [Self]) -> Bool uses nothing { false }
 }
 
 // A float's zero is negative, since 0.0 + -0.0 would lose the sign.
@@ -31,6 +34,7 @@ pub Int is Value {
   can_overflow = true
   fn plus(self, other: Int) -> Int { self +% other }
   fn carry(self, other: Int) -> Int { carry_of(self, other, self +% other) }
+  fn are_small(values: [Int]) -> Bool { extremes_fit(values) }
 }
 
 pub i32 is Value {
@@ -38,6 +42,7 @@ pub i32 is Value {
   can_overflow = true
   fn plus(self, other: i32) -> i32 { self +% other }
   fn carry(self, other: i32) -> Int { carry_of(self, other, self +% other) }
+  fn are_small(values: [i32]) -> Bool { extremes_fit(values) }
 }
 
 pub i16 is Value {
@@ -45,6 +50,7 @@ pub i16 is Value {
   can_overflow = true
   fn plus(self, other: i16) -> i16 { self +% other }
   fn carry(self, other: i16) -> Int { carry_of(self, other, self +% other) }
+  fn are_small(values: [i16]) -> Bool { extremes_fit(values) }
 }
 
 pub i8 is Value {
@@ -52,6 +58,7 @@ pub i8 is Value {
   can_overflow = true
   fn plus(self, other: i8) -> i8 { self +% other }
   fn carry(self, other: i8) -> Int { carry_of(self, other, self +% other) }
+  fn are_small(values: [i8]) -> Bool { extremes_fit(values) }
 }
 
 pub u64 is Value {
@@ -59,6 +66,7 @@ pub u64 is Value {
   can_overflow = true
   fn plus(self, other: u64) -> u64 { self +% other }
   fn carry(self, other: u64) -> Int { carry_of(self, other, self +% other) }
+  fn are_small(values: [u64]) -> Bool { extremes_fit(values) }
 }
 
 pub u32 is Value {
@@ -66,6 +74,7 @@ pub u32 is Value {
   can_overflow = true
   fn plus(self, other: u32) -> u32 { self +% other }
   fn carry(self, other: u32) -> Int { carry_of(self, other, self +% other) }
+  fn are_small(values: [u32]) -> Bool { extremes_fit(values) }
 }
 
 pub u16 is Value {
@@ -73,6 +82,7 @@ pub u16 is Value {
   can_overflow = true
   fn plus(self, other: u16) -> u16 { self +% other }
   fn carry(self, other: u16) -> Int { carry_of(self, other, self +% other) }
+  fn are_small(values: [u16]) -> Bool { extremes_fit(values) }
 }
 
 pub u8 is Value {
@@ -80,10 +90,25 @@ pub u8 is Value {
   can_overflow = true
   fn plus(self, other: u8) -> u8 { self +% other }
   fn carry(self, other: u8) -> Int { carry_of(self, other, self +% other) }
+  fn are_small(values: [u8]) -> Bool { extremes_fit(values) }
 }
 
 // A sum has wrapped if it moved the wrong way.
 fn carry_of<N: Number>(start: N, added: N, sum: N) -> Int { Int(sum < start) - Int(added < 0) }
+
+// Any sum of some of the values lies between that of the negative ones and that of the positive
+// ones.
+fn extremes_fit<N: Number + Value>(values: [N]) -> Bool {
+  var lowest: N = 0, highest: N = 0
+  for value in values {
+    (loss, gain) = (min(value, 0), max(value, 0))
+    if (lowest.plus(loss) > lowest) | (highest.plus(gain) < highest) { return false }
+    lowest = lowest.plus(loss)
+    highest = highest.plus(gain)
+  }
+
+  true
+}
 
 // Whether the true sum of the values is within their type's range.
 pub fn sum_fits<V: Value>(values: [V]) -> Bool {

@@ -20,3 +20,11 @@ test "floats never overflow, and their zero keeps a sign" {
   value = each(0.0, -0.0)
   expect F64.zero.plus(value).bits() == value.bits()
 }
+
+test "values are small if the positive ones fit together, and so do the negative" (
+  values: List<i8>,
+) {
+  highest = values.filter(n => n > 0).sum(n => Int(n))
+  lowest = values.filter(n => n < 0).sum(n => Int(n))
+  expect i8.are_small(values) == (-128 <= lowest and highest <= 127)
+}

@@ -1,0 +1,75 @@
+import sparse { Entries, Order, OutOfRange, Overflow, Shape, UnevenLists, WrongValueCount }
+import ./model { Cell, SmallEntry, small }
+
+// Assembles the cells' pattern with other values, and then refills it with their own.
+fn check_refill(cells: [Cell<i8>], shape: Shape, order: Order) {
+  first_cells = List.filled_by(cells.size, i => (cells[i].0, cells[i].1, i8(i % 3 - 1)))
+  var entries = model.entries_of(first_cells)
+  var refillable = sparse.assemble_refillable(edit entries, shape, order)
+  model.expect_matrix(refillable.matrix, shape, order, model.sums(first_cells))
+
+  totals = model.sums(cells)
+  refillable.refill(cells.map(cell => cell.2)) catch Overflow(overflow) {
+    expect model.first_overflow(totals, order) == overflow
+    model.expect_matrix(refillable.matrix, shape, order, model.sums(first_cells))
+    return
+  }
+
+  model.expect_matrix(refillable.into_matrix(), shape, order, totals)
+}
+
+test "a refill gives the true sums, or reports an overflow" (
+  entries: List<SmallEntry>,
+  order: Order,
+) {
+  check_refill(model.small_cells(entries), small, order)
+}
+
+test "refilling larger matrices" {
+  (lines, length) = (each(1, 50, 5000), each(30, 1 << 32))
+  order = each(Order.all)
+  shape = if order is :by_row {
+    Shape { rows: lines, columns: length }
+  } else {
+    Shape { rows: length, columns: lines }
+  }
+
+  check_refill(model.random_cells(shape, 2000), shape, order)
+}
+
+fn three_duplicates<V: sparse.Value>(values: [V]) -> Entries<V> {
+  Entries { rows: [2, 0, 2, 2], columns: [1, 4, 1, 1], values }
+}
+
+test "a refill is exact even if a partial sum doesn't fit" {
+  largest = Int.max_value()
+  var entries = three_duplicates([0, 0, 0, 0])
+  var refillable = sparse.assemble_refillable(edit entries, small)
+  expect refillable.placement == [1, 0, 1, 1]
+
+  refillable.refill([largest, 5, largest, -largest])
+  expect refillable.matrix.values == [5, largest]
+  expect refillable.refill([largest, 6, 1, 0]) fails Overflow { row: 2, column: 1 }
+  expect refillable.matrix.values == [5, largest]
+}
+
+test "a refill of floats leaves nothing of the last one, even a NaN" {
+  var entries = three_duplicates([0.0 / 0.0, F64.infinity(), 1.0, 1.0])
+  var refillable = sparse.assemble_refillable(edit entries, small)
+  refillable.refill([0.5, 3.0, 0.25, -0.75])
+  expect refillable.matrix.values == [3.0, 0.0]
+  expect refillable.refill([1.0, 2.0]) fails WrongValueCount { expected: 4, given: 2 }
+}
+
+test "bad entries are refused as they are without a map" {
+  var entries = three_duplicates([u8(200), 0, 50, 6])
+  expect sparse.assemble_refillable(edit entries, Shape { rows: 2, columns: 5 }) fails OutOfRange {
+    entry: 0,
+    ..,
+  }
+
+  expect sparse.assemble_refillable(edit entries, small) fails Overflow { row: 2, column: 1 }
+
+  entries.rows.push(0)
+  expect sparse.assemble_refillable(edit entries, small) fails UnevenLists { .. }
+}
