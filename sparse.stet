@@ -76,6 +76,13 @@ pub fn Entries.add(edit self, row: u32, column: u32, value: V) {
   @values.push(value)
 }
 
+// Makes room for this many more entries, so that the lists needn't move as they grow.
+pub fn Entries.reserve(edit self, more: Size) {
+  @rows.reserve(more)
+  @columns.reserve(more)
+  @values.reserve(more)
+}
+
 fn Entries.validate(self, shape: Shape) fails UnevenLists | OutOfRange {
   claim succeeds
     == (@rows.size == @columns.size == @values.size
