@@ -21,7 +21,10 @@ WrongValueCount is Shown {
 }
 
 // How many entries ahead to ask for memory that will be read at random.
-const lookahead = 16
+const lookahead = 32
+
+// How many searches run side by side.
+const batch_size = 64
 
 // Does what `assemble` does, and saves where each entry went, at a cost of 8 bytes for each.
 pub fn assemble_refillable<V: Value>(
@@ -38,27 +41,43 @@ pub fn assemble_refillable<V: Value>(
   })
 
   matrix = entries.compress(shape, order)
-  matrix.locate_all(edit placement)
+  for start in 0..placement.size by batch_size {
+    matrix.locate_batch(edit placement[start..].first_items(batch_size))
+  }
+
   Refillable { matrix, placement }
 }
 
 fn pack(line: u32, index: u32) -> Int { (Int(line) <<% 32) | Int(index) }
 fn unpack(packed: Int) -> (u32, u32) { (u32.wrap(packed >> 32), u32.wrap(packed)) }
 
-// Replaces each packed line and index with its position.
-fn Matrix.locate_all(self, edit placement: [Int]) {
-  for i in 0..placement.size {
-    if i + 2 * lookahead < placement.size {
-      @offsets.prefetch(unpack(placement[i + 2 * lookahead]).0)
-      coming = Int(unpack(placement[i + lookahead]).0)
-      @indexes.prefetch(@offsets[coming])
-      @indexes.prefetch(@offsets[coming + 1] - 1)
+// Replaces each packed line and index with its position. The binary searches take their steps in
+// turn and without branching, so that their waits for memory overlap.
+fn Matrix.locate_batch(self, edit batch: [Int]) {
+  require batch.size <= batch_size
+
+  // Search k has narrowed its entry down to the sizes[k] positions from starts[k].
+  var starts = [0; batch_size], sizes = [0; batch_size], longest = 0
+  for k, packed in batch {
+    line = Int(unpack(packed).0)
+    starts[k] = @offsets[line]
+    sizes[k] = @offsets[line + 1] - starts[k]
+    longest = max(longest, sizes[k])
+    @indexes.prefetch(starts[k] + (sizes[k] >> 1))
+  }
+
+  while longest > 1 {
+    for k, packed in batch {
+      half = sizes[k] >> 1
+      starts[k] += half & -Int(@indexes[starts[k] + half] <= unpack(packed).1)
+      sizes[k] -= half
+      @indexes.prefetch(starts[k] + (sizes[k] >> 1))
     }
 
-    (line, index) = unpack(placement[i])
-    (row, column) = @order.orient(line, index)
-    placement[i] = @position(row, column) else panic("assembly lost an entry's coordinate")
+    longest -= longest / 2
   }
+
+  batch.copy_from(starts[..batch.size])
 }
 
 // Replaces the matrix's values. Give one for each original entry, duplicates included, in the order
@@ -83,7 +102,7 @@ pub fn Refillable.refill(edit self, values: [V]) fails WrongValueCount | Overflo
   edit sums = @matrix.values[..]
   sums.fill(V.zero)
   for i, position in @placement {
-    if @placement.get(i + 2 * lookahead) is some(coming) { sums.prefetch(coming) }
+    if @placement.get(i + lookahead) is some(coming) { sums.prefetch(coming) }
     sums[position] = sums[position].plus(values[i])
   }
 }
