@@ -3,7 +3,7 @@
 // Chasing each entry straight to its row would miss the cache at every step. So entries are chased
 // into bands of neighboring rows, and each band is then finished while it's in the cache. A band
 // implies the high bits of its rows, and the low bits travel in the unused top of the column.
-import ./chase { Route, chase, counts_to_starts }
+import ./chase { Route, Router, chase, counts_to_starts }
 import ./stretch
 
 // A number of rows or columns, each of which has a u32 for its index.
@@ -38,14 +38,8 @@ pub fn sort_entries<V: Plain>(
   var sorter = Sorter.new(row_count, column_count, values, scratch_size)
   packing = sorter.packing
   starts = packing.band_starts(rows, row_count)
-  chase(
-    edit columns,
-    edit values,
-    starts,
-    (at, _, column) => packing.route(rows[at], column),
-    at => rows.prefetch(at),
-  )
-
+  var router = ByListedRow { packing, rows }
+  chase(edit columns, edit values, starts, edit router)
   sorter.sort_bands(starts, edit columns, edit values, row_count)
 }
 
@@ -63,21 +57,9 @@ pub fn transpose<V: Plain>(
   var sorter = Sorter.new(column_count, offsets.size - 1, values, scratch_size)
   packing = sorter.packing
   starts = packing.band_starts(columns, column_count)
-
-  // For each band, the old row that the chase has got to in that band's stretch.
-  var reached = starts.map(start => offsets.partition_point(offset => offset <= start) - 1)
-  chase(
-    edit columns,
-    edit values,
-    starts,
-    (at, band, column) => {
-      edit row = reached[band]
-      while offsets[row + 1] <= at { row += 1 }
-      packing.route(column, u32(row))
-    },
-    _ => {},
-  )
-
+  reached = starts.map(start => offsets.partition_point(offset => offset <= start) - 1)
+  var router = ByColumn { packing, offsets, reached }
+  chase(edit columns, edit values, starts, edit router)
   sorter.sort_bands(starts, edit columns, edit values, column_count)
 }
 
@@ -100,6 +82,42 @@ fn Packing.band_starts(self, rows: [u32], row_count: Dimension) -> List<Int> {
   for row in rows { starts[row >> @row_bits] += 1 }
   counts_to_starts(edit starts)
   starts
+}
+
+// Sends a loose entry to its row's band.
+data ByListedRow { packing: Packing, rows: [u32] }
+
+ByListedRow is Router {
+  fn route(edit self, at: Int, _band: Int, column: u32) -> Route {
+    @packing.route(@rows[at], column)
+  }
+
+  fn prefetch(self, at: Int, _band: Int) { @rows.prefetch(at) }
+}
+
+// Sends an entry of a compressed row to its column's band. For each band, `reached` has the old row
+// that the chase has got to in that band's stretch.
+data ByColumn { packing: Packing, offsets: [Int], reached: List<Int> }
+
+ByColumn is Router {
+  fn route(edit self, at: Int, band: Int, column: u32) -> Route {
+    var row = @reached[band]
+    row += Int(@offsets[row + 1] <= at)  // This leaves only empty rows to the loop's branch.
+    while @offsets[row + 1] <= at { row += 1 }
+    @reached[band] = row
+    @packing.route(column, u32(row))
+  }
+
+  fn prefetch(self, _at: Int, band: Int) { @offsets.prefetch(@reached[band] + 2) }
+}
+
+// Sends an entry that's already in its band to one of several ranges of keys.
+data ByKey { smallest: u32, shift: Int }
+
+ByKey is Router {
+  fn route(edit self, _at: Int, _part: Int, key: u32) -> Route {
+    Route { bucket: (key - @smallest) >> @shift, key }
+  }
 }
 
 fn index_bits(count: Dimension) -> Int { u32(max(count - 1, 0)).bit_width() }
@@ -171,13 +189,8 @@ fn Sorter.sort(edit self, edit keys: [u32], edit values: [V], edit row_sizes: [I
     var starts = List.filled(Int((largest - smallest) >> shift) + 2, 0)
     for key in keys { starts[(key - smallest) >> shift] += 1 }
     counts_to_starts(edit starts)
-    chase(
-      edit keys,
-      edit values,
-      starts,
-      (_, _, key) => Route { bucket: (key - smallest) >> shift, key },
-      _ => {},
-    )
+    var router = ByKey { smallest, shift }
+    chase(edit keys, edit values, starts, edit router)
 
     for part in 0..starts.size - 1 {
       (start, end) = (starts[part], starts[part + 1])

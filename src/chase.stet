@@ -7,6 +7,16 @@ const hand_size = 64
 // The bucket that an entry belongs in, and the key to store for it there.
 pub data Route { bucket: u32, key: u32 }
 
+pub trait Router {
+  // This is asked once about each entry, while that's still at its first position `at`, in the
+  // stretch that `bucket` will have. Within one stretch, it's asked in rising order of position. So
+  // a router can work out an entry's row from where it was, and rows needn't be moved about.
+  route(edit self, at: Int, bucket: Int, key: u32) -> Route
+
+  // Gives notice of a position that `route` may soon be asked about.
+  prefetch(self, _at: Int, _bucket: Int) {}
+}
+
 data Held<V: Plain> { route: Route, value: V }
 
 // Replaces each count with the sum of those before it. Leave a 0 at the end to get the total too.
@@ -16,18 +26,7 @@ pub fn counts_to_starts(edit counts: [Int]) {
 }
 
 // Puts the entries of each bucket b at starts[b]..starts[b + 1], in no particular order.
-//
-// `route(at, bucket, key)` is asked once about each entry, while that's still at its first position
-// `at`, in the stretch that `bucket` will have. Within one stretch, it's asked in rising order of
-// position. So a caller can work out an entry's row from where it was, and needn't move rows about.
-// `prefetch(at)` gives notice of a position that `route` may soon be asked about.
-pub fn chase<V: Plain>(
-  edit keys: [u32],
-  edit values: [V],
-  starts: [Int],
-  route: fn(Int, Int, u32) -> Route,
-  prefetch: fn(Int),
-) {
+pub fn chase<V: Plain>(edit keys: [u32], edit values: [V], starts: [Int], edit router: any Router) {
   require values.size == keys.size, starts.first() == 0, starts.last() == keys.size
 
   filler = values.first() else return
@@ -42,7 +41,7 @@ pub fn chase<V: Plain>(
       front = max(front, next[front_bucket])
       end = min(starts[front_bucket + 1], front + hand_size - held)
       for at in front..end {
-        hand[held] = Held { route: route(at, front_bucket, keys[at]), value: values[at] }
+        hand[held] = Held { route: router.route(at, front_bucket, keys[at]), value: values[at] }
         held += 1
       }
 
@@ -53,12 +52,13 @@ pub fn chase<V: Plain>(
     if held == 0 { return }
 
     for i in 0..held {
-      at = next[hand[i].route.bucket]
-      next[hand[i].route.bucket] = at + 1
+      bucket = hand[i].route.bucket
+      at = next[bucket]
+      next[bucket] = at + 1
       targets[i] = at
       keys.prefetch(at)
       values.prefetch(at)
-      prefetch(at)
+      router.prefetch(at, bucket)
     }
 
     placing = replace(edit held, 0)
@@ -66,7 +66,11 @@ pub fn chase<V: Plain>(
       entry = hand[i]
       at = targets[i]
       if at >= front {
-        hand[held] = Held { route: route(at, entry.route.bucket, keys[at]), value: values[at] }
+        hand[held] = Held {
+          route: router.route(at, entry.route.bucket, keys[at]),
+          value: values[at],
+        }
+
         held += 1
       }
 

@@ -6,24 +6,24 @@ test "counts become starts" {
   expect counts == [0, 2, 2, 5]
 }
 
+data Checker { buckets: [u32], next_asked: List<Int> }
+
+Checker is Router {
+  fn route(edit self, at: Int, bucket: Int, key: u32) -> Route {
+    expect at == @next_asked[bucket] and key == @buckets[at]
+    @next_asked[bucket] += 1
+    Route { bucket: key, key: key + 1000 }
+  }
+}
+
 // Each key is its entry's bucket, and each value is its entry's first position.
 fn check_chase(buckets: [u32], bucket_count: Size) {
   starts = List.filled_by(bucket_count + 1, bucket => buckets.count(other => other < bucket))
   var keys = copy buckets, values = List.filled_by(buckets.size, at => at)
-  var next_asked = copy starts[..bucket_count]
-  chase(
-    edit keys,
-    edit values,
-    starts,
-    (at, bucket, key) => {
-      expect at == next_asked[bucket] and key == buckets[at]
-      next_asked[bucket] += 1
-      Route { bucket: key, key: key + 1000 }
-    },
-    _ => {},
-  )
+  var router = Checker { buckets, next_asked: copy starts[..bucket_count] }
+  chase(edit keys, edit values, starts, edit router)
 
-  expect next_asked == starts[1..]
+  expect router.next_asked == starts[1..]
   expect keys == buckets.sorted().map(bucket => bucket + 1000)
   expect values.map(at => buckets[at]) == buckets.sorted()
   expect values.sorted() == List.filled_by(buckets.size, at => at)
