@@ -48,7 +48,12 @@ pub fn assemble_refillable<V: Value>(
   Refillable { matrix, placement }
 }
 
-fn pack(line: u32, index: u32) -> Int { (Int(line) <<% 32) | Int(index) }
+fn pack(line: u32, index: u32) -> Int {
+  claim unpack(result).0 == line and unpack(result).1 == index by bits
+
+  (Int(line) <<% 32) | Int(index)
+}
+
 fn unpack(packed: Int) -> (u32, u32) { (u32.wrap(packed >> 32), u32.wrap(packed)) }
 
 // Replaces each packed line and index with its position. The binary searches take their steps in

@@ -83,10 +83,14 @@ pub fn Entries.reserve(edit self, more: Size) {
   @values.reserve(more)
 }
 
+// The lists are the same size, and every entry is inside the shape.
+pub spec fn Entries.fit(self, shape: Shape) -> Bool {
+  @rows.size == @columns.size == @values.size
+    and every i in 0..@rows.size { @rows[i] < shape.rows and @columns[i] < shape.columns }
+}
+
 fn Entries.validate(self, shape: Shape) fails UnevenLists | OutOfRange {
-  claim succeeds
-    == (@rows.size == @columns.size == @values.size
-      and every i in 0..@rows.size { @rows[i] < shape.rows and @columns[i] < shape.columns })
+  claim succeeds == @fit(shape)
 
   if @columns.size != @rows.size or @values.size != @rows.size {
     fail UnevenLists { rows: @rows.size, columns: @columns.size, values: @values.size }
@@ -107,6 +111,9 @@ pub fn assemble<V: Value>(
   shape: Shape,
   order: Order = :by_row,
 ) -> Matrix<V> fails UnevenLists | OutOfRange | Overflow {
+  claim (fails UnevenLists or fails OutOfRange) == not (old entries).fit(shape)
+  claim if not (old entries).fit(shape) { identical(entries, old entries) }
+
   entries.validate(shape)
   entries.compress(shape, order)
 }

@@ -70,6 +70,12 @@ pub fn fill_rows(offsets: [Int], edit rows: [u32]) {
 
 // An entry's band, and its key within that band.
 fn Packing.route(self, row: u32, column: u32) -> Route {
+  // Nothing of a coordinate is lost in packing it.
+  claim if column < 1 << @column_bits {
+    @column(result.key) == column
+      and (Int(result.bucket) << @row_bits) + @row_in_band(result.key) == row
+  } by bits
+
   row_in_band = Int(row) & ((1 << @row_bits) - 1)
   Route { bucket: row >> @row_bits, key: u32(row_in_band << @column_bits) | column }
 }
@@ -171,7 +177,6 @@ fn Sorter.sort_bands(
 
 // Sorts all or part of a band, and adds its entries to the sizes of the band's rows. What's too
 // large for the scratch space, which may be one long row, is first chased into ranges of keys.
-// Each split takes at least one bit off that range, so splits nest at most 32 deep.
 fn Sorter.sort(edit self, edit keys: [u32], edit values: [V], edit row_sizes: [Int]) {
   if keys.is_empty() { return }
 
@@ -194,6 +199,8 @@ fn Sorter.sort(edit self, edit keys: [u32], edit values: [V], edit row_sizes: [I
 
     for part in 0..starts.size - 1 {
       (start, end) = (starts[part], starts[part + 1])
+
+      // allow(may-not-terminate): each split takes at least one of the 32 bits off the keys' range.
       @sort(edit keys[start..end], edit values[start..end], edit row_sizes)
     }
   }
