@@ -3,6 +3,7 @@
 ## Open questions
 - **How wide is an index?** SPEC.md doesn't say. Rows and columns are u32s, so that an entry with an F64 takes 16 bytes and not 24. A matrix can have up to 2^32 rows and 2^32 columns, and any number of entries.
 - **In what order are float duplicates added?** SPEC.md promises exact sums only for integers. Chasing entries in place loses the order they came in, so it's unspecified, though the same input always gives the same bits.
+- **Does a fixed buffer count as "depends only on the dimensions"?** I took it that it does. Sorting uses scratch space for at most 131,072 entries, and less if there are fewer.
 
 ## Rules that must always hold
 1. Every entry that I put in is counted once, at its own coordinate, and nothing else appears.
@@ -12,3 +13,9 @@
 5. Transposing, or switching order, never loses or alters a value.
 6. Refilling gives the matrix that assembling the new values would, apart from how floats round.
 7. Without a placement map, the extra memory that I need is bounded by the dimensions, however many entries I have.
+
+## Other rules
+- If several sums overflow, the one that's reported is the first in the matrix's order.
+- `remove_zeros` also removes zeros that were given as zeros, and -0.0. It keeps a NaN.
+- A float with no duplicates keeps its value, even if that's -0.0.
+- `get` and `position` return none for a coordinate outside the shape.
