@@ -1,5 +1,4 @@
-// Turns unordered row, column and value entries into compressed sparse rows, within the same
-// arrays.
+// Turns unordered row, column and value entries into compressed sparse rows, in place.
 
 pub module
 
@@ -23,9 +22,8 @@ pub data Entries<V: Value> { rows: List<u32> = [], columns: List<u32> = [], valu
 // Whether a matrix is stored as compressed rows (CSR) or compressed columns (CSC).
 pub type Order = by_row | by_column
 
-// A *line* is a row or a column, as `order` says. Line i has the entries at offsets[i]..offsets[i +
-// 1] of `indexes` and `values`. An index is an entry's place along its line, and they rise
-// strictly.
+// A *line* is a row or a column, as `order` says. In `indexes` and `values`, line i has the entries
+// at offsets[i]..offsets[i + 1]. Its indexes are their places along it, and rise strictly.
 pub type Matrix<V: Value> {
   pub readonly shape: Shape,
   pub readonly order: Order,

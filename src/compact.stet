@@ -1,5 +1,5 @@
-// Passes over sorted rows that drop entries and close the gaps. Row r is offsets[r]..offsets[r +
-// 1].
+// Passes over sorted rows that drop entries and close the gaps.
+// Row r is at offsets[r]..offsets[r + 1].
 import ./value { Value, sum_fits }
 
 // Returns the row and column of the first duplicates whose sum doesn't fit their type.
