@@ -20,9 +20,6 @@ WrongValueCount is Shown {
   }
 }
 
-// How many entries ahead to ask for memory that will be read at random.
-const lookahead = 32
-
 // How many searches run side by side.
 const batch_size = 64
 
@@ -104,12 +101,7 @@ pub fn Refillable.refill(edit self, values: [V]) fails WrongValueCount | Overflo
     fail Overflow { row, column }
   }
 
-  edit sums = @matrix.values[..]
-  sums.fill(V.zero)
-  for i, position in @placement {
-    if @placement.get(i + lookahead) is some(coming) { sums.prefetch(coming) }
-    sums[position] = sums[position].plus(values[i])
-  }
+  scatter.add_up(@placement, values, edit @matrix.values)
 }
 
 // Returns the first position whose new sum wouldn't fit.

@@ -6,6 +6,7 @@ part refillable
 
 import ./src/bands
 import ./src/compact
+import ./src/scatter
 import ./src/value as arithmetic
 
 // F32, F64 and the integer types of up to 64 bits are Values, and your own type can be one too.

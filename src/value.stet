@@ -1,4 +1,5 @@
 // What a matrix needs of its values.
+import parallel
 
 // An integer sum wraps, and its carries are counted beside it. It's exact just when they cancel, so
 // whether it overflows doesn't depend on the order of its terms.
@@ -93,21 +94,61 @@ pub u8 is Value {
   fn are_small(values: [u8]) -> Bool { extremes_fit(values) }
 }
 
+pub inline fn add_to<V: Value>(edit sum: V, value: V) { sum = sum.plus(value) }
+
 // A sum has wrapped if it moved the wrong way.
 fn carry_of<N: Number>(start: N, added: N, sum: N) -> Int { Int(sum < start) - Int(added < 0) }
 
 // Any sum of some of the values lies between that of the negative ones and that of the positive
 // ones.
-fn extremes_fit<N: Number + Value>(values: [N]) -> Bool {
-  var lowest: N = 0, highest: N = 0
-  for value in values {
-    (loss, gain) = (min(value, 0), max(value, 0))
-    if (lowest.plus(loss) > lowest) | (highest.plus(gain) < highest) { return false }
-    lowest = lowest.plus(loss)
-    highest = highest.plus(gain)
+fn extremes_fit<N: Number + Value>(values: [N], chunk_size: Size = 1 << 16) -> Bool {
+  if values.size <= chunk_size { return extremes(values) is not none }
+
+  var subtotals = List<N>()
+  for found in parallel.map(values.chunks(chunk_size).list(), chunk => extremes_by_vector(chunk)) {
+    (lowest, highest) = found else return false
+    subtotals.extend([lowest, highest])
   }
 
-  true
+  extremes(subtotals) is not none
+}
+
+// Returns the sum of the negative values and that of the positive ones, if both fit.
+fn extremes<N: Number + Value>(values: [N]) -> (N, N)? {
+  var lowest: N = 0, highest: N = 0
+  for value in values {
+    if widen(edit lowest, edit highest, value) { return none }
+  }
+
+  (lowest, highest)
+}
+
+// The same, with 16 subtotals side by side.
+simd fn extremes_by_vector<N: Number + Value>(values: [N]) -> (N, N)? {
+  var lowest = [N.zero; 16], highest = [N.zero; 16], wrapped = [0; 16], at: Size = 0
+  while at + 16 <= values.size {
+    values.prefetch(at + 256)
+    values.prefetch(at + 264)
+    for k in 0..16 {
+      wrapped[k] = if widen(edit lowest[k], edit highest[k], values[at + k]) {
+        1
+      } else {
+        wrapped[k]
+      }
+    }
+
+    at += 16
+  }
+
+  if wrapped.has(1) { none } else { extremes(lowest[..] + highest[..] + values[at..]) }
+}
+
+// Adds a value to the sum that has its sign, and returns whether that wrapped.
+inline fn widen<N: Number + Value>(edit lowest: N, edit highest: N, value: N) -> Bool {
+  (lower, higher) = (lowest.plus(min(value, 0)), highest.plus(max(value, 0)))
+  wrapped = (lower > lowest) | (higher < highest)
+  (lowest, highest) = (lower, higher)
+  wrapped
 }
 
 // Whether the true sum of the values is within their type's range.

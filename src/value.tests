@@ -1,3 +1,5 @@
+import random
+
 test "a sum fits if its total does, whatever happens on the way" {
   (largest, smallest) = (Int.max_value(), Int.min_value())
   expect sum_fits([largest, largest, smallest, smallest])
@@ -27,4 +29,17 @@ test "values are small if the positive ones fit together, and so do the negative
   highest = values.filter(n => n > 0).sum(n => Int(n))
   lowest = values.filter(n => n < 0).sum(n => Int(n))
   expect i8.are_small(values) == (-128 <= lowest and highest <= 127)
+}
+
+test "checking values in chunks gives the same answer" (seed: u8, chunk_size: u8) {
+  var rng = random.new(seed)
+  values = List.filled_by(rng.below(300), _ => i8(rng.below(7) - 3))
+  expect extremes_fit(values, Int(chunk_size) + 1) == i8.are_small(values)
+}
+
+test "a subtotal that wraps isn't small" {
+  var values = List.filled(100, i8(0))
+  values[3] = each(100, -100)
+  values[each(4, 19, 35, 99)] = values[3]
+  expect not extremes_fit(values, 40)
 }

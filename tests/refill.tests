@@ -73,3 +73,17 @@ test "bad entries are refused as they are without a map" {
   entries.rows.push(0)
   expect sparse.assemble_refillable(edit entries, small) fails UnevenLists { .. }
 }
+
+test "a large refill adds its floats in the order given" {
+  shape = Shape { rows: 300, columns: 300 }
+  cells = model.random_cells(shape, 70_000).map(((row, column, _)) => (row, column, 1.0))
+  var entries = model.entries_of(cells)
+  var refillable = sparse.assemble_refillable(edit entries, shape)
+  values = List.filled_by(cells.size, i => 1.0 / F64(i + 3))
+  refillable.refill(values)
+
+  var dense = List.filled(300 * 300, 0.0)
+  for i, (row, column, _) in cells { dense[row * 300 + column] += values[i] }
+  expect refillable.matrix.values == dense.filter(sum => sum != 0.0)
+  expect refillable == copy refillable
+}
