@@ -6,6 +6,7 @@ part refillable
 
 import ./src/bands
 import ./src/compact
+import ./src/packing
 import ./src/scatter
 import ./src/value as arithmetic
 
@@ -13,7 +14,7 @@ import ./src/value as arithmetic
 pub trait Value = arithmetic.Value
 
 // A number of rows or columns, from 0 to 2^32.
-pub type Dimension = bands.Dimension
+pub type Dimension = packing.Dimension
 
 pub data Shape { rows: Dimension, columns: Dimension }
 

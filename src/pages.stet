@@ -5,6 +5,7 @@
 // queue is added up, and any later values go straight to their sums.
 import hint
 import masks
+import ./loops { prefetching }
 import ./owners { Share, word_size }
 import ./value { Value, add_to }
 
@@ -136,14 +137,7 @@ inline fn Pages.settle<V: Value>(edit self, page: Int, edit sums: [V]) {
 simd fn add_queued<V: Value>(slots: [u16], edit page: [V]) {
   require slots.size <= page.size
 
-  var sums = List.filled(page.size, V.zero), at: Size = 0
-  while at + 8 <= slots.size {
-    page.prefetch(at + 256)
-    slots.prefetch(at + 512)
-    for k in 0..8 { add_to(edit sums[slots[at + k]], page[at + k]) }
-    at += 8
-  }
-
-  for i in at..slots.size { add_to(edit sums[slots[i]], page[i]) }
+  var sums = List.filled(page.size, V.zero)
+  prefetching(slots.size, i => page.prefetch(i + 256), i => add_to(edit sums[slots[i]], page[i]))
   page.copy_from(sums)
 }
