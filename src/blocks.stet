@@ -1,0 +1,274 @@
+// Moves entries into their bands in place, a block at a time and on several cores.
+//
+// Each core takes a stripe of the entries, and deals them into a small buffer for each band. A full
+// buffer is written back as a *block*, over entries that have already been read. So the arrays end
+// up as a row of *slots*, most of which hold a block from just one band.
+//
+// The bands are then finished in order. Any block that's in the way of a band's stretch is chased
+// out of it, into a slot that a finished band has left.
+import hint
+import parallel
+import ./layout { Layout }
+
+pub const stripe_count = 4
+
+// How many entries are routed at once.
+const batch_size = 256
+
+// How many entries ahead to ask for blocks that are about to be read or moved.
+const lookahead = 384
+
+// A block has 2^bits entries.
+pub type BlockBits = Int where 0 <= it <= 16
+
+// Band b's buffer begins at b blocks, and is filled up to next[b]. `labels` has each block's band.
+type Stripe<V: Plain> { next: List<u32>, keys: List<u32>, values: List<V>, labels: List<u32> = [] }
+
+// Blocks are numbered by band, then by stripe, and then in the order that they were filled, so a
+// band's entries keep their order. The slots that start out empty get the first numbers, as if
+// their blocks were already finished.
+pub type Blocks<V: Plain> {
+  pub readonly layout: Layout,
+  pub readonly stripe_size: Size,
+
+  // A *piece* is one band's entries from one stripe. This has the number of entries before each.
+  pub readonly piece_starts: List<Int> = [],
+  first_blocks: List<u32> = [],
+  bits: BlockBits,
+  stripes: List<Stripe<V>>,
+  slot_of_block: List<u32> = [],
+  block_in_slot: List<u32> = [],
+
+  // The last block is kept here. Otherwise there could be one slot too few for the unfinished
+  // blocks, since the finished entries can end partway through a slot.
+  last_keys: List<u32> = [],
+  last_values: List<V> = [],
+
+  // The slots before `cleared` are for finished entries, and those of the blocks before `reused`
+  // have been taken again.
+  cleared: Size = 0,
+  reused: Size = 0,
+}
+
+// `locate` is given a batch's position and keys. It has to set each entry's row, and change its key
+// to its column.
+pub fn Blocks.deal(
+  edit keys: [u32],
+  edit values: [V],
+  take layout: Layout,
+  bits: BlockBits,
+  locate: pure fn(Size, edit [u32], edit [u32]),
+) -> Blocks<V> {
+  require values.size == keys.size, keys.size > 0
+
+  stripe_size = keys.size.ceil_div(stripe_count).round_up(1 << bits)
+  var stripes =
+    List.filled(keys.size.ceil_div(stripe_size), Stripe<V> { next: [], keys: [], values: [] })
+  parallel.each_index(stripes.size, k => {
+    edit own_keys = keys.chunk_up_to(k, stripe_size)
+    edit own_values = values.chunk_up_to(k, stripe_size)
+    var stripe = Stripe.new(layout.band_count(), bits, own_values[0]), bands = [u32(0); batch_size]
+    stripe.labels.reserve(own_keys.size >> bits)
+    for start in 0..own_keys.size by batch_size {
+      size = min(own_keys.size - start, batch_size)
+      locate(k * stripe_size + start, edit own_keys[start..start + size], edit bands[..size])
+      layout.route(edit bands[..size], edit own_keys[start..start + size])
+      stripe.deal(bands[..size], start, edit own_keys, edit own_values, bits)
+    }
+
+    stripes[k] = stripe
+  })
+
+  var blocks = Blocks { layout, stripe_size, bits, stripes }
+  blocks.number(keys.size >> bits)
+  if keys.size >> bits > 0 { blocks.lift_last_block(keys, values) }
+  blocks
+}
+
+fn Stripe.new(band_count: Size, bits: BlockBits, filler: V) -> Stripe<V> {
+  Stripe {
+    next: List.filled_by(band_count, band => u32(band << bits)),
+    keys: List.filled(band_count << bits, u32(0)),
+    values: List.filled(band_count << bits, filler),
+  }
+}
+
+// Deals the entries from `start` into the given bands.
+simd fn Stripe.deal(
+  edit self,
+  bands: [u32],
+  start: Size,
+  edit keys: [u32],
+  edit values: [V],
+  bits: BlockBits,
+) {
+  require start + bands.size <= keys.size, values.size == keys.size, @values.size == @keys.size
+
+  hint.no_inline()
+  edit next = @next[..]
+  edit held_keys = @keys[..]
+  edit held_values = @values[..]
+  for i, band in bands {
+    keys.prefetch(start + i + 2 * batch_size)
+    values.prefetch(start + i + batch_size)
+    at = Int(next[band])
+    held_keys[at] = keys[start + i]
+    held_values[at] = values[start + i]
+    next[band] = u32(at + 1)
+    if (at + 1) & ((1 << bits) - 1) == 0 {
+      hint.cold_path()
+      keys.chunk(@labels.size, 1 << bits).copy_from(held_keys.chunk(band, 1 << bits))
+      values.chunk(@labels.size, 1 << bits).copy_from(held_values.chunk(band, 1 << bits))
+      @labels.push(band)
+      next[band] = band << bits
+    }
+  }
+}
+
+fn Blocks.number(edit self, slot_count: Size) {
+  stripes = @stripes.size
+  var next = List.filled(@layout.band_count() * stripes, u32(0))
+  for k, stripe in @stripes {
+    for band in stripe.labels { next[band * stripes + k] += 1 }
+  }
+
+  var block = u32(1 + slot_count - @stripes.sum(stripe => stripe.labels.size)), entries = 0
+  for piece, edit count in next {
+    @first_blocks.push(block)
+    @piece_starts.push(entries)
+    band = piece / stripes
+    entries += (Int(count) << @bits) + @stripes[piece % stripes].next[band] - (band << @bits)
+    block += replace(edit count, block)
+  }
+
+  @first_blocks.push(block)
+  @piece_starts.push(entries)
+  @slot_of_block = List.filled(1 + slot_count, u32(0))
+  @block_in_slot.reserve(slot_count)
+  var empty_slots: u32 = 1
+  for k, edit stripe in @stripes {
+    for band in stripe.labels.take() {
+      @block_in_slot.push(next[band * stripes + k])
+      next[band * stripes + k] += 1
+    }
+
+    while @block_in_slot.size < min(((k + 1) * @stripe_size) >> @bits, slot_count) {
+      @block_in_slot.push(empty_slots)
+      empty_slots += 1
+    }
+  }
+
+  for slot, number in @block_in_slot { @slot_of_block[number] = u32(slot) }
+}
+
+// The slot that this empties takes the number 0.
+fn Blocks.lift_last_block(edit self, keys: [u32], values: [V]) {
+  slot = @slot_of_block[@slot_of_block.size - 1]
+  @last_keys = copy keys.chunk(slot, 1 << @bits)
+  @last_values = copy values.chunk(slot, 1 << @bits)
+  @slot_of_block[0] = slot
+  @block_in_slot[slot] = 0
+}
+
+pub fn Blocks.piece(self, band: Int, stripe: Int) -> Int { band * @stripes.size + stripe }
+
+// The number of entries in the bands before this one.
+pub fn Blocks.band_start(self, band: Int) -> Int { @piece_starts[@piece(band, 0)] }
+
+// Passes a band's entries to `visit` in their first order, some at a time. It first passes
+// `prefetch` the position of a block that's coming soon.
+pub inline fn Blocks.read_band(
+  self,
+  band: Int,
+  keys: [u32],
+  values: [V],
+  prefetch: fn([u32], [V]),
+  visit: fn([u32], [V]),
+) {
+  size = 1 << @bits
+  for k, stripe in @stripes {
+    piece = @piece(band, k)
+    for block in @first_blocks[piece]..@first_blocks[piece + 1] {
+      if @slot_of_block.get(block + (lookahead >> @bits) + 1) is some(slot) {
+        prefetch(keys.chunk(slot, size), values.chunk(slot, size))
+      }
+
+      if block == @slot_of_block.size - 1 {
+        visit(@last_keys, @last_values)
+      } else {
+        visit(keys.chunk(@slot_of_block[block], size), values.chunk(@slot_of_block[block], size))
+      }
+    }
+
+    visit(
+      stripe.keys[band * size..stripe.next[band]],
+      stripe.values[band * size..stripe.next[band]],
+    )
+  }
+}
+
+data Move { source: u32, target: u32 }
+
+// Leaves nothing that's still needed before `end`, which can't be past the start of the first band
+// that's still to be read.
+pub fn Blocks.clear_up_to(
+  edit self,
+  end: Size,
+  unread_band: Int,
+  edit keys: [u32],
+  edit values: [V],
+) {
+  require end <= @band_start(unread_band)
+
+  first_unread = @first_blocks[@piece(unread_band, 0)]
+  limit = min(end.ceil_div(1 << @bits), @block_in_slot.size)
+  var moves = List<Move>()
+  for slot in @cleared..limit {
+    block = @block_in_slot[slot]
+    if block < first_unread { continue }
+
+    while @slot_of_block[@reused] < limit { @reused += 1 }
+    target = @slot_of_block[..first_unread][@reused]
+    @reused += 1
+    @slot_of_block[block] = target
+    @block_in_slot[target] = block
+    moves.push(Move { source: u32(slot), target: u32(target - limit) })
+  }
+
+  @cleared = max(@cleared, limit)
+  cut = limit << @bits
+  move_blocks(moves, 1 << @bits, keys[..cut], edit keys[cut..], 16)
+  move_blocks(moves, 1 << @bits, values[..cut], edit values[cut..], 8)
+}
+
+// Each core makes the moves into one part of `to`.
+fn move_blocks<T: Plain>(moves: [Move], size: Size, from: [T], edit to: [T], line_size: Size) {
+  first = (moves.min_by(move => move.target) else return).target
+  last = (moves.max_by(move => move.target) else return).target
+  slots_in_part = Int(last - first) / stripe_count + 1
+  to[first * size..(Int(last) + 1) * size].parallel_chunks(
+    slots_in_part * size,
+    (start, edit part) => {
+      first_slot = first + start / size
+      var own = copy moves, count: Size = 0
+      for move in moves {
+        own[count] = move
+        count += Int((first_slot <= move.target) & (move.target < first_slot + slots_in_part))
+      }
+
+      for i, move in own[..count] {
+        if own[..count].get(i + lookahead / size + 1) is some(coming) {
+          prefetch_lines(from.chunk(coming.source, size), line_size)
+          prefetch_lines(part.chunk(coming.target - first_slot, size), line_size)
+        }
+
+        part.chunk(move.target - first_slot, size).copy_from(from.chunk(move.source, size))
+      }
+    },
+  )
+}
+
+// Asks for all of the items, of which a cache line holds at least `line_size`.
+pub inline fn prefetch_lines<T: Plain>(items: [T], line_size: Size) {
+  for i in 0..items.size by line_size { items.prefetch(i) }
+}
