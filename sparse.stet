@@ -8,6 +8,7 @@ import ./src/bands
 import ./src/compact
 import ./src/packing
 import ./src/scatter
+import ./src/sweep
 import ./src/value as arithmetic
 
 // F32, F64 and the integer types of up to 64 bits are Values, and your own type can be one too.
@@ -133,16 +134,21 @@ fn compress_lines<V: Value>(
   order: Order,
 ) -> Matrix<V> fails Overflow {
   (line_count, line_length) = order.orient(shape.rows, shape.columns)
-  var offsets = bands.sort_entries(lines, edit indexes, edit values, line_count, line_length)
-  if compact.find_overflow(offsets, indexes, values) is some((line, index)) {
-    bands.fill_rows(offsets, edit lines)
-    (row, column) = order.orient(line, index)
-    fail Overflow { row, column }
+  var sorted = sweep.assemble(lines, edit indexes, edit values, line_count, line_length)
+  if not sorted.is_combined {
+    if compact.find_overflow(sorted.offsets, indexes, values) is some((line, index)) {
+      bands.fill_rows(sorted.offsets, edit lines)
+      (row, column) = order.orient(line, index)
+      fail Overflow { row, column }
+    }
+
+    compact.combine_duplicates(edit sorted.offsets, edit indexes, edit values)
   }
 
   lines = []
-  compact.combine_duplicates(edit offsets, edit indexes, edit values)
-  Matrix { shape, order, offsets, indexes: indexes.take(), values: values.take() }
+  indexes.truncate(sorted.offsets[line_count])
+  values.truncate(sorted.offsets[line_count])
+  Matrix { shape, order, offsets: sorted.offsets, indexes: indexes.take(), values: values.take() }
 }
 
 // Returns the value that's stored at a coordinate, if there is one.
@@ -173,7 +179,7 @@ pub fn Matrix.switch_order(edit self, order: Order) {
   if order == @order { return }
 
   (_, line_length) = @order.orient(@shape.rows, @shape.columns)
-  @offsets = bands.transpose(@offsets, edit @indexes, edit @values, line_length)
+  @offsets = sweep.transpose(@offsets, edit @indexes, edit @values, line_length)
   @order = order
 }
 

@@ -21,6 +21,9 @@ const lookahead = 384
 // A block has 2^bits entries.
 pub type BlockBits = Int where 0 <= it <= 16
 
+// Some entries of one band.
+pub data Run<V: Plain> { keys: [u32], values: [V] }
+
 // Band b's buffer begins at b blocks, and is filled up to next[b]. `labels` has each block's band.
 type Stripe<V: Plain> { next: List<u32>, keys: List<u32>, values: List<V>, labels: List<u32> = [] }
 
@@ -175,39 +178,69 @@ pub fn Blocks.piece(self, band: Int, stripe: Int) -> Int { band * @stripes.size 
 // The number of entries in the bands before this one.
 pub fn Blocks.band_start(self, band: Int) -> Int { @piece_starts[@piece(band, 0)] }
 
+pub fn Blocks.band_size(self, band: Int) -> Int { @band_start(band + 1) - @band_start(band) }
+
+pub fn Blocks.largest_band(self) -> Int {
+  var largest = 0
+  for band in 0..@layout.band_count() { largest = max(largest, @band_size(band)) }
+  largest
+}
+
 // Passes a band's entries to `visit` in their first order, some at a time. It first passes
-// `prefetch` the position of a block that's coming soon.
+// `prefetch` a block that's coming soon.
 pub inline fn Blocks.read_band(
   self,
   band: Int,
   keys: [u32],
   values: [V],
-  prefetch: fn([u32], [V]),
-  visit: fn([u32], [V]),
+  prefetch: fn(Run<V>),
+  visit: fn(Run<V>),
 ) {
-  size = 1 << @bits
-  for k, stripe in @stripes {
-    piece = @piece(band, k)
+  for piece in @piece(band, 0)..@piece(band + 1, 0) {
     for block in @first_blocks[piece]..@first_blocks[piece + 1] {
       if @slot_of_block.get(block + (lookahead >> @bits) + 1) is some(slot) {
-        prefetch(keys.chunk(slot, size), values.chunk(slot, size))
+        prefetch(@slot(slot, keys, values))
       }
 
-      if block == @slot_of_block.size - 1 {
-        visit(@last_keys, @last_values)
-      } else {
-        visit(keys.chunk(@slot_of_block[block], size), values.chunk(@slot_of_block[block], size))
-      }
+      visit(@block(block, keys, values))
     }
 
-    visit(
-      stripe.keys[band * size..stripe.next[band]],
-      stripe.values[band * size..stripe.next[band]],
-    )
+    visit(@leftovers(piece))
   }
 }
 
-data Move { source: u32, target: u32 }
+inline fn Blocks.slot(self, slot: Int, keys: [u32], values: [V]) -> Run<V> {
+  Run { keys: keys.chunk(slot, 1 << @bits), values: values.chunk(slot, 1 << @bits) }
+}
+
+inline fn Blocks.block(self, block: Int, keys: [u32], values: [V]) -> Run<V> {
+  if block == @slot_of_block.size - 1 { return Run { keys: @last_keys, values: @last_values } }
+
+  @slot(@slot_of_block[block], keys, values)
+}
+
+// A piece's last entries, which never filled a block.
+fn Blocks.leftovers(self, piece: Int) -> Run<V> {
+  (band, k) = (piece / @stripes.size, piece % @stripes.size)
+  (start, end) = (band << @bits, @stripes[k].next[band])
+  Run { keys: @stripes[k].keys[start..end], values: @stripes[k].values[start..end] }
+}
+
+// Brings a band of any size together at `start`, which is where the finished entries end.
+pub fn Blocks.collect_band(edit self, band: Int, start: Size, edit keys: [u32], edit values: [V]) {
+  var end = start
+  for piece in @piece(band, 0)..@piece(band + 1, 0) {
+    next_piece = Int(@first_blocks[piece + 1])
+    for block in @first_blocks[piece]..=next_piece {
+      run = if block < next_piece { @block(block, keys, values) } else { @leftovers(piece) }
+      (held_keys, held_values) = (copy run.keys, copy run.values)
+      at = replace(edit end, end + held_keys.size)
+      @clear(end, min(block + 1, next_piece), edit keys, edit values)
+      keys[at..end].copy_from(held_keys)
+      values[at..end].copy_from(held_values)
+    }
+  }
+}
 
 // Leaves nothing that's still needed before `end`, which can't be past the start of the first band
 // that's still to be read.
@@ -220,7 +253,12 @@ pub fn Blocks.clear_up_to(
 ) {
   require end <= @band_start(unread_band)
 
-  first_unread = @first_blocks[@piece(unread_band, 0)]
+  @clear(end, @first_blocks[@piece(unread_band, 0)], edit keys, edit values)
+}
+
+data Move { source: u32, target: u32 }
+
+fn Blocks.clear(edit self, end: Size, first_unread: Int, edit keys: [u32], edit values: [V]) {
   limit = min(end.ceil_div(1 << @bits), @block_in_slot.size)
   var moves = List<Move>()
   for slot in @cleared..limit {

@@ -19,10 +19,10 @@ fn check_blocks(rows: [u32], bits: BlockBits, band_size: Size, is_shrinking: Boo
       band,
       keys,
       values,
-      (_, _) => {},
-      (some_keys, some_values) => {
-        expect some_keys.map(key => Int(layout.packing.column(key))) == some_values
-        seen.extend(some_values)
+      _ => {},
+      run => {
+        expect run.keys.map(key => Int(layout.packing.column(key))) == run.values
+        seen.extend(run.values)
       },
     )
 

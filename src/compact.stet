@@ -22,11 +22,7 @@ pub fn find_overflow<V: Value>(offsets: [Int], columns: [u32], values: [V]) -> (
 }
 
 // Replaces each run of duplicates with its sum. Sums wrap, so ask `find_overflow` first.
-pub fn combine_duplicates<V: Value>(
-  edit offsets: [Int],
-  edit columns: List<u32>,
-  edit values: List<V>,
-) {
+pub fn combine_duplicates<V: Value>(edit offsets: [Int], edit columns: [u32], edit values: [V]) {
   require values.size == columns.size
   claim never allocates
 
@@ -46,9 +42,6 @@ pub fn combine_duplicates<V: Value>(
 
     start = replace(edit end, kept)
   }
-
-  columns.truncate(kept)
-  values.truncate(kept)
 }
 
 pub fn remove_zeros<V: Value>(edit offsets: [Int], edit columns: List<u32>, edit values: List<V>) {

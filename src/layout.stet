@@ -53,6 +53,7 @@ pub fn Layout.new(
 }
 
 pub fn Layout.band_count(self) -> Size { @first_rows.size - 1 }
+pub fn Layout.row_count(self, band: Int) -> Size { @first_rows[band + 1] - @first_rows[band] }
 
 // Replaces each row with its band.
 pub simd fn Layout.find_bands(self, edit rows: [u32]) {

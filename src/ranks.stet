@@ -101,7 +101,7 @@ simd fn split(
 // Sorts the keys by their high bits into `dealt`, and replaces each with where it went. `ends` gets
 // the end of each stretch, beginning with that of `smallest`.
 pub simd fn deal(edit keys: [u32], smallest: u32, shift: Int, edit ends: [u32], edit dealt: [u32]) {
-  require 0 <= shift < 32, keys.size < 1 << 31
+  require 0 <= shift <= 32, keys.size < 1 << 31
 
   hint.no_inline()
   first = Int(smallest) >> shift

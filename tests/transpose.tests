@@ -60,3 +60,17 @@ test "any run of changes agrees with the model" (size: u8, first_order: Order, s
     model.expect_matrix(matrix, shape, order, totals)
   }
 }
+
+test "a matrix that's large enough to be shared among cores" {
+  set_time_limit(120s)
+  shape = Shape { rows: 900, columns: 500 }
+  cells = model.random_cells(shape, 90_000)
+  var entries = model.entries_of(cells), totals = model.sums(cells)
+  var matrix = sparse.assemble(edit entries, shape)
+  model.expect_matrix(matrix, shape, :by_row, totals)
+
+  matrix.remove_zeros()
+  totals.retain(cell => cell.2 != 0)
+  matrix.switch_order(:by_column)
+  model.expect_matrix(matrix, shape, :by_column, totals)
+}
