@@ -20,9 +20,6 @@ WrongValueCount is Shown {
   }
 }
 
-// How many searches run side by side.
-const batch_size = 64
-
 // Does what `assemble` does, and saves where each entry went, at a cost of 8 bytes for each.
 pub fn assemble_refillable<V: Value>(
   edit entries: Entries<V>,
@@ -31,55 +28,18 @@ pub fn assemble_refillable<V: Value>(
 ) -> Refillable<V> fails UnevenLists | OutOfRange | Overflow {
   entries.validate(shape)
 
-  // The map holds each entry's line and index until there's a matrix to look them up in.
-  var placement = List.filled_by(entries.rows.size, i => {
-    (line, index) = order.orient(entries.rows[i], entries.columns[i])
-    pack(line, index)
-  })
+  var placement = match order {
+    :by_row => pack_all(entries.rows, entries.columns)
+    :by_column => pack_all(entries.columns, entries.rows)
+  }
 
-  matrix = entries.compress(shape, order)
-  for start in 0..placement.size by batch_size {
-    matrix.locate_batch(edit placement[start..].first_items(batch_size))
+  (matrix, trail) = entries.compress(shape, order, wants_trail: true)
+  match trail {
+    some(found) => found.follow(matrix.offsets, edit placement)
+    none => search(matrix.offsets, matrix.indexes, edit placement)
   }
 
   Refillable { matrix, placement }
-}
-
-fn pack(line: u32, index: u32) -> Int {
-  claim unpack(result).0 == line and unpack(result).1 == index by bits
-
-  (Int(line) <<% 32) | Int(index)
-}
-
-fn unpack(packed: Int) -> (u32, u32) { (u32.wrap(packed >> 32), u32.wrap(packed)) }
-
-// Replaces each packed line and index with its position. The binary searches take their steps in
-// turn and without branching, so that their waits for memory overlap.
-fn Matrix.locate_batch(self, edit batch: [Int]) {
-  require batch.size <= batch_size
-
-  // Search k has narrowed its entry down to the sizes[k] positions from starts[k].
-  var starts = [0; batch_size], sizes = [0; batch_size], longest = 0
-  for k, packed in batch {
-    line = Int(unpack(packed).0)
-    starts[k] = @offsets[line]
-    sizes[k] = @offsets[line + 1] - starts[k]
-    longest = max(longest, sizes[k])
-    @indexes.prefetch(starts[k] + (sizes[k] >> 1))
-  }
-
-  while longest > 1 {
-    for k, packed in batch {
-      half = sizes[k] >> 1
-      starts[k] += half & -Int(@indexes[starts[k] + half] <= unpack(packed).1)
-      sizes[k] -= half
-      @indexes.prefetch(starts[k] + (sizes[k] >> 1))
-    }
-
-    longest -= longest / 2
-  }
-
-  batch.copy_from(starts[..batch.size])
 }
 
 // Replaces the matrix's values. Give one for each original entry, duplicates included, in the order

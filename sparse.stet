@@ -7,6 +7,7 @@ part refillable
 import ./src/bands
 import ./src/compact
 import ./src/packing
+import ./src/placement { Trail, pack_all, search }
 import ./src/scatter
 import ./src/sweep
 import ./src/value as arithmetic
@@ -116,13 +117,15 @@ pub fn assemble<V: Value>(
   claim if not (old entries).fit(shape) { identical(entries, old entries) }
 
   entries.validate(shape)
-  entries.compress(shape, order)
+  (matrix, _) = entries.compress(shape, order, wants_trail: false)
+  matrix
 }
 
-fn Entries.compress(edit self, shape: Shape, order: Order) -> Matrix<V> fails Overflow {
+fn Entries.compress(edit self, shape: Shape, order: Order, wants_trail: Bool) -> (Matrix<V>, Trail?)
+    fails Overflow {
   match order {
-    :by_row => compress_lines(edit @rows, edit @columns, edit @values, shape, order)
-    :by_column => compress_lines(edit @columns, edit @rows, edit @values, shape, order)
+    :by_row => compress_lines(edit @rows, edit @columns, edit @values, shape, order, wants_trail)
+    :by_column => compress_lines(edit @columns, edit @rows, edit @values, shape, order, wants_trail)
   }
 }
 
@@ -132,9 +135,11 @@ fn compress_lines<V: Value>(
   edit values: List<V>,
   shape: Shape,
   order: Order,
-) -> Matrix<V> fails Overflow {
+  wants_trail: Bool,
+) -> (Matrix<V>, Trail?) fails Overflow {
   (line_count, line_length) = order.orient(shape.rows, shape.columns)
-  var sorted = sweep.assemble(lines, edit indexes, edit values, line_count, line_length)
+  var sorted =
+    sweep.assemble(edit lines, edit indexes, edit values, line_count, line_length, wants_trail)
   if not sorted.is_combined {
     if compact.find_overflow(sorted.offsets, indexes, values) is some((line, index)) {
       bands.fill_rows(sorted.offsets, edit lines)
@@ -148,7 +153,8 @@ fn compress_lines<V: Value>(
   lines = []
   indexes.truncate(sorted.offsets[line_count])
   values.truncate(sorted.offsets[line_count])
-  Matrix { shape, order, offsets: sorted.offsets, indexes: indexes.take(), values: values.take() }
+  sweep.Rows { offsets, trail, .. } = take sorted
+  (Matrix { shape, order, offsets, indexes: indexes.take(), values: values.take() }, trail)
 }
 
 // Returns the value that's stored at a coordinate, if there is one.

@@ -9,6 +9,7 @@
 import hint
 import parallel
 import ./layout { Layout }
+import ./placement { Trail }
 
 pub const stripe_count = 4
 
@@ -32,10 +33,10 @@ type Stripe<V: Plain> { next: List<u32>, keys: List<u32>, values: List<V>, label
 // their blocks were already finished.
 pub type Blocks<V: Plain> {
   pub readonly layout: Layout,
-  pub readonly stripe_size: Size,
+  stripe_size: Size,
 
   // A *piece* is one band's entries from one stripe. This has the number of entries before each.
-  pub readonly piece_starts: List<Int> = [],
+  piece_starts: List<Int> = [],
   first_blocks: List<u32> = [],
   bits: BlockBits,
   stripes: List<Stripe<V>>,
@@ -173,7 +174,7 @@ fn Blocks.lift_last_block(edit self, keys: [u32], values: [V]) {
   @block_in_slot[slot] = 0
 }
 
-pub fn Blocks.piece(self, band: Int, stripe: Int) -> Int { band * @stripes.size + stripe }
+fn Blocks.piece(self, band: Int, stripe: Int) -> Int { band * @stripes.size + stripe }
 
 // The number of entries in the bands before this one.
 pub fn Blocks.band_start(self, band: Int) -> Int { @piece_starts[@piece(band, 0)] }
@@ -184,6 +185,15 @@ pub fn Blocks.largest_band(self) -> Int {
   var largest = 0
   for band in 0..@layout.band_count() { largest = max(largest, @band_size(band)) }
   largest
+}
+
+// `places` has to be in the order that `read_band` gives the entries.
+pub fn Blocks.trail(self, take places: List<u32>) -> Trail {
+  starts = List.filled_by(
+    @stripes.size,
+    k => List.filled_by(@layout.band_count(), band => @piece_starts[@piece(band, k)]),
+  )
+  Trail { layout: @layout, stripe_size: @stripe_size, starts, places }
 }
 
 // Passes a band's entries to `visit` in their first order, some at a time. It first passes

@@ -10,6 +10,7 @@ import ./layout { Layout }
 import ./loops { unrolled }
 import ./output { Output, bounds_of, write_back }
 import ./packing { Dimension, Packing, end_empty_rows }
+import ./placement { Trail }
 import ./ranks { Ranker }
 import ./value { Value, add_to }
 
@@ -51,18 +52,28 @@ type Task =
 
 // Sorted rows. If they have their duplicates still, that's because a sum might overflow, or because
 // they weren't all sorted by lanes.
-pub data Rows { offsets: List<Int>, is_combined: Bool }
+pub data Rows { offsets: List<Int>, is_combined: Bool, trail: Trail? = none }
 
-// Sorts the columns and values. `rows` stays as it was, so it no longer lines up with them.
+// Sorts the columns and values. `rows` no longer lines up with them, and is used up if there's a
+// trail.
 pub fn assemble<V: Value>(
-  rows: [u32],
+  edit rows: List<u32>,
   edit columns: [u32],
   edit values: [V],
   row_count: Dimension,
   column_count: Dimension,
+  wants_trail: Bool,
 ) -> Rows {
   if Sizes.choose(values.size, row_count, column_count) is some(sizes) {
-    return assemble_by_blocks(rows, edit columns, edit values, row_count, column_count, sizes)
+    return assemble_by_blocks(
+      edit rows,
+      edit columns,
+      edit values,
+      row_count,
+      column_count,
+      sizes,
+      wants_trail,
+    )
   }
 
   offsets = bands.sort_entries(rows, edit columns, edit values, row_count, column_count)
@@ -70,12 +81,13 @@ pub fn assemble<V: Value>(
 }
 
 fn assemble_by_blocks<V: Value>(
-  rows: [u32],
+  edit rows: List<u32>,
   edit columns: [u32],
   edit values: [V],
   row_count: Dimension,
   column_count: Dimension,
   sizes: Sizes,
+  wants_trail: Bool,
 ) -> Rows {
   are_sums_safe = not V.can_overflow or V.are_small(values)
   layout = Layout.new(rows, row_count, column_count, sizes.band)
@@ -89,7 +101,14 @@ fn assemble_by_blocks<V: Value>(
 
   is_combined = are_sums_safe and blocks.largest_band() <= sizes.scratch
   task: Task = if is_combined { :combine } else { :sort }
-  Rows { offsets: sweep(edit blocks, edit columns, edit values, sizes, task), is_combined }
+  has_trail = wants_trail and is_combined
+  offsets = sweep(edit blocks, edit columns, edit values, sizes, task, (lanes, bounds) => {
+    if has_trail {
+      parallel.parts(edit rows, bounds, (k, edit part) => part.copy_from(lanes[k].places))
+    }
+  })
+
+  Rows { offsets, is_combined, trail: if has_trail { blocks.trail(rows.take()) } else { none } }
 }
 
 // Turns compressed rows into those of the transpose, and returns the new offsets.
@@ -125,7 +144,7 @@ fn transpose_by_blocks<V: Value>(
   )
 
   // Blocks keep the entries in order of their old rows, so each new row is already sorted.
-  sweep(edit blocks, edit columns, edit values, sizes, :place)
+  sweep(edit blocks, edit columns, edit values, sizes, :place, (_, _) => {})
 }
 
 // Finds the row of each entry from `start` on.
@@ -146,13 +165,15 @@ simd fn find_rows(offsets: [Int], start: Size, edit rows: [u32]) {
   })
 }
 
-// Finishes all of the bands, and returns the rows' offsets.
+// Finishes all of the bands, and returns the rows' offsets. `after_wave` is given the lanes, and
+// the bounds of their shares before any duplicates were combined.
 fn sweep<V: Value>(
   edit blocks: Blocks<V>,
   edit keys: [u32],
   edit values: [V],
   sizes: Sizes,
   task: Task,
+  after_wave: fn([Lane], [Int]),
 ) -> List<Int> {
   first_rows = copy blocks.layout.first_rows
   band_count = blocks.layout.band_count()
@@ -183,6 +204,7 @@ fn sweep<V: Value>(
     bounds = bounds_of(outputs, offsets[row])
     blocks.clear_up_to(bounds[lane_count], band, edit keys, edit values)
     write_back(outputs, bounds, edit offsets[row + 1..], edit keys, edit values)
+    after_wave(lanes, cuts.map(cut => blocks.band_start(cut)))
   }
 
   offsets

@@ -37,8 +37,9 @@ fn check_assembly(size: Size, rows: Dimension, columns: Dimension, sizes: Sizes,
   if is_huge { cells.push((0, 0, Int.max_value())) }
 
   var keys = cells.map(cell => cell.1), values = cells.map(cell => cell.2), found = List<Cell>()
-  sorted =
-    assemble_by_blocks(cells.map(cell => cell.0), edit keys, edit values, rows, columns, sizes)
+  var lines = cells.map(cell => cell.0)
+  var map = placement.pack_all(lines, keys)
+  sorted = assemble_by_blocks(edit lines, edit keys, edit values, rows, columns, sizes, true)
   expect sorted.offsets.size == rows + 1 and sorted.offsets[0] == 0 and sorted.offsets.is_sorted()
   for row in 0..rows {
     for at in sorted.offsets[row]..sorted.offsets[row + 1] {
@@ -49,6 +50,10 @@ fn check_assembly(size: Size, rows: Dimension, columns: Dimension, sizes: Sizes,
   if is_huge or size <= sizes.scratch { expect sorted.is_combined == not is_huge }
   expect found.is_sorted_by(cell => (cell.0, cell.1))
   expect found.sorted() == if sorted.is_combined { combined(cells) } else { cells.sorted() }
+
+  expect (sorted.trail is not none) == sorted.is_combined
+  (sorted.trail else return).follow(sorted.offsets, edit map)
+  expect map.map(at => (found[at].0, found[at].1)) == cells.map(cell => (cell.0, cell.1))
 }
 
 fn check_both(size: Size, rows: Dimension, columns: Dimension, sizes: Sizes) {
