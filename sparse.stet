@@ -4,6 +4,7 @@ pub module
 
 part refillable
 
+import parallel
 import ./src/bands
 import ./src/compact
 import ./src/packing
@@ -11,6 +12,7 @@ import ./src/placement { Trail, pack_all, search }
 import ./src/scatter
 import ./src/sweep
 import ./src/value as arithmetic
+import ./src/zeros
 
 // F32, F64 and the integer types of up to 64 bits are Values, and your own type can be one too.
 pub trait Value = arithmetic.Value
@@ -98,10 +100,19 @@ fn Entries.validate(self, shape: Shape) fails UnevenLists | OutOfRange {
     fail UnevenLists { rows: @rows.size, columns: @columns.size, values: @values.size }
   }
 
+  // The loop is only needed to find the first entry that's outside.
+  if are_below(@rows, shape.rows) and are_below(@columns, shape.columns) { return }
+
   for entry, row in @rows {
     column = @columns[entry]
     if row >= shape.rows or column >= shape.columns { fail OutOfRange { entry, row, column } }
   }
+}
+
+fn are_below(indexes: [u32], limit: Dimension) -> Bool {
+  claim result == every i in 0..indexes.size { indexes[i] < limit }
+
+  parallel.find_where(indexes, index => index >= limit) is none
 }
 
 // Makes a matrix from the entries, adding up those that share a coordinate, and keeping zeros.
@@ -208,9 +219,7 @@ pub fn Matrix.transpose_and_switch_order(edit self) {
 }
 
 // Removes each entry that's zero, whether it came that way or its duplicates canceled.
-pub fn Matrix.remove_zeros(edit self) {
-  compact.remove_zeros(edit @offsets, edit @indexes, edit @values)
-}
+pub fn Matrix.remove_zeros(edit self) { zeros.remove(edit @offsets, edit @indexes, edit @values) }
 
 // Frees the room that duplicates and removed zeros left at the ends of the lists. It's never done
 // unasked, because it copies each list in turn.

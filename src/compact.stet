@@ -1,4 +1,4 @@
-// Passes over sorted rows that drop entries and close the gaps.
+// Passes over sorted rows that combine duplicates and close the gaps.
 // Row r is at offsets[r]..offsets[r + 1].
 import ./value { Value, sum_fits }
 
@@ -42,24 +42,4 @@ pub fn combine_duplicates<V: Value>(edit offsets: [Int], edit columns: [u32], ed
 
     start = replace(edit end, kept)
   }
-}
-
-pub fn remove_zeros<V: Value>(edit offsets: [Int], edit columns: List<u32>, edit values: List<V>) {
-  require values.size == columns.size
-  claim never allocates
-
-  var start = 0, kept = 0
-  for edit end in offsets[1..] {
-    for at in start..end {
-      value = values[at]
-      columns[kept] = columns[at]
-      values[kept] = value
-      kept += Int(value != V.zero)
-    }
-
-    start = replace(edit end, kept)
-  }
-
-  columns.truncate(kept)
-  values.truncate(kept)
 }

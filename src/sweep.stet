@@ -8,13 +8,11 @@ import ./bands { Sorter }
 import ./blocks { BlockBits, Blocks, prefetch_lines, stripe_count }
 import ./layout { Layout }
 import ./loops { unrolled }
-import ./output { Output, bounds_of, write_back }
+import ./output { Output, copy_joined, lane_count, total_size, write_back }
 import ./packing { Dimension, Packing, end_empty_rows }
 import ./placement { Trail }
 import ./ranks { Ranker }
 import ./value { Value, add_to }
-
-const lane_count = 4
 
 // With fewer entries than this, chasing them singly on one core is faster.
 const min_entries = 1 << 16
@@ -102,13 +100,20 @@ fn assemble_by_blocks<V: Value>(
   is_combined = are_sums_safe and blocks.largest_band() <= sizes.scratch
   task: Task = if is_combined { :combine } else { :sort }
   has_trail = wants_trail and is_combined
-  offsets = sweep(edit blocks, edit columns, edit values, sizes, task, (lanes, bounds) => {
-    if has_trail {
-      parallel.parts(edit rows, bounds, (k, edit part) => part.copy_from(lanes[k].places))
-    }
+  offsets = sweep(edit blocks, edit columns, edit values, sizes, task, (lanes, start) => {
+    if has_trail { save_places(lanes, edit rows[start..]) }
   })
 
   Rows { offsets, is_combined, trail: if has_trail { blocks.trail(rows.take()) } else { none } }
+}
+
+fn save_places(lanes: [Lane], edit trail: [u32]) {
+  lists = lanes.map(lane => lane.places[..])
+  size = lists.sum(list => list.size)
+  trail[..size].parallel_chunks(
+    size / lane_count + 1,
+    (start, edit part) => copy_joined(lists, start, edit part),
+  )
 }
 
 // Turns compressed rows into those of the transpose, and returns the new offsets.
@@ -166,14 +171,14 @@ simd fn find_rows(offsets: [Int], start: Size, edit rows: [u32]) {
 }
 
 // Finishes all of the bands, and returns the rows' offsets. `after_wave` is given the lanes, and
-// the bounds of their shares before any duplicates were combined.
+// the number of entries that earlier waves read.
 fn sweep<V: Value>(
   edit blocks: Blocks<V>,
   edit keys: [u32],
   edit values: [V],
   sizes: Sizes,
   task: Task,
-  after_wave: fn([Lane], [Int]),
+  after_wave: fn([Lane], Size),
 ) -> List<Int> {
   first_rows = copy blocks.layout.first_rows
   band_count = blocks.layout.band_count()
@@ -201,10 +206,10 @@ fn sweep<V: Value>(
       k => lanes[k].finish(blocks, cuts[k], cuts[k + 1], keys, values, edit outputs[k]),
     )
     band = cuts[lane_count]
-    bounds = bounds_of(outputs, offsets[row])
-    blocks.clear_up_to(bounds[lane_count], band, edit keys, edit values)
-    write_back(outputs, bounds, edit offsets[row + 1..], edit keys, edit values)
-    after_wave(lanes, cuts.map(cut => blocks.band_start(cut)))
+    start = offsets[row]
+    blocks.clear_up_to(start + total_size(outputs), band, edit keys, edit values)
+    write_back(outputs, start, edit offsets[row + 1..], edit keys, edit values)
+    after_wave(lanes, blocks.band_start(cuts[0]))
   }
 
   offsets
