@@ -14,7 +14,7 @@ import ./placement { Trail }
 pub const stripe_count = 4
 
 // How many entries are routed at once.
-const batch_size = 256
+const batch_size = 1024
 
 // How many entries ahead to ask for blocks that are about to be read or moved.
 const lookahead = 384
@@ -113,12 +113,14 @@ simd fn Stripe.deal(
   edit held_keys = @keys[..]
   edit held_values = @values[..]
   for i, band in bands {
-    keys.prefetch(start + i + 2 * batch_size)
-    values.prefetch(start + i + batch_size)
+    keys.prefetch(start + i + batch_size)
+    values.prefetch(start + i + 256)
     at = Int(next[band])
     held_keys[at] = keys[start + i]
     held_values[at] = values[start + i]
     next[band] = u32(at + 1)
+    held_keys.prefetch(at + 2)
+    held_values.prefetch(at + 2)
     if (at + 1) & ((1 << bits) - 1) == 0 {
       hint.cold_path()
       keys.chunk(@labels.size, 1 << bits).copy_from(held_keys.chunk(band, 1 << bits))

@@ -6,10 +6,10 @@
 import cpu/simd512
 import ./packing { Dimension, Packing, index_bits }
 
-const samples_in_band = 8
+const samples_in_band = 16
 
 // A section is only cut if it seems to have this many bands' worth of entries.
-const crowded = 3
+const crowded = 5
 
 // A section's bands have 2^row_bits rows each.
 type Section { first_band: u32, row_bits: u8 }

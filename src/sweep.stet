@@ -3,12 +3,12 @@
 // Its entries are first dealt into blocks. The bands are then finished in *waves*: each core sorts
 // a few bands in its own cache, their stretch is cleared of other blocks, and they're written
 // there.
-import parallel
 import ./bands { Sorter }
 import ./blocks { BlockBits, Blocks, prefetch_lines, stripe_count }
+import ./lanes { Lanes, lane_count }
 import ./layout { Layout }
 import ./loops { unrolled }
-import ./output { Output, copy_joined, lane_count, total_size, write_back }
+import ./output { Output, copy_joined, part_count, write_back }
 import ./packing { Dimension, Packing, end_empty_rows }
 import ./placement { Trail }
 import ./ranks { Ranker }
@@ -29,17 +29,17 @@ data Sizes { band: Size, share: Size, scratch: Size, block_bits: BlockBits }
 fn Sizes.choose(entries: Size, rows: Dimension, columns: Dimension) -> Sizes? {
   if entries < min_entries { return none }
 
-  band = (entries >> 12).clamp(1 << 14, 1 << 16)
+  band = (entries >> 12).clamp(1 << 15, 1 << 16)
   band_count = max(entries / band, rows >> Packing.new(32, columns).row_bits)
   allowance = (rows + columns).clamp(min_allowance, 1 << 28)
   block_size = min(entries / 24, allowance) / (stripe_count * band_count)
   if block_size < 8 { return none }
 
-  block_bits = min(u64(block_size).bit_width() - 1, 10)
+  block_bits = min(u64(block_size).bit_width() - 1, 7)
   if entries >> block_bits > allowance { return none }
 
   scratch = max(min(rows + columns, entries) / 16, 1 << 18)
-  Sizes { band, share: min(entries / lane_count, 1 << 16), scratch, block_bits }
+  Sizes { band, share: min(entries / lane_count, 100_000), scratch, block_bits }
 }
 
 // What has to be done with each row's entries.
@@ -107,11 +107,11 @@ fn assemble_by_blocks<V: Value>(
   Rows { offsets, is_combined, trail: if has_trail { blocks.trail(rows.take()) } else { none } }
 }
 
-fn save_places(lanes: [Lane], edit trail: [u32]) {
-  lists = lanes.map(lane => lane.places[..])
+fn save_places<V: Value>(lanes: Lanes<Lane<V>>, edit trail: [u32]) {
+  lists = List.filled_by(lane_count, k => lanes.get(k).places[..])
   size = lists.sum(list => list.size)
   trail[..size].parallel_chunks(
-    size / lane_count + 1,
+    size / part_count + 1,
     (start, edit part) => copy_joined(lists, start, edit part),
   )
 }
@@ -154,20 +154,19 @@ fn transpose_by_blocks<V: Value>(
 
 // Finds the row of each entry from `start` on.
 simd fn find_rows(offsets: [Int], start: Size, edit rows: [u32]) {
-  var row = offsets.partition_point(offset => offset <= start) - 1
-  rows.fill(u32(row))
+  var row = offsets.partition_point(offset => offset <= start) - 1, at: Size = 0
+  while at < rows.size {
+    // Writing past a short row's end saves a loop whose length would be mispredicted.
+    end = min(offsets[row + 1] - start, rows.size)
+    if end <= at + 32 <= rows.size {
+      number = u32(row)
+      for k in 0..32 { rows[at + k] = number }
+    } else {
+      rows[at..end].fill(u32(row))
+    }
 
-  // Marking where each row begins saves a loop for each, whose end would be mispredicted.
-  while offsets[row + 1] < start + rows.size {
-    row += 1
-    rows[offsets[row] - start] = u32(row)
+    (row, at) = (row + 1, end)
   }
-
-  var latest: u32 = 0
-  unrolled(rows.size, i => {
-    latest = max(latest, rows[i])
-    rows[i] = latest
-  })
 }
 
 // Finishes all of the bands, and returns the rows' offsets. `after_wave` is given the lanes, and
@@ -178,13 +177,12 @@ fn sweep<V: Value>(
   edit values: [V],
   sizes: Sizes,
   task: Task,
-  after_wave: fn([Lane], Size),
+  after_wave: fn(Lanes<Lane<V>>, Size),
 ) -> List<Int> {
   first_rows = copy blocks.layout.first_rows
   band_count = blocks.layout.band_count()
   var offsets = List.filled(first_rows[band_count] + 1, 0), band = 0
-  var lanes = List.filled(lane_count, Lane { task, ranker: Ranker.new() })
-  var outputs = List.filled(lane_count, Output<V> {})
+  var lanes = Lanes.new(Lane<V> { task })
   while band < band_count {
     row = first_rows[band]
     if blocks.band_size(band) > sizes.scratch {
@@ -201,13 +199,16 @@ fn sweep<V: Value>(
     }
 
     cuts = plan_wave(blocks, band, sizes)
-    parallel.each_index(
-      lane_count,
-      k => lanes[k].finish(blocks, cuts[k], cuts[k + 1], keys, values, edit outputs[k]),
-    )
+    lanes.run((k, edit lane) => lane.finish(blocks, cuts[k], cuts[k + 1], keys, values))
+    outputs: List<read Output<V>> = List.filled_by(lane_count, k => lanes.get(k).output)
     band = cuts[lane_count]
     start = offsets[row]
-    blocks.clear_up_to(start + total_size(outputs), band, edit keys, edit values)
+    blocks.clear_up_to(
+      start + outputs.sum(output => output.values.size),
+      band,
+      edit keys,
+      edit values,
+    )
     write_back(outputs, start, edit offsets[row + 1..], edit keys, edit values)
     after_wave(lanes, blocks.band_start(cuts[0]))
   }
@@ -255,32 +256,29 @@ fn sort_in_place<V: Value>(
 }
 
 // One core's working space. `places` has the place in its band of each entry in the core's share.
-type Lane { task: Task, ranker: Ranker, places: List<u32> = [] }
+type Lane<V: Value> {
+  task: Task,
+  ranker: Ranker = Ranker.new(),
+  output: Output<V> = Output {},
+  places: List<u32> = [],
+}
 
-fn Lane.finish<V: Value>(
+fn Lane.finish(
   edit self,
   blocks: Blocks<V>,
   first_band: Int,
   end_band: Int,
   keys: [u32],
   values: [V],
-  edit output: Output<V>,
 ) {
   @places.clear()
-  output.clear()
-  for band in first_band..end_band { @finish_band(blocks, band, keys, values, edit output) }
-  blocks.layout.packing.keep_columns(edit output.columns)
+  @output.clear()
+  for band in first_band..end_band { @finish_band(blocks, band, keys, values) }
+  blocks.layout.packing.keep_columns(edit @output.columns)
 }
 
-simd fn Lane.finish_band<V: Value>(
-  edit self,
-  blocks: Blocks<V>,
-  band: Int,
-  keys: [u32],
-  values: [V],
-  edit output: Output<V>,
-) {
-  (first, start) = (@places.size, output.columns.size)
+simd fn Lane.finish_band(edit self, blocks: Blocks<V>, band: Int, keys: [u32], values: [V]) {
+  (first, start) = (@places.size, @output.columns.size)
   blocks.read_band(
     band,
     keys,
@@ -288,10 +286,10 @@ simd fn Lane.finish_band<V: Value>(
     run => prefetch_lines(run.keys, 16),
     run => @places.extend(run.keys),
   )
-  @find_places(blocks.layout, band, first, edit output)
+  @find_places(blocks.layout, band, first)
 
-  output.values.grow_to(output.columns.size, V.zero)
-  edit placed = output.values[start..]
+  @output.values.grow_to(@output.columns.size, V.zero)
+  edit placed = @output.values[start..]
   var done = first
   blocks.read_band(
     band,
@@ -313,34 +311,28 @@ simd fn Lane.finish_band<V: Value>(
 
 // Replaces a band's keys, which begin at places[first], with their places. The output gets the
 // sorted keys and the rows' ends.
-fn Lane.find_places<V: Value>(
-  edit self,
-  layout: Layout,
-  band: Int,
-  first: Size,
-  edit output: Output<V>,
-) {
+fn Lane.find_places(edit self, layout: Layout, band: Int, first: Size) {
   (packing, first_key) = (layout.packing, layout.first_key(band))
-  (start, first_end) = (output.columns.size, output.ends.size)
+  (start, first_end) = (@output.columns.size, @output.ends.size)
   edit places = @places[first..]
-  output.columns.grow_by(places.size, 0)
-  edit sorted = output.columns[start..]
+  @output.columns.grow_by(places.size, 0)
+  edit sorted = @output.columns[start..]
   match @task {
     :place => {
       var ends = List.filled(layout.row_count(band), u32(0))
       ranks.deal(edit places, first_key, packing.column_bits, edit ends, edit sorted)
-      for end in ends { output.ends.push(start + end) }
+      for end in ends { @output.ends.push(start + end) }
       return
     }
     :sort => @ranker.sort(edit places, packing.column_bits, edit sorted)
     :combine => {
       distinct = @ranker.rank(edit places, packing.column_bits, edit sorted)
-      output.columns.truncate(start + distinct)
+      @output.columns.truncate(start + distinct)
     }
   }
 
-  output.ends.grow_by(layout.row_count(band), start)
-  edit ends = output.ends[first_end..]
-  packing.mark_ends(output.columns[start..], start, packing.row_in_band(first_key), edit ends)
+  @output.ends.grow_by(layout.row_count(band), start)
+  edit ends = @output.ends[first_end..]
+  packing.mark_ends(@output.columns[start..], start, packing.row_in_band(first_key), edit ends)
   end_empty_rows(edit ends)
 }

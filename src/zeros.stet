@@ -1,6 +1,8 @@
 // Removes the zeros from compressed rows. Row r is at offsets[r]..offsets[r + 1].
 import parallel
-import ./output { Output, lane_count, total_size, write_back }
+import ./lanes { Lanes, lane_count }
+import ./loops { prefetching }
+import ./output { Output, write_back }
 import ./value { Value }
 
 // How many entries one core takes at a time.
@@ -48,9 +50,9 @@ fn remove_in_waves<V: Value>(
   first_zero = parallel.find_where(values, value => value == V.zero) else return
   var kept = first_zero
   var row = offsets[1..].partition_point(end => end <= kept)
-  var outputs = List.filled(lane_count, Output<V> {})
+  var lanes = Lanes.new(Output<V> {})
   for wave in first_zero..values.size by lane_count * Int(share) {
-    outputs.parallel_each((k, edit output) => {
+    lanes.run((k, edit output) => {
       start = min(wave + k * share, values.size)
       end = min(start + share, values.size)
       later = offsets[row + 1..]
@@ -58,8 +60,9 @@ fn remove_in_waves<V: Value>(
       keep_nonzero(start, ends, columns[start..end], values[start..end], edit output)
     })
 
+    outputs: List<read Output<V>> = List.filled_by(lane_count, k => lanes.get(k))
     write_back(outputs, kept, edit offsets[row + 1..], edit columns, edit values)
-    kept += total_size(outputs)
+    kept += outputs.sum(output => output.values.size)
     row += outputs.sum(output => output.ends.size)
   }
 
@@ -82,12 +85,17 @@ simd fn keep_nonzero<V: Value>(
   edit kept_columns = output.columns[..values.size]
   edit kept_values = output.values[..values.size]
   var kept_so_far = List.filled(values.size, u16(0)), kept = 0
-  for i, value in values {
-    kept_columns[kept] = columns[i]
-    kept_values[kept] = value
-    kept += Int(value != V.zero)
-    kept_so_far[i] = u16(kept)
-  }
+  prefetching(
+    values.size,
+    i => values.prefetch(i + 256),
+    i => {
+      value = values[i]
+      kept_columns[kept] = columns[i]
+      kept_values[kept] = value
+      kept += Int(value != V.zero)
+      kept_so_far[i] = u16(kept)
+    },
+  )
 
   output.columns.truncate(kept)
   output.values.truncate(kept)
