@@ -6,27 +6,17 @@
 //
 // The bands are then finished in order. Any block that's in the way of a band's stretch is chased
 // out of it, into a slot that a finished band has left.
-import hint
 import parallel
+import ./lanes { lane_count }
 import ./layout { Layout }
 import ./placement { Trail }
-
-pub const stripe_count = 4
-
-// How many entries are routed at once.
-const batch_size = 1024
+import ./stripe { BlockBits, Stripe }
 
 // How many entries ahead to ask for blocks that are about to be read or moved.
 const lookahead = 384
 
-// A block has 2^bits entries.
-pub type BlockBits = Int where 0 <= it <= 16
-
 // Some entries of one band.
 pub data Run<V: Plain> { keys: [u32], values: [V] }
-
-// Band b's buffer begins at b blocks, and is filled up to next[b]. `labels` has each block's band.
-type Stripe<V: Plain> { next: List<u32>, keys: List<u32>, values: List<V>, labels: List<u32> = [] }
 
 // Blocks are numbered by band, then by stripe, and then in the order that they were filled, so a
 // band's entries keep their order. The slots that start out empty get the first numbers, as if
@@ -65,70 +55,26 @@ pub fn Blocks.deal(
 ) -> Blocks<V> {
   require values.size == keys.size, keys.size > 0
 
-  stripe_size = keys.size.ceil_div(stripe_count).round_up(1 << bits)
-  var stripes =
-    List.filled(keys.size.ceil_div(stripe_size), Stripe<V> { next: [], keys: [], values: [] })
+  stripe_size = keys.size.ceil_div(lane_count).round_up(1 << bits)
+  var stripes = List.filled(keys.size.ceil_div(stripe_size), Stripe<V> { bits })
   parallel.each_index(stripes.size, k => {
     edit own_keys = keys.chunk_up_to(k, stripe_size)
     edit own_values = values.chunk_up_to(k, stripe_size)
-    var stripe = Stripe.new(layout.band_count(), bits, own_values[0]), bands = [u32(0); batch_size]
-    stripe.labels.reserve(own_keys.size >> bits)
-    for start in 0..own_keys.size by batch_size {
-      size = min(own_keys.size - start, batch_size)
-      locate(k * stripe_size + start, edit own_keys[start..start + size], edit bands[..size])
-      layout.route(edit bands[..size], edit own_keys[start..start + size])
-      stripe.deal(bands[..size], start, edit own_keys, edit own_values, bits)
-    }
-
-    stripes[k] = stripe
+    stripes[k].deal(
+      edit own_keys,
+      edit own_values,
+      layout.band_count(),
+      (start, edit batch, edit bands) => {
+        locate(k * stripe_size + start, edit batch, edit bands)
+        layout.route(edit bands, edit batch)
+      },
+    )
   })
 
   var blocks = Blocks { layout, stripe_size, bits, stripes }
   blocks.number(keys.size >> bits)
   if keys.size >> bits > 0 { blocks.lift_last_block(keys, values) }
   blocks
-}
-
-fn Stripe.new(band_count: Size, bits: BlockBits, filler: V) -> Stripe<V> {
-  Stripe {
-    next: List.filled_by(band_count, band => u32(band << bits)),
-    keys: List.filled(band_count << bits, u32(0)),
-    values: List.filled(band_count << bits, filler),
-  }
-}
-
-// Deals the entries from `start` into the given bands.
-simd fn Stripe.deal(
-  edit self,
-  bands: [u32],
-  start: Size,
-  edit keys: [u32],
-  edit values: [V],
-  bits: BlockBits,
-) {
-  require start + bands.size <= keys.size, values.size == keys.size, @values.size == @keys.size
-
-  hint.no_inline()
-  edit next = @next[..]
-  edit held_keys = @keys[..]
-  edit held_values = @values[..]
-  for i, band in bands {
-    keys.prefetch(start + i + batch_size)
-    values.prefetch(start + i + 256)
-    at = Int(next[band])
-    held_keys[at] = keys[start + i]
-    held_values[at] = values[start + i]
-    next[band] = u32(at + 1)
-    held_keys.prefetch(at + 2)
-    held_values.prefetch(at + 2)
-    if (at + 1) & ((1 << bits) - 1) == 0 {
-      hint.cold_path()
-      keys.chunk(@labels.size, 1 << bits).copy_from(held_keys.chunk(band, 1 << bits))
-      values.chunk(@labels.size, 1 << bits).copy_from(held_values.chunk(band, 1 << bits))
-      @labels.push(band)
-      next[band] = band << bits
-    }
-  }
 }
 
 fn Blocks.number(edit self, slot_count: Size) {
@@ -295,7 +241,7 @@ fn Blocks.clear(edit self, end: Size, first_unread: Int, edit keys: [u32], edit 
 fn move_blocks<T: Plain>(moves: [Move], size: Size, from: [T], edit to: [T], line_size: Size) {
   first = (moves.min_by(move => move.target) else return).target
   last = (moves.max_by(move => move.target) else return).target
-  slots_in_part = Int(last - first) / stripe_count + 1
+  slots_in_part = Int(last - first) / lane_count + 1
   to[first * size..(Int(last) + 1) * size].parallel_chunks(
     slots_in_part * size,
     (start, edit part) => {

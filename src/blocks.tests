@@ -56,3 +56,9 @@ test "several batches of entries, in order, in reverse order or in none" {
 test "finished entries can end partway through a slot when all the rest are in whole blocks" {
   check_blocks(List.filled(16, u32(63)) + [u32(0)], 2, 1, false)
 }
+
+test "entries that come in runs for one band" {
+  run_size = each(5, 8, 9, 100)
+  rows = List.filled_by(4500, at => u32((at / run_size).pow(2) % 61))
+  check_blocks(rows, each(2, 5), 500, false)
+}

@@ -4,7 +4,7 @@
 // a few bands in its own cache, their stretch is cleared of other blocks, and they're written
 // there.
 import ./bands { Sorter }
-import ./blocks { BlockBits, Blocks, prefetch_lines, stripe_count }
+import ./blocks { Blocks, prefetch_lines }
 import ./lanes { Lanes, lane_count }
 import ./layout { Layout }
 import ./loops { unrolled }
@@ -12,6 +12,7 @@ import ./output { Output, copy_joined, part_count, write_back }
 import ./packing { Dimension, Packing, end_empty_rows }
 import ./placement { Trail }
 import ./ranks { Ranker }
+import ./stripe { BlockBits }
 import ./value { Value, add_to }
 
 // With fewer entries than this, chasing them singly on one core is faster.
@@ -32,7 +33,7 @@ fn Sizes.choose(entries: Size, rows: Dimension, columns: Dimension) -> Sizes? {
   band = (entries >> 12).clamp(1 << 15, 1 << 16)
   band_count = max(entries / band, rows >> Packing.new(32, columns).row_bits)
   allowance = (rows + columns).clamp(min_allowance, 1 << 28)
-  block_size = min(entries / 24, allowance) / (stripe_count * band_count)
+  block_size = min(entries / 24, allowance) / (lane_count * band_count)
   if block_size < 8 { return none }
 
   block_bits = min(u64(block_size).bit_width() - 1, 7)

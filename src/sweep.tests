@@ -87,5 +87,5 @@ test "the buffers and tables are bounded by the dimensions, however many entries
   entries = 1 << each(0..56)
   sizes = Sizes.choose(entries, 1000, 1000) else return
   expect entries >> sizes.block_bits <= min_allowance
-  expect (stripe_count * entries / sizes.band) << sizes.block_bits <= min_allowance
+  expect (lane_count * entries / sizes.band) << sizes.block_bits <= min_allowance
 }
