@@ -4,8 +4,8 @@ pub module
 
 part refillable
 
-import parallel
 import ./src/bands
+import ./src/bounds { are_below }
 import ./src/compact
 import ./src/packing
 import ./src/placement { Trail, pack_all, search }
@@ -107,12 +107,6 @@ fn Entries.validate(self, shape: Shape) fails UnevenLists | OutOfRange {
     column = @columns[entry]
     if row >= shape.rows or column >= shape.columns { fail OutOfRange { entry, row, column } }
   }
-}
-
-fn are_below(indexes: [u32], limit: Dimension) -> Bool {
-  claim result == every i in 0..indexes.size { indexes[i] < limit }
-
-  parallel.find_where(indexes, index => index >= limit) is none
 }
 
 // Makes a matrix from the entries, adding up those that share a coordinate, and keeping zeros.

@@ -19,21 +19,6 @@ const step_words = 4
 // A word has about 16 entries of each share, so one burst nearly always lists them all.
 const burst = 24
 
-// Whether most entries go far from the one before, judging by a sample.
-pub fn would_help(placement: [Int]) -> Bool {
-  var jumps = 0, steps = 0
-  for start in 0..placement.size by placement.size / 64 + 1 {
-    sample = placement[start..].first_items(33)
-    for i in 1..sample.size {
-      jumps += Int((sample[i] - sample[i - 1]).abs() > 8 * page_size)
-    }
-
-    steps += sample.size - 1
-  }
-
-  2 * jumps > steps
-}
-
 // A page's next value goes at `next`. A settled page has no room.
 type Queue { next: Int, end: Int }
 
@@ -109,6 +94,7 @@ simd fn Pages.add<V: Value>(
     if at == queue.end {
       late[late_count] = entry
       late_count += 1
+      sums.prefetch(Int(position))
       continue
     }
 

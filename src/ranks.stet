@@ -87,6 +87,7 @@ simd fn split(
     } else if size <= longest_compared {
       compare_pairs<longest_compared>(edit stretch, size, edit distinct, total)
     } else {
+      // allow(may-not-terminate): each split takes some of the 32 bits off the keys' range.
       split_by_radix(edit stretch[..size], edit distinct, total, edit levels[1..])
     }
 

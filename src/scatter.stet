@@ -10,6 +10,9 @@ import ./value { Value, add_to }
 // Fewer entries than this aren't worth sharing out.
 const min_shared = 1 << 16
 
+// Fewer sums than this stay in the cache, however the entries jump about.
+const min_paged = 1 << 20
+
 // How many groups ahead to ask for entries, and then for the sums that they go to.
 const entries_ahead = 64
 const sums_ahead = 24
@@ -18,16 +21,36 @@ const sums_ahead = 24
 pub fn add_up<V: Value>(placement: [Int], values: [V], edit sums: [V]) {
   require values.size == placement.size
 
-  if values.size < min_shared {
+  if values.size >= min_shared and not jumps_about(placement, sums.size) {
+    add_up_in_quarters(placement, values, edit sums, is_paged: false)
+  } else if sums.size >= min_paged {
+    add_up_in_quarters(placement, values, edit sums, is_paged: true)
+  } else {
     sums.fill(V.zero)
     add_each(placement, values, edit sums)
-  } else {
-    add_up_in_quarters(placement, values, edit sums, pages.would_help(placement))
   }
 }
 
+// Whether most entries go far from the one before, judging by a sample.
+fn jumps_about(placement: [Int], position_count: Size) -> Bool {
+  var jumps = 0, steps = 0
+  for start in 0..placement.size by placement.size / 64 + 1 {
+    sample = placement[start..].first_items(33)
+    for i in 1..sample.size {
+      jumps += Int((sample[i] - sample[i - 1]).abs() > position_count / 16)
+    }
+
+    steps += sample.size - 1
+  }
+
+  2 * jumps > steps
+}
+
 fn add_each<V: Value>(placement: [Int], values: [V], edit sums: [V]) {
-  for i, position in placement { add_to(edit sums[position], values[i]) }
+  for i, position in placement {
+    if placement.get(i + sums_ahead) is some(coming) { sums.prefetch(coming) }
+    add_to(edit sums[position], values[i])
+  }
 }
 
 fn add_up_in_quarters<V: Value>(placement: [Int], values: [V], edit sums: [V], is_paged: Bool) {

@@ -34,8 +34,16 @@ test "several pages in each quarter, of which some fill up" {
   check_quarters(List.filled_by(200_000, i => rng.below(250_001 >> (i % 2))), 250_001)
 }
 
-test "pages are for maps that jump about" {
-  expect pages.would_help(runs(5000, 1, 1 << 24))
-  expect not pages.would_help(runs(5000, 8, 1 << 24))
-  expect not pages.would_help(runs(5000, 1, 1000))
+test "a map jumps about if its entries come singly" {
+  expect jumps_about(runs(5000, 1, 1 << 24), 1 << 24)
+  expect not jumps_about(runs(5000, 8, 1 << 24), 1 << 24)
+}
+
+test "each method is chosen for some map, and gives the same sums" {
+  (run_size, positions) = each((8, 1000), (1, 1000), (1, min_paged))
+  placement = runs(min_shared, run_size, positions)
+  var expected = List.filled(positions, 0), sums = List.filled(positions, 99)
+  for position in placement { expected[position] += position }
+  add_up(placement, placement, edit sums)
+  expect sums == expected
 }

@@ -101,9 +101,11 @@ fn carry_of<N: Number>(start: N, added: N, sum: N) -> Int { Int(sum < start) - I
 
 // Any sum of some of the values lies between that of the negative ones and that of the positive
 // ones.
-fn extremes_fit<N: Number + Value>(values: [N], chunk_size: Size = 1 << 16) -> Bool {
-  if values.size <= chunk_size { return extremes(values) is not none }
+fn extremes_fit<N: Number + Value>(values: [N], min_chunk: Size = 1 << 16) -> Bool {
+  if values.size <= min_chunk { return extremes(values) is not none }
 
+  // There are at most 64 chunks, so that their subtotals take no more memory for more values.
+  chunk_size = max(values.size.ceil_div(64), min_chunk)
   var subtotals = List<N>()
   for found in parallel.map(values.chunks(chunk_size).list(), chunk => extremes_by_vector(chunk)) {
     (lowest, highest) = found else return false

@@ -9,7 +9,7 @@ import ./value { Value }
 const default_share = 1 << 15
 
 pub fn remove<V: Value>(edit offsets: [Int], edit columns: List<u32>, edit values: List<V>) {
-  if values.size < 2 * default_share {
+  if values.size < max(2 * default_share, offsets.size) {
     remove_on_one_core(edit offsets, edit columns, edit values)
   } else {
     remove_in_waves(edit offsets, edit columns, edit values, default_share)
