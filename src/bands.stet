@@ -1,4 +1,5 @@
-// Sorts entries by row and then by column, within their own arrays.
+// Sorts entries by row and then by column, within their own arrays and on one core. This works for
+// any matrix, and sweep.stet uses it wherever blocks don't suit.
 //
 // Chasing each entry straight to its row would miss the cache at every step. So entries are chased
 // into bands of neighboring rows, and each band is then finished while it's in the cache.

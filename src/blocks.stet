@@ -15,6 +15,10 @@ import ./stripe { BlockBits, Stripe }
 // How many entries ahead to ask for blocks that are about to be read or moved.
 const lookahead = 384
 
+// How many fit in a cache line, if values have 64 bits. These only affect prefetching.
+pub const keys_in_line = 16
+pub const values_in_line = 8
+
 // Some entries of one band.
 pub data Run<V: Plain> { keys: [u32], values: [V] }
 
@@ -25,7 +29,8 @@ pub type Blocks<V: Plain> {
   pub readonly layout: Layout,
   stripe_size: Size,
 
-  // A *piece* is one band's entries from one stripe. This has the number of entries before each.
+  // A *piece* is one band's entries from one stripe. These have the number of entries before each,
+  // and its first block.
   piece_starts: List<Int> = [],
   first_blocks: List<u32> = [],
   bits: BlockBits,
@@ -77,6 +82,7 @@ pub fn Blocks.deal(
   blocks
 }
 
+// Numbers the blocks, and fills in the tables that find them.
 fn Blocks.number(edit self, slot_count: Size) {
   stripes = @stripes.size
   var next = List.filled(@layout.band_count() * stripes, u32(0))
@@ -223,6 +229,7 @@ fn Blocks.clear(edit self, end: Size, first_unread: Int, edit keys: [u32], edit 
     block = @block_in_slot[slot]
     if block < first_unread { continue }
 
+    // A finished block's slot is only of use if it's past the stretch that's being cleared.
     while @slot_of_block[@reused] < limit { @reused += 1 }
     target = @slot_of_block[..first_unread][@reused]
     @reused += 1
@@ -233,8 +240,8 @@ fn Blocks.clear(edit self, end: Size, first_unread: Int, edit keys: [u32], edit 
 
   @cleared = max(@cleared, limit)
   cut = limit << @bits
-  move_blocks(moves, 1 << @bits, keys[..cut], edit keys[cut..], 16)
-  move_blocks(moves, 1 << @bits, values[..cut], edit values[cut..], 8)
+  move_blocks(moves, 1 << @bits, keys[..cut], edit keys[cut..], keys_in_line)
+  move_blocks(moves, 1 << @bits, values[..cut], edit values[cut..], values_in_line)
 }
 
 // Each core makes the moves into one part of `to`.
@@ -264,7 +271,7 @@ fn move_blocks<T: Plain>(moves: [Move], size: Size, from: [T], edit to: [T], lin
   )
 }
 
-// Asks for all of the items, of which a cache line holds at least `line_size`.
+// Asks for all of the items, of which a cache line holds `line_size`.
 pub inline fn prefetch_lines<T: Plain>(items: [T], line_size: Size) {
   for i in 0..items.size by line_size { items.prefetch(i) }
 }

@@ -4,21 +4,20 @@
 // a few bands in its own cache, their stretch is cleared of other blocks, and they're written
 // there.
 import ./bands { Sorter }
-import ./blocks { Blocks, prefetch_lines }
+import ./blocks { Blocks }
+import ./finisher { Finisher, Task }
 import ./lanes { Lanes, lane_count }
 import ./layout { Layout }
-import ./loops { unrolled }
 import ./output { Output, copy_joined, part_count, write_back }
 import ./packing { Dimension, Packing, end_empty_rows }
 import ./placement { Trail }
-import ./ranks { Ranker }
 import ./stripe { BlockBits }
-import ./value { Value, add_to }
+import ./value { Value }
 
 // With fewer entries than this, chasing them singly on one core is faster.
 const min_entries = 1 << 16
 
-// The buffers and the tables of blocks can each have this many items, or one for each row and
+// The buffers and the tables of blocks can each have about this many items, or one for each row and
 // column.
 const min_allowance = 1 << 23
 
@@ -33,6 +32,8 @@ fn Sizes.choose(entries: Size, rows: Dimension, columns: Dimension) -> Sizes? {
   band = (entries >> 12).clamp(1 << 15, 1 << 16)
   band_count = max(entries / band, rows >> Packing.new(32, columns).row_bits)
   allowance = (rows + columns).clamp(min_allowance, 1 << 28)
+
+  // The buffers are also kept to a few percent of the entries.
   block_size = min(entries / 24, allowance) / (lane_count * band_count)
   if block_size < 8 { return none }
 
@@ -43,14 +44,8 @@ fn Sizes.choose(entries: Size, rows: Dimension, columns: Dimension) -> Sizes? {
   Sizes { band, share: min(entries / lane_count, 100_000), scratch, block_bits }
 }
 
-// What has to be done with each row's entries.
-type Task =
-  | place  // They're already in order.
-  | sort
-  | combine  // Sort them, and add up duplicates.
-
-// Sorted rows. If they have their duplicates still, that's because a sum might overflow, or because
-// they weren't all sorted by lanes.
+// Sorted rows. Duplicates are left for the caller if any band was sorted in place, or if a sum
+// might overflow, since that failure has to give every entry back.
 pub data Rows { offsets: List<Int>, is_combined: Bool, trail: Trail? = none }
 
 // Sorts the columns and values. `rows` no longer lines up with them, and is used up if there's a
@@ -108,7 +103,7 @@ fn assemble_by_blocks<V: Value>(
   Rows { offsets, is_combined, trail: if has_trail { blocks.trail(rows.take()) } else { none } }
 }
 
-fn save_places<V: Value>(lanes: Lanes<Lane<V>>, edit trail: [u32]) {
+fn save_places<V: Value>(lanes: Lanes<Finisher<V>>, edit trail: [u32]) {
   lists = List.filled_by(lane_count, k => lanes.get(k).places[..])
   size = lists.sum(list => list.size)
   trail[..size].parallel_chunks(
@@ -178,12 +173,12 @@ fn sweep<V: Value>(
   edit values: [V],
   sizes: Sizes,
   task: Task,
-  after_wave: fn(Lanes<Lane<V>>, Size),
+  after_wave: fn(Lanes<Finisher<V>>, Size),
 ) -> List<Int> {
   first_rows = copy blocks.layout.first_rows
   band_count = blocks.layout.band_count()
   var offsets = List.filled(first_rows[band_count] + 1, 0), band = 0
-  var lanes = Lanes.new(Lane<V> { task })
+  var lanes = Lanes.new(Finisher<V>.new(task))
   while band < band_count {
     row = first_rows[band]
     if blocks.band_size(band) > sizes.scratch {
@@ -254,86 +249,4 @@ fn sort_in_place<V: Value>(
   packing.mark_ends(keys[start..end], start, first_row, edit offsets[1..])
   packing.keep_columns(edit keys[start..end])
   end_empty_rows(edit offsets)
-}
-
-// One core's working space. `places` has the place in its band of each entry in the core's share.
-type Lane<V: Value> {
-  task: Task,
-  ranker: Ranker = Ranker.new(),
-  output: Output<V> = Output {},
-  places: List<u32> = [],
-}
-
-fn Lane.finish(
-  edit self,
-  blocks: Blocks<V>,
-  first_band: Int,
-  end_band: Int,
-  keys: [u32],
-  values: [V],
-) {
-  @places.clear()
-  @output.clear()
-  for band in first_band..end_band { @finish_band(blocks, band, keys, values) }
-  blocks.layout.packing.keep_columns(edit @output.columns)
-}
-
-simd fn Lane.finish_band(edit self, blocks: Blocks<V>, band: Int, keys: [u32], values: [V]) {
-  (first, start) = (@places.size, @output.columns.size)
-  blocks.read_band(
-    band,
-    keys,
-    values,
-    run => prefetch_lines(run.keys, 16),
-    run => @places.extend(run.keys),
-  )
-  @find_places(blocks.layout, band, first)
-
-  @output.values.grow_to(@output.columns.size, V.zero)
-  edit placed = @output.values[start..]
-  var done = first
-  blocks.read_band(
-    band,
-    keys,
-    values,
-    run => prefetch_lines(run.values, 8),
-    run => {
-      places = @places[done..done + run.values.size]
-      if @task is :combine {
-        unrolled(places.size, i => add_to(edit placed[places[i]], run.values[i]))
-      } else {
-        unrolled(places.size, i => { placed[places[i]] = run.values[i] })
-      }
-
-      done += places.size
-    },
-  )
-}
-
-// Replaces a band's keys, which begin at places[first], with their places. The output gets the
-// sorted keys and the rows' ends.
-fn Lane.find_places(edit self, layout: Layout, band: Int, first: Size) {
-  (packing, first_key) = (layout.packing, layout.first_key(band))
-  (start, first_end) = (@output.columns.size, @output.ends.size)
-  edit places = @places[first..]
-  @output.columns.grow_by(places.size, 0)
-  edit sorted = @output.columns[start..]
-  match @task {
-    :place => {
-      var ends = List.filled(layout.row_count(band), u32(0))
-      ranks.deal(edit places, first_key, packing.column_bits, edit ends, edit sorted)
-      for end in ends { @output.ends.push(start + end) }
-      return
-    }
-    :sort => @ranker.sort(edit places, packing.column_bits, edit sorted)
-    :combine => {
-      distinct = @ranker.rank(edit places, packing.column_bits, edit sorted)
-      @output.columns.truncate(start + distinct)
-    }
-  }
-
-  @output.ends.grow_by(layout.row_count(band), start)
-  edit ends = @output.ends[first_end..]
-  packing.mark_ends(@output.columns[start..], start, packing.row_in_band(first_key), edit ends)
-  end_empty_rows(edit ends)
 }
