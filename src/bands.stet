@@ -9,7 +9,7 @@ import ./ranks { Ranker, key_range }
 
 // The most entries that are ever held outside their arrays. It's chosen to suit an L2 cache, and
 // tests pass a smaller one.
-pub const default_scratch_size = 1 << 17
+const default_scratch_size = 1 << 17
 
 // A chase slows down once its buckets' ends no longer fit in the cache.
 const max_split_bits = 9

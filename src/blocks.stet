@@ -101,7 +101,6 @@ fn Blocks.number(edit self, slot_count: Size) {
 
   @first_blocks.push(block)
   @piece_starts.push(entries)
-  @slot_of_block = List.filled(1 + slot_count, u32(0))
   @block_in_slot.reserve(slot_count)
   var empty_slots: u32 = 1
   for k, edit stripe in @stripes {
@@ -116,6 +115,7 @@ fn Blocks.number(edit self, slot_count: Size) {
     }
   }
 
+  @slot_of_block = List.filled(1 + slot_count, u32(0))
   for slot, number in @block_in_slot { @slot_of_block[number] = u32(slot) }
 }
 

@@ -32,6 +32,15 @@ pub fn Finisher.finish(
   keys: [u32],
   values: [V],
 ) {
+  // Lists that grew by doubling would leave their old memory behind, whereas spare room is never
+  // touched.
+  if @places.is_empty() {
+    room = 2 * (blocks.band_start(end_band) - blocks.band_start(first_band))
+    @places.reserve(room)
+    @output.columns.reserve(room)
+    @output.values.reserve(room)
+  }
+
   @places.clear()
   @output.clear()
   for band in first_band..end_band { @finish_band(blocks, band, keys, values) }

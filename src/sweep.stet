@@ -29,7 +29,10 @@ data Sizes { band: Size, share: Size, scratch: Size, block_bits: BlockBits }
 fn Sizes.choose(entries: Size, rows: Dimension, columns: Dimension) -> Sizes? {
   if entries < min_entries { return none }
 
-  band = (entries >> 12).clamp(1 << 15, 1 << 16)
+  // Larger shares, bands and blocks are a little faster, but only a large matrix is worth their
+  // memory.
+  share = (entries >> 9).clamp(1 << 14, 100_000)
+  band = min((entries >> 12).clamp(1 << 15, 1 << 16), share)
   band_count = max(entries / band, rows >> Packing.new(32, columns).row_bits)
   allowance = (rows + columns).clamp(min_allowance, 1 << 28)
 
@@ -37,11 +40,11 @@ fn Sizes.choose(entries: Size, rows: Dimension, columns: Dimension) -> Sizes? {
   block_size = min(entries / 24, allowance) / (lane_count * band_count)
   if block_size < 8 { return none }
 
-  block_bits = min(u64(block_size).bit_width() - 1, 7)
+  block_bits = u64(min(block_size, share / 256)).bit_width() - 1
   if entries >> block_bits > allowance { return none }
 
   scratch = max(min(rows + columns, entries) / 16, 1 << 18)
-  Sizes { band, share: min(entries / lane_count, 100_000), scratch, block_bits }
+  Sizes { band, share, scratch, block_bits }
 }
 
 // Sorted rows. Duplicates are left for the caller if any band was sorted in place, or if a sum
@@ -242,7 +245,7 @@ fn sort_in_place<V: Value>(
   packing = blocks.layout.packing
   (start, end) = (offsets[0], offsets[0] + blocks.band_size(band))
   blocks.collect_band(band, start, edit keys, edit values)
-  var sorter = Sorter<V>.new(packing, min(sizes.scratch, bands.default_scratch_size))
+  var sorter = Sorter<V>.new(packing, sizes.scratch.ceil_div(8))
   sorter.sort(edit keys[start..end], edit values[start..end])
 
   first_row = packing.row_in_band(blocks.layout.first_key(band))
