@@ -1,0 +1,121 @@
+// Compares the package with a plain version, on matrices that are large enough to be shared among
+// cores. It's a script because `stet test` runs parallel loops in order.
+import random
+import sparse { Entries, Matrix, Order, Overflow, Shape }
+
+type Pattern = uniform | lopsided | banded | blocks | one_long_row
+type Cell = (u32, u32, Int)
+
+data CheckFailed { what: Text }
+
+fn require_that(holds: Bool, what: Str) {
+  if not holds { fail CheckFailed { what } }
+}
+
+fn generate(edit rng: random.Rng, pattern: Pattern, shape: Shape, size: Size) -> Entries<Int> {
+  var entries = Entries<Int> {}, row = 0
+  for i in 0..size {
+    row = match pattern {
+      :uniform => rng.below(shape.rows)
+      :lopsided => rng.below(shape.rows) >> rng.below(12)
+      :banded => (i * shape.rows / size + rng.below(9)) % shape.rows
+      :blocks => if i % 8 == 0 { rng.below(shape.rows) } else { row }
+      :one_long_row => if i % 2 == 0 { shape.rows / 2 } else { rng.below(shape.rows) }
+    }
+
+    entries.add(u32(row), u32(rng.below(shape.columns) >> rng.below(4)), rng.below(9) - 4)
+  }
+
+  entries
+}
+
+fn sorted(take cells: List<Cell>, order: Order) -> List<Cell> {
+  cells.sort_by_int(((row, column, _)) => {
+    if order is :by_row { (Int(row) << 31) + column } else { (Int(column) << 31) + row }
+  })
+
+  cells
+}
+
+fn plain_sums(entries: Entries<Int>, order: Order) -> List<Cell> {
+  cells =
+    List.filled_by(entries.rows.size, i => (entries.rows[i], entries.columns[i], entries.values[i]))
+  var sums = List<Cell>()
+  for cell in sorted(cells, order) {
+    if edit sums.last() is some(last) and last.0 == cell.0 and last.1 == cell.1 {
+      last.2 = last.2 +% cell.2
+    } else {
+      sums.push(cell)
+    }
+  }
+
+  sums
+}
+
+fn cells_of(matrix: Matrix<Int>) -> List<Cell> {
+  var cells = List<Cell>()
+  matrix.each((row, column, value) => cells.push((row, column, value)))
+  require_that(matrix.values.size == matrix.indexes.size == cells.size, "the lists' sizes")
+  cells
+}
+
+fn check_reshaping(take entries: Entries<Int>, shape: Shape, order: Order) {
+  var expected = plain_sums(entries, order), matrix = sparse.assemble(edit entries, shape, order)
+  require_that(cells_of(matrix) == expected, "assembling")
+
+  matrix.remove_zeros()
+  expected.retain(cell => cell.2 != 0)
+  require_that(cells_of(matrix) == expected, "removing zeros")
+
+  matrix.transpose()
+  mirrored = expected.map(((row, column, value)) => (column, row, value))
+  require_that(cells_of(matrix) == sorted(mirrored, order), "transposing")
+
+  matrix.switch_order(if order is :by_row { :by_column } else { :by_row })
+  require_that(cells_of(matrix) == mirrored, "switching order")
+}
+
+fn check_refill(original: Entries<Int>, shape: Shape, order: Order) {
+  var entries = Entries { ..original, values: original.values.reversed() }
+  var refillable = sparse.assemble_refillable(edit entries, shape, order)
+  refillable.refill(original.values)
+  cells = cells_of(refillable.matrix)
+  require_that(cells == plain_sums(original, order), "refilling")
+  for i, at in refillable.placement {
+    require_that(cells[at].0 == original.rows[i] and cells[at].1 == original.columns[i], "the map")
+  }
+}
+
+fn check_overflow(take entries: Entries<Int>, shape: Shape, order: Order) {
+  (row, column) = (u32(shape.rows - 1), u32(shape.columns - 1))
+  for _ in 0..2 { entries.add(row, column, Int.max_value()) }
+
+  (size, expected) = (entries.rows.size, plain_sums(entries, order))
+  _ = sparse.assemble(edit entries, shape, order) catch Overflow(overflow) {
+    require_that(overflow == Overflow { row, column }, "the overflow's coordinate")
+    require_that(
+      entries.rows.size == size and plain_sums(entries, order) == expected,
+      "the entries",
+    )
+    return
+  }
+
+  fail CheckFailed { what: "reporting an overflow" }
+}
+
+fn main() {
+  var rng = random.new(1)
+  for pattern in Pattern.all {
+    for order in Order.all {
+      for side in [300, 40_000, 900_000] {
+        shape = Shape { rows: side - rng.below(side / 2), columns: side - rng.below(side / 2) }
+        size = side + 70_000 + rng.below(600_000)
+        Console.print("{pattern} {order} {shape} {size}")
+        entries = generate(edit rng, pattern, shape, size)
+        check_reshaping(entries, shape, order)
+        check_refill(entries, shape, order)
+        check_overflow(entries, shape, order)
+      }
+    }
+  }
+}
