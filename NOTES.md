@@ -2,8 +2,10 @@
 
 ## Open questions
 - **How wide is an index?** SPEC.md doesn't say. Rows and columns are u32s, so that an entry with an F64 takes 16 bytes and not 24. A matrix can have up to 2^32 rows and 2^32 columns, and any number of entries.
-- **In what order are float duplicates added?** SPEC.md promises exact sums only for integers. Chasing entries in place loses the order they came in, so it's unspecified, though the same input always gives the same bits.
-- **Does a fixed buffer count as "depends only on the dimensions"?** I took it that it does. Sorting uses scratch space for at most 131,072 entries, and less if there are fewer.
+- **In what order are float duplicates added?** SPEC.md promises exact sums only for integers. Chasing entries singly loses the order they came in, so it's unspecified, though the same input always gives the same bits, on any number of cores.
+- **Does a fixed buffer count as "depends only on the dimensions"?** I took it that it does. The buffers for blocks are sized to about 4% of the entries at most, and to no more than about 8 million entries, or one for each row and column if that's more. Very uneven rows can take a few times that. A matrix that would need more has its entries chased singly.
+- **May entries be chased in blocks?** SPEC.md says that they're chased into their row's stretch. I took it that they may travel in blocks, and make their last move through scratch space.
+- **May `Refillable` gain a private field?** A plan stored there made refills of a randomly numbered mesh about twice as fast in a trial. But a caller's pattern `Refillable { matrix, placement }` would stop compiling, so there's none.
 
 ## Rules that must always hold
 1. Every entry that I put in is counted once, at its own coordinate, and nothing else appears.

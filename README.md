@@ -38,21 +38,33 @@ Row r is at `offsets[r]..offsets[r + 1]` of `indexes` and `values`, with each of
 
 **Failures** lose nothing. `UnevenLists`, `OutOfRange` and a refill's `WrongValueCount` or `Overflow` change nothing. After assembly's `Overflow`, all of the entries are still there, but sorted.
 
-**Extra memory** is scratch space for at most 131,072 entries (1.5 MB with F64s), the offsets, and a few more words for each row or column at worst. A placement map adds 8 bytes for each original entry. Refilling with integers that are large enough to risk overflow briefly takes up to 16 bytes for each stored entry.
+**Extra memory** is the offsets, and scratch space that's typically a few percent of a large matrix's entries. However many entries there are, it never passes a fixed limit plus a few words for each row and column. A placement map adds 8 bytes for each original entry. A refill briefly takes 2 bits for each of those, and 2 bytes for each stored entry if they came in no particular order. With integers that are large enough to risk overflow, it takes up to 16 bytes for each stored entry.
+
+**Cores.** From 65,536 entries, most of the work is shared among four cores. The results are the same on any number, and `STET_CORES=1` keeps a program to one.
 
 ## How it works, and how fast
-Entries are chased in place into bands of neighboring rows, 64 chains at a time (src/chase.stet). Each band's rows are then counted and separated while the band is in the cache (src/bands.stet). A row of up to 64 entries is sorted by vector comparisons and a longer one by radix (src/stretch.stet), and one that outgrows the scratch space is chased apart first. A transpose takes the same path, and works out each entry's row from the old offsets.
+Each core deals a stripe of the entries, in place, into blocks that are each for one band of neighboring rows (src/stripe.stet). The bands are then finished in order, several at a time (src/sweep.stet). A band's rows are counted and sorted in the cache, any blocks in its stretch are chased out into slots that finished bands have left (src/blocks.stet), and its sums are written there with no gaps. A row of up to 64 entries is sorted by vector comparisons, and a longer one is first split by radix (src/ranks.stet). A transpose takes the same path, works out each entry's row from the old offsets, and needs no sorting.
 
-These are nanoseconds for each of 20 million F64 entries, on one core of a virtual Xeon, as the median of three runs. Runs differ by 20% or more. "Copying" is the usual assembly by two counting sorts into new lists. To measure your own, run `stet build bench/main.stet -o tmp/bench`, and then `tmp/bench 20000000`.
+Entries are chased singly, on one core, if there are few of them, if blocks would take too much memory, or if a band outgrows the scratch space (src/bands.stet). In a refill, each core owns a quarter of the sums (src/scatter.stet).
+
+These are milliseconds for 64 million entries, on four cores of a virtual EPYC, as the median of five runs. Runs differ by 20% or more. To measure your own, run `stet build bench/load.stet -o tmp/load`, and then `tmp/load 100`.
+
+| Matrix | `assemble` | `remove_zeros` | `transpose` | `switch_order` | `assemble_refillable` | Ten refills |
+|-|-:|-:|-:|-:|-:|-:|
+| A mesh of a million bricks | 142 | 3 | 89 | 76 | 193 | 334 |
+| The same, numbered at random | 192 | 3 | 78 | 74 | 255 | 513 |
+| A graph of 4 million nodes | 302 | 53 | 199 | 187 | 443 | 1,038 |
+
+These are nanoseconds for each of 20 million F64 entries, as the median of three runs. "Copying" is the usual assembly by two counting sorts into new lists, on one core. They come from `stet build bench/main.stet -o tmp/bench`, and then `tmp/bench 20000000`.
 
 | Matrix | Copying | `assemble` | `transpose` | `assemble_refillable` | `refill` |
 |-|-:|-:|-:|-:|-:|
-| A mesh of squares | 27 | 19 | 17 | 36 | 3 |
-| Random, 20 to a row | 115 | 26 | 24 | 83 | 17 |
-| Random, 2 to a row | 188 | 58 | 64 | 115 | 18 |
-| Random, 500 to a row | 55 | 29 | 27 | 117 | 16 |
-| One row | 106 | 39 | 39 | 172 | 16 |
-| A few very long rows among short ones | 80 | 45 | 31 | 171 | 16 |
+| A mesh of squares | 8.9 | 3.5 | 3.2 | 3.3 | 0.6 |
+| Random, 20 to a row | 36 | 4.2 | 3.4 | 4.9 | 1.9 |
+| Random, 2 to a row | 59 | 25 | 26 | 36 | 1.8 |
+| Random, 500 to a row | 19 | 4.5 | 3.0 | 5.1 | 1.6 |
+| One row | 38 | 16 | 8.5 | 31 | 1.8 |
+| A few very long rows among short ones | 29 | 11 | 4.8 | 28 | 2.3 |
 
 ## What's proved and what's tested
 These are proved, for calls that don't panic:
@@ -62,6 +74,6 @@ These are proved, for calls that don't panic:
 - Packing a coordinate, into a band's key that has room for its column or into the placement map, loses none of it.
 - After `transpose_and_switch_order`, `get(column, row)` returns what `get(row, column)` did.
 
-The compiler also checks that combining duplicates and removing zeros allocate nothing.
+The compiler also checks that the passes that combine duplicates and remove zeros on one core allocate nothing. On several cores, both use scratch space.
 
-Everything else is only tested. That includes the main promises: that assembly, transposing, switching order, removing zeros and refilling give the right entries in the right order, and report just the sums that overflow. They're compared with a plain version in tests/model.tests. test/memory.stet measures real peak memory on 8 million entries. Indexes that the compiler can't prove safe are checked at run time.
+Everything else is only tested. That includes the main promises: that assembly, transposing, switching order, removing zeros and refilling give the right entries in the right order, and report just the sums that overflow. They're compared with a plain version in tests/model.tests, and on real threads in test/cores.stet. test/memory.stet measures real peak memory on 8 million entries. Indexes that the compiler can't prove safe are checked at run time.
