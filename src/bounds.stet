@@ -32,12 +32,7 @@ simd fn is_range_below(indexes: [u32], start: Size, end: Size, limit: Int) -> Bo
   claim result == every i in start..end { indexes[i] < limit }
 
   var largest: u32 = 0
-  for at in start..end {
-    invariant (at == start or largest < limit) == every i in start..at { indexes[i] < limit }
-    invariant at > start or largest == 0
-
-    largest = max(largest, indexes[at])
-  }
+  for at in start..end { largest = max(largest, indexes[at]) }
 
   end == start or largest < limit
 }
