@@ -3,7 +3,6 @@
 // The sums are cut into pages that fit in the cache. A page's values are queued in its own memory,
 // since its old sums aren't needed. When it's full, or the values run out, it's *settled*: the
 // queue is added up, and any later values go straight to their sums.
-import hint
 import masks
 import ./loops { prefetching }
 import ./owners { Share, word_size }
@@ -50,7 +49,6 @@ pub fn add_up<V: Value>(share: Share, placement: [Int], values: [V], edit sums: 
 // Lists a share's entries in the next few words, and returns how many there are. A loop that
 // stopped at each word's last entry would be mispredicted, so this writes past it.
 simd fn find_entries(share: Share, first_word: Size, edit entries: [u16]) -> Size {
-  hint.no_inline()
   var count: Size = 0
   for word in 0..min(share.word_count() - first_word, step_words) {
     var members = share.word(first_word + word), at = count
@@ -80,7 +78,6 @@ simd fn Pages.add<V: Value>(
 ) {
   require values.size == placement.size, @slots.size == sums.size
 
-  hint.no_inline()
   var late = [u16(0); step_words * word_size], late_count: Size = 0
   edit queues = @queues[..]
   edit slots = @slots[..]

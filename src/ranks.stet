@@ -2,7 +2,6 @@
 //
 // A key's *rank* is the number of distinct keys below it. Ranks say where values go, so the values
 // needn't be carried through the sort.
-import hint
 import cpu/simd512
 import ./loops { unrolled }
 
@@ -104,7 +103,6 @@ simd fn split(
 pub simd fn deal(edit keys: [u32], smallest: u32, shift: Int, edit ends: [u32], edit dealt: [u32]) {
   require 0 <= shift <= 32, keys.size < 1 << 31
 
-  hint.no_inline()
   first = Int(smallest) >> shift
   ends.fill(0)
   unrolled(keys.size, i => { ends[(Int(keys[i]) >> shift) - first] += 1 })

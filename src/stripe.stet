@@ -1,5 +1,4 @@
 // Deals one core's stripe of the entries into blocks, each of which is for just one band.
-import hint
 import masks
 
 // How many entries are routed at once.
@@ -60,7 +59,6 @@ simd fn Stripe.deal_singly(
 ) {
   require start + bands.size <= keys.size, values.size == keys.size, @values.size == @keys.size
 
-  hint.no_inline()
   block_size = 1 << @bits
   edit next = @next[..]
   edit held_keys = @keys[..]
@@ -75,7 +73,6 @@ simd fn Stripe.deal_singly(
     held_keys.prefetch(at + 2)
     held_values.prefetch(at + 2)
     if (at + 1) & (block_size - 1) == 0 {
-      hint.cold_path()
       keys.chunk(@labels.size, block_size).copy_from(held_keys.chunk(band, block_size))
       values.chunk(@labels.size, block_size).copy_from(held_values.chunk(band, block_size))
       @labels.push(band)
