@@ -6,7 +6,7 @@ fn check_assembly(cells: [Cell<i8>], shape: Shape, order: Order) {
   var entries = model.entries_of(cells)
   matrix = sparse.assemble(edit entries, shape, order) catch Overflow(overflow) {
     expect model.first_overflow(totals, order) == overflow
-    expect model.cells_of(entries).sorted() == cells.sorted()
+    model.expect_given_back(entries, cells, order)
     return
   }
 

@@ -68,3 +68,13 @@ pub fn expect_matrix(matrix: Matrix<i8>, shape: Shape, order: Order, totals: [Ce
   expect matrix.indexes == stored.map(cell => cell.1)
   expect matrix.values.map(Int) == stored.map(cell => cell.2)
 }
+
+// After an Overflow, the entries are those that were given, sorted in the matrix's order.
+pub fn expect_given_back(entries: Entries<i8>, given: [Cell<i8>], order: Order) {
+  expect entries.rows.size == entries.columns.size == entries.values.size
+  cells = cells_of(entries)
+  expect cells.sorted() == given.sorted()
+
+  widened = cells.map(((row, column, value)) => (row, column, Int(value)))
+  expect widened == in_order(widened, order)
+}
