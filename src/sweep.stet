@@ -7,45 +7,11 @@ import ./bands { Sorter }
 import ./blocks { Blocks }
 import ./finisher { Finisher, Task }
 import ./lanes { Lanes, lane_count }
-import ./layout { Layout }
 import ./output { Output, copy_joined, part_count, write_back }
-import ./packing { Dimension, Packing, end_empty_rows }
+import ./packing { Dimension, end_empty_rows }
 import ./placement { Trail }
-import ./stripe { BlockBits }
+import ./plan { Plan, Sizes }
 import ./value { Value }
-
-// With fewer entries than this, chasing them singly on one core is faster.
-const min_entries = 1 << 16
-
-// The buffers and the tables of blocks can each have about this many items, or one for each row and
-// column.
-const min_allowance = 1 << 23
-
-// The numbers of entries to aim for in a band, and in one core's share of a wave. A band that's
-// larger than `scratch` is sorted in place. Tests pass small sizes.
-data Sizes { band: Size, share: Size, scratch: Size, block_bits: BlockBits }
-
-// Returns none if blocks wouldn't pay, or would take more memory than the dimensions allow.
-fn Sizes.choose(entries: Size, rows: Dimension, columns: Dimension) -> Sizes? {
-  if entries < min_entries { return none }
-
-  // Larger shares, bands and blocks are a little faster, but only a large matrix is worth their
-  // memory.
-  share = (entries >> 9).clamp(1 << 14, 100_000)
-  band = min((entries >> 12).clamp(1 << 15, 1 << 16), share)
-  band_count = max(entries / band, rows >> Packing.new(32, columns).row_bits)
-  allowance = (rows + columns).clamp(min_allowance, 1 << 28)
-
-  // The buffers are also kept to a few percent of the entries.
-  block_size = min(entries / 24, allowance) / (lane_count * band_count)
-  if block_size < 8 { return none }
-
-  block_bits = u64(min(block_size, share / 256)).bit_width() - 1
-  if entries >> block_bits > allowance { return none }
-
-  scratch = max(min(rows + columns, entries) / 16, 1 << 18)
-  Sizes { band, share, scratch, block_bits }
-}
 
 // Sorted rows. Duplicates are left for the caller if any band was sorted in place, or if a sum
 // might overflow, since that failure has to give every entry back.
@@ -61,16 +27,8 @@ pub fn assemble<V: Value>(
   column_count: Dimension,
   wants_trail: Bool,
 ) -> Rows {
-  if Sizes.choose(values.size, row_count, column_count) is some(sizes) {
-    return assemble_by_blocks(
-      edit rows,
-      edit columns,
-      edit values,
-      row_count,
-      column_count,
-      sizes,
-      wants_trail,
-    )
+  if Plan.choose(rows, row_count, column_count) is some(plan) {
+    return assemble_by_blocks(edit rows, edit columns, edit values, plan, wants_trail)
   }
 
   offsets = bands.sort_entries(rows, edit columns, edit values, row_count, column_count)
@@ -81,13 +39,11 @@ fn assemble_by_blocks<V: Value>(
   edit rows: List<u32>,
   edit columns: [u32],
   edit values: [V],
-  row_count: Dimension,
-  column_count: Dimension,
-  sizes: Sizes,
+  take plan: Plan,
   wants_trail: Bool,
 ) -> Rows {
   are_sums_safe = not V.can_overflow or V.are_small(values)
-  layout = Layout.new(rows, row_count, column_count, sizes.band)
+  Plan { layout, sizes } = take plan
   var blocks = Blocks.deal(
     edit columns,
     edit values,
@@ -122,8 +78,8 @@ pub fn transpose<V: Value>(
   edit values: [V],
   column_count: Dimension,
 ) -> List<Int> {
-  match Sizes.choose(values.size, column_count, offsets.size - 1) {
-    some(sizes) => transpose_by_blocks(offsets, edit columns, edit values, column_count, sizes)
+  match Plan.choose(columns, column_count, offsets.size - 1) {
+    some(plan) => transpose_by_blocks(offsets, edit columns, edit values, plan)
     none => bands.transpose(offsets, edit columns, edit values, column_count)
   }
 }
@@ -132,10 +88,9 @@ fn transpose_by_blocks<V: Value>(
   offsets: [Int],
   edit columns: [u32],
   edit values: [V],
-  column_count: Dimension,
-  sizes: Sizes,
+  take plan: Plan,
 ) -> List<Int> {
-  layout = Layout.new(columns, column_count, offsets.size - 1, sizes.band)
+  Plan { layout, sizes } = take plan
   var blocks = Blocks.deal(
     edit columns,
     edit values,

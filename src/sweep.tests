@@ -1,4 +1,5 @@
 import random
+import ./layout { Layout }
 
 type Cell = (u32, u32, Int)
 
@@ -27,7 +28,8 @@ fn combined(cells: [Cell]) -> List<Cell> {
 fn check_transpose(size: Size, rows: Dimension, columns: Dimension, sizes: Sizes) {
   cells = combined(lopsided_cells(size, rows, columns))
   var lists = compressed(cells, rows)
-  lists.0 = transpose_by_blocks(lists.0, edit lists.1, edit lists.2, columns, sizes)
+  plan = Plan { layout: Layout.new(lists.1, columns, rows, sizes.band), sizes }
+  lists.0 = transpose_by_blocks(lists.0, edit lists.1, edit lists.2, plan)
   expect lists == compressed(cells.map(((row, column, value)) => (column, row, value)), columns)
 }
 
@@ -39,7 +41,8 @@ fn check_assembly(size: Size, rows: Dimension, columns: Dimension, sizes: Sizes,
   var keys = cells.map(cell => cell.1), values = cells.map(cell => cell.2), found = List<Cell>()
   var lines = cells.map(cell => cell.0)
   var map = placement.pack_all(lines, keys)
-  sorted = assemble_by_blocks(edit lines, edit keys, edit values, rows, columns, sizes, true)
+  plan = Plan { layout: Layout.new(lines, rows, columns, sizes.band), sizes }
+  sorted = assemble_by_blocks(edit lines, edit keys, edit values, plan, true)
   expect sorted.offsets.size == rows + 1 and sorted.offsets[0] == 0 and sorted.offsets.is_sorted()
   for row in 0..rows {
     for at in sorted.offsets[row]..sorted.offsets[row + 1] {
@@ -81,11 +84,4 @@ test "many waves, with and without bands that are too large for a lane" {
 
 test "a matrix whose coordinates don't fit in a key" {
   check_both(1500, 70_000, 70_000, Sizes { band: 2000, share: 2000, scratch: 2000, block_bits: 3 })
-}
-
-test "the buffers and tables are bounded by the dimensions, however many entries there are" {
-  entries = 1 << each(0..56)
-  sizes = Sizes.choose(entries, 1000, 1000) else return
-  expect entries >> sizes.block_bits <= min_allowance
-  expect (lane_count * entries / sizes.band) << sizes.block_bits <= min_allowance
 }
