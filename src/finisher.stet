@@ -16,12 +16,14 @@ pub type Task =
 // One core's working space. `places` has the place in its band of each entry in the core's share.
 pub type Finisher<V: Value> {
   task: Task,
+  room: Size,
   ranker: Ranker = Ranker.new(),
   pub readonly output: Output<V> = Output {},
   pub readonly places: List<u32> = [],
 }
 
-pub fn Finisher.new(task: Task) -> Finisher<V> { Finisher { task } }
+// `room` is about the most entries that it will be given at once.
+pub fn Finisher.new(task: Task, room: Size) -> Finisher<V> { Finisher { task, room } }
 
 // Replaces the output with the rows of these bands.
 pub fn Finisher.finish(
@@ -35,10 +37,9 @@ pub fn Finisher.finish(
   // Lists that grew by doubling would leave their old memory behind, whereas spare room is never
   // touched.
   if @places.is_empty() {
-    room = 2 * (blocks.band_start(end_band) - blocks.band_start(first_band))
-    @places.reserve(room)
-    @output.columns.reserve(room)
-    @output.values.reserve(room)
+    @places.reserve(@room)
+    @output.columns.reserve(@room)
+    @output.values.reserve(@room)
   }
 
   @places.clear()

@@ -32,6 +32,11 @@ pub fn Ranker.rank(edit self, edit keys: [u32], column_bits: Int, edit distinct:
 
   @levels.grow_to(max_splits, Level {})
   (smallest, largest) = key_range(keys)
+  if keys.size > longest_compared and Int(smallest) >> column_bits == Int(largest) >> column_bits {
+    // Splitting by row would only copy the keys.
+    return split_by_radix(edit keys, edit distinct, 0, edit @levels)
+  }
+
   shift = min(column_bits, 31)
   split(edit keys, smallest, largest, shift, edit distinct, 0, edit @levels)
 }

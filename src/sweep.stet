@@ -3,12 +3,13 @@
 // Its entries are first dealt into blocks. The bands are then finished in *waves*: each core sorts
 // a few bands in its own cache, their stretch is cleared of other blocks, and they're written
 // there.
-import ./bands { Sorter }
+import ./bands
 import ./blocks { Blocks }
 import ./finisher { Finisher, Task }
 import ./lanes { Lanes, lane_count }
+import ./long_bands { LongBand }
 import ./output { Output, copy_joined, part_count, write_back }
-import ./packing { Dimension, end_empty_rows }
+import ./packing { Dimension }
 import ./placement { Trail }
 import ./plan { Plan, Sizes }
 import ./value { Value }
@@ -136,27 +137,29 @@ fn sweep<V: Value>(
   first_rows = copy blocks.layout.first_rows
   band_count = blocks.layout.band_count()
   var offsets = List.filled(first_rows[band_count] + 1, 0), band = 0
-  var lanes = Lanes.new(Finisher<V>.new(task))
+
+  // Sorting takes a lane the most memory, and unlike the other tasks, is about as fast in place.
+  longest = if task is :sort { min(3 * sizes.share, sizes.scratch) } else { sizes.scratch }
+  room = min(blocks.largest_band(), longest) + sizes.share
+  var lanes = Lanes.new(Finisher<V>.new(task, room)), long = List<LongBand>()
   while band < band_count {
+    decreases band_count - band
+
     row = first_rows[band]
-    if blocks.band_size(band) > sizes.scratch {
-      sort_in_place(
-        edit blocks,
-        band,
-        edit offsets[row..=first_rows[band + 1]],
-        edit keys,
-        edit values,
-        sizes,
-      )
+    start = offsets[row]
+    if blocks.band_size(band) > longest {
+      end = start + blocks.band_size(band)
+      blocks.collect_band(band, start, edit keys, edit values)
+      long.push(LongBand { number: band, start, end })
       band += 1
+      offsets[first_rows[band]] = end
       continue
     }
 
-    cuts = plan_wave(blocks, band, sizes)
+    cuts = plan_wave(blocks, band, sizes.share, longest)
     lanes.run((k, edit lane) => lane.finish(blocks, cuts[k], cuts[k + 1], keys, values))
     outputs: List<read Output<V>> = List.filled_by(lane_count, k => lanes.get(k).output)
     band = cuts[lane_count]
-    start = offsets[row]
     blocks.clear_up_to(
       start + outputs.sum(output => output.values.size),
       band,
@@ -167,17 +170,30 @@ fn sweep<V: Value>(
     after_wave(lanes, blocks.band_start(cuts[0]))
   }
 
+  long_bands.finish(
+    long,
+    blocks.layout,
+    sizes.share.ceil_div(2),
+    edit offsets,
+    edit keys,
+    edit values,
+  )
   offsets
 }
 
 // Returns the band at which each lane's share of a wave begins, and then the one after the wave.
-fn plan_wave<V: Value>(blocks: Blocks<V>, first_band: Int, sizes: Sizes) -> List<Int> {
+fn plan_wave<V: Value>(
+  blocks: Blocks<V>,
+  first_band: Int,
+  share: Size,
+  longest: Size,
+) -> List<Int> {
   var cuts: List<Int> = [first_band], band = first_band
   for _ in 0..lane_count {
     var load = 0
-    while band < blocks.layout.band_count() and blocks.band_size(band) <= sizes.scratch {
+    while band < blocks.layout.band_count() and blocks.band_size(band) <= longest {
       cost = blocks.band_size(band) + blocks.layout.row_count(band)
-      if load > 0 and load + cost / 2 > sizes.share { break }
+      if load > 0 and load + cost / 2 > share { break }
       load += cost
       band += 1
     }
@@ -186,25 +202,4 @@ fn plan_wave<V: Value>(blocks: Blocks<V>, first_band: Int, sizes: Sizes) -> List
   }
 
   cuts
-}
-
-// Finishes a band that's too large for a lane. Its first offset is already known.
-fn sort_in_place<V: Value>(
-  edit blocks: Blocks<V>,
-  band: Int,
-  edit offsets: [Int],
-  edit keys: [u32],
-  edit values: [V],
-  sizes: Sizes,
-) {
-  packing = blocks.layout.packing
-  (start, end) = (offsets[0], offsets[0] + blocks.band_size(band))
-  blocks.collect_band(band, start, edit keys, edit values)
-  var sorter = Sorter<V>.new(packing, sizes.scratch.ceil_div(8))
-  sorter.sort(edit keys[start..end], edit values[start..end])
-
-  first_row = packing.row_in_band(blocks.layout.first_key(band))
-  packing.mark_ends(keys[start..end], start, first_row, edit offsets[1..])
-  packing.keep_columns(edit keys[start..end])
-  end_empty_rows(edit offsets)
 }

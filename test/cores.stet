@@ -3,7 +3,7 @@
 import random
 import sparse { Entries, Matrix, Order, Overflow, Shape }
 
-type Pattern = uniform | lopsided | banded | blocks | one_long_row
+type Pattern = uniform | lopsided | banded | blocks | one_long_row | six_long_rows
 type Cell = (u32, u32, Int)
 
 data CheckFailed { what: Text }
@@ -21,6 +21,7 @@ fn generate(edit rng: random.Rng, pattern: Pattern, shape: Shape, size: Size) ->
       :banded => (i * shape.rows / size + rng.below(9)) % shape.rows
       :blocks => if i % 8 == 0 { rng.below(shape.rows) } else { row }
       :one_long_row => if i % 2 == 0 { shape.rows / 2 } else { rng.below(shape.rows) }
+      :six_long_rows => if i % 8 < 6 { i % 8 * shape.rows / 6 } else { rng.below(shape.rows) }
     }
 
     entries.add(u32(row), u32(rng.below(shape.columns) >> rng.below(4)), rng.below(9) - 4)
