@@ -16,14 +16,12 @@ pub type Task =
 // One core's working space. `places` has the place in its band of each entry in the core's share.
 pub type Finisher<V: Value> {
   task: Task,
-  room: Size,
   ranker: Ranker = Ranker.new(),
   pub readonly output: Output<V> = Output {},
   pub readonly places: List<u32> = [],
 }
 
-// `room` is about the most entries that it will be given at once.
-pub fn Finisher.new(task: Task, room: Size) -> Finisher<V> { Finisher { task, room } }
+pub fn Finisher.new(task: Task) -> Finisher<V> { Finisher { task } }
 
 // Replaces the output with the rows of these bands.
 pub fn Finisher.finish(
@@ -37,9 +35,10 @@ pub fn Finisher.finish(
   // Lists that grew by doubling would leave their old memory behind, whereas spare room is never
   // touched.
   if @places.is_empty() {
-    @places.reserve(@room)
-    @output.columns.reserve(@room)
-    @output.values.reserve(@room)
+    room = 2 * (blocks.band_start(end_band) - blocks.band_start(first_band))
+    @places.reserve(room)
+    @output.columns.reserve(room)
+    @output.values.reserve(room)
   }
 
   @places.clear()

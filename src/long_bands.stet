@@ -49,6 +49,8 @@ fn sort_side_by_side<V: Plain>(
       var sorter = Sorter<V>.new(packing, scratch_size)
       _ = parallel.both_complete(
         () => sorter.sort(edit own_keys, edit own_values),
+
+        // allow(deep-input): a group has at most four bands.
         () => sort_side_by_side(
           group[1..],
           end,

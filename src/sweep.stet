@@ -139,9 +139,8 @@ fn sweep<V: Value>(
   var offsets = List.filled(first_rows[band_count] + 1, 0), band = 0
 
   // Sorting takes a lane the most memory, and unlike the other tasks, is about as fast in place.
-  longest = if task is :sort { min(3 * sizes.share, sizes.scratch) } else { sizes.scratch }
-  room = min(blocks.largest_band(), longest) + sizes.share
-  var lanes = Lanes.new(Finisher<V>.new(task, room)), long = List<LongBand>()
+  longest = if task is :sort { min(2 * sizes.share, sizes.scratch) } else { sizes.scratch }
+  var lanes = Lanes.new(Finisher<V>.new(task)), long = List<LongBand>()
   while band < band_count {
     decreases band_count - band
 

@@ -38,11 +38,13 @@ fn sorted(take cells: List<Cell>, order: Order) -> List<Cell> {
   cells
 }
 
+fn loose_cells(entries: Entries<Int>) -> List<Cell> {
+  List.filled_by(entries.rows.size, i => (entries.rows[i], entries.columns[i], entries.values[i]))
+}
+
 fn plain_sums(entries: Entries<Int>, order: Order) -> List<Cell> {
-  cells =
-    List.filled_by(entries.rows.size, i => (entries.rows[i], entries.columns[i], entries.values[i]))
   var sums = List<Cell>()
-  for cell in sorted(cells, order) {
+  for cell in sorted(loose_cells(entries), order) {
     if edit sums.last() is some(last) and last.0 == cell.0 and last.1 == cell.1 {
       last.2 = last.2 +% cell.2
     } else {
@@ -98,6 +100,8 @@ fn check_overflow(take entries: Entries<Int>, shape: Shape, order: Order) {
       entries.rows.size == size and plain_sums(entries, order) == expected,
       "the entries",
     )
+    given_back = loose_cells(entries)
+    require_that(given_back == sorted(given_back, order), "the entries' order")
     return
   }
 

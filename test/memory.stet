@@ -1,13 +1,29 @@
-// Checks the process's real peak memory while a large matrix is assembled, transposed and tidied.
+// Checks the process's real peak memory while a large matrix is assembled, transposed and tidied,
+// or fails with an Overflow. A peak never falls, so each case runs in a new copy of this program.
+import exec
 import random
-import sparse { Entries, Matrix, Shape }
+import sparse { Entries, Matrix, Overflow, Shape }
 import unix { Process }
 
-const entry_count = 8_000_000
+type Rows = even | one_long | uneven
 
-// This allows for the scratch space, the offsets and a few partly used huge pages. A copy of even
-// the narrowest list would take about 30 MB.
-const allowance = 12_000_000
+// The last two columns are the megabytes that are allowed in assembly, and in the steps after it.
+// They cover the scratch space, the offsets and a few partly used huge pages. A copy of even the
+// narrowest list would take 4 for each million entries.
+table Case   | spread: Rows | rows: Int | columns: Int | millions: Int | assembly: Int | later: Int {
+  long_row   | :one_long    | 100_000   | 70_000       | 8             | 12            | 12
+  uneven     | :uneven      | 100_000   | 70_000       | 8             | 12            | 20
+  wide       | :uneven      | 100       | 1 << 32      | 32            | 30            | 30
+  square_1   | :even        | 3000      | 3000         | 1             | 5             | 6
+  square_8   | :even        | 3000      | 3000         | 8             | 9             | 9
+  square_64  | :even        | 3000      | 3000         | 64            | 40            | 40
+  square_256 | :even        | 3000      | 3000         | 256           | 56            | 56
+  square_512 | :even        | 3000      | 3000         | 512           | 9             | 12
+  uneven_256 | :uneven      | 100_000   | 70_000       | 256           | 90            | 100
+}
+
+// Larger cases take gigabytes, and are left to slow/memory.sh.
+const most_millions = 64
 
 data CheckFailed { what: Text }
 
@@ -22,7 +38,15 @@ fn fingerprint(row: u32, column: u32, value: Int) -> Int {
   (mixed ^ (mixed >> 29)) *% value
 }
 
-fn verify(step: Str, matrix: Matrix<Int>, expected: Int, baseline: Int) {
+fn check_peak(step: Str, baseline: Int, megabytes: Int) {
+  extra = peak_bytes() - baseline
+  Console.print("  {step}: the peak has grown by {extra.with_commas()} bytes")
+  if extra > megabytes * 1_000_000 {
+    fail CheckFailed { what: "{step} took {extra.with_commas()} bytes" }
+  }
+}
+
+fn verify(step: Str, matrix: Matrix<Int>, expected: Int, baseline: Int, megabytes: Int) {
   var total = 0
   matrix.each((row, column, value) => { total = total +% fingerprint(row, column, value) })
   if total != expected { fail CheckFailed { what: "{step} changed the entries" } }
@@ -35,36 +59,92 @@ fn verify(step: Str, matrix: Matrix<Int>, expected: Int, baseline: Int) {
     }
   }
 
-  extra = peak_bytes() - baseline
-  Console.print("{step}: the peak has grown by {extra.with_commas()} bytes")
-  if extra > allowance { fail CheckFailed { what: "{step} took too much memory" } }
+  check_peak(step, baseline, megabytes)
 }
 
-fn main() {
-  shape = Shape { rows: 100_000, columns: 70_000 }
-  var rng = random.new(1), entries = Entries<Int> {}, expected = 0
-  entries.reserve(entry_count)
-  for i in 0..entry_count {
-    // One row gets a tenth of the entries, which is far more than the scratch space holds.
-    row = u32(if i % 10 == 0 { 77 } else { rng.below(shape.rows) })
-    (column, value) = (u32(rng.below(shape.columns)), rng.below(201) - 100)
-    entries.add(row, column, value)
-    expected = expected +% fingerprint(row, column, value)
+fn fingerprint_all(entries: Entries<Int>) -> Int {
+  var total = 0
+  for i, row in entries.rows {
+    total +%= fingerprint(row, entries.columns[i], entries.values[i])
   }
 
-  baseline = peak_bytes()
-  var matrix = sparse.assemble(edit entries, shape)
-  verify("assembling", matrix, expected, baseline)
+  total
+}
+
+fn generate(case: Case) -> Entries<Int> {
+  size = case.millions * 1_000_000
+  var rng = random.new(1), entries = Entries<Int> {}
+  entries.reserve(size + 2)  // `check_overflow` adds two.
+  for i in 0..size {
+    row = match case.spread {
+      :even => rng.below(case.rows)
+
+      // One row gets a tenth of the entries, which is far more than the scratch space holds.
+      :one_long => if i % 10 == 0 { 77 } else { rng.below(case.rows) }
+      :uneven => rng.below(case.rows) >> rng.below(16)
+    }
+
+    entries.add(u32(row), u32(rng.below(case.columns)), rng.below(201) - 100)
+  }
+
+  entries
+}
+
+fn check_success(case: Case) {
+  var entries = generate(case), rng = random.new(2)
+  (size, expected, baseline) = (entries.rows.size, fingerprint_all(entries), peak_bytes())
+  var matrix = sparse.assemble(edit entries, Shape { rows: case.rows, columns: case.columns })
+  verify("assembling", matrix, expected, baseline, case.assembly)
 
   // This takes the place of the freed list of rows, whose room could otherwise hide a new one.
-  ballast = List.filled_by(entry_count, _ => u32(rng.below(2)))
+  ballast = List.filled_by(size, _ => u32(rng.below(2)))
 
-  matrix.switch_order(:by_column)
-  verify("switching order", matrix, expected, baseline)
-  matrix.transpose()
-  matrix.transpose_and_switch_order()
-  verify("transposing", matrix, expected, baseline)
+  // The wide matrix's columns would need 32 GB of offsets.
+  if case is not :wide {
+    matrix.switch_order(:by_column)
+    verify("switching order", matrix, expected, baseline, case.later)
+    matrix.transpose()
+    matrix.transpose_and_switch_order()
+    verify("transposing", matrix, expected, baseline, case.later)
+  }
+
   matrix.remove_zeros()
-  verify("removing zeros", matrix, expected, baseline)
-  Console.print("the ballast is still held, and adds up to {ballast.sum()}")
+  verify("removing zeros", matrix, expected, baseline, case.later)
+  Console.print("  the ballast is still held, and adds up to {ballast.sum()}")
+}
+
+fn check_overflow(case: Case) {
+  var entries = generate(case)
+  for _ in 0..2 { entries.add(u32(case.rows - 1), 0, Int.max_value()) }
+
+  (size, expected, baseline) = (entries.rows.size, fingerprint_all(entries), peak_bytes())
+  shape = Shape { rows: case.rows, columns: case.columns }
+  _ = sparse.assemble(edit entries, shape) catch Overflow(_) {
+    if entries.rows.size != size or fingerprint_all(entries) != expected {
+      fail CheckFailed { what: "an overflow changed the entries" }
+    }
+
+    return check_peak("overflowing", baseline, case.assembly)
+  }
+
+  fail CheckFailed { what: "no overflow was reported" }
+}
+
+fn run_each(cases: [Case]) {
+  for case in cases {
+    Console.print(case.name)
+    Console.print(exec.output("/proc/self/exe success {Int(case)}"))
+    Console.print(exec.output("/proc/self/exe overflow {Int(case)}"))
+  }
+}
+
+fn numbered(number: Str) -> Case { Case.all[number.to_int() else panic("a case is a number")] }
+
+fn main() {
+  match Env.args().map(argument => "{argument}") {
+    ["success", number] => check_success(numbered(number))
+    ["overflow", number] => check_overflow(numbered(number))
+    ["large"] => run_each(Case.all.filter(case => case.millions > most_millions))
+    else => run_each(Case.all.filter(case => case.millions <= most_millions))
+  }
 }
