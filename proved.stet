@@ -1,5 +1,5 @@
 // This file is only here for its proofs, and the package's users can't import it.
-import ./src/value { Value }
+import ./src/value { Value, fits, is_integer }
 
 // For each integer type, a wrapped sum and its carry add up to the true sum.
 
@@ -30,3 +30,46 @@ pub proof fn u16_carries_exactly(a: u16, b: u16) {
 }
 
 pub proof fn u8_carries_exactly(a: u8, b: u8) { claim a.plus(b) + a.carry(b) * (1 << 8) == a + b }
+
+// The claims about sums are in terms of `as_integer` and `fits`. For each built-in integer type,
+// those mean what they should.
+
+pub proof fn int_is_an_integer(a: Int, sum: Int) {
+  claim is_integer<Int>() and a.as_integer() == a
+  claim fits<Int>(sum) == (-(1 << 63) <= sum < 1 << 63)
+}
+
+pub proof fn i32_is_an_integer(a: i32, sum: Int) {
+  claim is_integer<i32>() and a.as_integer() == a
+  claim fits<i32>(sum) == (-(1 << 31) <= sum < 1 << 31)
+}
+
+pub proof fn i16_is_an_integer(a: i16, sum: Int) {
+  claim is_integer<i16>() and a.as_integer() == a
+  claim fits<i16>(sum) == (-(1 << 15) <= sum < 1 << 15)
+}
+
+pub proof fn i8_is_an_integer(a: i8, sum: Int) {
+  claim is_integer<i8>() and a.as_integer() == a
+  claim fits<i8>(sum) == (-(1 << 7) <= sum < 1 << 7)
+}
+
+pub proof fn u64_is_an_integer(a: u64, sum: Int) {
+  claim is_integer<u64>() and a.as_integer() == a
+  claim fits<u64>(sum) == (0 <= sum < 1 << 64)
+}
+
+pub proof fn u32_is_an_integer(a: u32, sum: Int) {
+  claim is_integer<u32>() and a.as_integer() == a
+  claim fits<u32>(sum) == (0 <= sum < 1 << 32)
+}
+
+pub proof fn u16_is_an_integer(a: u16, sum: Int) {
+  claim is_integer<u16>() and a.as_integer() == a
+  claim fits<u16>(sum) == (0 <= sum < 1 << 16)
+}
+
+pub proof fn u8_is_an_integer(a: u8, sum: Int) {
+  claim is_integer<u8>() and a.as_integer() == a
+  claim fits<u8>(sum) == (0 <= sum < 1 << 8)
+}

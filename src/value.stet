@@ -11,12 +11,59 @@ pub trait Value: Plain + Equal {
   const can_overflow: Bool = false
 
   plus(self, other: Self) -> Self uses nothing
+    claim result.as_integer() == wrap<Self>(@as_integer() + other.as_integer())
 
   // 1 if `plus` wraps past the largest value, -1 if it wraps past the smallest, and otherwise 0.
-  carry(self, _other: Self) -> Int uses nothing { 0 }
+  carry(self, _other: Self) -> Int uses nothing {
+    claim if is_integer<Self>() { result == excess<Self>(@as_integer() + _other.as_integer()) }
+
+    0
+  }
 
   // A quick test that no choice among these values can overflow. It's always safe to say false.
-  are_small(_values: [Self]) -> Bool uses nothing { false }
+  are_small(_values: [Self]) -> Bool uses nothing {
+    claim if result { any_sum_fits(_values) }
+
+    false
+  }
+
+  // These tell proofs which integer a value stands for, and the least and greatest that there are.
+  // Any other type leaves them out, and then the claims about sums say nothing of it.
+  spec as_integer(self) -> Int {
+    claim Self.least_integer() <= result <= Self.greatest_integer()
+
+    0
+  }
+
+  spec least_integer() -> Int { 0 }
+  spec greatest_integer() -> Int { 0 }
+}
+
+// proved.stet shows that this is true of each built-in integer type.
+pub spec fn is_integer<V: Value>() -> Bool {
+  V.can_overflow and V.zero.as_integer() == 0 and V.least_integer() < V.greatest_integer()
+}
+
+pub spec fn fits<V: Value>(number: Int) -> Bool {
+  V.least_integer() <= number <= V.greatest_integer()
+}
+
+spec fn excess<V: Value>(number: Int) -> Int {
+  if number > V.greatest_integer() { 1 } else if number < V.least_integer() { -1 } else { 0 }
+}
+
+pub spec fn modulus<V: Value>() -> Int { V.greatest_integer() - V.least_integer() + 1 }
+spec fn wrap<V: Value>(number: Int) -> Int { number - excess<V>(number) * modulus<V>() }
+
+// The true sum, which can't overflow.
+pub spec fn total<V: Value>(values: [V]) -> Int { values.sum(value => value.as_integer()) }
+pub spec fn losses<V: Value>(values: [V]) -> Int { values.sum(value => min(value.as_integer(), 0)) }
+pub spec fn gains<V: Value>(values: [V]) -> Int { values.sum(value => max(value.as_integer(), 0)) }
+
+// Any sum of some of the values lies between that of the negative ones and that of the positive
+// ones.
+pub spec fn any_sum_fits<V: Value>(values: [V]) -> Bool {
+  fits<V>(losses(values)) and fits<V>(gains(values))
 }
 
 // A float's zero is negative, since 0.0 + -0.0 would lose the sign.
@@ -36,6 +83,9 @@ pub Int is Value {
   fn plus(self, other: Int) -> Int { self +% other }
   fn carry(self, other: Int) -> Int { carry_of(self, other, self +% other) }
   fn are_small(values: [Int]) -> Bool { extremes_fit(values) }
+  spec fn as_integer(self) -> Int { self }
+  spec fn least_integer() -> Int { Int.min_value() }
+  spec fn greatest_integer() -> Int { Int.max_value() }
 }
 
 pub i32 is Value {
@@ -44,6 +94,9 @@ pub i32 is Value {
   fn plus(self, other: i32) -> i32 { self +% other }
   fn carry(self, other: i32) -> Int { carry_of(self, other, self +% other) }
   fn are_small(values: [i32]) -> Bool { extremes_fit(values) }
+  spec fn as_integer(self) -> Int { self }
+  spec fn least_integer() -> Int { i32.min_value() }
+  spec fn greatest_integer() -> Int { i32.max_value() }
 }
 
 pub i16 is Value {
@@ -52,6 +105,9 @@ pub i16 is Value {
   fn plus(self, other: i16) -> i16 { self +% other }
   fn carry(self, other: i16) -> Int { carry_of(self, other, self +% other) }
   fn are_small(values: [i16]) -> Bool { extremes_fit(values) }
+  spec fn as_integer(self) -> Int { self }
+  spec fn least_integer() -> Int { i16.min_value() }
+  spec fn greatest_integer() -> Int { i16.max_value() }
 }
 
 pub i8 is Value {
@@ -60,6 +116,9 @@ pub i8 is Value {
   fn plus(self, other: i8) -> i8 { self +% other }
   fn carry(self, other: i8) -> Int { carry_of(self, other, self +% other) }
   fn are_small(values: [i8]) -> Bool { extremes_fit(values) }
+  spec fn as_integer(self) -> Int { self }
+  spec fn least_integer() -> Int { i8.min_value() }
+  spec fn greatest_integer() -> Int { i8.max_value() }
 }
 
 pub u64 is Value {
@@ -68,6 +127,9 @@ pub u64 is Value {
   fn plus(self, other: u64) -> u64 { self +% other }
   fn carry(self, other: u64) -> Int { carry_of(self, other, self +% other) }
   fn are_small(values: [u64]) -> Bool { extremes_fit(values) }
+  spec fn as_integer(self) -> Int { self }
+  spec fn least_integer() -> Int { u64.min_value() }
+  spec fn greatest_integer() -> Int { u64.max_value() }
 }
 
 pub u32 is Value {
@@ -76,6 +138,9 @@ pub u32 is Value {
   fn plus(self, other: u32) -> u32 { self +% other }
   fn carry(self, other: u32) -> Int { carry_of(self, other, self +% other) }
   fn are_small(values: [u32]) -> Bool { extremes_fit(values) }
+  spec fn as_integer(self) -> Int { self }
+  spec fn least_integer() -> Int { u32.min_value() }
+  spec fn greatest_integer() -> Int { u32.max_value() }
 }
 
 pub u16 is Value {
@@ -84,6 +149,9 @@ pub u16 is Value {
   fn plus(self, other: u16) -> u16 { self +% other }
   fn carry(self, other: u16) -> Int { carry_of(self, other, self +% other) }
   fn are_small(values: [u16]) -> Bool { extremes_fit(values) }
+  spec fn as_integer(self) -> Int { self }
+  spec fn least_integer() -> Int { u16.min_value() }
+  spec fn greatest_integer() -> Int { u16.max_value() }
 }
 
 pub u8 is Value {
@@ -92,6 +160,9 @@ pub u8 is Value {
   fn plus(self, other: u8) -> u8 { self +% other }
   fn carry(self, other: u8) -> Int { carry_of(self, other, self +% other) }
   fn are_small(values: [u8]) -> Bool { extremes_fit(values) }
+  spec fn as_integer(self) -> Int { self }
+  spec fn least_integer() -> Int { u8.min_value() }
+  spec fn greatest_integer() -> Int { u8.max_value() }
 }
 
 pub inline fn add_to<V: Value>(edit sum: V, value: V) { sum = sum.plus(value) }
@@ -99,15 +170,25 @@ pub inline fn add_to<V: Value>(edit sum: V, value: V) { sum = sum.plus(value) }
 // A sum has wrapped if it moved the wrong way.
 fn carry_of<N: Number>(start: N, added: N, sum: N) -> Int { Int(sum < start) - Int(added < 0) }
 
-// Any sum of some of the values lies between that of the negative ones and that of the positive
-// ones.
 fn extremes_fit<N: Number + Value>(values: [N], min_chunk: Size = 1 << 16) -> Bool {
+  claim if result { any_sum_fits(values) }
+
   if values.size <= min_chunk { return extremes(values) is not none }
 
   // There are at most 64 chunks, so that their subtotals take no more memory for more values.
   chunk_size = max(values.size.ceil_div(64), min_chunk)
+  chunks = parallel.filled_by(values.size.ceil_div(chunk_size), k => {
+    extremes_by_vector(
+      values[chunk_start(k, chunk_size, values.size)..chunk_start(k + 1, chunk_size, values.size)]
+    )
+  })
+
   var subtotals = List<N>()
-  for found in parallel.map(values.chunks(chunk_size).list(), chunk => extremes_by_vector(chunk)) {
+  for k, found in chunks {
+    spec done = values[..chunk_start(k, chunk_size, values.size)]
+
+    invariant losses(subtotals) == losses(done) and gains(subtotals) == gains(done)
+
     (lowest, highest) = found else return false
     subtotals.extend([lowest, highest])
   }
@@ -115,8 +196,14 @@ fn extremes_fit<N: Number + Value>(values: [N], min_chunk: Size = 1 << 16) -> Bo
   extremes(subtotals) is not none
 }
 
+fn chunk_start(k: Size, chunk_size: Size, size: Size) -> Size { min(k * chunk_size, size) }
+
 // Returns the sum of the negative values and that of the positive ones, if both fit.
 fn extremes<N: Number + Value>(values: [N]) -> (N, N)? {
+  claim if result is some((low, high)) {
+    low.as_integer() == losses(values) and high.as_integer() == gains(values)
+  }
+
   var lowest: N = 0, highest: N = 0
   for value in values {
     if widen(edit lowest, edit highest, value) { return none }
@@ -127,11 +214,19 @@ fn extremes<N: Number + Value>(values: [N]) -> (N, N)? {
 
 // The same, with 16 subtotals side by side.
 simd fn extremes_by_vector<N: Number + Value>(values: [N]) -> (N, N)? {
+  claim if result is some((low, high)) {
+    low.as_integer() == losses(values) and high.as_integer() == gains(values)
+  }
+
   var lowest = [N.zero; 16], highest = [N.zero; 16], wrapped = [0; 16], at: Size = 0
   while at + 16 <= values.size {
+    invariant wrapped.has(1) or are_subtotals(lowest, highest, values[..at])
+
     values.prefetch(at + 256)
     values.prefetch(at + 264)
     for k in 0..16 {
+      invariant wrapped.has(1) or are_subtotals(lowest, highest, values[..at + k])
+
       wrapped[k] = if widen(edit lowest[k], edit highest[k], values[at + k]) {
         1
       } else {
@@ -145,6 +240,13 @@ simd fn extremes_by_vector<N: Number + Value>(values: [N]) -> (N, N)? {
   if wrapped.has(1) { none } else { extremes(lowest[..] + highest[..] + values[at..]) }
 }
 
+spec fn are_subtotals<V: Value>(lowest: [V], highest: [V], values: [V]) -> Bool {
+  losses(lowest) == losses(values)
+    and gains(highest) == gains(values)
+    and (every low in lowest { low.as_integer() <= 0 })
+    and every high in highest { high.as_integer() >= 0 }
+}
+
 // Adds a value to the sum that has its sign, and returns whether that wrapped.
 inline fn widen<N: Number + Value>(edit lowest: N, edit highest: N, value: N) -> Bool {
   (lower, higher) = (lowest.plus(min(value, 0)), highest.plus(max(value, 0)))
@@ -155,8 +257,14 @@ inline fn widen<N: Number + Value>(edit lowest: N, edit highest: N, value: N) ->
 
 // Whether the true sum of the values is within their type's range.
 pub fn sum_fits<V: Value>(values: [V]) -> Bool {
+  claim if is_integer<V>() { result == fits<V>(total(values)) }
+
   var sum = V.zero, carries = 0
-  for value in values {
+  for at, value in values {
+    invariant if is_integer<V>() {
+      sum.as_integer() + carries * modulus<V>() == total(values[..at])
+    }
+
     carries += sum.carry(value)
     sum = sum.plus(value)
   }
