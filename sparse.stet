@@ -8,6 +8,7 @@ import ./src/bands
 import ./src/bounds { are_below }
 import ./src/compact
 import ./src/packing
+import ./src/pattern
 import ./src/placement { Trail, pack_all, search }
 import ./src/scatter
 import ./src/sweep
@@ -37,6 +38,12 @@ pub type Matrix<V: Value> {
   pub readonly indexes: List<u32>,
   pub readonly values: List<V>,
 }
+  claim @values.size == @indexes.size
+  // Each line has a stretch of its own, whose indexes rise strictly and are inside the shape.
+  claim match @order {
+    :by_row => pattern.is_sound(@offsets, @indexes, @shape.rows, @shape.columns)
+    :by_column => pattern.is_sound(@offsets, @indexes, @shape.columns, @shape.rows)
+  }
 
 Matrix is Equal
 
@@ -142,6 +149,8 @@ fn compress_lines<V: Value>(
   order: Order,
   wants_trail: Bool,
 ) -> (Matrix<V>, Trail?) fails Overflow {
+  require lines.size == indexes.size == values.size
+
   (line_count, line_length) = order.orient(shape.rows, shape.columns)
   var sorted =
     sweep.assemble(edit lines, edit indexes, edit values, line_count, line_length, wants_trail)
@@ -159,6 +168,7 @@ fn compress_lines<V: Value>(
   indexes.truncate(sorted.offsets[line_count])
   values.truncate(sorted.offsets[line_count])
   sweep.Rows { offsets, trail, .. } = take sorted
+  pattern.confirm(offsets, indexes, line_count, line_length)
   (Matrix { shape, order, offsets, indexes: indexes.take(), values: values.take() }, trail)
 }
 
@@ -189,8 +199,9 @@ pub fn Matrix.each<V: Value, E>(self, visit: fn(u32, u32, V) fails E) fails E {
 pub fn Matrix.switch_order(edit self, order: Order) {
   if order == @order { return }
 
-  (_, line_length) = @order.orient(@shape.rows, @shape.columns)
+  (line_count, line_length) = @order.orient(@shape.rows, @shape.columns)
   @offsets = sweep.transpose(@offsets, edit @indexes, edit @values, line_length)
+  pattern.confirm(@offsets, @indexes, line_length, line_count)
   @order = order
 }
 
@@ -213,7 +224,11 @@ pub fn Matrix.transpose_and_switch_order(edit self) {
 }
 
 // Removes each entry that's zero, whether it came that way or its duplicates canceled.
-pub fn Matrix.remove_zeros(edit self) { zeros.remove(edit @offsets, edit @indexes, edit @values) }
+pub fn Matrix.remove_zeros(edit self) {
+  (line_count, line_length) = @order.orient(@shape.rows, @shape.columns)
+  zeros.remove(edit @offsets, edit @indexes, edit @values)
+  pattern.confirm(@offsets, @indexes, line_count, line_length)
+}
 
 // Frees the room that duplicates and removed zeros left at the ends of the lists. It's never done
 // unasked, because it copies each list in turn.
