@@ -127,6 +127,7 @@ pub fn assemble<V: Value>(
 ) -> Matrix<V> fails UnevenLists | OutOfRange | Overflow {
   claim (fails UnevenLists or fails OutOfRange) == not (old entries).fit(shape)
   claim if not (old entries).fit(shape) { identical(entries, old entries) }
+  claim if succeeds { result.shape == shape and result.order == order }
 
   entries.validate(shape)
   (matrix, _) = entries.compress(shape, order, wants_trail: false)
@@ -172,21 +173,47 @@ fn compress_lines<V: Value>(
   (Matrix { shape, order, offsets, indexes: indexes.take(), values: values.take() }, trail)
 }
 
+// The entry at this position of `indexes` and `values` has this row and column.
+pub spec fn Matrix.is_at(self, at: Int, row: Int, column: Int) -> Bool {
+  (line, index) = if @order is :by_row { (row, column) } else { (column, row) }
+  0 <= line < @offsets.size - 1
+    and @offsets[line] <= at < @offsets[line + 1]
+    and @indexes[at] == index
+}
+
 // Returns the value that's stored at a coordinate, if there is one.
-pub fn Matrix.get(self, row: Int, column: Int) -> V? { @values[try @position(row, column)] }
+pub fn Matrix.get(self, row: Int, column: Int) -> V? {
+  claim never panics
+  claim every at, value in @values {
+    if @is_at(at, row, column) { result is some(found) and identical(found, value) }
+  }
+
+  claim result is none or any at in 0..@values.size { @is_at(at, row, column) }
+
+  @values[try @position(row, column)]
+}
 
 // Returns where a coordinate is stored in `indexes` and `values`, by a binary search.
 pub fn Matrix.position(self, row: Int, column: Int) -> Int? {
+  claim never panics
+  claim every at: Int { (result == at) == @is_at(at, row, column) }
+
   (line, index) = @order.orient(row, column)
   if not 0 <= line < @offsets.size - 1 { return none }
 
   stretch = @indexes[@offsets[line]..@offsets[line + 1]]
+  prove every later in 0..stretch.size {
+    every earlier in 0..later { stretch[earlier] < stretch[later] }
+  }
+
   at = stretch.partition_point(other => other < index)
   if try stretch.get(at) == index { @offsets[line] + at } else { none }
 }
 
 // Calls `visit` with each entry's row, column and value, in the order that they're stored.
 pub fn Matrix.each<V: Value, E>(self, visit: fn(u32, u32, V) fails E) fails E {
+  claim never panics
+
   for line in 0..@offsets.size - 1 {
     for at in @offsets[line]..@offsets[line + 1] {
       (row, column) = @order.orient(u32(line), @indexes[at])
@@ -197,6 +224,8 @@ pub fn Matrix.each<V: Value, E>(self, visit: fn(u32, u32, V) fails E) fails E {
 
 // Stores the same matrix in the given order, within the same lists.
 pub fn Matrix.switch_order(edit self, order: Order) {
+  claim @order == order and @shape == old @shape and @values.size == old @values.size
+
   if order == @order { return }
 
   (line_count, line_length) = @order.orient(@shape.rows, @shape.columns)
@@ -207,6 +236,9 @@ pub fn Matrix.switch_order(edit self, order: Order) {
 
 // Replaces the matrix with its transpose, in the same order and within the same lists.
 pub fn Matrix.transpose(edit self) {
+  claim @order == old @order and @values.size == old @values.size
+  claim @shape == Shape { rows: old @shape.columns, columns: old @shape.rows }
+
   order = @order
   @transpose_and_switch_order()
   @switch_order(order)
@@ -215,6 +247,7 @@ pub fn Matrix.transpose(edit self) {
 // Replaces the matrix with its transpose in the other order. That moves nothing, since a matrix's
 // rows are its transpose's columns.
 pub fn Matrix.transpose_and_switch_order(edit self) {
+  claim never allocates
   claim every row: Int {
     every column: Int { identical(@get(column, row), (old self).get(row, column)) }
   }
@@ -233,6 +266,8 @@ pub fn Matrix.remove_zeros(edit self) {
 // Frees the room that duplicates and removed zeros left at the ends of the lists. It's never done
 // unasked, because it copies each list in turn.
 pub fn Matrix.shrink_to_fit(edit self) {
+  claim identical(self, old self)
+
   @indexes.shrink_to_fit()
   @values.shrink_to_fit()
 }
