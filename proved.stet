@@ -1,4 +1,5 @@
 // This file is only here for its proofs, and the package's users can't import it.
+import ./sparse { Entries, Order, Shape }
 import ./src/value { Value, fits, is_integer }
 
 // For each integer type, a wrapped sum and its carry add up to the true sum.
@@ -72,4 +73,31 @@ pub proof fn u16_is_an_integer(a: u16, sum: Int) {
 pub proof fn u8_is_an_integer(a: u8, sum: Int) {
   claim is_integer<u8>() and a.as_integer() == a
   claim fits<u8>(sum) == (0 <= sum < 1 << 8)
+}
+
+// Generic code is proved for the types that it's used with, so this uses it with every built-in
+// one.
+pub fn use_every_type(shape: Shape, order: Order) {
+  use_type<F64>(shape, order)
+  use_type<F32>(shape, order)
+  use_type<Int>(shape, order)
+  use_type<i32>(shape, order)
+  use_type<i16>(shape, order)
+  use_type<i8>(shape, order)
+  use_type<u64>(shape, order)
+  use_type<u32>(shape, order)
+  use_type<u16>(shape, order)
+  use_type<u8>(shape, order)
+}
+
+fn use_type<V: Value>(shape: Shape, order: Order) {
+  var entries = Entries<V> {}
+  var matrix = sparse.assemble(edit entries, shape, order)
+  matrix.remove_zeros()
+  matrix.transpose()
+  matrix.shrink_to_fit()
+  _ = matrix.get(0, 0)
+
+  var refillable = sparse.assemble_refillable(edit entries, shape, order)
+  refillable.refill(matrix.values)
 }
