@@ -155,14 +155,11 @@ fn compress_lines<V: Value>(
   (line_count, line_length) = order.orient(shape.rows, shape.columns)
   var sorted =
     sweep.assemble(edit lines, edit indexes, edit values, line_count, line_length, wants_trail)
-  if not sorted.is_combined {
-    if compact.find_overflow(sorted.offsets, indexes, values) is some((line, index)) {
-      bands.fill_rows(sorted.offsets, edit lines)
-      (row, column) = order.orient(line, index)
-      fail Overflow { row, column }
-    }
-
-    compact.combine_duplicates(edit sorted.offsets, edit indexes, edit values)
+  if not sorted.is_combined
+      and compact.combine(edit sorted.offsets, edit indexes, edit values) is some((line, index)) {
+    bands.fill_rows(sorted.offsets, edit lines)
+    (row, column) = order.orient(line, index)
+    fail Overflow { row, column }
   }
 
   lines = []

@@ -1,16 +1,10 @@
 // Passes over sorted rows that combine duplicates and close the gaps.
 // Row r is at offsets[r]..offsets[r + 1].
 import ./pattern { are_offsets }
-import ./value { Value, fits, is_integer, modulus, sum_fits, total }
+import ./value { Value, excess, fits, is_integer, modulus, sum_fits, total }
 
 // The true sum of the values at start..end that are in one column.
-pub spec fn total_at<V: Value>(
-  columns: [u32],
-  values: [V],
-  start: Int,
-  end: Int,
-  column: Int,
-) -> Int {
+spec fn total_at<V: Value>(columns: [u32], values: [V], start: Int, end: Int, column: Int) -> Int {
   decreases max(end - start, 0)
 
   if not 0 <= start < end <= min(columns.size, values.size) { return 0 }
@@ -18,30 +12,52 @@ pub spec fn total_at<V: Value>(
     + if columns[end - 1] == column { values[end - 1].as_integer() } else { 0 }
 }
 
-pub spec fn never_falls(columns: [u32], start: Int, end: Int) -> Bool {
+spec fn never_falls(columns: [u32], start: Int, end: Int) -> Bool {
   0 <= start <= end <= columns.size and every later in start..end {
     every earlier in start..later { columns[earlier] <= columns[later] }
   }
 }
 
-pub spec fn are_sorted(offsets: [Int], columns: [u32]) -> Bool {
+spec fn are_sorted(offsets: [Int], columns: [u32]) -> Bool {
   are_offsets(offsets, columns.size)
     and every row in 0..offsets.size - 1 { never_falls(columns, offsets[row], offsets[row + 1]) }
 }
 
 // Each sum at start..end fits its type, for the columns below `limit`.
-pub spec fn sums_fit<V: Value>(
-  columns: [u32],
-  values: [V],
-  start: Int,
-  end: Int,
-  limit: Int,
-) -> Bool {
+spec fn sums_fit<V: Value>(columns: [u32], values: [V], start: Int, end: Int, limit: Int) -> Bool {
   every column in 0..limit { fits<V>(total_at(columns, values, start, end, column)) }
 }
 
+// Replaces each run of duplicates with its sum. If a sum doesn't fit its type, this changes
+// nothing, and returns the row and column of the first.
+pub fn combine<V: Value>(
+  edit offsets: [Int],
+  edit columns: [u32],
+  edit values: [V],
+) -> (u32, u32)? {
+  require values.size == columns.size, offsets.first() == 0
+  claim never allocates
+  claim if result is not none {
+    offsets == old offsets and columns == old columns and identical(values, old values)
+  }
+
+  // No sum is stored that isn't the true total of its coordinate's entries.
+  claim if result is none and is_integer<V>() and are_sorted(old offsets, old columns) {
+    every row in 0..offsets.size - 1 {
+      (start, end) = ((old offsets)[row], (old offsets)[row + 1])
+      every at in offsets[row]..offsets[row + 1] {
+        values[at].as_integer() == total_at(old columns, old values, start, end, columns[at])
+      }
+    }
+  }
+
+  overflow = find_overflow(offsets, columns, values)
+  if overflow is none { combine_duplicates(edit offsets, edit columns, edit values) }
+  overflow
+}
+
 // Returns the row and column of the first duplicates whose sum doesn't fit their type.
-pub fn find_overflow<V: Value>(offsets: [Int], columns: [u32], values: [V]) -> (u32, u32)? {
+fn find_overflow<V: Value>(offsets: [Int], columns: [u32], values: [V]) -> (u32, u32)? {
   require values.size == columns.size
   claim never allocates
   claim if is_integer<V>() and are_sorted(offsets, columns) {
@@ -148,25 +164,173 @@ proof fn total_of_run<V: Value>(
   }
 }
 
+// The entries at start..end are sorted integers whose sums all fit.
+spec fn can_combine<V: Value>(columns: [u32], values: [V], start: Int, end: Int) -> Bool {
+  is_integer<V>()
+    and never_falls(columns, start, end)
+    and sums_fit(columns, values, start, end, 1 << 32)
+}
+
+// The entries at first..last have the columns that those given at start..end had, and no others.
+// Each has its column's true total, if those were sorted integers whose sums fit.
+spec fn is_combined<V: Value>(
+  columns: [u32],
+  values: [V],
+  first: Int,
+  last: Int,
+  given_columns: [u32],
+  given_values: [V],
+  start: Int,
+  end: Int,
+) -> Bool {
+  0 <= first <= last <= columns.size == values.size
+    and 0 <= start <= end <= given_columns.size
+    and (every at in start..end { columns[first..last].has(given_columns[at]) })
+    and (every at in first..last { given_columns[start..end].has(columns[at]) })
+    and if can_combine(given_columns, given_values, start, end) {
+      every at in first..last {
+        values[at].as_integer() == total_at(given_columns, given_values, start, end, columns[at])
+      }
+    }
+}
+
 // Replaces each run of duplicates with its sum. Sums wrap, so ask `find_overflow` first.
-pub fn combine_duplicates<V: Value>(edit offsets: [Int], edit columns: [u32], edit values: [V]) {
-  require values.size == columns.size
+fn combine_duplicates<V: Value>(edit offsets: [Int], edit columns: [u32], edit values: [V]) {
+  require values.size == columns.size, offsets.first() == 0
   claim never allocates
+  claim every row in 0..offsets.size - 1 {
+    is_combined(
+      columns,
+      values,
+      offsets[row],
+      offsets[row + 1],
+      old columns,
+      old values,
+      (old offsets)[row],
+      (old offsets)[row + 1],
+    )
+  }
 
   var start = 0, kept = 0
-  for edit end in offsets[1..] {
-    var previous_column = -1, sum = V.zero
-    for at in start..end {
-      // Runs have no pattern that a branch could predict, so every partial sum is stored.
-      column = columns[at]
-      is_new = column != previous_column
-      kept += Int(is_new)
-      sum = [sum, V.zero][Int(is_new)].plus(values[at])
-      columns[kept - 1] = column
-      values[kept - 1] = sum
-      previous_column = column
+  for row in 0..offsets.size - 1 {
+    invariant 0 <= kept <= start <= columns.size, kept == offsets[row], start == (old offsets)[row]
+    invariant every later in row + 1..offsets.size { offsets[later] == (old offsets)[later] }
+    invariant are_same(columns, values, old columns, old values, start, columns.size)
+    invariant every done in 0..row {
+      offsets[done + 1] <= kept
+        and is_combined(
+          columns,
+          values,
+          offsets[done],
+          offsets[done + 1],
+          old columns,
+          old values,
+          (old offsets)[done],
+          (old offsets)[done + 1],
+        )
     }
 
-    start = replace(edit end, kept)
+    end = offsets[row + 1]
+    kept = combine_row(
+      edit columns,
+      edit values,
+      kept,
+      start,
+      end,
+      proof_only(old columns),
+      proof_only(old values),
+    )
+    offsets[row + 1] = kept
+    start = end
   }
+}
+
+spec fn are_same<V: Value>(
+  columns: [u32],
+  values: [V],
+  other_columns: [u32],
+  other_values: [V],
+  start: Int,
+  end: Int,
+) -> Bool {
+  0 <= start <= end <= columns.size
+    and columns.size == values.size == other_columns.size == other_values.size
+    and every at in start..end {
+      columns[at] == other_columns[at] and identical(values[at], other_values[at])
+    }
+}
+
+// Writes the sums of the row at start..end from `first` on, and returns where they end.
+inline fn combine_row<V: Value>(
+  edit columns: [u32],
+  edit values: [V],
+  first: Int,
+  start: Int,
+  end: Int,
+  given_columns: ProofOnly<List<u32>>,
+  given_values: ProofOnly<List<V>>,
+) -> Int {
+  require 0 <= first <= start <= end <= columns.size, values.size == columns.size
+  proved require are_same(columns, values, given_columns, given_values, start, columns.size)
+  claim first <= result <= end
+  claim are_same(columns, values, old columns, old values, 0, first)
+  claim are_same(columns, values, given_columns, given_values, end, columns.size)
+  claim is_combined(columns, values, first, result, given_columns, given_values, start, end)
+
+  spec applies = can_combine(given_columns, given_values, start, end)
+  spec var run = start, carries = 0
+  var kept = first, previous_column = -1, sum = V.zero
+  for at in start..end {
+    invariant first <= kept <= at,
+      (kept == first) == (at == start),
+      (previous_column == -1) == (at == start)
+    invariant are_same(columns, values, old columns, old values, 0, first)
+    invariant are_same(columns, values, given_columns, given_values, at, columns.size)
+    invariant every done in start..at { columns[first..kept].has(given_columns[done]) }
+    invariant every done in first..kept { given_columns[start..end].has(columns[done]) }
+    invariant if at > start {
+      start <= run < at
+        and columns[kept - 1] == previous_column
+        and identical(values[kept - 1], sum)
+        and (run == start or given_columns[run - 1] != previous_column)
+        and every same in run..at { given_columns[same] == previous_column }
+    }
+
+    invariant if applies and at > start {
+      sum.as_integer() + carries * modulus<V>() == total(given_values[run..at])
+    }
+
+    invariant if applies {
+      every done in first..kept {
+        (done == kept - 1 and at < end and given_columns[at] == previous_column)
+          or values[done].as_integer()
+            == total_at(given_columns, given_values, start, end, columns[done])
+      }
+    }
+
+    // Runs have no pattern that a branch could predict, so every partial sum is stored.
+    column = columns[at]
+    is_new = column != previous_column
+    kept += Int(is_new)
+    so_far = [sum, V.zero][Int(is_new)]
+    spec run = if is_new { at } else { run }
+    spec carries =
+      (if is_new { 0 } else { carries }) + excess<V>(so_far.as_integer() + values[at].as_integer())
+    sum = so_far.plus(values[at])
+    prove if applies {
+      sum.as_integer() + carries * modulus<V>() == total(given_values[run..at + 1])
+    }
+
+    proof if applies and (at + 1 == end or given_columns[at + 1] != column) {
+      total_of_run(given_columns, given_values, start, end, run, at + 1)
+      prove fits<V>(total_at(given_columns, given_values, start, end, column))
+      prove carries == 0
+    }
+
+    columns[kept - 1] = column
+    values[kept - 1] = sum
+    previous_column = column
+  }
+
+  kept
 }

@@ -48,7 +48,8 @@ pub spec fn fits<V: Value>(number: Int) -> Bool {
   V.least_integer() <= number <= V.greatest_integer()
 }
 
-spec fn excess<V: Value>(number: Int) -> Int {
+// How many times the sum of two values wraps, and in which direction.
+pub spec fn excess<V: Value>(number: Int) -> Int {
   if number > V.greatest_integer() { 1 } else if number < V.least_integer() { -1 } else { 0 }
 }
 
