@@ -3,10 +3,34 @@ import parallel
 import ./lanes { Lanes, lane_count }
 import ./loops { prefetching }
 import ./output { Output, write_back }
+import ./pattern { are_offsets }
 import ./value { Value }
 
 // How many entries one core takes at a time.
 const default_share = 1 << 15
+
+// How many of the values before `end` aren't zero. That's where the one at `end` moves to.
+pub spec fn kept_before<V: Value>(values: [V], end: Int) -> Int {
+  values[..end.clamp(0, values.size)].count(value => value != V.zero)
+}
+
+// The given entries before `end` that aren't zero are at the front, unchanged and in order.
+pub spec fn are_kept<V: Value>(
+  columns: [u32],
+  values: [V],
+  given_columns: [u32],
+  given_values: [V],
+  end: Int,
+) -> Bool {
+  0 <= end <= min(given_columns.size, given_values.size) and every at in 0..end {
+    to = kept_before(given_values, at)
+    if given_values[at] != V.zero {
+      to < kept_before(given_values, end) <= min(columns.size, values.size)
+        and columns[to] == given_columns[at]
+        and identical(values[to], given_values[at])
+    }
+  }
+}
 
 pub fn remove<V: Value>(edit offsets: [Int], edit columns: List<u32>, edit values: List<V>) {
   if values.size < max(2 * default_share, offsets.size) {
@@ -23,21 +47,62 @@ fn remove_on_one_core<V: Value>(
 ) {
   require values.size == columns.size
   claim never allocates
+  claim if are_offsets(old offsets, old values.size) {
+    are_kept(columns, values, old columns, old values, old values.size)
+      and columns.size == values.size == kept_before(old values, old values.size)
+      and every row in 0..offsets.size {
+        offsets[row] == kept_before(old values, (old offsets)[row])
+      }
+  }
 
+  spec applies = are_offsets(offsets, values.size)
   var start = 0, kept = 0
-  for edit end in offsets[1..] {
-    for at in start..end {
+  for row in 1..offsets.size {
+    invariant every later in row..offsets.size { offsets[later] == (old offsets)[later] }
+    invariant if applies {
+      start == (old offsets)[row - 1]
+        and has_reached(start, kept, columns, values, old columns, old values)
+    }
+
+    invariant if applies {
+      every done in 0..row {
+        offsets[done] == kept_before(old values, (old offsets)[done])
+      }
+    }
+
+    for at in start..offsets[row] {
+      invariant if applies {
+        has_reached(at, kept, columns, values, old columns, old values)
+      }
+
       value = values[at]
       columns[kept] = columns[at]
       values[kept] = value
       kept += Int(value != V.zero)
     }
 
-    start = replace(edit end, kept)
+    start = replace(edit offsets[row], kept)
   }
 
   columns.truncate(kept)
   values.truncate(kept)
+}
+
+// The entries before `at` are done, and left `kept` of them. The others haven't been touched.
+spec fn has_reached<V: Value>(
+  at: Int,
+  kept: Int,
+  columns: [u32],
+  values: [V],
+  given_columns: [u32],
+  given_values: [V],
+) -> Bool {
+  columns.size == values.size == given_columns.size == given_values.size
+    and are_kept(columns, values, given_columns, given_values, at)
+    and kept == kept_before(given_values, at)
+    and every later in at..values.size {
+      columns[later] == given_columns[later] and identical(values[later], given_values[later])
+    }
 }
 
 fn remove_in_waves<V: Value>(
