@@ -255,9 +255,20 @@ pub fn Matrix.transpose_and_switch_order(edit self) {
 
 // Removes each entry that's zero, whether it came that way or its duplicates canceled.
 pub fn Matrix.remove_zeros(edit self) {
-  (line_count, line_length) = @order.orient(@shape.rows, @shape.columns)
+  claim @shape == old @shape and @order == old @order
+  claim (old self).lists().without_zeros_is(@lists())
+
   zeros.remove(edit @offsets, edit @indexes, edit @values)
-  pattern.confirm(@offsets, @indexes, line_count, line_length)
+  proof zeros.stays_sound(
+    (old self).lists(),
+    zeros.Lists { offsets: @offsets, columns: @indexes, values: @values },
+    @offsets.size - 1,
+    if @order is :by_row { @shape.columns } else { @shape.rows },
+  )
+}
+
+spec fn Matrix.lists(self) -> zeros.Lists<V> {
+  zeros.Lists { offsets: @offsets, columns: @indexes, values: @values }
 }
 
 // Frees the room that duplicates and removed zeros left at the ends of the lists. It's never done

@@ -8,7 +8,7 @@ pub const lane_count = 4
 // as slow as reading memory, so each lane is followed by idle passes.
 const spacing = 64
 
-pub type Lanes<T: Owned + Copy> { spaced: List<T> }
+pub type Lanes<T: Owned + Copy> { spaced: List<T> } where spaced.size == lane_count * spacing
 
 pub fn Lanes.new(initial: T) -> Lanes<T> {
   Lanes { spaced: List.filled(lane_count * spacing, initial) }

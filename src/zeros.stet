@@ -1,38 +1,54 @@
 // Removes the zeros from compressed rows. Row r is at offsets[r]..offsets[r + 1].
+
+part zeros_proof
+
 import parallel
 import ./lanes { Lanes, lane_count }
 import ./loops { prefetching }
-import ./output { Output, write_back }
-import ./pattern { are_offsets }
+import ./output { Output, entries_before, rows_before, write_back }
+import ./pattern { are_offsets, is_row, is_sound }
 import ./value { Value }
 
 // How many entries one core takes at a time.
 const default_share = 1 << 15
 
-// How many of the values before `end` aren't zero. That's where the one at `end` moves to.
-pub spec fn kept_before<V: Value>(values: [V], end: Int) -> Int {
-  values[..end.clamp(0, values.size)].count(value => value != V.zero)
+// A matrix's three lists, as they were at some moment.
+pub spec data Lists<V: Value> { offsets: List<Int>, columns: List<u32>, values: List<V> }
+
+pub spec fn Lists.agree(self) -> Bool {
+  @columns.size == @values.size and are_offsets(@offsets, @values.size)
 }
 
-// The given entries before `end` that aren't zero are at the front, unchanged and in order.
-pub spec fn are_kept<V: Value>(
-  columns: [u32],
-  values: [V],
-  given_columns: [u32],
-  given_values: [V],
-  end: Int,
-) -> Bool {
-  0 <= end <= min(given_columns.size, given_values.size) and every at in 0..end {
-    to = kept_before(given_values, at)
-    if given_values[at] != V.zero {
-      to < kept_before(given_values, end) <= min(columns.size, values.size)
-        and columns[to] == given_columns[at]
-        and identical(values[to], given_values[at])
+// How many of the values before `at` aren't zero. That's where the entry at `at` moves to.
+spec fn Lists.kept_before(self, at: Int) -> Int {
+  @values[..at.clamp(0, @values.size)].count(value => value != V.zero)
+}
+
+// `columns` and `values` begin with the entries at start..end that aren't zero, in order.
+spec fn Lists.are_kept(self, start: Int, end: Int, columns: [u32], values: [V]) -> Bool {
+  0 <= start <= end <= min(@columns.size, @values.size) and every at in start..end {
+    to = @kept_before(at) - @kept_before(start)
+    if @values[at] != V.zero {
+      0 <= to < @kept_before(end) - @kept_before(start) <= min(columns.size, values.size)
+        and columns[to] == @columns[at]
+        and identical(values[to], @values[at])
     }
   }
 }
 
+// `left` has every entry that isn't zero, unchanged and in its own row, and nothing else.
+pub spec fn Lists.without_zeros_is(self, left: Lists<V>) -> Bool {
+  left.columns.size == left.values.size == @kept_before(@values.size)
+    and @are_kept(0, @values.size, left.columns, left.values)
+    and left.offsets.size == @offsets.size
+    and every row, offset in @offsets { left.offsets[row] == @kept_before(offset) }
+}
+
 pub fn remove<V: Value>(edit offsets: [Int], edit columns: List<u32>, edit values: List<V>) {
+  spec given = Lists { offsets: old offsets, columns: old columns, values: old values }
+  proved require given.agree()
+  claim given.without_zeros_is(Lists { offsets, columns, values })
+
   if values.size < max(2 * default_share, offsets.size) {
     remove_on_one_core(edit offsets, edit columns, edit values)
   } else {
@@ -45,35 +61,19 @@ fn remove_on_one_core<V: Value>(
   edit columns: List<u32>,
   edit values: List<V>,
 ) {
+  spec given = Lists { offsets: old offsets, columns: old columns, values: old values }
   require values.size == columns.size
+  proved require given.agree()
+  claim given.without_zeros_is(Lists { offsets, columns, values })
   claim never allocates
-  claim if are_offsets(old offsets, old values.size) {
-    are_kept(columns, values, old columns, old values, old values.size)
-      and columns.size == values.size == kept_before(old values, old values.size)
-      and every row in 0..offsets.size {
-        offsets[row] == kept_before(old values, (old offsets)[row])
-      }
-  }
 
-  spec applies = are_offsets(offsets, values.size)
   var start = 0, kept = 0
   for row in 1..offsets.size {
-    invariant every later in row..offsets.size { offsets[later] == (old offsets)[later] }
-    invariant if applies {
-      start == (old offsets)[row - 1]
-        and has_reached(start, kept, columns, values, old columns, old values)
-    }
-
-    invariant if applies {
-      every done in 0..row {
-        offsets[done] == kept_before(old values, (old offsets)[done])
-      }
-    }
+    invariant start == given.offsets[row - 1], given.has_reached_row(row - 1, offsets)
+    invariant given.has_reached(start, kept, columns, values)
 
     for at in start..offsets[row] {
-      invariant if applies {
-        has_reached(at, kept, columns, values, old columns, old values)
-      }
+      invariant given.has_reached(at, kept, columns, values)
 
       value = values[at]
       columns[kept] = columns[at]
@@ -88,63 +88,115 @@ fn remove_on_one_core<V: Value>(
   values.truncate(kept)
 }
 
-// The entries before `at` are done, and left `kept` of them. The others haven't been touched.
-spec fn has_reached<V: Value>(
-  at: Int,
-  kept: Int,
-  columns: [u32],
-  values: [V],
-  given_columns: [u32],
-  given_values: [V],
-) -> Bool {
-  columns.size == values.size == given_columns.size == given_values.size
-    and are_kept(columns, values, given_columns, given_values, at)
-    and kept == kept_before(given_values, at)
-    and every later in at..values.size {
-      columns[later] == given_columns[later] and identical(values[later], given_values[later])
-    }
-}
-
 fn remove_in_waves<V: Value>(
   edit offsets: [Int],
   edit columns: List<u32>,
   edit values: List<V>,
   share: u16,
 ) {
+  spec given = Lists { offsets: old offsets, columns: old columns, values: old values }
+  require values.size == columns.size, share > 0
+  proved require given.agree()
+  claim given.without_zeros_is(Lists { offsets, columns, values })
+
   // Nothing before the first zero has to move.
-  first_zero = parallel.find_where(values, value => value == V.zero) else return
-  var kept = first_zero
+  var wave: Size = parallel.find_where(values, value => value == V.zero) else return
+  var kept = wave
   var row = offsets[1..].partition_point(end => end <= kept)
   var lanes = Lanes.new(Output<V> {})
-  for wave in first_zero..values.size by lane_count * Int(share) {
-    lanes.run((k, edit output) => {
-      start = min(wave + k * share, values.size)
-      end = min(start + share, values.size)
-      later = offsets[row + 1..]
-      ends = later[later.partition_point(at => at <= start)..later.partition_point(at => at <= end)]
-      keep_nonzero(start, ends, columns[start..end], values[start..end], edit output)
-    })
+  prove every at in 0..wave + 1 { given.kept_before(at) == at }
+  size = values.size
+  while wave < size {
+    decreases size - wave
+    invariant given.has_reached(wave, kept, columns, values)
+    invariant row == given.rows_done(wave), given.has_reached_row(row, offsets)
 
+    cuts = List.filled_by(lane_count + 1, k => min(wave + k * share, size))
+    filter_shares(edit lanes, cuts, offsets, row, columns, values, proof_only(given))
     outputs: List<read Output<V>> = List.filled_by(lane_count, k => lanes.get(k))
+    proof shares_line_up(given, cuts, outputs, lane_count)
     write_back(outputs, kept, edit offsets[row + 1..], edit columns, edit values)
+    prove every k in 0..lane_count + 1 { given.are_kept(0, cuts[k], columns, values) }
+    prove every k in 0..lane_count + 1 {
+      every i in 0..given.rows_done(cuts[k]) + 1 {
+        offsets[i] == given.kept_before(given.offsets[i])
+      }
+    }
+
     kept += outputs.sum(output => output.values.size)
     row += outputs.sum(output => output.ends.size)
+    wave = cuts[lane_count]
   }
 
   columns.truncate(kept)
   values.truncate(kept)
 }
 
-// The entries begin at `start`, and `ends` has the ends of the rows that end among them.
-simd fn keep_nonzero<V: Value>(
-  start: Size,
-  ends: [Int],
+// Gives lane k what's left of the entries at cuts[k]..cuts[k + 1].
+fn filter_shares<V: Value>(
+  edit lanes: Lanes<Output<V>>,
+  cuts: [Int],
+  offsets: [Int],
+  row: Size,
   columns: [u32],
   values: [V],
-  edit output: Output<V>,
+  given: ProofOnly<Lists<V>>,
 ) {
-  require values.size == columns.size < 1 << 16
+  require cuts.size == lane_count + 1, values.size == columns.size
+  proved require given.agree(),
+    given.has_reached(cuts[0], given.kept_before(cuts[0]), columns, values)
+  proved require given.has_reached_row(row, offsets), row == given.rows_done(cuts[0])
+  proved require every k in 0..lane_count { cuts[0] <= cuts[k] <= cuts[k + 1] <= values.size }
+  claim every k in 0..lane_count { given.has_share(cuts[k], cuts[k + 1], lanes.get(k)) }
 
+  lanes.run((k, edit output) => {
+    ends = ends_within(offsets, row, cuts[k], cuts[k + 1], given)
+    keep_nonzero(cuts[k], cuts[k + 1], ends, columns, values, edit output, given)
+  })
+}
+
+// The ends of the rows that end among the entries at start..end. None of those is before `row`.
+fn ends_within<V: Value>(
+  offsets: [Int],
+  row: Size,
+  start: Size,
+  end: Size,
+  given: ProofOnly<Lists<V>>,
+) -> [Int] {
+  proved require given.agree(),
+    given.has_reached_row(row, offsets),
+    row <= given.rows_done(start),
+    start <= end
+  claim result == given.offsets[given.rows_done(start) + 1..given.rows_done(end) + 1]
+
+  later = offsets[row + 1..]
+  later[later.partition_point(at => at <= start)..later.partition_point(at => at <= end)]
+}
+
+// `ends` has the ends of the rows that end among the entries at start..end.
+simd fn keep_nonzero<V: Value>(
+  start: Size,
+  end: Size,
+  ends: [Int],
+  all_columns: [u32],
+  all_values: [V],
+  edit output: Output<V>,
+  given: ProofOnly<Lists<V>>,
+) {
+  require start <= end <= all_values.size,
+    all_values.size == all_columns.size,
+    end - start < 1 << 16
+  proved require given.agree(),
+    end <= given.values.size,
+    given.rows_done(start) <= given.rows_done(end)
+  proved require ends == given.offsets[given.rows_done(start) + 1..given.rows_done(end) + 1]
+  proved require every at in start..end {
+    all_columns[at] == given.columns[at] and identical(all_values[at], given.values[at])
+  }
+
+  claim given.has_share(start, end, output)
+
+  (columns, values) = (all_columns[start..end], all_values[start..end])
   output.columns.grow_to(values.size, 0)
   output.values.grow_to(values.size, V.zero)
   edit kept_columns = output.columns[..values.size]
@@ -154,6 +206,12 @@ simd fn keep_nonzero<V: Value>(
     values.size,
     i => values.prefetch(i + 256),
     i => {
+      invariant kept == given.kept_before(start + i) - given.kept_before(start)
+      invariant given.are_kept(start, start + i, kept_columns, kept_values)
+      invariant every j in 0..i {
+        kept_so_far[j] == given.kept_before(start + j + 1) - given.kept_before(start)
+      }
+
       value = values[i]
       kept_columns[kept] = columns[i]
       kept_values[kept] = value
@@ -164,5 +222,23 @@ simd fn keep_nonzero<V: Value>(
 
   output.columns.truncate(kept)
   output.values.truncate(kept)
-  output.ends = ends.map(end => Int(kept_so_far[end - start - 1]))
+  output.ends = ends.map(row_end => Int(kept_so_far[row_end - start - 1]))
+  prove given.are_kept(start, end, output.columns, output.values)
+  spec first_row = given.rows_done(start) + 1
+  prove output.columns.size
+    == output.values.size
+    == given.kept_before(end) - given.kept_before(start)
+  prove every i, row_end in ends {
+    start < row_end <= end
+      and output.ends[i] == given.kept_before(row_end) - given.kept_before(start)
+  }
+
+  prove output.ends.size == given.rows_done(end) - given.rows_done(start)
+  prove every row in first_row..given.rows_done(end) + 1 {
+    ends[row - first_row] == given.offsets[row]
+  }
+
+  prove every row in first_row..given.rows_done(end) + 1 {
+    output.ends[row - first_row] == given.kept_before(given.offsets[row]) - given.kept_before(start)
+  }
 }
