@@ -26,6 +26,14 @@ pub fn assemble_refillable<V: Value>(
   shape: Shape,
   order: Order = :by_row,
 ) -> Refillable<V> fails UnevenLists | OutOfRange | Overflow {
+  claim (fails UnevenLists or fails OutOfRange) == not (old entries).fit(shape)
+  claim if not (old entries).fit(shape) { identical(entries, old entries) }
+  claim if succeeds {
+    result.matrix.shape == shape
+      and result.matrix.order == order
+      and result.placement.size == old entries.values.size
+  }
+
   entries.validate(shape)
 
   var placement = match order {
@@ -51,30 +59,52 @@ pub fn Refillable.refill(edit self, values: [V]) fails WrongValueCount | Overflo
     matrix: Matrix { ..old @matrix, values: @matrix.values },
   })
 
+  claim (fails WrongValueCount) == (values.size != @placement.size)
+
+  // With integers, it succeeds just when every true total fits, and otherwise names the first that
+  // doesn't.
+  claim if succeeds and is_integer<V>() {
+    every at in 0..@matrix.values.size { fits<V>(@total_at(values, at)) }
+  }
+
+  claim if is_integer<V>() and fails Overflow { row, column } {
+    any at in 0..@matrix.values.size {
+      @matrix.is_at(at, row, column)
+        and not fits<V>(@total_at(values, at))
+        and every earlier in 0..at { fits<V>(@total_at(values, earlier)) }
+    }
+  }
+
+  // Each integer is then its true total. Larger refills are only tested.
+  claim if succeeds and is_integer<V>() and values.size < 65_536 and @matrix.values.size < 65_536 {
+    every at, sum in @matrix.values { sum.as_integer() == @total_at(values, at) }
+  }
+
   if values.size != @placement.size {
     fail WrongValueCount { expected: @placement.size, given: values.size }
   }
 
-  if @find_overflow(values) is some(position) {
+  if sums.find_overflow(@placement, values, @matrix.values.size) is some(position) {
     line = @matrix.offsets.partition_point(offset => offset <= position) - 1
     (row, column) = @matrix.order.orient(u32(line), @matrix.indexes[position])
+    prove @matrix.is_at(position, row, column)
     fail Overflow { row, column }
   }
 
   scatter.add_up(@placement, values, edit @matrix.values)
+  proof if is_integer<V>() {
+    prove every at in 0..@matrix.values.size {
+      sums.sum_at(@placement, values, values.size, at).as_integer()
+        == sums.total_at(@placement, values, values.size, at)
+    } by {
+      sums.sum_is_exact(@placement, values, at)
+    }
+  }
 }
 
-// Returns the first position whose new sum wouldn't fit.
-fn Refillable.find_overflow(self, values: [V]) -> Int? {
-  if not V.can_overflow or V.are_small(values) { return none }
-
-  var sums = List.filled(@matrix.values.size, V.zero), carries = List.filled(sums.size, 0)
-  for i, position in @placement {
-    carries[position] += sums[position].carry(values[i])
-    sums[position] = sums[position].plus(values[i])
-  }
-
-  carries.find_where(carry => carry != 0)
+// The true total of the values that the map sends to one position.
+spec fn Refillable.total_at(self, values: [V], at: Int) -> Int {
+  sums.total_at(@placement, values, values.size, at)
 }
 
 // Drops the map, so that the matrix can be transposed or have its zeros removed.

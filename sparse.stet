@@ -11,8 +11,9 @@ import ./src/packing
 import ./src/pattern
 import ./src/placement { Trail, pack_all, search }
 import ./src/scatter
+import ./src/sums
 import ./src/sweep
-import ./src/value as arithmetic
+import ./src/value as arithmetic { fits, is_integer }
 import ./src/zeros
 
 // F32, F64 and the integer types of up to 64 bits are Values, and your own type can be one too.

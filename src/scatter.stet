@@ -5,6 +5,7 @@
 import masks
 import ./owners { Owners, Share, batch_groups, batch_words, group_size, word_size }
 import ./pages
+import ./sums as expected { are_sums, sum_at }
 import ./value { Value, add_to }
 
 // Fewer entries than this aren't worth sharing out.
@@ -20,6 +21,9 @@ const sums_ahead = 24
 // Replaces each sum with the total of the values that are placed there.
 pub fn add_up<V: Value>(placement: [Int], values: [V], edit sums: [V]) {
   require values.size == placement.size
+  claim if values.size < 65_536 and sums.size < 65_536 {
+    are_sums(sums, 0, placement, values, values.size)
+  }
 
   if values.size >= min_shared and not jumps_about(placement, sums.size) {
     add_up_in_quarters(placement, values, edit sums, is_paged: false)
@@ -27,7 +31,7 @@ pub fn add_up<V: Value>(placement: [Int], values: [V], edit sums: [V]) {
     add_up_in_quarters(placement, values, edit sums, is_paged: true)
   } else {
     sums.fill(V.zero)
-    add_each(placement, values, edit sums)
+    add_each(placement, values, 0, edit sums)
   }
 }
 
@@ -46,10 +50,20 @@ fn jumps_about(placement: [Int], position_count: Size) -> Bool {
   2 * jumps > steps
 }
 
-fn add_each<V: Value>(placement: [Int], values: [V], edit sums: [V]) {
-  for i, position in placement {
+// Adds the values from `start` on.
+fn add_each<V: Value>(placement: [Int], values: [V], start: Size, edit sums: [V]) {
+  require start <= values.size, values.size == placement.size
+  claim if are_sums(old sums, 0, placement, values, start) {
+    are_sums(sums, 0, placement, values, values.size)
+  }
+
+  for i in start..placement.size {
+    invariant if are_sums(old sums, 0, placement, values, start) {
+      are_sums(sums, 0, placement, values, i)
+    }
+
     if placement.get(i + sums_ahead) is some(coming) { sums.prefetch(coming) }
-    add_to(edit sums[position], values[i])
+    add_to(edit sums[placement[i]], values[i])
   }
 }
 
@@ -64,7 +78,7 @@ fn add_up_in_quarters<V: Value>(placement: [Int], values: [V], edit sums: [V], i
   })
 
   rest = placement.size % word_size
-  add_each(placement.last_items(rest), values.last_items(rest), edit sums)
+  add_each(placement, values, placement.size - rest, edit sums)
 }
 
 // This suits a map in which neighboring entries mostly go to neighboring positions, as a mesh's do.
