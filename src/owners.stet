@@ -13,8 +13,8 @@ pub const batch_groups = 8 * batch_words
 // word are left out. A batch's *reach* is one more than its largest position.
 pub type Owners {
   pub readonly quarter_size: Size where it > 0,
-  high: List<u8>,
-  low: List<u8>,
+  high: List<u64>,
+  low: List<u64>,
   reaches: List<Int>,
 }
 
@@ -22,34 +22,120 @@ pub type Owners {
 pub type Share {
   pub readonly first: Size,
   pub readonly reaches: [Int],
-  high: [u8],
-  low: [u8],
+  high: [u64],
+  low: [u64],
   flip_high: u64,
   flip_low: u64,
 }
 
+spec fn quarter_of(position: Int, quarter_size: Int) -> Int {
+  Int(position >= quarter_size)
+    + Int(position >= 2 * quarter_size)
+    + Int(position >= 3 * quarter_size)
+}
+
+// These are the bits of the word that begins at entry `start`, all of whose positions are in reach.
+spec fn is_marked(
+  high: u64,
+  low: u64,
+  reach: Int,
+  placement: [Int],
+  start: Int,
+  quarter_size: Int,
+) -> Bool {
+  opaque
+
+  0 <= start <= placement.size - word_size and every i in start..start + word_size {
+    placement[i] < reach
+      and 2 * Int(has_bit(high, i - start)) + Int(has_bit(low, i - start))
+        == quarter_of(placement[i], quarter_size)
+  }
+}
+
+pub spec fn Owners.describe(self, placement: [Int]) -> Bool {
+  @high.size == @low.size == placement.size / word_size
+    and @reaches.size == (@high.size + batch_words - 1) / batch_words
+    and every word in 0..@high.size {
+      is_marked(
+        @high[word],
+        @low[word],
+        @reaches[word / batch_words],
+        placement,
+        word * word_size,
+        @quarter_size,
+      )
+    }
+}
+
 pub fn Owners.new(placement: [Int], position_count: Size) -> Owners {
+  claim result.describe(placement), position_count <= 4 * result.quarter_size
+
   quarter_size = max(position_count.ceil_div(4), 1)
-  groups = placement.size / word_size * 8
-  var high = List.filled(groups, u8(0)), low = List.filled(groups, u8(0))
-  var reaches = List.filled(groups.ceil_div(batch_groups), 0)
+  words = placement.size / word_size
+  var high = List.filled(words, u64(0)), low = List.filled(words, u64(0))
+  var reaches = List.filled(words.ceil_div(batch_words), 0)
   parallel.each_index(reaches.size, batch => {
+    invariant every word in 0..min(batch * batch_words, words) {
+      is_marked(
+        high[word],
+        low[word],
+        reaches[word / batch_words],
+        placement,
+        word * word_size,
+        quarter_size,
+      )
+    }
+
     reaches[batch] = mark(
-      placement[batch * batch_words * word_size..],
+      placement,
+      batch * batch_words,
       quarter_size,
-      edit high.chunk_up_to(batch, batch_groups),
-      edit low.chunk_up_to(batch, batch_groups),
+      edit high.chunk_up_to(batch, batch_words),
+      edit low.chunk_up_to(batch, batch_words),
     )
   })
 
   Owners { quarter_size, high, low, reaches }
 }
 
-// Fills in a batch's bits, and returns its reach.
-simd fn mark(placement: [Int], quarter_size: Size, edit high: [u8], edit low: [u8]) -> Int {
+// Fills in the bits of the batch that begins at word `first`, and returns its reach.
+simd fn mark(
+  placement: [Int],
+  first: Size,
+  quarter_size: Size,
+  edit high: [u64],
+  edit low: [u64],
+) -> Int {
+  require low.size == high.size, (first + high.size) * word_size <= placement.size
+  claim every word in first..first + high.size {
+    is_marked(
+      high[word - first],
+      low[word - first],
+      result,
+      placement,
+      word * word_size,
+      quarter_size,
+    )
+  }
+
   simd512.enable()
   var largest = [0; group_size]
-  for word in 0..high.size / 8 {
+  for word in first..first + high.size {
+    invariant every done in first..word {
+      is_marked(
+        high[done - first],
+        low[done - first],
+        1 << 63,
+        placement,
+        done * word_size,
+        quarter_size,
+      )
+    }
+
+    invariant every i in first * word_size..word * word_size {
+      placement[i] <= largest[i % group_size]
+    }
+
     for group in 0..8 {
       placement.prefetch((word + 8) * word_size + group * group_size)
     }
@@ -58,10 +144,18 @@ simd fn mark(placement: [Int], quarter_size: Size, edit high: [u8], edit low: [u
     past_first = masks.bitmask_x64(k => positions[k] >= quarter_size)
     past_second = masks.bitmask_x64(k => positions[k] >= 2 * quarter_size)
     past_third = masks.bitmask_x64(k => positions[k] >= 3 * quarter_size)
-    high.store_le64(8 * word, past_second)
-    low.store_le64(8 * word, past_first ^ past_second ^ past_third)
+    high[word - first] = past_second
+    low[word - first] = past_first ^ past_second ^ past_third
     for group in 0..8 {
+      invariant every i in first * word_size..word * word_size + group * group_size {
+        placement[i] <= largest[i % group_size]
+      }
+
       for k in 0..group_size {
+        invariant every i in first * word_size..word * word_size + group * group_size + k {
+          placement[i] <= largest[i % group_size]
+        }
+
         largest[k] = max(largest[k], positions[group * group_size + k])
       }
     }
@@ -70,16 +164,35 @@ simd fn mark(placement: [Int], quarter_size: Size, edit high: [u8], edit low: [u
   (largest.max() else 0) + 1
 }
 
+// The share has a bit for each entry that goes to one of its `count` positions, and true reaches.
+pub spec fn Share.covers(self, placement: [Int], count: Int) -> Bool {
+  @high.size == @low.size == placement.size / word_size
+    and @reaches.size == (@high.size + batch_words - 1) / batch_words
+    and every i in 0..@high.size * word_size {
+      placement[i] < @reaches[i / word_size / batch_words]
+        and if @first <= placement[i] < @first + count {
+          has_bit(@word(i / word_size), i % word_size)
+        }
+    }
+}
+
 pub fn Owners.share(self, first: Size) -> Share {
+  claim result.first == first
+  claim every placement: List<Int> {
+    if @describe(placement) and (any k in 0..4 { first == k * @quarter_size }) {
+      result.covers(placement, @quarter_size)
+    }
+  }
+
   quarter = first / @quarter_size
   flip_high = if quarter >= 2 { 0 } else { u64.max_value() }
   flip_low = if quarter % 2 == 1 { 0 } else { u64.max_value() }
   Share { first, reaches: @reaches, high: @high, low: @low, flip_high, flip_low }
 }
 
-pub fn Share.word_count(self) -> Size { @high.size / 8 }
+pub fn Share.word_count(self) -> Size { @high.size }
 
 // A bit for each entry of a word, which is set if the entry is in this share.
 pub inline fn Share.word(self, word: Size) -> u64 {
-  (@high.load_le64(8 * word) ^ @flip_high) & (@low.load_le64(8 * word) ^ @flip_low)
+  (@high[word] ^ @flip_high) & (@low[word] ^ @flip_low)
 }
