@@ -196,3 +196,23 @@ pub fn Share.word_count(self) -> Size { @high.size }
 pub inline fn Share.word(self, word: Size) -> u64 {
   (@high[word] ^ @flip_high) & (@low[word] ^ @flip_low)
 }
+
+// The first `count` numbers rise, and are below `end`.
+pub spec fn rise_below(numbers: [u16], count: Int, end: Int) -> Bool {
+  0 <= count <= numbers.size and every later in 0..count {
+    numbers[later] < end and every earlier in 0..later { numbers[earlier] < numbers[later] }
+  }
+}
+
+pub spec fn is_listed(numbers: [u16], count: Int, number: Int) -> Bool {
+  any i in 0..min(count, numbers.size) { numbers[i] == number }
+}
+
+pub proof fn one_more_listed(before: [u16], now: [u16], count: Int, end: Int) {
+  require rise_below(before, count, end), count < now.size, now[count] >= end
+  require every i in 0..count { now[i] == before[i] }
+  claim rise_below(now, count + 1, now[count] + 1), is_listed(now, count + 1, now[count])
+  claim every number in 0..end {
+    if is_listed(before, count, number) { is_listed(now, count + 1, number) }
+  }
+}

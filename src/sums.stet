@@ -108,3 +108,24 @@ pub proof fn sum_is_exact<V: Value>(placement: [Int], values: [V], position: Int
 
   prove carries_at(placement, values, values.size, position) == 0
 }
+
+// Entries that go elsewhere leave the sums at first..last as they were.
+pub proof fn others_add_nothing<V: Value>(
+  placement: [Int],
+  values: [V],
+  start: Int,
+  end: Int,
+  first: Int,
+  last: Int,
+) {
+  require 0 <= start <= end <= placement.size, values.size == placement.size
+  require every i in start..end { not first <= placement[i] < last }
+  decreases end - start
+  claim every position in first..last {
+    identical(sum_at(placement, values, end, position), sum_at(placement, values, start, position))
+  }
+
+  if start < end {
+    others_add_nothing(placement, values, start, end - 1, first, last)
+  }
+}
