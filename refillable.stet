@@ -75,8 +75,13 @@ pub fn Refillable.refill(edit self, values: [V]) fails WrongValueCount | Overflo
     }
   }
 
-  // Each integer is then its true total. Larger refills are only tested.
-  claim if succeeds and is_integer<V>() and values.size < 65_536 and @matrix.values.size < 65_536 {
+  // Each value is added once, where the map sends it and in the order given. So an integer is its
+  // true total.
+  claim if succeeds {
+    sums.are_sums(@matrix.values, 0, @placement, values, values.size)
+  }
+
+  claim if succeeds and is_integer<V>() {
     every at, sum in @matrix.values { sum.as_integer() == @total_at(values, at) }
   }
 

@@ -176,15 +176,14 @@ pub spec fn Share.covers(self, placement: [Int], count: Int) -> Bool {
     }
 }
 
-pub fn Owners.share(self, first: Size) -> Share {
-  claim result.first == first
+pub fn Owners.share(self, quarter: Size) -> Share {
+  require quarter < 4
+  claim result.first == quarter * @quarter_size
   claim every placement: List<Int> {
-    if @describe(placement) and (any k in 0..4 { first == k * @quarter_size }) {
-      result.covers(placement, @quarter_size)
-    }
+    if @describe(placement) { result.covers(placement, @quarter_size) }
   }
 
-  quarter = first / @quarter_size
+  first = quarter * @quarter_size
   flip_high = if quarter >= 2 { 0 } else { u64.max_value() }
   flip_low = if quarter % 2 == 1 { 0 } else { u64.max_value() }
   Share { first, reaches: @reaches, high: @high, low: @low, flip_high, flip_low }

@@ -3,6 +3,7 @@
 // Each core owns a quarter of the sums, and picks out the entries that go there. So every sum takes
 // its values in the order that they were given, however many cores there are.
 import masks
+import parallel
 import ./owners {
   Owners, Share, batch_groups, batch_words, group_size, is_listed, one_more_listed, rise_below,
   word_size,
@@ -24,9 +25,7 @@ const sums_ahead = 24
 // Replaces each sum with the total of the values that are placed there.
 pub fn add_up<V: Value>(placement: [Int], values: [V], edit sums: [V]) {
   require values.size == placement.size
-  claim if values.size < 65_536 and sums.size < 65_536 {
-    are_sums(sums, 0, placement, values, values.size)
-  }
+  claim are_sums(sums, 0, placement, values, values.size)
 
   if values.size >= min_shared and not jumps_about(placement, sums.size) {
     add_up_in_quarters(placement, values, edit sums, is_paged: false)
@@ -71,17 +70,23 @@ fn add_each<V: Value>(placement: [Int], values: [V], start: Size, edit sums: [V]
 }
 
 fn add_up_in_quarters<V: Value>(placement: [Int], values: [V], edit sums: [V], is_paged: Bool) {
+  require values.size == placement.size
+  claim are_sums(sums, 0, placement, values, values.size)
+
   quarters = Owners.new(placement, sums.size)
-  sums.parallel_chunks(quarters.quarter_size, (first, edit quarter) => {
+  end = placement.size / word_size * word_size
+  parallel.each_index(sums.size.ceil_div(quarters.quarter_size), k => {
+    invariant are_sums(sums[..min(k * quarters.quarter_size, sums.size)], 0, placement, values, end)
+
+    edit quarter = sums.chunk_up_to(k, quarters.quarter_size)
     if is_paged {
-      pages.add_up(quarters.share(first), placement, values, edit quarter)
+      pages.add_up(quarters.share(k), placement, values, edit quarter)
     } else {
-      add_up_by_groups(quarters.share(first), placement, values, edit quarter)
+      add_up_by_groups(quarters.share(k), placement, values, edit quarter)
     }
   })
 
-  rest = placement.size % word_size
-  add_each(placement, values, placement.size - rest, edit sums)
+  add_each(placement, values, end, edit sums)
 }
 
 // This suits a map in which neighboring entries mostly go to neighboring positions, as a mesh's do.
