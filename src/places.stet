@@ -1,0 +1,43 @@
+// Lemmas about moving each item of a list to a place of its own.
+
+pub spec fn are_distinct<T: Exact>(items: [T]) -> Bool {
+  every later in 0..items.size {
+    every earlier in 0..later { not identical(items[earlier], items[later]) }
+  }
+}
+
+// Each position is the place of exactly one item.
+pub spec fn are_places(places: [u32]) -> Bool {
+  are_distinct(places)
+    and (every place in places { place < places.size })
+    and every at in 0..places.size {
+      any place in places { place == at }
+    }
+}
+
+pub proof fn has_just_these(wanted: [Int], found: [Int]) {
+  require are_distinct(wanted), found.size == wanted.size, every item in wanted { found.has(item) }
+  decreases wanted.size
+  claim is_permutation(found, wanted)
+
+  if wanted.last() is some(last) and found.find(last) is some(at) {
+    has_just_these(wanted[..wanted.size - 1], found.without(at))
+  }
+}
+
+// With as many items as positions, none is shared just when none is left empty.
+pub proof fn fills_every_place(places: [u32]) {
+  require every place in places { place < places.size }
+  require are_distinct(places) or every at in 0..places.size {
+    any place in places { place == at }
+  }
+
+  spec (taken, all) = (places.map(place => Int(place)), range_list(0, places.size))
+  claim are_places(places), is_permutation(taken, all)
+
+  prove every i, place in places { all[place] == taken[i] and all.has(taken[i]) }
+  if are_distinct(places) { has_just_these(taken, all) } else { has_just_these(all, taken) }
+  prove is_permutation(taken, all)
+  prove are_distinct(taken)
+  prove every at in 0..places.size { taken.has(all[at]) }
+}
