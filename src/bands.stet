@@ -3,8 +3,10 @@
 //
 // Chasing each entry straight to its row would miss the cache at every step. So entries are chased
 // into bands of neighboring rows, and each band is then finished while it's in the cache.
+import ./cells { row_at }
 import ./chase { Route, Router, chase, counts_to_starts }
 import ./packing { Dimension, Packing, end_empty_rows, index_bits }
+import ./pattern { are_offsets }
 import ./ranks { Ranker, key_range }
 
 // The most entries that are ever held outside their arrays. It's chosen to suit an L2 cache, and
@@ -44,6 +46,7 @@ pub fn transpose<V: Plain>(
   scratch_size: Size = default_scratch_size,
 ) -> List<Int> {
   require offsets.last() == columns.size
+  proved require are_offsets(offsets, columns.size)
 
   packing = choose_packing(column_count, offsets.size - 1, values.size, scratch_size)
   starts = band_starts(packing, columns, column_count)
@@ -75,15 +78,21 @@ ByListedRow is Router {
   }
 
   fn prefetch(self, at: Int, _band: Int) { @rows.prefetch(at) }
+
+  spec fn route_of(self, at: Int, column: u32) -> (Int, Int) {
+    @packing.route_of(@rows.get(at) else 0, column)
+  }
 }
 
 // Sends an entry of a compressed row to its column's band. For each band, `reached` has the old row
 // that the chase has got to in that band's stretch.
-data ByColumn { packing: Packing, offsets: [Int], reached: List<Int> }
+type ByColumn { packing: Packing, offsets: [Int], reached: List<Int> }
+  claim are_offsets(@offsets, @offsets.last() else 0)
 
 ByColumn is Router {
   fn route(edit self, at: Int, band: Int, column: u32) -> Route {
     var row = @reached[band]
+    if @offsets[row] > at { panic("a stretch is chased in rising order") }
     row += Int(@offsets[row + 1] <= at)  // This leaves only empty rows to the loop's branch.
     while @offsets[row + 1] <= at { row += 1 }
     @reached[band] = row
@@ -91,14 +100,22 @@ ByColumn is Router {
   }
 
   fn prefetch(self, _at: Int, band: Int) { @offsets.prefetch(@reached[band] + 2) }
+
+  spec fn route_of(self, at: Int, column: u32) -> (Int, Int) {
+    @packing.route_of(column, u32.wrap(row_at(@offsets, at)))
+  }
 }
 
 // Sends an entry that's already in its band to one of several ranges of keys.
-data ByKey { smallest: u32, shift: Int }
+data ByKey { smallest: u32, shift: Int } where 0 <= shift < 32
 
 ByKey is Router {
   fn route(edit self, _at: Int, _part: Int, key: u32) -> Route {
     Route { bucket: (key - @smallest) >> @shift, key }
+  }
+
+  spec fn route_of(self, _at: Int, key: u32) -> (Int, Int) {
+    (max(Int(key) - @smallest, 0) >> @shift, Int(key))
   }
 }
 

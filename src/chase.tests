@@ -14,6 +14,8 @@ Checker is Router {
     @next_asked[bucket] += 1
     Route { bucket: key, key: key + 1000 }
   }
+
+  spec fn route_of(self, _at: Int, key: u32) -> (Int, Int) { (Int(key), Int(key) + 1000) }
 }
 
 // Each key is its entry's bucket, and each value is its entry's first position.

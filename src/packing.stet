@@ -35,6 +35,10 @@ pub fn Packing.route(self, row: u32, column: u32) -> Route {
   Route { bucket: row >> @row_bits, key: u32(row_in_band << @column_bits) | column }
 }
 
+pub spec fn Packing.route_of(self, row: u32, column: u32) -> (Int, Int) {
+  (@route(row, column).bucket, @route(row, column).key)
+}
+
 pub fn Packing.row_in_band(self, key: u32) -> Int { Int(key) >> @column_bits }
 pub fn Packing.column(self, key: u32) -> u32 { key & u32((1 << @column_bits) - 1) }
 

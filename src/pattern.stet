@@ -17,6 +17,18 @@ pub spec fn are_offsets(offsets: [Int], size: Int) -> Bool {
     }
 }
 
+pub proof fn sorted_offsets(offsets: [Int], size: Int) {
+  require offsets.first() == 0,
+    offsets.last() == size,
+    every i in 1..offsets.size { offsets[i - 1] <= offsets[i] }
+  decreases offsets.size
+  claim are_offsets(offsets, size)
+
+  if offsets.size > 1 {
+    sorted_offsets(offsets[..offsets.size - 1], offsets[offsets.size - 2])
+  }
+}
+
 // The columns at start..end rise strictly, and are inside the matrix.
 pub spec fn is_row(columns: [u32], start: Int, end: Int, column_count: Int) -> Bool {
   0 <= start <= end <= columns.size

@@ -10,6 +10,7 @@ import ./lanes { Lanes, lane_count }
 import ./long_bands { LongBand }
 import ./output { Output, copy_joined, part_count, write_back }
 import ./packing { Dimension }
+import ./pattern { are_offsets }
 import ./placement { Trail }
 import ./plan { Plan, Sizes }
 import ./value { Value }
@@ -79,6 +80,8 @@ pub fn transpose<V: Value>(
   edit values: [V],
   column_count: Dimension,
 ) -> List<Int> {
+  proved require are_offsets(offsets, columns.size)
+
   match Plan.choose(columns, column_count, offsets.size - 1) {
     some(plan) => transpose_by_blocks(offsets, edit columns, edit values, plan)
     none => bands.transpose(offsets, edit columns, edit values, column_count)
