@@ -3,10 +3,14 @@
 //
 // Chasing each entry straight to its row would miss the cache at every step. So entries are chased
 // into bands of neighboring rows, and each band is then finished while it's in the cache.
-import ./cells { row_at }
-import ./chase { Route, Router, chase, counts_to_starts }
+
+part bands_proof
+
+import ./cells { Cell, came_from, keyed, row_at, stored }
+import ./chase { Route, Router, chase, counts_to_starts, routed }
 import ./packing { Dimension, Packing, end_empty_rows, index_bits }
-import ./pattern { are_offsets }
+import ./pattern { are_offsets, never_falls }
+import ./places { are_places }
 import ./ranks { Ranker, key_range }
 
 // The most entries that are ever held outside their arrays. It's chosen to suit an L2 cache, and
@@ -109,14 +113,14 @@ ByColumn is Router {
 // Sends an entry that's already in its band to one of several ranges of keys.
 data ByKey { smallest: u32, shift: Int } where 0 <= shift < 32
 
+spec fn ByKey.part_of(self, key: Int) -> Int { max(key - @smallest, 0) >> @shift }
+
 ByKey is Router {
   fn route(edit self, _at: Int, _part: Int, key: u32) -> Route {
     Route { bucket: (key - @smallest) >> @shift, key }
   }
 
-  spec fn route_of(self, _at: Int, key: u32) -> (Int, Int) {
-    (max(Int(key) - @smallest, 0) >> @shift, Int(key))
-  }
+  spec fn route_of(self, _at: Int, key: u32) -> (Int, Int) { (@part_of(key), Int(key)) }
 }
 
 // How many bits to split entries on, so that most parts fit in the scratch space even if they're
@@ -171,6 +175,10 @@ fn Sorter.sort_bands(
 // Sorts all or part of a band by key. What's too large for the scratch space, which may be one long
 // row, is first chased into ranges of keys.
 pub fn Sorter.sort(edit self, edit keys: [u32], edit values: [V]) {
+  require values.size == keys.size
+  claim is_permutation(keyed(keys, values), keyed(old keys, old values)),
+    never_falls(keys, 0, keys.size)
+
   if keys.size <= @scratch_size { return @sort_through_scratch(edit keys, edit values) }
 
   (smallest, largest) = key_range(keys)
@@ -181,17 +189,34 @@ pub fn Sorter.sort(edit self, edit keys: [u32], edit values: [V]) {
   for key in keys { starts[(key - smallest) >> shift] += 1 }
   counts_to_starts(edit starts)
   var router = ByKey { smallest, shift }
+  spec first_router = router
   chase(edit keys, edit values, starts, edit router)
 
   for part in 0..starts.size - 1 {
+    invariant are_sorted_up_to(
+      part,
+      starts,
+      keys,
+      values,
+      routed(first_router, old keys, old values),
+    )
+
+    spec (keys_before, values_before) = (keys, values)
     (start, end) = (starts[part], starts[part + 1])
 
     // allow(may-not-terminate): each split takes at least one of the 32 bits off the keys' range.
     @sort(edit keys[start..end], edit values[start..end])
+    proof band_is_reordered(starts, part, keys, values, keys_before, values_before)
   }
+
+  proof ranges_join(first_router, starts, keys, values, old keys, old values)
 }
 
 fn Sorter.sort_through_scratch(edit self, edit keys: [u32], edit values: [V]) {
+  require values.size == keys.size
+  claim is_permutation(keyed(keys, values), keyed(old keys, old values)),
+    never_falls(keys, 0, keys.size)
+
   if keys.size <= 1 { return }
 
   @places.clear()
@@ -200,5 +225,11 @@ fn Sorter.sort_through_scratch(edit self, edit keys: [u32], edit values: [V]) {
 
   @unsorted.clear()
   @unsorted.extend(values)
-  for i, place in @places { values[place] = @unsorted[i] }
+  for i, place in @places {
+    invariant every done in 0..i { identical(values[@places[done]], (old values)[done]) }
+
+    values[place] = @unsorted[i]
+  }
+
+  proof placing_reorders(@places, keys, values, old keys, old values)
 }

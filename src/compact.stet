@@ -1,6 +1,6 @@
 // Passes over sorted rows that combine duplicates and close the gaps.
 // Row r is at offsets[r]..offsets[r + 1].
-import ./pattern { are_offsets }
+import ./pattern { are_sorted, never_falls }
 import ./value { Value, excess, fits, is_integer, modulus, sum_fits, total }
 
 // The true sum of the values at start..end that are in one column.
@@ -10,17 +10,6 @@ spec fn total_at<V: Value>(columns: [u32], values: [V], start: Int, end: Int, co
   if not 0 <= start < end <= min(columns.size, values.size) { return 0 }
   total_at(columns, values, start, end - 1, column)
     + if columns[end - 1] == column { values[end - 1].as_integer() } else { 0 }
-}
-
-spec fn never_falls(columns: [u32], start: Int, end: Int) -> Bool {
-  0 <= start <= end <= columns.size and every later in start..end {
-    every earlier in start..later { columns[earlier] <= columns[later] }
-  }
-}
-
-spec fn are_sorted(offsets: [Int], columns: [u32]) -> Bool {
-  are_offsets(offsets, columns.size)
-    and every row in 0..offsets.size - 1 { never_falls(columns, offsets[row], offsets[row + 1]) }
 }
 
 // Each sum at start..end fits its type, for the columns below `limit`.

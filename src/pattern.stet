@@ -29,6 +29,18 @@ pub proof fn sorted_offsets(offsets: [Int], size: Int) {
   }
 }
 
+pub spec fn never_falls(columns: [u32], start: Int, end: Int) -> Bool {
+  0 <= start <= end <= columns.size and every later in start..end {
+    every earlier in start..later { columns[earlier] <= columns[later] }
+  }
+}
+
+// The rows are in order, but may have duplicates.
+pub spec fn are_sorted(offsets: [Int], columns: [u32]) -> Bool {
+  are_offsets(offsets, columns.size)
+    and every row in 0..offsets.size - 1 { never_falls(columns, offsets[row], offsets[row + 1]) }
+}
+
 // The columns at start..end rise strictly, and are inside the matrix.
 pub spec fn is_row(columns: [u32], start: Int, end: Int, column_count: Int) -> Bool {
   0 <= start <= end <= columns.size
