@@ -137,6 +137,8 @@ pub fn assemble<V: Value>(
 
 fn Entries.compress(edit self, shape: Shape, order: Order, wants_trail: Bool) -> (Matrix<V>, Trail?)
     fails Overflow {
+  proved require @fit(shape)
+
   match order {
     :by_row => compress_lines(edit @rows, edit @columns, edit @values, shape, order, wants_trail)
     :by_column => compress_lines(edit @columns, edit @rows, edit @values, shape, order, wants_trail)
@@ -152,6 +154,7 @@ fn compress_lines<V: Value>(
   wants_trail: Bool,
 ) -> (Matrix<V>, Trail?) fails Overflow {
   require lines.size == indexes.size == values.size
+  proved require every index in indexes { index < order.orient(shape.rows, shape.columns).1 }
 
   (line_count, line_length) = order.orient(shape.rows, shape.columns)
   var sorted =

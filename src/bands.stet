@@ -6,10 +6,12 @@
 
 part bands_proof
 
-import ./cells { Cell, came_from, keyed, row_at, stored }
+import ./cells { Cell, came_from, keyed, loose, mirrored, row_at, stored }
 import ./chase { Route, Router, chase, counts_to_starts, routed }
-import ./packing { Dimension, Packing, end_empty_rows, index_bits }
-import ./pattern { are_offsets, never_falls }
+import ./packing {
+  Dimension, Packing, are_running_maximums, end_empty_rows, index_bits, routes_unpack,
+}
+import ./pattern { are_offsets, are_sorted, never_falls }
 import ./places { are_places }
 import ./ranks { Ranker, key_range }
 
@@ -30,14 +32,29 @@ pub fn sort_entries<V: Plain>(
   column_count: Dimension,
   scratch_size: Size = default_scratch_size,
 ) -> List<Int> {
-  require rows.size == columns.size
+  require rows.size == columns.size, values.size == columns.size
+  proved require every column in columns { column < column_count }
+  claim result.size == row_count + 1, are_sorted(result, columns)
+  claim is_permutation(stored(result, columns, values), loose(rows, old columns, old values))
 
   packing = choose_packing(row_count, column_count, values.size, scratch_size)
   starts = band_starts(packing, rows, row_count)
   var router = ByListedRow { packing, rows }
+  spec (given, packed) = (loose(rows, columns, values), routed(router, columns, values))
+  prove every at in 0..rows.size { stands_for(packing, packed[at], given[at]) } by {
+    routes_unpack(packing, rows[at], columns[at], values[at])
+  }
+
   chase(edit columns, edit values, starts, edit router)
   var sorter = Sorter<V>.new(packing, scratch_size)
-  sorter.sort_bands(starts, edit columns, edit values, row_count)
+  sorter.sort_bands(
+    starts,
+    edit columns,
+    edit values,
+    row_count,
+    proof_only(packed),
+    proof_only(given),
+  )
 }
 
 // Turns compressed rows into those of the transpose, and returns the new offsets. No list of rows
@@ -50,15 +67,34 @@ pub fn transpose<V: Plain>(
   scratch_size: Size = default_scratch_size,
 ) -> List<Int> {
   require offsets.last() == columns.size
+  require values.size == columns.size
   proved require are_offsets(offsets, columns.size)
+  claim result.size == column_count + 1, are_sorted(result, columns)
+  claim is_permutation(
+    stored(result, columns, values),
+    mirrored(stored(offsets, old columns, old values)),
+  )
 
   packing = choose_packing(column_count, offsets.size - 1, values.size, scratch_size)
   starts = band_starts(packing, columns, column_count)
   reached = starts.map(start => offsets.partition_point(offset => offset <= start) - 1)
   var router = ByColumn { packing, offsets, reached }
+  spec (given, packed) =
+    (mirrored(stored(offsets, columns, values)), routed(router, columns, values))
+  prove every at in 0..columns.size { stands_for(packing, packed[at], given[at]) } by {
+    routes_unpack(packing, columns[at], u32(row_at(offsets, at)), values[at])
+  }
+
   chase(edit columns, edit values, starts, edit router)
   var sorter = Sorter<V>.new(packing, scratch_size)
-  sorter.sort_bands(starts, edit columns, edit values, column_count)
+  sorter.sort_bands(
+    starts,
+    edit columns,
+    edit values,
+    column_count,
+    proof_only(packed),
+    proof_only(given),
+  )
 }
 
 // Writes each sorted entry's row.
@@ -157,18 +193,46 @@ fn Sorter.sort_bands(
   edit keys: [u32],
   edit values: [V],
   row_count: Dimension,
+  packed: ProofOnly<List<Cell<V>>>,
+  given: ProofOnly<List<Cell<V>>>,
 ) -> List<Int> {
+  require values.size == keys.size
+  proved require are_offsets(starts, keys.size),
+    is_permutation(stored(starts, keys, values), packed)
+  proved require given.size == packed.size,
+    every at, cell in packed { stands_for(@packing, cell, given[at]) }
+  claim result.size == row_count + 1, are_sorted(result, keys)
+  claim is_permutation(stored(result, keys, values), given)
+
+  packing = @packing
   var offsets = List.filled(row_count + 1, 0)
+  spec var whole_keys = keys
   for band in 0..starts.size - 1 {
+    invariant whole_keys.size == keys.size,
+      are_sorted_up_to(band, starts, whole_keys, values, packed)
+    invariant every at, key in whole_keys {
+      keys[at] == if at < starts[band] { packing.column(key) } else { key }
+    }
+
+    invariant are_marks(offsets, rows_of(packing, starts, whole_keys), starts[band])
+
     (start, end) = (starts[band], starts[band + 1])
     if start == end { continue }
 
+    spec (keys_before, values_before, marks) = (whole_keys, values, offsets)
+    prove keys[start..end] == whole_keys[start..end]
     @sort(edit keys[start..end], edit values[start..end])
-    @packing.mark_ends(keys[start..end], start, 0, edit offsets[(band << @packing.row_bits) + 1..])
-    @packing.keep_columns(edit keys[start..end])
+    spec whole_keys = whole_keys[..start] + keys[start..]
+    prove keys[start..end] == whole_keys[start..end]
+    proof band_is_reordered(starts, band, whole_keys, values, keys_before, values_before)
+    packing.mark_ends(keys[start..end], start, 0, edit offsets[(band << packing.row_bits) + 1..])
+    proof band_is_marked(packing, starts, band, offsets, marks, whole_keys, keys_before)
+    packing.keep_columns(edit keys[start..end])
   }
 
+  spec marks = offsets
   end_empty_rows(edit offsets)
+  proof bands_make_rows(packing, starts, offsets, marks, keys, whole_keys, values, packed, given)
   offsets
 }
 

@@ -26,6 +26,10 @@ pub spec fn loose<V: Plain>(rows: [u32], columns: [u32], values: [V]) -> [Cell<V
     .map(at => Cell { row: rows[at], column: columns[at], value: values[at] })
 }
 
+pub spec fn mirrored<V: Plain>(cells: [Cell<V>]) -> [Cell<V>] {
+  cells.map(cell => Cell { ..cell, row: cell.column, column: cell.row })
+}
+
 // Entries of one band, which only their keys tell apart.
 pub spec fn keyed<V: Plain>(keys: [u32], values: [V]) -> [Cell<V>] {
   range_list(0, min(keys.size, values.size))

@@ -29,6 +29,8 @@ pub fn assemble<V: Value>(
   column_count: Dimension,
   wants_trail: Bool,
 ) -> Rows {
+  proved require every column in columns { column < column_count }
+
   if Plan.choose(rows, row_count, column_count) is some(plan) {
     return assemble_by_blocks(edit rows, edit columns, edit values, plan, wants_trail)
   }
