@@ -2,10 +2,11 @@
 
 pub module
 
-part refillable
+part promises, refillable
 
 import ./src/bands
 import ./src/bounds { are_below }
+import ./src/cells { Cell, are_in_order, loose, mirrored, stored }
 import ./src/compact
 import ./src/packing
 import ./src/pattern
@@ -13,6 +14,7 @@ import ./src/placement { Trail, pack_all, search }
 import ./src/scatter
 import ./src/sums
 import ./src/sweep
+import ./src/totals { are_totals, has_entry, overflows_first, total_of }
 import ./src/value as arithmetic { fits, is_integer }
 import ./src/zeros
 
@@ -129,9 +131,17 @@ pub fn assemble<V: Value>(
   claim (fails UnevenLists or fails OutOfRange) == not (old entries).fit(shape)
   claim if not (old entries).fit(shape) { identical(entries, old entries) }
   claim if succeeds { result.shape == shape and result.order == order }
+  claim if old entries.rows.size < 65_536 and succeeds {
+    result.adds_up(old entries) and entries.are_used_up()
+  }
+
+  claim if old entries.rows.size < 65_536 and fails Overflow(overflow) {
+    entries.are_given_back(old entries, order, overflow)
+  }
 
   entries.validate(shape)
   (matrix, _) = entries.compress(shape, order, wants_trail: false)
+  proof if old entries.rows.size < 65_536 { lines_add_up(matrix, old entries) }
   matrix
 }
 
@@ -155,15 +165,53 @@ fn compress_lines<V: Value>(
 ) -> (Matrix<V>, Trail?) fails Overflow {
   require lines.size == indexes.size == values.size
   proved require every index in indexes { index < order.orient(shape.rows, shape.columns).1 }
+  spec given = loose(old lines, old indexes, old values)
+  claim if given.size < 65_536 and succeeds {
+    are_totals(result.0.offsets, result.0.indexes, result.0.values, given)
+  }
+
+  claim if succeeds {
+    result.0.shape == shape
+      and result.0.order == order
+      and lines.size == indexes.size == values.size == 0
+  }
+
+  claim if given.size < 65_536 and fails {
+    lines.size == values.size
+      and are_in_order(lines, indexes)
+      and is_permutation(loose(lines, indexes, values), given)
+  }
+
+  claim if given.size < 65_536 and is_integer<V>() and fails Overflow { row, column } {
+    if order is :by_row {
+      overflows_first(given, row, column)
+    } else {
+      overflows_first(given, column, row)
+    }
+  }
 
   (line_count, line_length) = order.orient(shape.rows, shape.columns)
   var sorted =
     sweep.assemble(edit lines, edit indexes, edit values, line_count, line_length, wants_trail)
+  spec (sorted_offsets, sorted_indexes, sorted_values) = (sorted.offsets, indexes, values)
   if not sorted.is_combined
       and compact.combine(edit sorted.offsets, edit indexes, edit values) is some((line, index)) {
     bands.fill_rows(sorted.offsets, edit lines)
     (row, column) = order.orient(line, index)
+    proof if given.size < 65_536 {
+      prove identical(loose(lines, indexes, values), stored(sorted.offsets, indexes, values))
+      if is_integer<V>() {
+        totals.overflow_is_real(sorted.offsets, indexes, values, given, line, index)
+      }
+    }
+
     fail Overflow { row, column }
+  }
+
+  proof if given.size < 65_536 and not sorted.is_combined {
+    totals.combining_gives_totals(
+      sorted.offsets, indexes, values, sorted_offsets, sorted_indexes, sorted_values, given,
+    )
   }
 
   lines = []

@@ -99,7 +99,19 @@ pub fn transpose<V: Plain>(
 
 // Writes each sorted entry's row.
 pub fn fill_rows(offsets: [Int], edit rows: [u32]) {
-  for row in 0..offsets.size - 1 { rows[offsets[row]..offsets[row + 1]].fill(u32(row)) }
+  claim if are_offsets(offsets, rows.size) {
+    every at, row in rows { row == row_at(offsets, at) }
+  }
+
+  claim never allocates
+
+  for row in 0..offsets.size - 1 {
+    invariant if are_offsets(offsets, rows.size) {
+      every at in 0..offsets[row] { rows[at] == row_at(offsets, at) }
+    }
+
+    rows[offsets[row]..offsets[row + 1]].fill(u32(row))
+  }
 }
 
 fn band_starts(packing: Packing, rows: [u32], row_count: Dimension) -> List<Int> {

@@ -30,6 +30,12 @@ pub spec fn mirrored<V: Plain>(cells: [Cell<V>]) -> [Cell<V>] {
   cells.map(cell => Cell { ..cell, row: cell.column, column: cell.row })
 }
 
+pub spec fn are_in_order(rows: [u32], columns: [u32]) -> Bool {
+  rows.size == columns.size and every at in 1..rows.size {
+    rows[at - 1] < rows[at] or (rows[at - 1] == rows[at] and columns[at - 1] <= columns[at])
+  }
+}
+
 // Entries of one band, which only their keys tell apart.
 pub spec fn keyed<V: Plain>(keys: [u32], values: [V]) -> [Cell<V>] {
   range_list(0, min(keys.size, values.size))

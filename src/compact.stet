@@ -4,7 +4,13 @@ import ./pattern { are_sorted, never_falls }
 import ./value { Value, excess, fits, is_integer, modulus, sum_fits, total }
 
 // The true sum of the values at start..end that are in one column.
-spec fn total_at<V: Value>(columns: [u32], values: [V], start: Int, end: Int, column: Int) -> Int {
+pub spec fn total_at<V: Value>(
+  columns: [u32],
+  values: [V],
+  start: Int,
+  end: Int,
+  column: Int,
+) -> Int {
   decreases max(end - start, 0)
 
   if not 0 <= start < end <= min(columns.size, values.size) { return 0 }
@@ -15,6 +21,45 @@ spec fn total_at<V: Value>(columns: [u32], values: [V], start: Int, end: Int, co
 // Each sum at start..end fits its type, for the columns below `limit`.
 spec fn sums_fit<V: Value>(columns: [u32], values: [V], start: Int, end: Int, limit: Int) -> Bool {
   every column in 0..limit { fits<V>(total_at(columns, values, start, end, column)) }
+}
+
+pub spec fn is_first_overflow<V: Value>(
+  offsets: [Int],
+  columns: [u32],
+  values: [V],
+  row: Int,
+  column: Int,
+) -> Bool {
+  0 <= row < offsets.size - 1
+    and not fits<V>(total_at(columns, values, offsets[row], offsets[row + 1], column))
+    and sums_fit(columns, values, offsets[row], offsets[row + 1], column)
+    and every earlier in 0..row {
+      sums_fit(columns, values, offsets[earlier], offsets[earlier + 1], 1 << 32)
+    }
+}
+
+// Every row is combined, and every integer is the true total of its coordinate's entries.
+pub spec fn are_combined<V: Value>(
+  offsets: [Int],
+  columns: [u32],
+  values: [V],
+  given_offsets: [Int],
+  given_columns: [u32],
+  given_values: [V],
+) -> Bool {
+  offsets.size == given_offsets.size and every row in 0..offsets.size - 1 {
+    (start, end) = (given_offsets[row], given_offsets[row + 1])
+    is_combined(
+      columns,
+      values,
+      offsets[row],
+      offsets[row + 1],
+      given_columns,
+      given_values,
+      start,
+      end,
+    ) and if is_integer<V>() { can_combine(given_columns, given_values, start, end) }
+  }
 }
 
 // Replaces each run of duplicates with its sum. If a sum doesn't fit its type, this changes
@@ -30,13 +75,12 @@ pub fn combine<V: Value>(
     offsets == old offsets and columns == old columns and identical(values, old values)
   }
 
-  // No sum is stored that isn't the true total of its coordinate's entries.
-  claim if result is none and is_integer<V>() and are_sorted(old offsets, old columns) {
-    every row in 0..offsets.size - 1 {
-      (start, end) = ((old offsets)[row], (old offsets)[row + 1])
-      every at in offsets[row]..offsets[row + 1] {
-        values[at].as_integer() == total_at(old columns, old values, start, end, columns[at])
+  claim if are_sorted(old offsets, old columns) {
+    match result {
+      some((row, column)) => if is_integer<V>() {
+        is_first_overflow(offsets, columns, values, row, column)
       }
+      none => are_combined(offsets, columns, values, old offsets, old columns, old values)
     }
   }
 
@@ -51,12 +95,7 @@ fn find_overflow<V: Value>(offsets: [Int], columns: [u32], values: [V]) -> (u32,
   claim never allocates
   claim if is_integer<V>() and are_sorted(offsets, columns) {
     match result {
-      some((row, column)) => row < offsets.size - 1
-        and not fits<V>(total_at(columns, values, offsets[row], offsets[row + 1], column))
-        and sums_fit(columns, values, offsets[row], offsets[row + 1], column)
-        and every earlier in 0..row {
-          sums_fit(columns, values, offsets[earlier], offsets[earlier + 1], 1 << 32)
-        }
+      some((row, column)) => is_first_overflow(offsets, columns, values, row, column)
       none => every row in 0..offsets.size - 1 {
         sums_fit(columns, values, offsets[row], offsets[row + 1], 1 << 32)
       }

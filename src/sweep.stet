@@ -5,19 +5,27 @@
 // there.
 import ./bands
 import ./blocks { Blocks }
+import ./cells as entry_cells { Cell, loose, stored }
 import ./finisher { Finisher, Task }
 import ./lanes { Lanes, lane_count }
 import ./long_bands { LongBand }
 import ./output { Output, copy_joined, part_count, write_back }
 import ./packing { Dimension }
-import ./pattern { are_offsets }
+import ./pattern { are_offsets, are_sorted }
 import ./placement { Trail }
 import ./plan { Plan, Sizes }
+import ./totals { are_totals }
 import ./value { Value }
 
 // Sorted rows. Duplicates are left for the caller if any band was sorted in place, or if a sum
 // might overflow, since that failure has to give every entry back.
 pub data Rows { offsets: List<Int>, is_combined: Bool, trail: Trail? = none }
+
+// The rows have the given entries' sums, or else those entries themselves.
+pub spec fn Rows.hold<V: Value>(self, columns: [u32], values: [V], given: [Cell<V>]) -> Bool {
+  if @is_combined { return are_totals(@offsets, columns, values, given) }
+  are_sorted(@offsets, columns) and is_permutation(stored(@offsets, columns, values), given)
+}
 
 // Sorts the columns and values. `rows` no longer lines up with them, and is used up if there's a
 // trail.
@@ -29,7 +37,13 @@ pub fn assemble<V: Value>(
   column_count: Dimension,
   wants_trail: Bool,
 ) -> Rows {
+  require rows.size == columns.size
   proved require every column in columns { column < column_count }
+  claim if columns.size < 65_536 {
+    result.hold(columns, values, loose(old rows, old columns, old values))
+  }
+
+  claim result.is_combined or rows.size == old rows.size
 
   if Plan.choose(rows, row_count, column_count) is some(plan) {
     return assemble_by_blocks(edit rows, edit columns, edit values, plan, wants_trail)

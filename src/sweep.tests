@@ -1,10 +1,10 @@
 import random
 import ./layout { Layout }
 
-type Cell = (u32, u32, Int)
+type Entry = (u32, u32, Int)
 
 // Low rows and columns are far more common, which makes long rows and duplicates.
-fn lopsided_cells(size: Size, rows: Dimension, columns: Dimension) -> List<Cell> {
+fn lopsided_cells(size: Size, rows: Dimension, columns: Dimension) -> List<Entry> {
   var rng = random.new(size + rows + columns)
   List.filled_by(
     size,
@@ -13,13 +13,13 @@ fn lopsided_cells(size: Size, rows: Dimension, columns: Dimension) -> List<Cell>
 }
 
 // The offsets, columns and values of some cells.
-fn compressed(cells: [Cell], rows: Dimension) -> (List<Int>, List<u32>, List<Int>) {
+fn compressed(cells: [Entry], rows: Dimension) -> (List<Int>, List<u32>, List<Int>) {
   sorted = cells.sorted()
   offsets = List.filled_by(rows + 1, row => sorted.partition_point(cell => cell.0 < row))
   (offsets, sorted.map(cell => cell.1), sorted.map(cell => cell.2))
 }
 
-fn combined(cells: [Cell]) -> List<Cell> {
+fn combined(cells: [Entry]) -> List<Entry> {
   cells.sorted()
     .chunks_by(cell => (cell.0, cell.1))
     .map(same => (same[0].0, same[0].1, same.sum(cell => cell.2)))
@@ -38,7 +38,7 @@ fn check_assembly(size: Size, rows: Dimension, columns: Dimension, sizes: Sizes,
   var cells = lopsided_cells(size, rows, columns)
   if is_huge { cells.push((0, 0, Int.max_value())) }
 
-  var keys = cells.map(cell => cell.1), values = cells.map(cell => cell.2), found = List<Cell>()
+  var keys = cells.map(cell => cell.1), values = cells.map(cell => cell.2), found = List<Entry>()
   var lines = cells.map(cell => cell.0)
   var map = placement.pack_all(lines, keys)
   plan = Plan { layout: Layout.new(lines, rows, columns, sizes.band), sizes }

@@ -1,0 +1,79 @@
+// The terms in which the package's claims describe assembly.
+
+part of sparse
+
+// Each entry's line, index and value.
+spec fn Entries.cells(self, order: Order) -> [Cell<V>] {
+  if order is :by_row { loose(@rows, @columns, @values) } else { loose(@columns, @rows, @values) }
+}
+
+// The matrix has just the coordinates that the entries have, and each integer is their true sum.
+pub spec fn Matrix.adds_up(self, entries: Entries<V>) -> Bool {
+  given = entries.cells(:by_row)
+  every row in 0..@shape.rows {
+    every column in 0..@shape.columns {
+      has_entry(given, row, column) == (any at in 0..@values.size { @is_at(at, row, column) })
+        and every at, value in @values {
+          if is_integer<V>() and @is_at(at, row, column) {
+            value.as_integer() == total_of(given, row, column)
+          }
+        }
+    }
+  }
+}
+
+pub spec fn Entries.are_used_up(self) -> Bool { @rows.size == @columns.size == @values.size == 0 }
+
+// These are the given entries, sorted, and the overflow is the first true sum that doesn't fit.
+pub spec fn Entries.are_given_back(
+  self,
+  given: Entries<V>,
+  order: Order,
+  overflow: Overflow,
+) -> Bool {
+  (line, index) = if order is :by_row {
+    (overflow.row, overflow.column)
+  } else {
+    (overflow.column, overflow.row)
+  }
+
+  @rows.size == @columns.size == @values.size
+    and is_permutation(@cells(order), given.cells(order))
+    and (if order is :by_row {
+      are_in_order(@rows, @columns)
+    } else {
+      are_in_order(@columns, @rows)
+    })
+    and if is_integer<V>() { overflows_first(given.cells(order), line, index) }
+}
+
+proof fn lines_add_up<V: Value>(matrix: Matrix<V>, entries: Entries<V>) {
+  require entries.fit(matrix.shape),
+    are_totals(matrix.offsets, matrix.indexes, matrix.values, entries.cells(matrix.order))
+  claim matrix.adds_up(entries)
+
+  (by_row, by_column) = (entries.cells(:by_row), entries.cells(:by_column))
+  prove identical(by_column, mirrored(by_row))
+  prove every row in 0..matrix.shape.rows {
+    every column in 0..matrix.shape.columns {
+      has_entry(by_row, row, column) == has_entry(by_column, column, row)
+        and total_of(by_row, row, column) == total_of(by_column, column, row)
+    }
+  }
+
+  prove every line in 0..matrix.offsets.size - 1 {
+    every index in 0..1 << 32 {
+      has_entry(entries.cells(matrix.order), line, index)
+        == any at in matrix.offsets[line]..matrix.offsets[line + 1] { matrix.indexes[at] == index }
+    }
+  }
+
+  prove if is_integer<V>() {
+    every line in 0..matrix.offsets.size - 1 {
+      every at in matrix.offsets[line]..matrix.offsets[line + 1] {
+        matrix.values[at].as_integer()
+          == total_of(entries.cells(matrix.order), line, matrix.indexes[at])
+      }
+    }
+  }
+}

@@ -1,0 +1,165 @@
+// What assembly should make of some entries, whatever their order.
+import ./cells { Cell, row_at, stored }
+import ./compact { are_combined, is_first_overflow, total_at }
+import ./pattern { are_offsets }
+import ./value { Value, fits, is_integer }
+
+pub spec fn has_entry<V: Value>(given: [Cell<V>], row: Int, column: Int) -> Bool {
+  any cell in given { cell.row == row and cell.column == column }
+}
+
+// The true sum at one coordinate.
+pub spec fn total_of<V: Value>(given: [Cell<V>], row: Int, column: Int) -> Int {
+  given.sum(cell => if cell.row == row and cell.column == column {
+    cell.value.as_integer()
+  } else {
+    0
+  })
+}
+
+// These are just the columns that were given in this row, each with its true sum.
+pub spec fn is_row_of_totals<V: Value>(
+  columns: [u32],
+  values: [V],
+  row: Int,
+  given: [Cell<V>],
+) -> Bool {
+  columns.size == values.size
+    and (every cell in given {
+      cell.row != row or any column in columns { column == cell.column }
+    })
+    and every i, column in columns {
+      has_entry(given, row, column)
+        and if is_integer<V>() { values[i].as_integer() == total_of(given, row, column) }
+    }
+}
+
+pub spec fn are_totals<V: Value>(
+  offsets: [Int],
+  columns: [u32],
+  values: [V],
+  given: [Cell<V>],
+) -> Bool {
+  every row in 0..offsets.size - 1 {
+    (start, end) = (offsets[row], offsets[row + 1])
+    0 <= start <= end <= min(columns.size, values.size)
+      and is_row_of_totals(columns[start..end], values[start..end], row, given)
+  }
+}
+
+// The true sum at this coordinate doesn't fit, and all of those before it do.
+pub spec fn overflows_first<V: Value>(given: [Cell<V>], row: Int, column: Int) -> Bool {
+  not fits<V>(total_of(given, row, column)) and every other_row in 0..row + 1 {
+    every other in 0..if other_row < row { 1 << 32 } else { column } {
+      fits<V>(total_of(given, other_row, other))
+    }
+  }
+}
+
+proof fn total_so_far<V: Value>(
+  offsets: [Int],
+  columns: [u32],
+  values: [V],
+  end: Int,
+  row: Int,
+  column: Int,
+) {
+  require values.size == columns.size,
+    are_offsets(offsets, columns.size),
+    0 <= row < offsets.size - 1,
+    0 <= end <= columns.size
+  decreases end
+  claim total_of(stored(offsets, columns, values)[..end], row, column)
+    == total_at(columns, values, offsets[row], min(end, offsets[row + 1]), column)
+
+  if end > 0 {
+    total_so_far(offsets, columns, values, end - 1, row, column)
+    prove (row_at(offsets, end - 1) == row) == (offsets[row] <= end - 1 < offsets[row + 1])
+  }
+}
+
+// Sorting entries into rows changes no coordinate's total, and no row's columns.
+proof fn sorting_keeps_totals<V: Value>(
+  offsets: [Int],
+  columns: [u32],
+  values: [V],
+  given: [Cell<V>],
+  row: Int,
+) {
+  require values.size == columns.size,
+    are_offsets(offsets, columns.size),
+    0 <= row < offsets.size - 1
+  require is_permutation(stored(offsets, columns, values), given)
+
+  spec (start, end) = (offsets[row], offsets[row + 1])
+  claim every column in 0..1 << 32 {
+    total_at(columns, values, start, end, column) == total_of(given, row, column)
+  }
+
+  claim every at in start..end { has_entry(given, row, columns[at]) }
+  claim every cell in given {
+    cell.row != row or any at in start..end { columns[at] == cell.column }
+  }
+
+  sorted = stored(offsets, columns, values)
+  prove every column in 0..1 << 32 {
+    total_at(columns, values, start, end, column) == total_of(given, row, column)
+  } by {
+    total_so_far(offsets, columns, values, columns.size, row, column)
+    prove total_of(sorted, row, column) == total_of(given, row, column)
+  }
+
+  permutation_has_same_items(sorted, given)
+  prove every at in start..end { sorted[at].row == row and sorted[at].column == columns[at] }
+}
+
+pub proof fn combining_gives_totals<V: Value>(
+  offsets: [Int],
+  columns: [u32],
+  values: [V],
+  sorted_offsets: [Int],
+  sorted_columns: [u32],
+  sorted_values: [V],
+  given: [Cell<V>],
+) {
+  require sorted_values.size == sorted_columns.size,
+    are_offsets(sorted_offsets, sorted_columns.size)
+  require is_permutation(stored(sorted_offsets, sorted_columns, sorted_values), given)
+  require are_combined(offsets, columns, values, sorted_offsets, sorted_columns, sorted_values)
+  claim are_totals(offsets, columns, values, given)
+
+  prove every row in 0..offsets.size - 1 {
+    is_row_of_totals(
+      columns[offsets[row]..offsets[row + 1]],
+      values[offsets[row]..offsets[row + 1]],
+      row,
+      given,
+    )
+  } by {
+    sorting_keeps_totals(sorted_offsets, sorted_columns, sorted_values, given, row)
+  }
+}
+
+pub proof fn overflow_is_real<V: Value>(
+  offsets: [Int],
+  columns: [u32],
+  values: [V],
+  given: [Cell<V>],
+  row: u32,
+  column: u32,
+) {
+  require values.size == columns.size,
+    are_offsets(offsets, columns.size),
+    is_permutation(stored(offsets, columns, values), given)
+  require is_first_overflow(offsets, columns, values, row, column)
+  claim overflows_first(given, row, column)
+
+  prove every other_row in 0..row + 1 {
+    every other in 0..1 << 32 {
+      total_at(columns, values, offsets[other_row], offsets[other_row + 1], other)
+        == total_of(given, other_row, other)
+    }
+  } by {
+    sorting_keeps_totals(offsets, columns, values, given, other_row)
+  }
+}
