@@ -4,6 +4,7 @@
 // crowded is cut into narrower ones. Crowding is judged from a sample, so no band's size is
 // guaranteed.
 import cpu/simd512
+import ./cells { row_at }
 import ./packing { Dimension, Packing, index_bits }
 
 const samples_in_band = 16
@@ -20,6 +21,52 @@ pub type Layout {
   pub readonly first_rows: List<Int>,
   sections: List<Section>,
 }
+  claim @first_rows.last() is some(row_count)
+    and row_count <= 1 << 32
+    and are_bands(@first_rows, @packing.row_bits)
+    and are_sections(@sections, @first_rows, @packing.row_bits, row_count)
+
+// The bands follow one another from row 0. None is empty, or crosses from one section to the next.
+spec fn are_bands(first_rows: [Int], row_bits: Size) -> Bool {
+  first_rows.first() == 0
+    and (every later in 0..first_rows.size {
+      every earlier in 0..later { first_rows[earlier] < first_rows[later] }
+    })
+    and every band in 1..first_rows.size {
+      (first_rows[band] - 1) >> row_bits == first_rows[band - 1] >> row_bits
+    }
+}
+
+spec fn has_row(first_rows: [Int], band: Int, row: Int) -> Bool {
+  0 <= band < first_rows.size - 1 and first_rows[band] <= row < first_rows[band + 1]
+}
+
+// The sections send each row before `end` to its band. If none is cut, each is its own band.
+spec fn are_sections(sections: [Section], first_rows: [Int], row_bits: Size, end: Int) -> Bool {
+  sections.size < first_rows.size and every row in 0..end {
+    sections.get(row >> row_bits) is some(section)
+      and has_row(
+        first_rows,
+        section.first_band + ((row % (1 << row_bits)) >> section.row_bits),
+        row,
+      )
+      and if sections.size == first_rows.size - 1 { has_row(first_rows, row >> row_bits, row) }
+  }
+}
+
+pub spec fn Layout.total_rows(self) -> Int { @first_rows[@first_rows.size - 1] }
+
+pub spec fn Layout.band_of(self, row: Int) -> Int {
+  opaque
+
+  claim every band in 0..@first_rows.size {
+    if has_row(@first_rows, band, row) { result == band }
+  }
+
+  claim if 0 <= row < @total_rows() { has_row(@first_rows, result, row) }
+
+  row_at(@first_rows, row)
+}
 
 // `rows` has each entry's row.
 pub fn Layout.new(
@@ -28,6 +75,8 @@ pub fn Layout.new(
   column_count: Dimension,
   band_size: Size,
 ) -> Layout {
+  claim result.total_rows() == row_count, column_count <= 1 << result.packing.column_bits
+
   wanted_rows = row_count.ceil_div(rows.size / band_size + 1)
   packing = Packing.new(index_bits(wanted_rows * 3 / 4), column_count)
   stride = band_size.ceil_div(samples_in_band)
@@ -38,18 +87,49 @@ pub fn Layout.new(
     estimates[rows[start + jitter] >> packing.row_bits] += stride
   }
 
-  var sections = List<Section>(), first_rows = List<Int>()
+  var sections = List<Section>(), first_rows: List<Int> = [0]
   for section, estimate in estimates {
+    spec done = min(section << packing.row_bits, row_count)
+
+    invariant sections.size == section,
+      first_rows.last() == done,
+      are_bands(first_rows, packing.row_bits)
+    invariant are_sections(sections, first_rows, packing.row_bits, done)
+
     cuts = if estimate > crowded * band_size { u64(estimate / band_size).bit_width() } else { 0 }
 
     row_bits = max(packing.row_bits - cuts, 0)
-    sections.push(Section { first_band: u32(first_rows.size), row_bits: u8(row_bits) })
-    end = min((section + 1) << packing.row_bits, row_count)
-    for row in section << packing.row_bits..end by 1 << row_bits { first_rows.push(row) }
+    sections.push(Section { first_band: u32(first_rows.size - 1), row_bits: u8(row_bits) })
+    (start, end) = (section << packing.row_bits, min((section + 1) << packing.row_bits, row_count))
+    prove every row in start..end {
+      row >> packing.row_bits == section and row % (1 << packing.row_bits) == row - start
+    }
+
+    cut_section(edit first_rows, start, end, row_bits)
   }
 
-  first_rows.push(row_count)
   Layout { packing, first_rows, sections }
+}
+
+// Adds bands of 2^bits rows each, for the rows at start..end.
+fn cut_section(edit first_rows: List<Int>, start: Size, end: Size, bits: Int) {
+  require first_rows.last() == start, start < end, 0 <= bits <= 32
+  spec first = old first_rows.size - 1
+  claim (old first_rows).is_prefix_of(first_rows), first_rows.last() == end
+  claim every later in first..first_rows.size {
+    every earlier in first..later { start <= first_rows[earlier] < first_rows[later] <= end }
+  }
+
+  claim every row in start..end { has_row(first_rows, first + ((row - start) >> bits), row) }
+
+  for band in 0..(end - start).ceil_div(1 << bits) {
+    invariant (old first_rows).is_prefix_of(first_rows), first_rows.size == first + band + 1
+    invariant every at in first..first_rows.size {
+      first_rows[at] == min(start + ((at - first) << bits), end)
+    }
+
+    first_rows.push(min(start + ((band + 1) << bits), end))
+  }
 }
 
 pub fn Layout.band_count(self) -> Size { @first_rows.size - 1 }
@@ -57,6 +137,10 @@ pub fn Layout.row_count(self, band: Int) -> Size { @first_rows[band + 1] - @firs
 
 // Replaces each row with its band.
 pub simd fn Layout.find_bands(self, edit rows: [u32]) {
+  claim every i, row in old rows {
+    if row < @total_rows() { rows[i] == @band_of(row) }
+  }
+
   simd512.enable()
   row_bits = @packing.row_bits
   if @band_count() == @sections.size {
@@ -73,6 +157,11 @@ pub simd fn Layout.find_bands(self, edit rows: [u32]) {
 // Replaces each row with its band, and each column with its key.
 pub simd fn Layout.route(self, edit rows: [u32], edit columns: [u32]) {
   require columns.size == rows.size
+  claim every i, row in old rows {
+    if row < @total_rows() {
+      rows[i] == @band_of(row) and columns[i] == @packing.route_of(row, (old columns)[i]).1
+    }
+  }
 
   simd512.enable()
   packing = @packing
