@@ -10,6 +10,7 @@ import parallel
 import ./lanes { lane_count }
 import ./layout { Layout }
 import ./placement { Trail }
+import ./sources { Source }
 import ./stripe { BlockBits, Stripe }
 
 // How many entries ahead to ask for blocks that are about to be read or moved.
@@ -49,14 +50,12 @@ pub type Blocks<V: Plain> {
   reused: Size = 0,
 }
 
-// `locate` is given a batch's position and keys. It has to set each entry's row, and change its key
-// to its column.
-pub fn Blocks.deal(
+pub fn Blocks.deal<V: Plain, S: Source>(
   edit keys: [u32],
   edit values: [V],
   take layout: Layout,
   bits: BlockBits,
-  locate: pure fn(Size, edit [u32], edit [u32]),
+  source: S,
 ) -> Blocks<V> {
   require values.size == keys.size, keys.size > 0
 
@@ -70,7 +69,7 @@ pub fn Blocks.deal(
       edit own_values,
       layout.band_count(),
       (start, edit batch, edit bands) => {
-        locate(k * stripe_size + start, edit batch, edit bands)
+        source.locate(k * stripe_size + start, edit batch, edit bands)
         layout.route(edit bands, edit batch)
       },
     )

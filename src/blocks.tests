@@ -1,16 +1,11 @@
 import random
+import ./sources { Listed }
 
 // Reads each band in turn, and then overwrites as much as it may, or half of that.
 fn check_blocks(rows: [u32], bits: BlockBits, band_size: Size, is_shrinking: Bool) {
   var keys = List.filled_by(rows.size, at => u32(at)), values = List.filled_by(rows.size, at => at)
   layout = Layout.new(rows, 64, rows.size, band_size)
-  var blocks = Blocks.deal(
-    edit keys,
-    edit values,
-    layout,
-    bits,
-    (start, edit _columns, edit found) => { found.copy_from(rows[start..start + found.size]) },
-  )
+  var blocks = Blocks.deal(edit keys, edit values, layout, bits, Listed { rows })
 
   positions = List.filled_by(rows.size, at => at)
   for band in 0..layout.band_count() {

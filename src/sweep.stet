@@ -14,6 +14,7 @@ import ./packing { Dimension }
 import ./pattern { are_offsets, are_sorted }
 import ./placement { Trail }
 import ./plan { Plan, Sizes }
+import ./sources { Listed, Transposed }
 import ./totals { are_totals }
 import ./value { Value }
 
@@ -62,13 +63,7 @@ fn assemble_by_blocks<V: Value>(
 ) -> Rows {
   are_sums_safe = not V.can_overflow or V.are_small(values)
   Plan { layout, sizes } = take plan
-  var blocks = Blocks.deal(
-    edit columns,
-    edit values,
-    layout,
-    sizes.block_bits,
-    (start, edit _columns, edit batch) => batch.copy_from(rows[start..start + batch.size]),
-  )
+  var blocks = Blocks.deal(edit columns, edit values, layout, sizes.block_bits, Listed { rows })
 
   is_combined = are_sums_safe and blocks.largest_band() <= sizes.scratch
   task: Task = if is_combined { :combine } else { :sort }
@@ -110,37 +105,14 @@ fn transpose_by_blocks<V: Value>(
   edit values: [V],
   take plan: Plan,
 ) -> List<Int> {
+  proved require are_offsets(offsets, columns.size)
+
   Plan { layout, sizes } = take plan
-  var blocks = Blocks.deal(
-    edit columns,
-    edit values,
-    layout,
-    sizes.block_bits,
-    (start, edit keys, edit rows) => {
-      rows.copy_from(keys)
-      find_rows(offsets, start, edit keys)
-    },
-  )
+  var blocks =
+    Blocks.deal(edit columns, edit values, layout, sizes.block_bits, Transposed.new(offsets))
 
   // Blocks keep the entries in order of their old rows, so each new row is already sorted.
   sweep(edit blocks, edit columns, edit values, sizes, :place, (_, _) => {})
-}
-
-// Finds the row of each entry from `start` on.
-simd fn find_rows(offsets: [Int], start: Size, edit rows: [u32]) {
-  var row = offsets.partition_point(offset => offset <= start) - 1, at: Size = 0
-  while at < rows.size {
-    // Writing past a short row's end saves a loop whose length would be mispredicted.
-    end = min(offsets[row + 1] - start, rows.size)
-    if end <= at + 32 <= rows.size {
-      number = u32(row)
-      for k in 0..32 { rows[at + k] = number }
-    } else {
-      rows[at..end].fill(u32(row))
-    }
-
-    (row, at) = (row + 1, end)
-  }
 }
 
 // Finishes all of the bands, and returns the rows' offsets. `after_wave` is given the lanes, and
