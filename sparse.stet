@@ -6,7 +6,7 @@ part promises, refillable
 
 import ./src/bands
 import ./src/bounds { are_below }
-import ./src/cells { Cell, are_in_order, loose, mirrored, stored }
+import ./src/cells { Cell, are_in_order, loose, mirrored, row_at, stored }
 import ./src/compact
 import ./src/packing
 import ./src/pattern
@@ -164,6 +164,7 @@ fn compress_lines<V: Value>(
   wants_trail: Bool,
 ) -> (Matrix<V>, Trail?) fails Overflow {
   require lines.size == indexes.size == values.size
+  proved require every line in lines { line < order.orient(shape.rows, shape.columns).0 }
   proved require every index in indexes { index < order.orient(shape.rows, shape.columns).1 }
   spec given = loose(old lines, old indexes, old values)
   claim if given.size < 65_536 and succeeds {
@@ -278,6 +279,7 @@ pub fn Matrix.switch_order(edit self, order: Order) {
   if order == @order { return }
 
   (line_count, line_length) = @order.orient(@shape.rows, @shape.columns)
+  prove every at, index in @indexes { row_at(@offsets, at) >= 0 and index < line_length }
   @offsets = sweep.transpose(@offsets, edit @indexes, edit @values, line_length)
   pattern.confirm(@offsets, @indexes, line_length, line_count)
   @order = order

@@ -64,15 +64,7 @@ pub fn Blocks.deal<V: Plain, S: Source>(
   parallel.each_index(stripes.size, k => {
     edit own_keys = keys.chunk_up_to(k, stripe_size)
     edit own_values = values.chunk_up_to(k, stripe_size)
-    stripes[k].deal(
-      edit own_keys,
-      edit own_values,
-      layout.band_count(),
-      (start, edit batch, edit bands) => {
-        source.locate(k * stripe_size + start, edit batch, edit bands)
-        layout.route(edit bands, edit batch)
-      },
-    )
+    stripes[k].deal(edit own_keys, edit own_values, k * stripe_size, source, layout)
   })
 
   var blocks = Blocks { layout, stripe_size, bits, stripes }

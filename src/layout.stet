@@ -4,7 +4,7 @@
 // crowded is cut into narrower ones. Crowding is judged from a sample, so no band's size is
 // guaranteed.
 import cpu/simd512
-import ./cells { row_at }
+import ./cells as entry_cells { Cell }
 import ./packing { Dimension, Packing, index_bits }
 
 const samples_in_band = 16
@@ -59,13 +59,28 @@ pub spec fn Layout.total_rows(self) -> Int { @first_rows[@first_rows.size - 1] }
 pub spec fn Layout.band_of(self, row: Int) -> Int {
   opaque
 
-  claim every band in 0..@first_rows.size {
-    if has_row(@first_rows, band, row) { result == band }
-  }
-
   claim if 0 <= row < @total_rows() { has_row(@first_rows, result, row) }
 
-  row_at(@first_rows, row)
+  bits = @packing.row_bits
+  if @sections.size == @first_rows.size - 1 { return row >> bits }
+  section = @sections.get(row >> bits) else return 0
+  section.first_band + ((row % (1 << bits)) >> section.row_bits)
+}
+
+// An entry as it's dealt, with its band for a row and its key for a column.
+pub spec fn Layout.pack<V: Plain>(self, cell: Cell<V>) -> Cell<V> {
+  Cell {
+    ..cell,
+    row: @band_of(cell.row),
+    column: @packing.route_of(u32.wrap(cell.row), u32.wrap(cell.column)).1,
+  }
+}
+
+// Every entry has a row in the layout, and a column that a key has room for.
+pub spec fn Layout.suits<V: Plain>(self, cells: [Cell<V>]) -> Bool {
+  every cell in cells {
+    0 <= cell.row < @total_rows() and 0 <= cell.column < 1 << @packing.column_bits
+  }
 }
 
 // `rows` has each entry's row.
@@ -137,9 +152,7 @@ pub fn Layout.row_count(self, band: Int) -> Size { @first_rows[band + 1] - @firs
 
 // Replaces each row with its band.
 pub simd fn Layout.find_bands(self, edit rows: [u32]) {
-  claim every i, row in old rows {
-    if row < @total_rows() { rows[i] == @band_of(row) }
-  }
+  claim every i, row in old rows { rows[i] == @band_of(row) }
 
   simd512.enable()
   row_bits = @packing.row_bits
@@ -158,9 +171,7 @@ pub simd fn Layout.find_bands(self, edit rows: [u32]) {
 pub simd fn Layout.route(self, edit rows: [u32], edit columns: [u32]) {
   require columns.size == rows.size
   claim every i, row in old rows {
-    if row < @total_rows() {
-      rows[i] == @band_of(row) and columns[i] == @packing.route_of(row, (old columns)[i]).1
-    }
+    rows[i] == @band_of(row) and columns[i] == @packing.route_of(row, (old columns)[i]).1
   }
 
   simd512.enable()

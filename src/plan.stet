@@ -19,6 +19,10 @@ pub data Plan { layout: Layout, sizes: Sizes }
 
 // Returns none if blocks wouldn't pay, or would take too much memory. `rows` has each entry's row.
 pub fn Plan.choose(rows: [u32], row_count: Dimension, column_count: Dimension) -> Plan? {
+  claim if result is some(Plan { layout, .. }) {
+    layout.total_rows() == row_count and column_count <= 1 << layout.packing.column_bits
+  }
+
   claim if rows.size < 65_536 { result is none }
 
   // The buffers, the tables of blocks and the scratch space all have limits that depend on nothing

@@ -5,7 +5,7 @@
 // there.
 import ./bands
 import ./blocks { Blocks }
-import ./cells as entry_cells { Cell, loose, stored }
+import ./cells as entry_cells { Cell, loose, mirrored, stored }
 import ./finisher { Finisher, Task }
 import ./lanes { Lanes, lane_count }
 import ./long_bands { LongBand }
@@ -39,6 +39,7 @@ pub fn assemble<V: Value>(
   wants_trail: Bool,
 ) -> Rows {
   require rows.size == columns.size
+  proved require every row in rows { row < row_count }
   proved require every column in columns { column < column_count }
   claim if columns.size < 65_536 {
     result.hold(columns, values, loose(old rows, old columns, old values))
@@ -61,6 +62,8 @@ fn assemble_by_blocks<V: Value>(
   take plan: Plan,
   wants_trail: Bool,
 ) -> Rows {
+  proved require plan.layout.suits(loose(rows, columns, values)), rows.size == columns.size
+
   are_sums_safe = not V.can_overflow or V.are_small(values)
   Plan { layout, sizes } = take plan
   var blocks = Blocks.deal(edit columns, edit values, layout, sizes.block_bits, Listed { rows })
@@ -91,7 +94,8 @@ pub fn transpose<V: Value>(
   edit values: [V],
   column_count: Dimension,
 ) -> List<Int> {
-  proved require are_offsets(offsets, columns.size)
+  proved require are_offsets(offsets, columns.size),
+    every column in columns { column < column_count }
 
   match Plan.choose(columns, column_count, offsets.size - 1) {
     some(plan) => transpose_by_blocks(offsets, edit columns, edit values, plan)
@@ -105,7 +109,8 @@ fn transpose_by_blocks<V: Value>(
   edit values: [V],
   take plan: Plan,
 ) -> List<Int> {
-  proved require are_offsets(offsets, columns.size)
+  proved require are_offsets(offsets, columns.size), offsets.size - 1 <= 1 << 32
+  proved require plan.layout.suits(mirrored(stored(offsets, columns, values)))
 
   Plan { layout, sizes } = take plan
   var blocks =
