@@ -9,6 +9,7 @@
 import parallel
 import ./lanes { lane_count }
 import ./layout { Layout }
+import ./numbering
 import ./placement { Trail }
 import ./sources { Source }
 import ./stripe { BlockBits, Stripe }
@@ -23,15 +24,12 @@ pub const values_in_line = 8
 // Some entries of one band.
 pub data Run<V: Plain> { keys: [u32], values: [V] }
 
-// Blocks are numbered by band, then by stripe, and then in the order that they were filled, so a
-// band's entries keep their order. The slots that start out empty get the first numbers, as if
-// their blocks were already finished.
+// numbering.stet says how blocks and pieces are numbered.
 pub type Blocks<V: Plain> {
   pub readonly layout: Layout,
   stripe_size: Size,
 
-  // A *piece* is one band's entries from one stripe. These have the number of entries before each,
-  // and its first block.
+  // The number of entries before each piece, and its first block.
   piece_starts: List<Int> = [],
   first_blocks: List<u32> = [],
   bits: BlockBits,
@@ -75,39 +73,23 @@ pub fn Blocks.deal<V: Plain, S: Source>(
 
 // Numbers the blocks, and fills in the tables that find them.
 fn Blocks.number(edit self, slot_count: Size) {
-  stripes = @stripes.size
-  var next = List.filled(@layout.band_count() * stripes, u32(0))
-  for k, stripe in @stripes {
-    for band in stripe.labels { next[band * stripes + k] += 1 }
+  require @stripes.size > 0, slot_count <= @stripes.size * (@stripe_size >> @bits)
+  require every k, stripe in @stripes {
+    stripe.labels.size <= min(@stripe_size >> @bits, slot_count - k * (@stripe_size >> @bits))
   }
 
-  var block = u32(1 + slot_count - @stripes.sum(stripe => stripe.labels.size)), entries = 0
-  for piece, edit count in next {
-    @first_blocks.push(block)
-    @piece_starts.push(entries)
-    band = piece / stripes
-    entries += (Int(count) << @bits) + @stripes[piece % stripes].next[band] - (band << @bits)
-    block += replace(edit count, block)
+  piece_count = @layout.band_count() * @stripes.size
+  @first_blocks = numbering.find_first_blocks(@stripes, piece_count, slot_count)
+  @block_in_slot =
+    numbering.number_slots(@stripes, @first_blocks, @stripe_size >> @bits, slot_count)
+  for edit stripe in @stripes { stripe.labels = [] }
+  @slot_of_block = numbering.find_slots(@block_in_slot)
+  @piece_starts = List.filled(piece_count + 1, 0)
+  for piece in 0..piece_count {
+    blocks = Int(@first_blocks[piece + 1] - @first_blocks[piece])
+    @piece_starts[piece + 1] =
+      @piece_starts[piece] + (blocks << @bits) + @leftovers(piece).keys.size
   }
-
-  @first_blocks.push(block)
-  @piece_starts.push(entries)
-  @block_in_slot.reserve(slot_count)
-  var empty_slots: u32 = 1
-  for k, edit stripe in @stripes {
-    for band in stripe.labels.take() {
-      @block_in_slot.push(next[band * stripes + k])
-      next[band * stripes + k] += 1
-    }
-
-    while @block_in_slot.size < min(((k + 1) * @stripe_size) >> @bits, slot_count) {
-      @block_in_slot.push(empty_slots)
-      empty_slots += 1
-    }
-  }
-
-  @slot_of_block = List.filled(1 + slot_count, u32(0))
-  for slot, number in @block_in_slot { @slot_of_block[number] = u32(slot) }
 }
 
 // The slot that this empties takes the number 0.

@@ -27,17 +27,25 @@ pub proof fn has_just_these(wanted: [Int], found: [Int]) {
 
 // With as many items as positions, none is shared just when none is left empty.
 pub proof fn fills_every_place(places: [u32]) {
-  require every place in places { place < places.size }
-  require are_distinct(places) or every at in 0..places.size {
-    any place in places { place == at }
-  }
+  require (are_distinct(places) and every place in places { place < places.size })
+    or every at in 0..places.size {
+      any place in places { place == at }
+    }
 
   spec (taken, all) = (places.map(place => Int(place)), range_list(0, places.size))
   claim are_places(places), is_permutation(taken, all)
 
-  prove every i, place in places { all[place] == taken[i] and all.has(taken[i]) }
-  if are_distinct(places) { has_just_these(taken, all) } else { has_just_these(all, taken) }
+  prove every i, place in places {
+    place >= all.size or (all[place] == taken[i] and all.has(taken[i]))
+  }
+
+  if are_distinct(places) and places.all(place => place < places.size) {
+    has_just_these(taken, all)
+  } else {
+    has_just_these(all, taken)
+  }
+
   prove is_permutation(taken, all)
-  prove are_distinct(taken)
+  prove are_distinct(taken), every place in taken { all.has(place) }
   prove every at in 0..places.size { taken.has(all[at]) }
 }
