@@ -9,17 +9,11 @@
 import parallel
 import ./lanes { lane_count }
 import ./layout { Layout }
+import ./moves as moving { Move, keys_in_line, lookahead, move_blocks, values_in_line }
 import ./numbering
 import ./placement { Trail }
 import ./sources { Source }
 import ./stripe { BlockBits, Stripe }
-
-// How many entries ahead to ask for blocks that are about to be read or moved.
-const lookahead = 384
-
-// How many fit in a cache line, if values have 64 bits. These only affect prefetching.
-pub const keys_in_line = 16
-pub const values_in_line = 8
 
 // Some entries of one band.
 pub data Run<V: Plain> { keys: [u32], values: [V] }
@@ -193,8 +187,6 @@ pub fn Blocks.clear_up_to(
   @clear(end, @first_blocks[@piece(unread_band, 0)], edit keys, edit values)
 }
 
-data Move { source: u32, target: u32 }
-
 fn Blocks.clear(edit self, end: Size, first_unread: Int, edit keys: [u32], edit values: [V]) {
   limit = min(end.ceil_div(1 << @bits), @block_in_slot.size)
   var moves = List<Move>()
@@ -215,36 +207,4 @@ fn Blocks.clear(edit self, end: Size, first_unread: Int, edit keys: [u32], edit 
   cut = limit << @bits
   move_blocks(moves, 1 << @bits, keys[..cut], edit keys[cut..], keys_in_line)
   move_blocks(moves, 1 << @bits, values[..cut], edit values[cut..], values_in_line)
-}
-
-// Each core makes the moves into one part of `to`.
-fn move_blocks<T: Plain>(moves: [Move], size: Size, from: [T], edit to: [T], line_size: Size) {
-  first = (moves.min_by(move => move.target) else return).target
-  last = (moves.max_by(move => move.target) else return).target
-  slots_in_part = Int(last - first) / lane_count + 1
-  to[first * size..(Int(last) + 1) * size].parallel_chunks(
-    slots_in_part * size,
-    (start, edit part) => {
-      first_slot = first + start / size
-      var own = copy moves, count: Size = 0
-      for move in moves {
-        own[count] = move
-        count += Int((first_slot <= move.target) & (move.target < first_slot + slots_in_part))
-      }
-
-      for i, move in own[..count] {
-        if own[..count].get(i + lookahead / size + 1) is some(coming) {
-          prefetch_lines(from.chunk(coming.source, size), line_size)
-          prefetch_lines(part.chunk(coming.target - first_slot, size), line_size)
-        }
-
-        part.chunk(move.target - first_slot, size).copy_from(from.chunk(move.source, size))
-      }
-    },
-  )
-}
-
-// Asks for all of the items, of which a cache line holds `line_size`.
-pub inline fn prefetch_lines<T: Plain>(items: [T], line_size: Size) {
-  for i in 0..items.size by line_size { items.prefetch(i) }
 }

@@ -1,7 +1,8 @@
 // Turns the blocks of a few bands into finished rows, within one core's cache.
-import ./blocks { Blocks, keys_in_line, prefetch_lines, values_in_line }
+import ./blocks { Blocks }
 import ./layout { Layout }
 import ./loops { unrolled }
+import ./moves { keys_in_line, prefetch_lines, values_in_line }
 import ./output { Output }
 import ./packing { end_empty_rows }
 import ./ranks { Ranker }
