@@ -15,7 +15,7 @@ fn check_blocks(rows: [u32], bits: BlockBits, band_size: Size, is_shrinking: Boo
       keys,
       values,
       _ => {},
-      run => {
+      (_, run) => {
         expect run.keys.map(key => Int(layout.packing.column(key))) == run.values
         seen.extend(run.values)
       },

@@ -1,5 +1,5 @@
 // Turns the blocks of a few bands into finished rows, within one core's cache.
-import ./blocks { Blocks }
+import ./blocks { Blocks, later_bands_are_kept }
 import ./layout { Layout }
 import ./loops { unrolled }
 import ./moves { keys_in_line, prefetch_lines, values_in_line }
@@ -33,6 +33,9 @@ pub fn Finisher.finish(
   keys: [u32],
   values: [V],
 ) {
+  proved require blocks.keep_bands_from(first_band, keys, values),
+    end_band < blocks.layout.first_rows.size
+
   // Lists that grew by doubling would leave their old memory behind, whereas spare room is never
   // touched.
   if @places.is_empty() {
@@ -44,38 +47,42 @@ pub fn Finisher.finish(
 
   @places.clear()
   @output.clear()
-  for band in first_band..end_band { @finish_band(blocks, band, keys, values) }
+  for band in first_band..end_band {
+    proof later_bands_are_kept(blocks, first_band, band, keys, values)
+    @finish_band(blocks, band, keys, values)
+  }
+
   blocks.layout.packing.keep_columns(edit @output.columns)
 }
 
 simd fn Finisher.finish_band(edit self, blocks: Blocks<V>, band: Int, keys: [u32], values: [V]) {
+  proved require blocks.keep_bands_from(band, keys, values),
+    band < blocks.layout.first_rows.size - 1
+
   (first, start) = (@places.size, @output.columns.size)
   blocks.read_band(
     band,
     keys,
     values,
     run => prefetch_lines(run.keys, keys_in_line),
-    run => @places.extend(run.keys),
+    (_, run) => @places.extend(run.keys),
   )
   @find_places(blocks.layout, band, first)
 
   @output.values.grow_to(@output.columns.size, V.zero)
   edit placed = @output.values[start..]
-  var done = first
   blocks.read_band(
     band,
     keys,
     values,
     run => prefetch_lines(run.values, values_in_line),
-    run => {
-      places = @places[done..done + run.values.size]
+    (done, run) => {
+      places = @places[first + done..first + done + run.values.size]
       if @task is :combine {
         unrolled(places.size, i => add_to(edit placed[places[i]], run.values[i]))
       } else {
         unrolled(places.size, i => { placed[places[i]] = run.values[i] })
       }
-
-      done += places.size
     },
   )
 }

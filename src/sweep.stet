@@ -4,7 +4,7 @@
 // a few bands in its own cache, their stretch is cleared of other blocks, and they're written
 // there.
 import ./bands
-import ./blocks { Blocks }
+import ./blocks { Blocks, bands_survive, later_bands_are_kept }
 import ./cells as entry_cells { Cell, loose, mirrored, stored }
 import ./finisher { Finisher, Task }
 import ./lanes { Lanes, lane_count }
@@ -130,6 +130,8 @@ fn sweep<V: Value>(
   task: Task,
   after_wave: fn(Lanes<Finisher<V>>, Size),
 ) -> List<Int> {
+  proved require blocks.keep_bands_from(0, keys, values)
+
   first_rows = copy blocks.layout.first_rows
   band_count = blocks.layout.band_count()
   var offsets = List.filled(first_rows[band_count] + 1, 0), band = 0
@@ -139,12 +141,13 @@ fn sweep<V: Value>(
   var lanes = Lanes.new(Finisher<V>.new(task)), long = List<LongBand>()
   while band < band_count {
     decreases band_count - band
+    invariant blocks.are_like(old blocks), blocks.keep_bands_from(band, keys, values)
 
     row = first_rows[band]
     start = offsets[row]
     if blocks.band_size(band) > longest {
       end = start + blocks.band_size(band)
-      blocks.collect_band(band, start, edit keys, edit values)
+      blocks.collect_band(band, edit keys, edit values)
       long.push(LongBand { number: band, start, end })
       band += 1
       offsets[first_rows[band]] = end
@@ -152,6 +155,10 @@ fn sweep<V: Value>(
     }
 
     cuts = plan_wave(blocks, band, sizes.share, longest)
+    prove every cut in cuts { blocks.keep_bands_from(cut, keys, values) } by {
+      later_bands_are_kept(blocks, band, cut, keys, values)
+    }
+
     lanes.run((k, edit lane) => lane.finish(blocks, cuts[k], cuts[k + 1], keys, values))
     outputs: List<read Output<V>> = List.filled_by(lane_count, k => lanes.get(k).output)
     band = cuts[lane_count]
@@ -161,7 +168,17 @@ fn sweep<V: Value>(
       edit keys,
       edit values,
     )
+    spec (keys_before, values_before) = (keys, values)
     write_back(outputs, start, edit offsets[row + 1..], edit keys, edit values)
+    proof bands_survive(
+      blocks,
+      band,
+      start + outputs.sum(output => output.values.size),
+      keys,
+      values,
+      keys_before,
+      values_before,
+    )
     after_wave(lanes, blocks.band_start(cuts[0]))
   }
 
@@ -183,6 +200,12 @@ fn plan_wave<V: Value>(
   share: Size,
   longest: Size,
 ) -> List<Int> {
+  require 0 <= first_band <= blocks.layout.band_count()
+  claim result.size == lane_count + 1, result[0] == first_band
+  claim every k in 0..lane_count {
+    first_band <= result[k] <= result[k + 1] < blocks.layout.first_rows.size
+  }
+
   var cuts: List<Int> = [first_band], band = first_band
   for _ in 0..lane_count {
     var load = 0
