@@ -36,11 +36,13 @@ pub spec fn are_in_order(rows: [u32], columns: [u32]) -> Bool {
   }
 }
 
-// Entries of one band, which only their keys tell apart.
-pub spec fn keyed<V: Plain>(keys: [u32], values: [V]) -> [Cell<V>] {
-  range_list(0, min(keys.size, values.size))
-    .map(at => Cell { row: 0, column: keys[at], value: values[at] })
+pub spec fn in_row<V: Plain>(row: Int, columns: [u32], values: [V]) -> [Cell<V>] {
+  range_list(0, min(columns.size, values.size))
+    .map(at => Cell { row, column: columns[at], value: values[at] })
 }
+
+// Entries of one band, which only their keys tell apart.
+pub spec fn keyed<V: Plain>(keys: [u32], values: [V]) -> [Cell<V>] { in_row(0, keys, values) }
 
 // If each item came from a different position, none was lost or repeated.
 pub proof fn came_from<T: Exact>(moved: [T], given: [T], sources: [Int]) {

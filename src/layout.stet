@@ -5,7 +5,7 @@
 // guaranteed.
 import cpu/simd512
 import ./cells as entry_cells { Cell }
-import ./packing { Dimension, Packing, index_bits }
+import ./packing { Dimension, Packing, index_bits, routes_unpack }
 
 const samples_in_band = 16
 
@@ -74,6 +74,34 @@ pub spec fn Layout.pack<V: Plain>(self, cell: Cell<V>) -> Cell<V> {
     row: @band_of(cell.row),
     column: @packing.route_of(u32.wrap(cell.row), u32.wrap(cell.column)).1,
   }
+}
+
+pub spec fn Layout.row_of(self, band: Int, key: Int) -> Int {
+  first = @first_rows.get(band) else 0
+  first - first % (1 << @packing.row_bits) + (key >> @packing.column_bits)
+}
+
+pub spec fn Layout.unpack<V: Plain>(self, cell: Cell<V>) -> Cell<V> {
+  Cell {
+    ..cell,
+    row: @row_of(cell.row, cell.column),
+    column: cell.column % (1 << @packing.column_bits),
+  }
+}
+
+pub spec fn Layout.is_well_routed<V: Plain>(self, cell: Cell<V>) -> Bool {
+  0 <= cell.column < 1 << 32 and has_row(@first_rows, cell.row, @row_of(cell.row, cell.column))
+}
+
+pub proof fn packing_loses_nothing<V: Plain>(layout: Layout, cell: Cell<V>) {
+  require layout.suits([cell])
+  claim layout.is_well_routed(layout.pack(cell)), identical(layout.unpack(layout.pack(cell)), cell)
+
+  (bits, band) = (layout.packing.row_bits, layout.band_of(cell.row))
+  prove identical([cell][0], cell)
+  routes_unpack(layout.packing, u32(cell.row), u32(cell.column), cell.value)
+  prove (layout.first_rows[band + 1] - 1) >> bits == layout.first_rows[band] >> bits
+  prove cell.row >> bits == layout.first_rows[band] >> bits
 }
 
 // Every entry has a row in the layout, and a column that a key has room for.
@@ -181,4 +209,8 @@ pub simd fn Layout.route(self, edit rows: [u32], edit columns: [u32]) {
 }
 
 // The smallest key that a band could have.
-pub fn Layout.first_key(self, band: Int) -> u32 { @packing.route(u32(@first_rows[band]), 0).key }
+pub fn Layout.first_key(self, band: Int) -> u32 {
+  claim @first_rows.get(band) == @row_of(band, result)
+
+  @packing.route(u32(@first_rows[band]), 0).key
+}

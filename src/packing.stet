@@ -5,6 +5,7 @@
 import ./cells { Cell }
 import ./chase { Route }
 import ./loops { unrolled }
+import ./pattern { never_falls }
 
 // A number of rows or columns, each of which has a u32 for its index.
 pub type Dimension = Int where 0 <= it <= 1 << 32
@@ -94,6 +95,34 @@ pub spec fn Packing.has_marked(
       end == before[row]
         or (start < end <= start + keys.size
           and @row_in_band(keys[end - start - 1]) == first_row + row)
+    }
+}
+
+// Sets the end of each row of some sorted keys, if they begin at `start`.
+pub fn Packing.find_ends(self, keys: [u32], start: Size, first_row: Size, edit ends: [Int]) {
+  claim if never_falls(keys, 0, keys.size) { @are_ends(ends, keys, start, first_row) }
+
+  ends.fill(start)
+  @mark_ends(keys, start, first_row, edit ends)
+  end_empty_rows(edit ends)
+  prove if never_falls(keys, 0, keys.size) {
+    every later in 0..keys.size {
+      every earlier in 0..later { @row_in_band(keys[earlier]) <= @row_in_band(keys[later]) }
+    }
+  }
+
+  prove every row, end in ends {
+    end == start
+      or (start < end <= start + keys.size
+        and @row_in_band(keys[end - start - 1]) <= first_row + row)
+  }
+}
+
+pub spec fn Packing.are_ends(self, ends: [Int], keys: [u32], start: Int, first_row: Int) -> Bool {
+  (every key in keys { 0 <= @row_in_band(key) - first_row < ends.size })
+    and every row, end in ends {
+      start <= end <= start + keys.size
+        and every i, key in keys { (start + i < end) == (@row_in_band(key) <= first_row + row) }
     }
 }
 

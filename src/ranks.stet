@@ -163,6 +163,11 @@ pub simd fn deal(edit keys: [u32], smallest: u32, shift: Int, edit ends: [u32], 
 
   claim every end in ends { is_cut(dealt[..keys.size], end) },
     ends.size == 0 or ends[ends.size - 1] == keys.size
+  claim every at in 0..keys.size {
+    own = digit(dealt[at], smallest, shift)
+    0 <= own < ends.size and every stretch, end in ends { (at < end) == (own <= stretch) }
+  }
+
   claim never allocates
 
   spec digits = keys.map(key => digit(key, smallest, shift))

@@ -91,6 +91,12 @@ proof fn dealing_sorts(
     place == place_of(digits, i) and (place >= dealt.size or dealt[place] == given[i])
   }
 
+  claim every d in 0..stretches {
+    every at, key in dealt {
+      (at < count_below(digits, d + 1)) == (digit(key, smallest, shift) <= d)
+    }
+  }
+
   claim are_places(places), every d in 0..stretches { is_cut(dealt, count_below(digits, d + 1)) }
   claim every later in 0..dealt.size {
     every earlier in 0..later {
@@ -111,13 +117,18 @@ proof fn dealing_sorts(
   }
 
   fills_every_place(places)
-  prove every d in 0..stretches { is_cut(dealt, count_below(digits, d + 1)) } by {
-    cut = count_below(digits, d + 1)
-    prove every i in 0..places.size { (places[i] < cut) == (digits[i] <= d) } by {
+  prove every d in 0..stretches {
+    every at in 0..dealt.size {
+      (at < count_below(digits, d + 1)) == (digit(dealt[at], smallest, shift) <= d)
+    }
+  } by {
+    if places.find_where(place => place == at) is some(i) {
       place_is_in_its_stretch(digits, i, d + 1)
     }
+  }
 
-    prove every at, key in dealt { (at < cut) == (digit(key, smallest, shift) <= d) }
+  prove every d in 0..stretches { is_cut(dealt, count_below(digits, d + 1)) } by {
+    cut = count_below(digits, d + 1)
     prove every later in cut..dealt.size {
       every earlier in 0..cut { dealt[earlier] < dealt[later] }
     } by {

@@ -3,20 +3,27 @@
 // Its entries are first dealt into blocks. The bands are then finished in *waves*: each core sorts
 // a few bands in its own cache, their stretch is cleared of other blocks, and they're written
 // there.
+
+part sweep_proof
+
+import ./band_goal { are_well_routed }
 import ./bands
 import ./blocks { Blocks, bands_survive, later_bands_are_kept }
 import ./cells as entry_cells { Cell, loose, mirrored, stored }
-import ./finisher { Finisher, Task }
+import ./finisher { Finisher }
+import ./goal { Goal, Task }
 import ./lanes { Lanes, lane_count }
+import ./layout { Layout, packing_loses_nothing }
 import ./long_bands { LongBand }
 import ./output { Output, copy_joined, part_count, write_back }
 import ./packing { Dimension }
 import ./pattern { are_offsets, are_sorted }
 import ./placement { Trail }
 import ./plan { Plan, Sizes }
-import ./sources { Listed, Transposed }
-import ./totals { are_totals }
-import ./value { Value }
+import ./sources { Listed, Source, Transposed, located }
+import ./stripe { BlockBits, packed }
+import ./totals { are_totals, total_of }
+import ./value { Value, any_sum_fits, gains, is_integer, losses }
 
 // Sorted rows. Duplicates are left for the caller if any band was sorted in place, or if a sum
 // might overflow, since that failure has to give every entry back.
@@ -64,18 +71,54 @@ fn assemble_by_blocks<V: Value>(
 ) -> Rows {
   proved require plan.layout.suits(loose(rows, columns, values)), rows.size == columns.size
 
+  prove identical(located(Listed { rows }, columns, values), loose(rows, columns, values))
   are_sums_safe = not V.can_overflow or V.are_small(values)
   Plan { layout, sizes } = take plan
-  var blocks = Blocks.deal(edit columns, edit values, layout, sizes.block_bits, Listed { rows })
+  var blocks = deal(edit columns, edit values, layout, sizes.block_bits, Listed { rows })
 
   is_combined = are_sums_safe and blocks.largest_band() <= sizes.scratch
   task: Task = if is_combined { :combine } else { :sort }
+  proof if is_combined and is_integer<V>() {
+    small_values_can_combine(Goal.of(task, blocks), rows, old columns, old values)
+  }
+
   has_trail = wants_trail and is_combined
   offsets = sweep(edit blocks, edit columns, edit values, sizes, task, (lanes, start) => {
     if has_trail { save_places(lanes, edit rows[start..]) }
   })
 
   Rows { offsets, is_combined, trail: if has_trail { blocks.trail(rows.take()) } else { none } }
+}
+
+fn deal<V: Value, S: Source>(
+  edit keys: [u32],
+  edit values: [V],
+  take layout: Layout,
+  bits: BlockBits,
+  source: S,
+) -> Blocks<V> {
+  spec given = located(source, old keys, old values)
+  proved require layout.suits(given)
+  claim identical(result.layout, layout),
+    result.keep_bands_from(0, keys, values),
+    are_well_routed(result)
+  claim is_permutation(Goal.of(:place, result).given, given)
+
+  spec routed = packed(source, layout, 0, keys, values)
+  prove every at in 0..given.size {
+    layout.is_well_routed(routed[at]) and identical(layout.unpack(routed[at]), given[at])
+  } by {
+    packing_loses_nothing(layout, given[at])
+  }
+
+  blocks = Blocks.deal(edit keys, edit values, layout, bits, source)
+  proof {
+    permutation_all(blocks.cells, routed, cell => blocks.layout.is_well_routed(cell))
+    permutation_map(blocks.cells, routed, cell => blocks.layout.unpack(cell))
+    prove identical(routed.map(cell => blocks.layout.unpack(cell)), given)
+  }
+
+  blocks
 }
 
 fn save_places<V: Value>(lanes: Lanes<Finisher<V>>, edit trail: [u32]) {
@@ -113,8 +156,7 @@ fn transpose_by_blocks<V: Value>(
   proved require plan.layout.suits(mirrored(stored(offsets, columns, values)))
 
   Plan { layout, sizes } = take plan
-  var blocks =
-    Blocks.deal(edit columns, edit values, layout, sizes.block_bits, Transposed.new(offsets))
+  var blocks = deal(edit columns, edit values, layout, sizes.block_bits, Transposed.new(offsets))
 
   // Blocks keep the entries in order of their old rows, so each new row is already sorted.
   sweep(edit blocks, edit columns, edit values, sizes, :place, (_, _) => {})
@@ -130,7 +172,9 @@ fn sweep<V: Value>(
   task: Task,
   after_wave: fn(Lanes<Finisher<V>>, Size),
 ) -> List<Int> {
-  proved require blocks.keep_bands_from(0, keys, values)
+  proved require blocks.keep_bands_from(0, keys, values),
+    are_well_routed(blocks),
+    Goal.of(task, blocks).is_possible()
 
   first_rows = copy blocks.layout.first_rows
   band_count = blocks.layout.band_count()
@@ -138,7 +182,7 @@ fn sweep<V: Value>(
 
   // Sorting takes a lane the most memory, and unlike the other tasks, is about as fast in place.
   longest = if task is :sort { min(2 * sizes.share, sizes.scratch) } else { sizes.scratch }
-  var lanes = Lanes.new(Finisher<V>.new(task)), long = List<LongBand>()
+  var lanes = Lanes.new(Finisher<V>.new()), long = List<LongBand>()
   while band < band_count {
     decreases band_count - band
     invariant blocks.are_like(old blocks), blocks.keep_bands_from(band, keys, values)
@@ -159,7 +203,7 @@ fn sweep<V: Value>(
       later_bands_are_kept(blocks, band, cut, keys, values)
     }
 
-    lanes.run((k, edit lane) => lane.finish(blocks, cuts[k], cuts[k + 1], keys, values))
+    lanes.run((k, edit lane) => lane.finish(task, blocks, cuts[k], cuts[k + 1], keys, values))
     outputs: List<read Output<V>> = List.filled_by(lane_count, k => lanes.get(k).output)
     band = cuts[lane_count]
     blocks.clear_up_to(
