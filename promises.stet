@@ -1,10 +1,16 @@
-// The terms in which the package's claims describe assembly.
+// The terms in which the package's claims describe entries and matrices.
 
 part of sparse
 
 // Each entry's line, index and value.
 spec fn Entries.cells(self, order: Order) -> [Cell<V>] {
   if order is :by_row { loose(@rows, @columns, @values) } else { loose(@columns, @rows, @values) }
+}
+
+// Each stored entry's row, column and value.
+spec fn Matrix.cells(self) -> [Cell<V>] {
+  by_line = stored(@offsets, @indexes, @values)
+  if @order is :by_row { by_line } else { mirrored(by_line) }
 }
 
 // The matrix has just the coordinates that the entries have, and each integer is their true sum.

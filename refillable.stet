@@ -34,13 +34,9 @@ pub fn assemble_refillable<V: Value>(
       and result.placement.size == old entries.values.size
   }
 
-  claim if old entries.rows.size < 65_536 and succeeds {
-    result.matrix.adds_up(old entries) and entries.are_used_up()
-  }
+  claim if succeeds { result.matrix.adds_up(old entries) and entries.are_used_up() }
 
-  claim if old entries.rows.size < 65_536 and fails Overflow(overflow) {
-    entries.are_given_back(old entries, order, overflow)
-  }
+  claim if fails Overflow(overflow) { entries.are_given_back(old entries, order, overflow) }
 
   entries.validate(shape)
 
@@ -50,7 +46,7 @@ pub fn assemble_refillable<V: Value>(
   }
 
   (matrix, trail) = entries.compress(shape, order, wants_trail: true)
-  proof if old entries.rows.size < 65_536 { lines_add_up(matrix, old entries) }
+  proof lines_add_up(matrix, old entries)
   match trail {
     some(found) => found.follow(matrix.offsets, edit placement)
     none => search(matrix.offsets, matrix.indexes, edit placement)

@@ -6,7 +6,7 @@ part promises, refillable
 
 import ./src/bands
 import ./src/bounds { are_below }
-import ./src/cells { Cell, are_in_order, loose, mirrored, row_at, stored }
+import ./src/cells { Cell, are_in_order, loose, mirrored, mirroring_keeps_cells, row_at, stored }
 import ./src/compact
 import ./src/packing
 import ./src/pattern
@@ -131,17 +131,13 @@ pub fn assemble<V: Value>(
   claim (fails UnevenLists or fails OutOfRange) == not (old entries).fit(shape)
   claim if not (old entries).fit(shape) { identical(entries, old entries) }
   claim if succeeds { result.shape == shape and result.order == order }
-  claim if old entries.rows.size < 65_536 and succeeds {
-    result.adds_up(old entries) and entries.are_used_up()
-  }
+  claim if succeeds { result.adds_up(old entries) and entries.are_used_up() }
 
-  claim if old entries.rows.size < 65_536 and fails Overflow(overflow) {
-    entries.are_given_back(old entries, order, overflow)
-  }
+  claim if fails Overflow(overflow) { entries.are_given_back(old entries, order, overflow) }
 
   entries.validate(shape)
   (matrix, _) = entries.compress(shape, order, wants_trail: false)
-  proof if old entries.rows.size < 65_536 { lines_add_up(matrix, old entries) }
+  proof lines_add_up(matrix, old entries)
   matrix
 }
 
@@ -167,7 +163,7 @@ fn compress_lines<V: Value>(
   proved require every line in lines { line < order.orient(shape.rows, shape.columns).0 }
   proved require every index in indexes { index < order.orient(shape.rows, shape.columns).1 }
   spec given = loose(old lines, old indexes, old values)
-  claim if given.size < 65_536 and succeeds {
+  claim if succeeds {
     are_totals(result.0.offsets, result.0.indexes, result.0.values, given)
   }
 
@@ -177,13 +173,13 @@ fn compress_lines<V: Value>(
       and lines.size == indexes.size == values.size == 0
   }
 
-  claim if given.size < 65_536 and fails {
+  claim if fails {
     lines.size == values.size
       and are_in_order(lines, indexes)
       and is_permutation(loose(lines, indexes, values), given)
   }
 
-  claim if given.size < 65_536 and is_integer<V>() and fails Overflow { row, column } {
+  claim if is_integer<V>() and fails Overflow { row, column } {
     if order is :by_row {
       overflows_first(given, row, column)
     } else {
@@ -199,7 +195,7 @@ fn compress_lines<V: Value>(
       and compact.combine(edit sorted.offsets, edit indexes, edit values) is some((line, index)) {
     bands.fill_rows(sorted.offsets, edit lines)
     (row, column) = order.orient(line, index)
-    proof if given.size < 65_536 {
+    proof {
       prove identical(loose(lines, indexes, values), stored(sorted.offsets, indexes, values))
       if is_integer<V>() {
         totals.overflow_is_real(sorted.offsets, indexes, values, given, line, index)
@@ -209,7 +205,7 @@ fn compress_lines<V: Value>(
     fail Overflow { row, column }
   }
 
-  proof if given.size < 65_536 and not sorted.is_combined {
+  proof if not sorted.is_combined {
     totals.combining_gives_totals(
       sorted.offsets, indexes, values, sorted_offsets, sorted_indexes, sorted_values, given,
     )
@@ -275,6 +271,7 @@ pub fn Matrix.each<V: Value, E>(self, visit: fn(u32, u32, V) fails E) fails E {
 // Stores the same matrix in the given order, within the same lists.
 pub fn Matrix.switch_order(edit self, order: Order) {
   claim @order == order and @shape == old @shape and @values.size == old @values.size
+  claim is_permutation(@cells(), (old self).cells())
 
   if order == @order { return }
 
@@ -283,12 +280,17 @@ pub fn Matrix.switch_order(edit self, order: Order) {
   @offsets = sweep.transpose(@offsets, edit @indexes, edit @values, line_length)
   pattern.confirm(@offsets, @indexes, line_length, line_count)
   @order = order
+  proof mirroring_keeps_cells(
+    stored(@offsets, @indexes, @values),
+    stored(old @offsets, old @indexes, old @values),
+  )
 }
 
 // Replaces the matrix with its transpose, in the same order and within the same lists.
 pub fn Matrix.transpose(edit self) {
   claim @order == old @order and @values.size == old @values.size
   claim @shape == Shape { rows: old @shape.columns, columns: old @shape.rows }
+  claim is_permutation(@cells(), mirrored((old self).cells()))
 
   order = @order
   @transpose_and_switch_order()
@@ -299,6 +301,7 @@ pub fn Matrix.transpose(edit self) {
 // rows are its transpose's columns.
 pub fn Matrix.transpose_and_switch_order(edit self) {
   claim never allocates
+  claim identical(@cells(), mirrored((old self).cells()))
   claim every row: Int {
     every column: Int { identical(@get(column, row), (old self).get(row, column)) }
   }

@@ -257,12 +257,15 @@ fn Blocks.leftovers(self, piece: Int) -> Run<V> {
 pub fn Blocks.collect_band(edit self, band: Int, edit keys: [u32], edit values: [V]) {
   proved require @keep_bands_from(band, keys, values), band < @layout.first_rows.size - 1
   spec start = (old self).start_of(band)
-  claim @are_like(old self), @keep_bands_from(band + 1, keys, values)
+  claim @are_like(old self),
+    @keep_bands_from(band + 1, keys, values),
+    @are_clear_to(@start_of(band + 1))
   claim are_same(0, start, keys, values, old keys, old values)
   claim hold(keys, values, start, @cells, start, @start_of(band + 1) - start)
 
   var end = @band_start(band)
   for piece in @piece(band, 0)..@piece(band + 1, 0) {
+    invariant piece == band * @stripes.size or @are_clear_to(end)
     invariant @are_like(old self),
       start <= end == @piece_starts[piece],
       @keep_blocks_from(@first_blocks[piece], keys, values)
@@ -276,6 +279,7 @@ pub fn Blocks.collect_band(edit self, band: Int, edit keys: [u32], edit values: 
           <= end
           == if block > last { @piece_starts[piece + 1] } else { @run_start(piece, block) }
       invariant @keep_blocks_from(min(block, last), keys, values)
+      invariant block == @first_blocks[piece] or @are_clear_to(end)
       invariant are_same(0, start, keys, values, old keys, old values),
         hold(keys, values, start, @cells, start, end - start)
 

@@ -62,3 +62,16 @@ pub proof fn came_from<T: Exact>(moved: [T], given: [T], sources: [Int]) {
     prove identical(sources.map(at => given.get(at) else first), moved)
   }
 }
+
+pub proof fn mirroring_keeps_cells<V: Plain>(cells: [Cell<V>], others: [Cell<V>]) {
+  require is_permutation(cells, mirrored(others))
+  claim is_permutation(mirrored(cells), others)
+
+  permutation_map(cells, mirrored(others), cell => Cell {
+    ..cell,
+    row: cell.column,
+    column: cell.row,
+  })
+
+  prove identical(mirrored(mirrored(others)), others)
+}

@@ -205,7 +205,7 @@ proof fn bands_join<V: Plain>(given: [Cell<V>], stripe_size: Size, stripes: Int,
   }
 }
 
-proof fn one_more_band<V: Plain>(given: [Cell<V>], band: Int) {
+pub proof fn one_more_band<V: Plain>(given: [Cell<V>], band: Int) {
   claim is_permutation(
     given.filter(cell => cell.row < band) + of_band(given, band),
     given.filter(cell => cell.row < band + 1),

@@ -27,6 +27,8 @@ pub spec fn as_rows<V: Value>(output: Output<V>, first_row: Int) -> Finished<V> 
 
 // The output has just the rows at first..end, each as it should be.
 pub spec fn has_rows<V: Value>(output: Output<V>, goal: Goal<V>, first: Int, end: Int) -> Bool {
+  opaque
+
   rows = as_rows(output, first)
   output.ends.size == end - first
     and rows.start(end) == output.columns.size == output.values.size

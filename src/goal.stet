@@ -56,6 +56,21 @@ pub spec fn Goal.is_met(self, rows: Finished<V>, first: Int, end: Int) -> Bool {
     }
 }
 
+// A matrix's rows before this one are as they should be.
+pub spec fn Goal.is_met_before(
+  self,
+  row: Int,
+  offsets: [Int],
+  columns: [u32],
+  values: [V],
+) -> Bool {
+  offsets.first() == 0 and @is_met(whole(offsets, columns, values), 0, row)
+}
+
+pub spec fn whole<V: Value>(offsets: [Int], columns: [u32], values: [V]) -> Finished<V> {
+  Finished { first_row: 0, offsets, columns, values }
+}
+
 // The rows at first..end are those of `source`, moved along by `shift`.
 pub spec fn Finished.repeats(self, source: Finished<V>, first: Int, end: Int, shift: Int) -> Bool {
   (from, to) = (source.start(first), source.start(end))

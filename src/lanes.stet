@@ -16,7 +16,8 @@ pub fn Lanes.new(initial: T) -> Lanes<T> {
 
 pub inline fn Lanes.run(edit self, job: pure fn(Int, edit T)) {
   @spaced.parallel_each((pass, edit lane) => {
-    if pass % spacing == 0 { job(pass / spacing, edit lane) }
+    // Rounding up gives a job's invariant the next lane's number during the idle passes.
+    if pass % spacing == 0 { job(pass.ceil_div(spacing), edit lane) }
   })
 }
 

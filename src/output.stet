@@ -76,6 +76,7 @@ pub fn write_back<V: Plain>(
   spec end = start + entries_before(outputs, outputs.size)
   claim is_same_outside(columns, old columns, start, end),
     is_same_outside(values, old values, start, end)
+  claim end <= min(columns.size, values.size), rows_before(outputs, outputs.size) <= ends.size
   claim is_same_outside(ends, old ends, 0, rows_before(outputs, outputs.size))
   claim every k, output in outputs {
     has_part(values, start + entries_before(outputs, k), output.values)

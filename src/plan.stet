@@ -23,8 +23,6 @@ pub fn Plan.choose(rows: [u32], row_count: Dimension, column_count: Dimension) -
     layout.total_rows() == row_count and column_count <= 1 << layout.packing.column_bits
   }
 
-  claim if rows.size < 65_536 { result is none }
-
   // The buffers, the tables of blocks and the scratch space all have limits that depend on nothing
   // but the number of rows.
   claim if result is some(Plan { layout, sizes }) {

@@ -8,21 +8,24 @@ part sweep_proof
 
 import ./band_goal { are_well_routed }
 import ./bands
-import ./blocks { Blocks, bands_survive, later_bands_are_kept }
-import ./cells as entry_cells { Cell, loose, mirrored, stored }
-import ./finisher { Finisher }
-import ./goal { Goal, Task }
+import ./blocks { Blocks, bands_survive, later_bands_are_kept, one_more_band }
+import ./cells as entry_cells { Cell, in_row, loose, mirrored, row_at, stored }
+import ./finisher { Finisher, as_rows, has_rows }
+import ./goal { Goal, Task, rows_carry_over, whole }
 import ./lanes { Lanes, lane_count }
 import ./layout { Layout, packing_loses_nothing }
-import ./long_bands { LongBand }
-import ./output { Output, copy_joined, part_count, write_back }
+import ./long_bands
+import ./output {
+  Output, are_ends_joined, copy_joined, entries_before, has_part, part_count, rows_before,
+  write_back,
+}
 import ./packing { Dimension }
-import ./pattern { are_offsets, are_sorted }
+import ./pattern { are_offsets, are_sorted, never_falls, sorted_offsets }
 import ./placement { Trail }
 import ./plan { Plan, Sizes }
 import ./sources { Listed, Source, Transposed, located }
 import ./stripe { BlockBits, packed }
-import ./totals { are_totals, total_of }
+import ./totals { are_totals, is_row_of_totals, total_of }
 import ./value { Value, any_sum_fits, gains, is_integer, losses }
 
 // Sorted rows. Duplicates are left for the caller if any band was sorted in place, or if a sum
@@ -45,13 +48,10 @@ pub fn assemble<V: Value>(
   column_count: Dimension,
   wants_trail: Bool,
 ) -> Rows {
-  require rows.size == columns.size
+  require rows.size == columns.size == values.size
   proved require every row in rows { row < row_count }
   proved require every column in columns { column < column_count }
-  claim if columns.size < 65_536 {
-    result.hold(columns, values, loose(old rows, old columns, old values))
-  }
-
+  claim result.hold(columns, values, loose(old rows, old columns, old values))
   claim result.is_combined or rows.size == old rows.size
 
   if Plan.choose(rows, row_count, column_count) is some(plan) {
@@ -70,6 +70,8 @@ fn assemble_by_blocks<V: Value>(
   wants_trail: Bool,
 ) -> Rows {
   proved require plan.layout.suits(loose(rows, columns, values)), rows.size == columns.size
+  claim result.hold(columns, values, loose(old rows, old columns, old values))
+  claim result.is_combined or rows.size == old rows.size
 
   prove identical(located(Listed { rows }, columns, values), loose(rows, columns, values))
   are_sums_safe = not V.can_overflow or V.are_small(values)
@@ -86,6 +88,24 @@ fn assemble_by_blocks<V: Value>(
   offsets = sweep(edit blocks, edit columns, edit values, sizes, task, (lanes, start) => {
     if has_trail { save_places(lanes, edit rows[start..]) }
   })
+
+  proof if is_combined {
+    rows_are_totals(
+      Goal.of(task, blocks),
+      offsets,
+      columns,
+      values,
+      loose(old rows, old columns, old values),
+    )
+  } else {
+    rows_are_all_there(
+      Goal.of(task, blocks),
+      offsets,
+      columns,
+      values,
+      loose(old rows, old columns, old values),
+    )
+  }
 
   Rows { offsets, is_combined, trail: if has_trail { blocks.trail(rows.take()) } else { none } }
 }
@@ -139,6 +159,10 @@ pub fn transpose<V: Value>(
 ) -> List<Int> {
   proved require are_offsets(offsets, columns.size),
     every column in columns { column < column_count }
+  claim is_permutation(
+    stored(result, columns, values),
+    mirrored(stored(offsets, old columns, old values)),
+  )
 
   match Plan.choose(columns, column_count, offsets.size - 1) {
     some(plan) => transpose_by_blocks(offsets, edit columns, edit values, plan)
@@ -154,12 +178,18 @@ fn transpose_by_blocks<V: Value>(
 ) -> List<Int> {
   proved require are_offsets(offsets, columns.size), offsets.size - 1 <= 1 << 32
   proved require plan.layout.suits(mirrored(stored(offsets, columns, values)))
+  spec given = mirrored(stored(offsets, old columns, old values))
+  claim is_permutation(stored(result, columns, values), given)
 
+  source = Transposed.new(offsets)
+  prove identical(located(source, columns, values), given)
   Plan { layout, sizes } = take plan
-  var blocks = deal(edit columns, edit values, layout, sizes.block_bits, Transposed.new(offsets))
+  var blocks = deal(edit columns, edit values, layout, sizes.block_bits, source)
 
   // Blocks keep the entries in order of their old rows, so each new row is already sorted.
-  sweep(edit blocks, edit columns, edit values, sizes, :place, (_, _) => {})
+  new_offsets = sweep(edit blocks, edit columns, edit values, sizes, :place, (_, _) => {})
+  proof rows_are_all_there(Goal.of(:place, blocks), new_offsets, columns, values, given)
+  new_offsets
 }
 
 // Finishes all of the bands, and returns the rows' offsets. `after_wave` is given the lanes, and
@@ -175,66 +205,135 @@ fn sweep<V: Value>(
   proved require blocks.keep_bands_from(0, keys, values),
     are_well_routed(blocks),
     Goal.of(task, blocks).is_possible()
+  spec goal = Goal.of(task, old blocks)
+  claim result.size == blocks.layout.total_rows() + 1, blocks.are_like(old blocks)
+  claim goal.is_met_before(result.size - 1, result, keys, values)
 
-  first_rows = copy blocks.layout.first_rows
   band_count = blocks.layout.band_count()
-  var offsets = List.filled(first_rows[band_count] + 1, 0), band = 0
+  var offsets = List.filled(blocks.layout.first_rows[band_count] + 1, 0), band: Size = 0
+  var lanes = Lanes.new(Finisher<V>.new())
 
   // Sorting takes a lane the most memory, and unlike the other tasks, is about as fast in place.
   longest = if task is :sort { min(2 * sizes.share, sizes.scratch) } else { sizes.scratch }
-  var lanes = Lanes.new(Finisher<V>.new()), long = List<LongBand>()
   while band < band_count {
     decreases band_count - band
     invariant blocks.are_like(old blocks), blocks.keep_bands_from(band, keys, values)
+    invariant goal.is_met_before(blocks.layout.first_rows[band], offsets, keys, values)
 
-    row = first_rows[band]
-    start = offsets[row]
     if blocks.band_size(band) > longest {
-      end = start + blocks.band_size(band)
-      blocks.collect_band(band, edit keys, edit values)
-      long.push(LongBand { number: band, start, end })
-      band += 1
-      offsets[first_rows[band]] = end
+      var end = band + 1
+      while end < min(band + lane_count, band_count) and blocks.band_size(end) > longest {
+        end += 1
+      }
+
+      long_bands.finish(
+        task,
+        edit blocks,
+        band,
+        end,
+        sizes.share.ceil_div(2),
+        edit offsets,
+        edit keys,
+        edit values,
+      )
+      band = end
       continue
     }
 
     cuts = plan_wave(blocks, band, sizes.share, longest)
-    prove every cut in cuts { blocks.keep_bands_from(cut, keys, values) } by {
-      later_bands_are_kept(blocks, band, cut, keys, values)
-    }
+    next = cuts[lane_count]
+    if next <= band { panic("a wave always takes the band that it starts at") }
 
-    lanes.run((k, edit lane) => lane.finish(task, blocks, cuts[k], cuts[k + 1], keys, values))
+    finish_shares(edit lanes, task, blocks, cuts, keys, values)
     outputs: List<read Output<V>> = List.filled_by(lane_count, k => lanes.get(k).output)
-    band = cuts[lane_count]
-    blocks.clear_up_to(
-      start + outputs.sum(output => output.values.size),
-      band,
-      edit keys,
-      edit values,
-    )
-    spec (keys_before, values_before) = (keys, values)
-    write_back(outputs, start, edit offsets[row + 1..], edit keys, edit values)
-    proof bands_survive(
-      blocks,
-      band,
-      start + outputs.sum(output => output.values.size),
-      keys,
-      values,
-      keys_before,
-      values_before,
-    )
-    after_wave(lanes, blocks.band_start(cuts[0]))
+    write_wave(outputs, cuts, edit blocks, edit offsets, edit keys, edit values, proof_only(goal))
+    after_wave(lanes, blocks.band_start(band))
+    band = next
   }
 
-  long_bands.finish(
-    long,
-    blocks.layout,
-    sizes.share.ceil_div(2),
-    edit offsets,
-    edit keys,
-    edit values,
-  )
   offsets
+}
+
+// Has lane k finish the bands at cuts[k]..cuts[k + 1].
+fn finish_shares<V: Value>(
+  edit lanes: Lanes<Finisher<V>>,
+  task: Task,
+  blocks: Blocks<V>,
+  cuts: [Int],
+  keys: [u32],
+  values: [V],
+) {
+  spec goal = Goal.of(task, blocks)
+  spec first_rows = blocks.layout.first_rows
+  proved require are_cuts(cuts, first_rows),
+    blocks.keep_bands_from(cuts[0], keys, values),
+    are_well_routed(blocks),
+    goal.is_possible()
+  claim every k in 0..lane_count {
+    has_rows(lanes.get(k).output, goal, first_rows[cuts[k]], first_rows[cuts[k + 1]])
+  }
+
+  prove every cut in cuts { blocks.keep_bands_from(cut, keys, values) } by {
+    later_bands_are_kept(blocks, cuts[0], cut, keys, values)
+  }
+
+  lanes.run((k, edit lane) => {
+    invariant every done in 0..min(k, lane_count) {
+      has_rows(lanes.get(done).output, goal, first_rows[cuts[done]], first_rows[cuts[done + 1]])
+    }
+
+    lane.finish(task, blocks, cuts[k], cuts[k + 1], keys, values)
+  })
+}
+
+// Clears the stretch that the lanes' outputs belong in, and writes them there.
+fn write_wave<V: Value>(
+  outputs: [read Output<V>],
+  cuts: [Int],
+  edit blocks: Blocks<V>,
+  edit offsets: [Int],
+  edit keys: [u32],
+  edit values: [V],
+  goal: ProofOnly<Goal<V>>,
+) {
+  spec first_rows = old blocks.layout.first_rows
+  proved require are_cuts(cuts, first_rows), blocks.keep_bands_from(cuts[0], keys, values)
+  proved require goal.is_met_before(first_rows[cuts[0]], offsets, keys, values),
+    outputs.size == lane_count
+  proved require every k, output in outputs {
+    has_rows(output, goal, first_rows[cuts[k]], first_rows[cuts[k + 1]])
+  }
+
+  claim blocks.are_like(old blocks), blocks.keep_bands_from(cuts[lane_count], keys, values)
+  claim goal.is_met_before(first_rows[cuts[lane_count]], offsets, keys, values)
+
+  (row, next) = (blocks.layout.first_rows[cuts[0]], cuts[lane_count])
+  start = offsets[row]
+  end = start + outputs.sum(output => output.values.size)
+  proof later_bands_are_kept(blocks, cuts[0], next, keys, values)
+  blocks.clear_up_to(end, next, edit keys, edit values)
+  spec (cleared_keys, cleared_values) = (keys, values)
+  write_back(outputs, start, edit offsets[row + 1..], edit keys, edit values)
+  proof {
+    bands_survive(blocks, next, end, keys, values, cleared_keys, cleared_values)
+    rows_carry_over(
+      goal,
+      whole(offsets, keys, values),
+      whole(old offsets, old keys, old values),
+      0,
+      row,
+      0,
+    )
+    outputs_follow_on(
+      goal,
+      outputs,
+      cuts.map(cut => first_rows.get(cut) else 0),
+      offsets,
+      keys,
+      values,
+      lane_count,
+    )
+  }
 }
 
 // Returns the band at which each lane's share of a wave begins, and then the one after the wave.
@@ -245,10 +344,7 @@ fn plan_wave<V: Value>(
   longest: Size,
 ) -> List<Int> {
   require 0 <= first_band <= blocks.layout.band_count()
-  claim result.size == lane_count + 1, result[0] == first_band
-  claim every k in 0..lane_count {
-    first_band <= result[k] <= result[k + 1] < blocks.layout.first_rows.size
-  }
+  claim are_cuts(result, blocks.layout.first_rows), result[0] == first_band
 
   var cuts: List<Int> = [first_band], band = first_band
   for _ in 0..lane_count {

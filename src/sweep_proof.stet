@@ -25,3 +25,144 @@ proof fn small_values_can_combine<V: Value>(
     losses(values) <= total_of(given, cell.row, cell.column) <= gains(values)
   }
 }
+
+spec fn are_cuts(cuts: [Int], first_rows: [Int]) -> Bool {
+  cuts.size == lane_count + 1
+    and every k in 0..lane_count { 0 <= cuts[0] <= cuts[k] <= cuts[k + 1] < first_rows.size }
+}
+
+// Output k has the rows at rows[k]..rows[k + 1]. Once they're written, the first few are in place.
+proof fn outputs_follow_on<V: Value>(
+  goal: Goal<V>,
+  outputs: [read Output<V>],
+  rows: [Int],
+  offsets: [Int],
+  columns: [u32],
+  values: [V],
+  count: Int,
+) {
+  require 0 <= count <= outputs.size, rows.size == outputs.size + 1, 0 <= rows[0] < offsets.size
+
+  spec start = offsets[rows[0]]
+
+  require goal.is_met_before(rows[0], offsets, columns, values),
+    are_ends_joined(offsets[rows[0] + 1..], outputs, start, 0)
+  require rows[0] + rows_before(outputs, count) < offsets.size,
+    start + entries_before(outputs, count) <= min(columns.size, values.size)
+  require every k, output in outputs {
+    at = start + entries_before(outputs, k)
+    has_rows(output, goal, rows[k], rows[k + 1])
+      and has_part(columns, at, output.columns)
+      and has_part(values, at, output.values)
+  }
+
+  decreases count
+
+  claim rows[count] == rows[0] + rows_before(outputs, count),
+    offsets[rows[count]] == start + entries_before(outputs, count)
+  claim goal.is_met_before(rows[count], offsets, columns, values)
+
+  if count > 0 {
+    k = count - 1
+    prove entries_before(outputs, count) == entries_before(outputs, k) + outputs[k].values.size
+    prove rows_before(outputs, count) == rows_before(outputs, k) + outputs[k].ends.size
+    outputs_follow_on(goal, outputs, rows, offsets, columns, values, k)
+    (own, shift) = (as_rows(outputs[k], rows[k]), start + entries_before(outputs, k))
+    prove every row in rows[k] + 1..rows[count] + 1 {
+      offsets[rows[0] + 1..][row - rows[0] - 1] == shift + outputs[k].ends[row - rows[k] - 1]
+        and offsets[row] == shift + own.start(row)
+    }
+
+    rows_carry_over(goal, whole(offsets, columns, values), own, rows[k], rows[count], shift)
+  }
+}
+
+proof fn rows_are_totals<V: Value>(
+  goal: Goal<V>,
+  offsets: [Int],
+  columns: [u32],
+  values: [V],
+  given: [Cell<V>],
+) {
+  require goal.task is :combine,
+    goal.is_met_before(offsets.size - 1, offsets, columns, values),
+    is_permutation(goal.given, given)
+  claim are_totals(offsets, columns, values, given)
+
+  permutation_has_same_items(goal.given, given)
+  prove every row in 0..offsets.size - 1 {
+    every column in 0..1 << 32 {
+      total_of(goal.given, row, column) == total_of(given, row, column)
+    }
+  }
+
+  prove are_totals(offsets, columns, values, goal.given)
+}
+
+// The first few rows have just the entries that were given for them.
+proof fn rows_so_far<V: Value>(
+  goal: Goal<V>,
+  offsets: [Int],
+  columns: [u32],
+  values: [V],
+  count: Int,
+) {
+  require goal.task is not :combine,
+    goal.is_met_before(offsets.size - 1, offsets, columns, values),
+    values.size == columns.size
+  require 0 <= count < offsets.size, every cell in goal.given { cell.row >= 0 }
+  decreases count
+
+  spec own = goal.given.filter(cell => cell.row < count)
+  claim offsets[count] == own.size
+  claim if are_offsets(offsets, columns.size) {
+    is_permutation(stored(offsets, columns, values)[..offsets[count]], own)
+  }
+
+  if count > 0 {
+    (row, start, end) = (count - 1, offsets[count - 1], offsets[count])
+    rows_so_far(goal, offsets, columns, values, row)
+    one_more_band(goal.given, row)
+    prove 0 <= start <= end <= columns.size
+      and goal.is_met_by(row, columns[start..end], values[start..end])
+    (all, added) =
+      (stored(offsets, columns, values), in_row(row, columns[start..end], values[start..end]))
+    prove is_permutation(added, goal.given.filter(cell => cell.row == row))
+    if are_offsets(offsets, columns.size) {
+      prove every at in start..end { row_at(offsets, at) == row }
+      prove identical(all[..end], all[..start] + added)
+    }
+  }
+}
+
+proof fn rows_are_all_there<V: Value>(
+  goal: Goal<V>,
+  offsets: [Int],
+  columns: [u32],
+  values: [V],
+  given: [Cell<V>],
+) {
+  require goal.task is not :combine,
+    goal.is_met_before(offsets.size - 1, offsets, columns, values),
+    is_permutation(goal.given, given)
+  require given.size == values.size == columns.size,
+    every cell in given { 0 <= cell.row < offsets.size - 1 }
+  claim is_permutation(stored(offsets, columns, values), given),
+    goal.task is :place or are_sorted(offsets, columns)
+
+  permutation_all(goal.given, given, cell => 0 <= cell.row < offsets.size - 1)
+  rows_so_far(goal, offsets, columns, values, offsets.size - 1)
+  prove identical(goal.given.filter(cell => cell.row < offsets.size - 1), goal.given)
+  prove every row in 0..offsets.size - 1 {
+    whole(offsets, columns, values).start(row) == offsets[row] <= offsets[row + 1]
+  }
+
+  sorted_offsets(offsets, columns.size)
+  prove every row in 0..offsets.size - 1 {
+    goal.task is :place or never_falls(columns, offsets[row], offsets[row + 1])
+  } by {
+    (start, end) = (offsets[row], offsets[row + 1])
+    prove goal.is_met_by(row, columns[start..end], values[start..end])
+    prove every at in start..end { columns[at] == columns[start..end][at - start] }
+  }
+}
