@@ -4,7 +4,7 @@ import ./cells as entry_cells { Cell, came_from, in_row }
 import ./goal { Finished, Goal, Task, row_is_a_stretch }
 import ./pattern { never_falls }
 import ./places as placing { are_places }
-import ./ranks as ranking { are_ranked }
+import ./ranks as ranking { are_in_order_by_digit, are_ranked }
 import ./sums { are_sums, sum_is_exact, total_at }
 import ./totals { has_entry, is_row_of_totals, total_of }
 import ./value { Value, is_integer }
@@ -108,7 +108,8 @@ pub proof fn band_is_sorted<V: Value>(
 ) {
   require has_band(rows, blocks, band, keys, values), are_well_routed(blocks)
   require is_permutation(in_row(band, keys, values), cells_of(blocks, band)),
-    task is :place or (task is :sort and never_falls(keys, 0, keys.size))
+    task is not :combine,
+    never_falls(keys, 0, keys.size)
 
   spec (goal, first, end) =
     (Goal.of(task, blocks), blocks.layout.first_rows[band], blocks.layout.first_rows[band + 1])
@@ -142,7 +143,7 @@ pub proof fn band_is_sorted<V: Value>(
       sorted[from - start..to - start],
       in_row(row, rows.columns[from..to], rows.values[from..to]),
     )
-    prove task is :place or every later in from - start..to - start {
+    prove every later in from - start..to - start {
       every earlier in from - start..later { sorted[earlier].column <= sorted[later].column }
     }
   }
@@ -173,6 +174,20 @@ proof fn ranks_give_totals<V: Value>(
 
 pub spec fn keys_of<V: Value>(cells: [Cell<V>]) -> [u32] {
   cells.map(cell => u32.wrap(cell.column))
+}
+
+pub proof fn keys_come_in_order<V: Value>(blocks: Blocks<V>, band: Int) {
+  require are_well_routed(blocks),
+    0 <= band < blocks.layout.first_rows.size - 1,
+    Goal.of(:place, blocks).is_possible()
+
+  spec keys = keys_of(cells_of(blocks, band))
+  claim are_in_order_by_digit(keys, 0, blocks.layout.packing.column_bits)
+
+  prove every i, key in keys {
+    cell = Goal.of(:place, blocks).given[blocks.start_of(band) + i]
+    cell.row == blocks.layout.row_of(band, key) and cell.column == blocks.layout.packing.column(key)
+  }
 }
 
 // Each of the first few cells has been added to the sum at its rank.

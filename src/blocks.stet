@@ -63,7 +63,7 @@ pub fn Blocks.deal<V: Plain, S: Source>(
   spec given = packed(source, old layout, 0, old keys, old values)
   proved require every cell in given { 0 <= cell.row < layout.first_rows.size - 1 }
   claim identical(result.layout, layout), result.keep_bands_from(0, keys, values)
-  claim is_permutation(result.cells, given), result.are_in_bands()
+  claim is_permutation(result.cells, given), result.are_in_bands(), result.keep_the_order_of(given)
 
   stripe_size = keys.size.ceil_div(lane_count << bits) << bits
   stripes = deal_stripes(edit keys, edit values, layout, bits, stripe_size, source)
@@ -130,6 +130,7 @@ fn deal_stripes<V: Plain, S: Source>(
 fn Blocks.number(edit self, keys: [u32], values: [V], given: ProofOnly<List<Cell<V>>>) {
   proved require @are_dealt(given, keys, values), @cleared == 0, @reused == 0
   claim @are_all_in_slots(keys, values), @are_in_bands(), is_permutation(@cells, given)
+  claim @keep_the_order_of(given)
   claim identical(@layout, old @layout), @bits == old @bits
 
   (slot_count, piece_count) = (keys.size >> @bits, @layout.band_count() * @stripes.size)
@@ -151,6 +152,7 @@ fn Blocks.number(edit self, keys: [u32], values: [V], given: ProofOnly<List<Cell
   for edit stripe in @stripes { stripe.labels = [] }
   @slot_of_block = numbering.find_slots(@block_in_slot)
   proof tables_find_blocks(self, labeled, given, keys, values)
+  proof tables_keep_order(self, labeled, given, keys, values)
 }
 
 // The slot that this empties takes the number 0.

@@ -41,6 +41,15 @@ pub spec fn in_row<V: Plain>(row: Int, columns: [u32], values: [V]) -> [Cell<V>]
     .map(at => Cell { row, column: columns[at], value: values[at] })
 }
 
+// Whenever two cells have the same row, the earlier one's column is no larger.
+pub spec fn come_in_order<V: Plain>(cells: [Cell<V>]) -> Bool {
+  every later, cell in cells {
+    every earlier in 0..later {
+      cells[earlier].row != cell.row or cells[earlier].column <= cell.column
+    }
+  }
+}
+
 // Entries of one band, which only their keys tell apart.
 pub spec fn keyed<V: Plain>(keys: [u32], values: [V]) -> [Cell<V>] { in_row(0, keys, values) }
 

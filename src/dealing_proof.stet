@@ -371,3 +371,57 @@ proof fn tables_find_blocks<V: Plain>(
     blocks.start_of(band) == joined(given, blocks.stripe_size, stripes, band * stripes).size
   }
 }
+
+// Each band has its entries in the order that they were given.
+pub spec fn Blocks.keep_the_order_of(self, given: [Cell<V>]) -> Bool {
+  every band in 0..@layout.first_rows.size - 1 {
+    (start, end) = (@start_of(band), @start_of(band + 1))
+    0 <= start <= end <= @cells.size and identical(@cells[start..end], of_band(given, band))
+  }
+}
+
+proof fn joining_only_adds<V: Plain>(
+  given: [Cell<V>],
+  stripe_size: Size,
+  stripes: Int,
+  fewer: Int,
+  pieces: Int,
+) {
+  require 0 <= fewer <= pieces
+  decreases pieces
+
+  spec (part, all) =
+    (joined(given, stripe_size, stripes, fewer), joined(given, stripe_size, stripes, pieces))
+  claim part.size <= all.size, identical(all[..part.size], part)
+
+  if fewer < pieces {
+    joining_only_adds(given, stripe_size, stripes, fewer, pieces - 1)
+  }
+}
+
+proof fn tables_keep_order<V: Plain>(
+  blocks: Blocks<V>,
+  labeled: Blocks<V>,
+  given: [Cell<V>],
+  keys: [u32],
+  values: [V],
+) {
+  require blocks.are_made_from(labeled, given, keys, values)
+  claim blocks.keep_the_order_of(given)
+
+  (stripes, bands) = (blocks.stripes.size, blocks.layout.first_rows.size - 1)
+  prove every piece, start in blocks.piece_starts {
+    start == joined(given, blocks.stripe_size, stripes, piece).size
+  } by {
+    pieces_have_their_sizes(blocks, labeled, given, keys, values, piece)
+  }
+
+  prove every band in 0..bands {
+    (start, end) = (blocks.start_of(band), blocks.start_of(band + 1))
+    0 <= start <= end <= blocks.cells.size
+      and identical(blocks.cells[start..end], of_band(given, band))
+  } by {
+    pieces_make_a_band(given, blocks.stripe_size, stripes, band, stripes)
+    joining_only_adds(given, blocks.stripe_size, stripes, (band + 1) * stripes, bands * stripes)
+  }
+}

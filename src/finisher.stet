@@ -9,7 +9,7 @@ import ./moves { keys_in_line, prefetch_lines, values_in_line }
 import ./output { Output }
 import ./pattern { never_falls }
 import ./places as placing { are_places }
-import ./ranks { Ranker, are_ranked }
+import ./ranks { Ranker, are_in_order_by_digit, are_ranked }
 import ./value { Value, add_to }
 
 // One core's working space. `places` has the place in its band of each entry in the core's share.
@@ -111,6 +111,7 @@ fn Finisher.finish_band(
 
   (first, start, first_end) = (@places.size, @output.columns.size, @output.ends.size)
   read_keys(blocks, band, keys, values, edit @places)
+  proof if task is :place { band_goal.keys_come_in_order(blocks, band) }
   @output.columns.grow_by(@places.size - first, 0)
   @output.ends.grow_by(blocks.layout.row_count(band), 0)
   count = find_places(
@@ -188,6 +189,7 @@ fn find_places(
   edit ends: [Int],
 ) -> Size {
   require sorted.size == keys.size
+  proved require if task is :place { are_in_order_by_digit(keys, 0, layout.packing.column_bits) }
   claim result <= sorted.size,
     layout.packing.are_ends(
       ends,
@@ -195,7 +197,7 @@ fn find_places(
       start,
       layout.packing.row_in_band(layout.first_key(band)),
     )
-  claim task is :place or never_falls(sorted, 0, result)
+  claim never_falls(sorted, 0, result)
   claim if task is :combine {
     are_ranked(keys, old keys, sorted[..result], 0, result)
   } else {

@@ -1,6 +1,6 @@
 // What a sweep has to make of each row, and how finished rows stay finished as they're copied.
 import ./blocks { Blocks }
-import ./cells as entry_cells { Cell, in_row, row_at, stored }
+import ./cells as entry_cells { Cell, come_in_order, in_row, row_at, stored }
 import ./pattern { are_offsets, are_sorted, never_falls }
 import ./totals { are_totals, is_row_of_totals, total_of }
 import ./value { Value, fits, is_integer }
@@ -26,10 +26,11 @@ pub spec fn Goal.of(task: Task, blocks: Blocks<V>) -> Goal<V> {
   Goal { task, given: blocks.cells.map(cell => blocks.layout.unpack(cell)) }
 }
 
-// Duplicates can only be added up if no sum overflows.
+// Entries can only be placed if they come in order, and only be added up if no sum overflows.
 pub spec fn Goal.is_possible(self) -> Bool {
   opaque
 
+  if @task is :place { return come_in_order(@given) }
   if @task is :combine and is_integer<V>() {
     every cell in @given { fits<V>(total_of(@given, cell.row, cell.column)) }
   }
@@ -40,7 +41,7 @@ pub spec fn Goal.is_met_by(self, row: Int, columns: [u32], values: [V]) -> Bool 
 
   if @task is :combine { return is_row_of_totals(columns, values, row, @given) }
   is_permutation(in_row(row, columns, values), @given.filter(cell => cell.row == row))
-    and (@task is :place or never_falls(columns, 0, columns.size))
+    and never_falls(columns, 0, columns.size)
 }
 
 pub spec fn Finished.start(self, row: Int) -> Int { @offsets.get(row - @first_row) else -1 }

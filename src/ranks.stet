@@ -7,6 +7,7 @@ part ranks_proof
 
 import cpu/simd512
 import ./loops { unrolled }
+import ./pattern { never_falls }
 import ./places as placing { are_distinct, are_places, fills_every_place }
 
 // Stretches up to this long are ranked by comparing every pair, and longer ones are split by radix.
@@ -168,6 +169,7 @@ pub simd fn deal(edit keys: [u32], smallest: u32, shift: Int, edit ends: [u32], 
     0 <= own < ends.size and every stretch, end in ends { (at < end) == (own <= stretch) }
   }
 
+  claim if are_in_order_by_digit(old keys, smallest, shift) { never_falls(dealt, 0, keys.size) }
   claim never allocates
 
   spec digits = keys.map(key => digit(key, smallest, shift))

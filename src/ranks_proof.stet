@@ -75,6 +75,15 @@ proof fn digits_keep_order(low: u32, high: u32, smallest: u32, shift: Int) {
   claim if digit(low, smallest, shift) < digit(high, smallest, shift) { low < high }
 }
 
+// Keys that share a digit come in order.
+pub spec fn are_in_order_by_digit(keys: [u32], smallest: u32, shift: Int) -> Bool {
+  every later, key in keys {
+    every earlier in 0..later {
+      digit(keys[earlier], smallest, shift) != digit(key, smallest, shift) or keys[earlier] <= key
+    }
+  }
+}
+
 // Keys that are put where a counting sort says end up in order of their digits.
 proof fn dealing_sorts(
   places: [u32],
@@ -97,6 +106,7 @@ proof fn dealing_sorts(
     }
   }
 
+  claim if are_in_order_by_digit(given, smallest, shift) { never_falls(dealt, 0, dealt.size) }
   claim are_places(places), every d in 0..stretches { is_cut(dealt, count_below(digits, d + 1)) }
   claim every later in 0..dealt.size {
     every earlier in 0..later {
@@ -117,6 +127,14 @@ proof fn dealing_sorts(
   }
 
   fills_every_place(places)
+  if are_in_order_by_digit(given, smallest, shift) {
+    prove every j in 0..places.size {
+      every i in 0..places.size { places[i] >= places[j] or given[i] <= given[j] }
+    } by {
+      digits_keep_order(given[i], given[j], smallest, shift)
+    }
+  }
+
   prove every d in 0..stretches {
     every at in 0..dealt.size {
       (at < count_below(digits, d + 1)) == (digit(dealt[at], smallest, shift) <= d)

@@ -9,7 +9,7 @@ part sweep_proof
 import ./band_goal { are_well_routed }
 import ./bands
 import ./blocks { Blocks, bands_survive, later_bands_are_kept, one_more_band }
-import ./cells as entry_cells { Cell, in_row, loose, mirrored, row_at, stored }
+import ./cells as entry_cells { Cell, come_in_order, in_row, loose, mirrored, row_at, stored }
 import ./finisher { Finisher, as_rows, has_rows }
 import ./goal { Goal, Task, rows_carry_over, whole }
 import ./lanes { Lanes, lane_count }
@@ -24,7 +24,7 @@ import ./pattern { are_offsets, are_sorted, never_falls, sorted_offsets }
 import ./placement { Trail }
 import ./plan { Plan, Sizes }
 import ./sources { Listed, Source, Transposed, located }
-import ./stripe { BlockBits, packed }
+import ./stripe { BlockBits, of_band, packed }
 import ./totals { are_totals, is_row_of_totals, total_of }
 import ./value { Value, any_sum_fits, gains, is_integer, losses }
 
@@ -53,6 +53,7 @@ pub fn assemble<V: Value>(
   proved require every column in columns { column < column_count }
   claim result.hold(columns, values, loose(old rows, old columns, old values))
   claim result.is_combined or rows.size == old rows.size
+  claim result.offsets.size == row_count + 1, result.offsets[0] == 0
 
   if Plan.choose(rows, row_count, column_count) is some(plan) {
     return assemble_by_blocks(edit rows, edit columns, edit values, plan, wants_trail)
@@ -72,6 +73,7 @@ fn assemble_by_blocks<V: Value>(
   proved require plan.layout.suits(loose(rows, columns, values)), rows.size == columns.size
   claim result.hold(columns, values, loose(old rows, old columns, old values))
   claim result.is_combined or rows.size == old rows.size
+  claim result.offsets.size == plan.layout.total_rows() + 1, result.offsets[0] == 0
 
   prove identical(located(Listed { rows }, columns, values), loose(rows, columns, values))
   are_sums_safe = not V.can_overflow or V.are_small(values)
@@ -123,6 +125,7 @@ fn deal<V: Value, S: Source>(
     result.keep_bands_from(0, keys, values),
     are_well_routed(result)
   claim is_permutation(Goal.of(:place, result).given, given)
+  claim if come_in_order(given) { Goal.of(:place, result).is_possible() }
 
   spec routed = packed(source, layout, 0, keys, values)
   prove every at in 0..given.size {
@@ -136,6 +139,7 @@ fn deal<V: Value, S: Source>(
     permutation_all(blocks.cells, routed, cell => blocks.layout.is_well_routed(cell))
     permutation_map(blocks.cells, routed, cell => blocks.layout.unpack(cell))
     prove identical(routed.map(cell => blocks.layout.unpack(cell)), given)
+    if come_in_order(given) { dealing_keeps_rows_in_order(blocks, routed) }
   }
 
   blocks
@@ -163,6 +167,7 @@ pub fn transpose<V: Value>(
     stored(result, columns, values),
     mirrored(stored(offsets, old columns, old values)),
   )
+  claim result.size == column_count + 1, are_sorted(result, columns)
 
   match Plan.choose(columns, column_count, offsets.size - 1) {
     some(plan) => transpose_by_blocks(offsets, edit columns, edit values, plan)
@@ -180,7 +185,13 @@ fn transpose_by_blocks<V: Value>(
   proved require plan.layout.suits(mirrored(stored(offsets, columns, values)))
   spec given = mirrored(stored(offsets, old columns, old values))
   claim is_permutation(stored(result, columns, values), given)
+  claim result.size == plan.layout.total_rows() + 1, are_sorted(result, columns)
 
+  prove every later in 0..columns.size {
+    every earlier in 0..later { row_at(offsets, earlier) <= row_at(offsets, later) }
+  }
+
+  prove come_in_order(given)
   source = Transposed.new(offsets)
   prove identical(located(source, columns, values), given)
   Plan { layout, sizes } = take plan

@@ -11,7 +11,7 @@ proof fn small_values_can_combine<V: Value>(
   require rows.size == columns.size == values.size,
     any_sum_fits(values),
     is_permutation(goal.given, loose(rows, columns, values))
-  claim goal.is_possible()
+  claim if goal.task is :combine { goal.is_possible() }
 
   given = loose(rows, columns, values)
   prove identical(given.map(cell => cell.value), values)
@@ -147,8 +147,7 @@ proof fn rows_are_all_there<V: Value>(
     is_permutation(goal.given, given)
   require given.size == values.size == columns.size,
     every cell in given { 0 <= cell.row < offsets.size - 1 }
-  claim is_permutation(stored(offsets, columns, values), given),
-    goal.task is :place or are_sorted(offsets, columns)
+  claim is_permutation(stored(offsets, columns, values), given), are_sorted(offsets, columns)
 
   permutation_all(goal.given, given, cell => 0 <= cell.row < offsets.size - 1)
   rows_so_far(goal, offsets, columns, values, offsets.size - 1)
@@ -159,10 +158,55 @@ proof fn rows_are_all_there<V: Value>(
 
   sorted_offsets(offsets, columns.size)
   prove every row in 0..offsets.size - 1 {
-    goal.task is :place or never_falls(columns, offsets[row], offsets[row + 1])
+    never_falls(columns, offsets[row], offsets[row + 1])
   } by {
     (start, end) = (offsets[row], offsets[row + 1])
     prove goal.is_met_by(row, columns[start..end], values[start..end])
     prove every at in start..end { columns[at] == columns[start..end][at - start] }
+  }
+}
+
+proof fn band_comes_in_order<V: Value>(layout: Layout, routed: [Cell<V>], band: Int) {
+  require come_in_order(routed.map(cell => layout.unpack(cell)))
+  decreases routed.size
+  claim come_in_order(of_band(routed, band).map(cell => layout.unpack(cell)))
+
+  if routed.last() is some(last) {
+    (earlier, all) = (routed[..routed.size - 1], routed.map(cell => layout.unpack(cell)))
+    prove identical(earlier.map(cell => layout.unpack(cell)), all[..earlier.size])
+    band_comes_in_order(layout, earlier, band)
+    prove every at, cell in routed { identical(layout.unpack(cell), all[at]) }
+    prove every cell in of_band(earlier, band) {
+      layout.unpack(cell).row != layout.unpack(last).row
+        or layout.unpack(cell).column <= layout.unpack(last).column
+    }
+
+    prove identical(
+      of_band(routed, band),
+      of_band(earlier, band) + if last.row == band { [last] } else { [] },
+    )
+  }
+}
+
+proof fn dealing_keeps_rows_in_order<V: Value>(blocks: Blocks<V>, routed: [Cell<V>]) {
+  require are_well_routed(blocks),
+    blocks.keep_the_order_of(routed),
+    come_in_order(routed.map(cell => blocks.layout.unpack(cell)))
+
+  spec given = Goal.of(:place, blocks).given
+  claim come_in_order(given)
+
+  prove every later in 0..given.size {
+    every earlier in 0..later {
+      if given[earlier].row == given[later].row { given[earlier].column <= given[later].column }
+    }
+  } by {
+    band = blocks.cells[later].row
+    (start, own) =
+      (blocks.start_of(band), of_band(routed, band).map(cell => blocks.layout.unpack(cell)))
+    prove blocks.cells[earlier].row == band, start <= earlier, later < blocks.start_of(band + 1)
+    band_comes_in_order(blocks.layout, routed, band)
+    prove identical(own[earlier - start], given[earlier]),
+      identical(own[later - start], given[later])
   }
 }
