@@ -211,11 +211,11 @@ fn compress_lines<V: Value>(
     )
   }
 
+  proof totals.totals_are_sound(sorted.offsets, indexes, values, given, line_length)
   lines = []
   indexes.truncate(sorted.offsets[line_count])
   values.truncate(sorted.offsets[line_count])
   sweep.Rows { offsets, trail, .. } = take sorted
-  pattern.confirm(offsets, indexes, line_count, line_length)
   (Matrix { shape, order, offsets, indexes: indexes.take(), values: values.take() }, trail)
 }
 
@@ -275,10 +275,17 @@ pub fn Matrix.switch_order(edit self, order: Order) {
 
   if order == @order { return }
 
-  (line_count, line_length) = @order.orient(@shape.rows, @shape.columns)
+  (_, line_length) = @order.orient(@shape.rows, @shape.columns)
   prove every at, index in @indexes { row_at(@offsets, at) >= 0 and index < line_length }
   @offsets = sweep.transpose(@offsets, edit @indexes, edit @values, line_length)
-  pattern.confirm(@offsets, @indexes, line_length, line_count)
+  proof totals.transpose_is_sound(
+    @offsets,
+    @indexes,
+    @values,
+    old @offsets,
+    old @indexes,
+    old @values,
+  )
   @order = order
   proof mirroring_keeps_cells(
     stored(@offsets, @indexes, @values),

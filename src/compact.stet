@@ -1,6 +1,6 @@
 // Passes over sorted rows that combine duplicates and close the gaps.
 // Row r is at offsets[r]..offsets[r + 1].
-import ./pattern { are_sorted, never_falls }
+import ./pattern { are_sorted, never_falls, rises }
 import ./value { Value, excess, fits, is_integer, modulus, sum_fits, total }
 
 // The true sum of the values at start..end that are in one column.
@@ -70,6 +70,7 @@ pub fn combine<V: Value>(
   edit values: [V],
 ) -> (u32, u32)? {
   require values.size == columns.size, offsets.first() == 0
+  claim offsets[0] == 0
   claim never allocates
   claim if result is not none {
     offsets == old offsets and columns == old columns and identical(values, old values)
@@ -215,6 +216,7 @@ spec fn is_combined<V: Value>(
     and 0 <= start <= end <= given_columns.size
     and (every at in start..end { columns[first..last].has(given_columns[at]) })
     and (every at in first..last { given_columns[start..end].has(columns[at]) })
+    and (if never_falls(given_columns, start, end) { rises(columns, first, last) })
     and if can_combine(given_columns, given_values, start, end) {
       every at in first..last {
         values[at].as_integer() == total_at(given_columns, given_values, start, end, columns[at])
@@ -225,6 +227,7 @@ spec fn is_combined<V: Value>(
 // Replaces each run of duplicates with its sum. Sums wrap, so ask `find_overflow` first.
 fn combine_duplicates<V: Value>(edit offsets: [Int], edit columns: [u32], edit values: [V]) {
   require values.size == columns.size, offsets.first() == 0
+  claim offsets[0] == 0
   claim never allocates
   claim every row in 0..offsets.size - 1 {
     is_combined(
@@ -241,6 +244,7 @@ fn combine_duplicates<V: Value>(edit offsets: [Int], edit columns: [u32], edit v
 
   var start = 0, kept = 0
   for row in 0..offsets.size - 1 {
+    invariant offsets[0] == 0
     invariant 0 <= kept <= start <= columns.size, kept == offsets[row], start == (old offsets)[row]
     invariant every later in row + 1..offsets.size { offsets[later] == (old offsets)[later] }
     invariant are_same(columns, values, old columns, old values, start, columns.size)
@@ -316,6 +320,7 @@ inline fn combine_row<V: Value>(
     invariant are_same(columns, values, given_columns, given_values, at, columns.size)
     invariant every done in start..at { columns[first..kept].has(given_columns[done]) }
     invariant every done in first..kept { given_columns[start..end].has(columns[done]) }
+    invariant if never_falls(given_columns, start, end) { rises(columns, first, kept) }
     invariant if at > start {
       start <= run < at
         and columns[kept - 1] == previous_column

@@ -1,7 +1,7 @@
 // What assembly should make of some entries, whatever their order.
-import ./cells { Cell, row_at, stored }
+import ./cells { Cell, mirrored, row_at, stored }
 import ./compact { are_combined, is_first_overflow, total_at }
-import ./pattern { are_offsets }
+import ./pattern { are_offsets, are_sorted, is_row, is_sound, rises, sorted_offsets }
 import ./value { Value, fits, is_integer }
 
 pub spec fn has_entry<V: Value>(given: [Cell<V>], row: Int, column: Int) -> Bool {
@@ -17,7 +17,7 @@ pub spec fn total_of<V: Value>(given: [Cell<V>], row: Int, column: Int) -> Int {
   })
 }
 
-// These are just the columns that were given in this row, each with its true sum.
+// These are just the columns that were given in this row, in order and each with its true sum.
 pub spec fn is_row_of_totals<V: Value>(
   columns: [u32],
   values: [V],
@@ -25,6 +25,7 @@ pub spec fn is_row_of_totals<V: Value>(
   given: [Cell<V>],
 ) -> Bool {
   columns.size == values.size
+    and rises(columns, 0, columns.size)
     and (every cell in given {
       cell.row != row or any column in columns { column == cell.column }
     })
@@ -122,8 +123,7 @@ pub proof fn combining_gives_totals<V: Value>(
   sorted_values: [V],
   given: [Cell<V>],
 ) {
-  require sorted_values.size == sorted_columns.size,
-    are_offsets(sorted_offsets, sorted_columns.size)
+  require sorted_values.size == sorted_columns.size, are_sorted(sorted_offsets, sorted_columns)
   require is_permutation(stored(sorted_offsets, sorted_columns, sorted_values), given)
   require are_combined(offsets, columns, values, sorted_offsets, sorted_columns, sorted_values)
   claim are_totals(offsets, columns, values, given)
@@ -161,5 +161,94 @@ pub proof fn overflow_is_real<V: Value>(
     }
   } by {
     sorting_keeps_totals(offsets, columns, values, given, other_row)
+  }
+}
+
+// Rows of totals make a sound matrix, once what's left after them is cut off.
+pub proof fn totals_are_sound<V: Value>(
+  offsets: [Int],
+  columns: [u32],
+  values: [V],
+  given: [Cell<V>],
+  column_count: Int,
+) {
+  require offsets.first() == 0,
+    are_totals(offsets, columns, values, given),
+    every cell in given { cell.column < column_count }
+
+  spec (rows, size) = (offsets.size - 1, offsets[offsets.size - 1])
+  claim 0 <= size <= min(columns.size, values.size),
+    is_sound(offsets, columns[..size], rows, column_count)
+
+  prove every row in 1..offsets.size {
+    0 <= offsets[row - 1] <= offsets[row] <= min(columns.size, values.size)
+  }
+
+  sorted_offsets(offsets, size)
+  prove every row in 0..rows {
+    is_row(columns[..size], offsets[row], offsets[row + 1], column_count)
+  } by {
+    (start, end) = (offsets[row], offsets[row + 1])
+    prove is_row_of_totals(columns[start..end], values[start..end], row, given)
+    prove every at in start..end { columns[at] == columns[start..end][at - start] }
+  }
+}
+
+// No two of a sound matrix's entries share a coordinate.
+pub proof fn coordinates_rise(offsets: [Int], columns: [u32], column_count: Int) {
+  require is_sound(offsets, columns, offsets.size - 1, column_count)
+  claim every later in 0..columns.size {
+    every earlier in 0..later {
+      row_at(offsets, earlier) < row_at(offsets, later)
+        or (row_at(offsets, earlier) == row_at(offsets, later)
+          and columns[earlier] < columns[later])
+    }
+  }
+
+  prove every later in 0..columns.size {
+    every earlier in offsets[row_at(offsets, later)]..later { columns[earlier] < columns[later] }
+  } by {
+    last_is_largest(columns, offsets[row_at(offsets, later)], later)
+  }
+}
+
+proof fn last_is_largest(columns: [u32], start: Int, last: Int) {
+  require start <= last, rises(columns, start, last + 1)
+  decreases last - start
+  claim every at in start..last { columns[at] < columns[last] }
+
+  if start < last { last_is_largest(columns, start, last - 1) }
+}
+
+// A sorted transpose has no duplicates, since the matrix had none.
+pub proof fn transpose_is_sound<V: Value>(
+  offsets: [Int],
+  columns: [u32],
+  values: [V],
+  old_offsets: [Int],
+  old_columns: [u32],
+  old_values: [V],
+) {
+  spec (now, before) =
+    (stored(offsets, columns, values), mirrored(stored(old_offsets, old_columns, old_values)))
+
+  require is_sound(old_offsets, old_columns, old_offsets.size - 1, offsets.size - 1),
+    old_values.size == old_columns.size
+  require values.size == columns.size, are_sorted(offsets, columns), is_permutation(now, before)
+
+  claim is_sound(offsets, columns, offsets.size - 1, old_offsets.size - 1)
+
+  coordinates_rise(old_offsets, old_columns, offsets.size - 1)
+  prove before.all_distinct(cell => (cell.row, cell.column))
+  permutation_distinct(now, before, cell => (cell.row, cell.column))
+  permutation_all(now, before, cell => cell.column < old_offsets.size - 1)
+  prove every at in 1..now.size {
+    now[at - 1].row != now[at].row or now[at - 1].column != now[at].column
+  }
+
+  prove every row in 0..offsets.size - 1 {
+    every at in offsets[row]..offsets[row + 1] {
+      now[at].row == row and now[at].column == columns[at]
+    }
   }
 }
