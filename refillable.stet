@@ -38,6 +38,13 @@ pub fn assemble_refillable<V: Value>(
 
   claim if fails Overflow(overflow) { entries.are_given_back(old entries, order, overflow) }
 
+  // The map sends each entry to its own coordinate.
+  claim if succeeds {
+    every i, at in result.placement {
+      result.matrix.is_at(at, (old entries.rows)[i], (old entries.columns)[i])
+    }
+  }
+
   entries.validate(shape)
 
   var placement = match order {
@@ -47,11 +54,25 @@ pub fn assemble_refillable<V: Value>(
 
   (matrix, trail) = entries.compress(shape, order, wants_trail: true)
   proof lines_add_up(matrix, old entries)
+  spec (given, packed) = ((old entries).cells(order), placement)
   match trail {
-    some(found) => found.follow(matrix.offsets, edit placement)
-    none => search(matrix.offsets, matrix.indexes, edit placement)
+    some(found) => {
+      found.follow(matrix.offsets, edit placement)
+      prove found.bands_of(packed) == given.map(cell => found.layout.band_of(cell.row))
+      prove every i in 0..given.size { matrix.has_cell_at(placement[i], given[i]) } by {
+        first_row = found.layout.first_rows[found.bands_of(packed)[i]]
+        counting.counting_finds_entry(
+          matrix.offsets, matrix.indexes, matrix.values, given, first_row, i,
+        )
+      }
+    }
+    none => {
+      search(matrix.offsets, matrix.indexes, edit placement)
+      proof entries_can_be_found(matrix, given, packed)
+    }
   }
 
+  prove every i, cell in given { matrix.has_cell_at(placement[i], cell) }
   Refillable { matrix, placement }
 }
 
@@ -119,3 +140,43 @@ spec fn Refillable.total_at(self, values: [V], at: Int) -> Int {
 
 // Drops the map, so that the matrix can be transposed or have its zeros removed.
 pub fn Refillable.into_matrix(take self) -> Matrix<V> { take @matrix }
+
+// The cell has a line and an index.
+spec fn Matrix.has_cell_at(self, at: Int, cell: Cell<V>) -> Bool {
+  if @order is :by_row {
+    @is_at(at, cell.row, cell.column)
+  } else {
+    @is_at(at, cell.column, cell.row)
+  }
+}
+
+// Every entry's coordinate is stored, and a search finds it.
+proof fn entries_can_be_found<V: Value>(matrix: Matrix<V>, given: [Cell<V>], packed: [Int]) {
+  require are_totals(matrix.offsets, matrix.indexes, matrix.values, given),
+    packed.size == given.size
+  require every i, cell in given {
+    cell.row < matrix.offsets.size - 1
+      and unpack(packed[i]).0 == cell.row
+      and unpack(packed[i]).1 == cell.column
+  }
+
+  claim every i, cell in given {
+    any at in matrix.offsets[cell.row]..matrix.offsets[cell.row + 1] {
+      matrix.indexes[at] == cell.column
+        and is_found_at(matrix.offsets, matrix.indexes, packed[i], at)
+    }
+  }
+
+  totals.coordinates_rise(matrix.offsets, matrix.indexes, 1 << 32)
+  prove every line in 0..matrix.offsets.size - 1 {
+    every at in matrix.offsets[line]..matrix.offsets[line + 1] {
+      row_at(matrix.offsets, at) == line
+    }
+  }
+
+  prove every cell in given {
+    any at in matrix.offsets[cell.row]..matrix.offsets[cell.row + 1] {
+      matrix.indexes[at] == cell.column
+    }
+  }
+}

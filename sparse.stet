@@ -8,9 +8,10 @@ import ./src/bands
 import ./src/bounds { are_below }
 import ./src/cells { Cell, are_in_order, loose, mirrored, mirroring_keeps_cells, row_at, stored }
 import ./src/compact
+import ./src/counting
 import ./src/packing
 import ./src/pattern
-import ./src/placement { Trail, pack_all, search }
+import ./src/placement { Trail, is_found_at, pack_all, search, unpack }
 import ./src/scatter
 import ./src/sums
 import ./src/sweep
@@ -163,6 +164,7 @@ fn compress_lines<V: Value>(
   proved require every line in lines { line < order.orient(shape.rows, shape.columns).0 }
   proved require every index in indexes { index < order.orient(shape.rows, shape.columns).1 }
   spec given = loose(old lines, old indexes, old values)
+  claim if succeeds and result.1 is some(trail) { trail.suits(given) }
   claim if succeeds {
     are_totals(result.0.offsets, result.0.indexes, result.0.values, given)
   }

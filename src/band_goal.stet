@@ -1,6 +1,7 @@
 // The lemmas that show that one band's rows have met their goal.
 import ./blocks { Blocks }
 import ./cells as entry_cells { Cell, came_from, in_row }
+import ./counting { code, codes, distinct, distinct_is_a_position, lists }
 import ./goal { Finished, Goal, Task, row_is_a_stretch }
 import ./pattern { never_falls }
 import ./places as placing { are_places }
@@ -273,5 +274,50 @@ pub proof fn band_is_combined<V: Value>(
           and rows.columns[from..to].get(start + ranks[i] - from) is some(column)
           and column == cell.column)
     }
+  }
+}
+
+// From cell `first` on, each place is the number of coordinates in its band that come before its
+// own.
+pub spec fn are_trail<V: Value>(places: [u32], blocks: Blocks<V>, first: Int, end: Int) -> Bool {
+  places.size == end - first
+    and every at in first..end { places[at - first] == place_in_band(blocks, at) }
+}
+
+pub spec fn place_in_band<V: Value>(blocks: Blocks<V>, at: Int) -> Int {
+  all = codes(Goal.of(:combine, blocks).given)
+  if not 0 <= at < all.size { return -1 }
+  distinct(all, code(blocks.layout.first_rows.get(blocks.cells[at].row) else 0, 0), all[at])
+}
+
+pub proof fn ranks_make_a_trail<V: Value>(blocks: Blocks<V>, band: Int, ranks: [u32], keys: [u32]) {
+  require are_well_routed(blocks), 0 <= band < blocks.layout.first_rows.size - 1
+  require are_ranked(ranks, keys_of(cells_of(blocks, band)), keys, 0, keys.size)
+
+  spec (start, end) = (blocks.start_of(band), blocks.start_of(band + 1))
+  claim are_trail(ranks, blocks, start, end)
+
+  (layout, all) = (blocks.layout, codes(Goal.of(:combine, blocks).given))
+  (low, high) = (code(layout.first_rows[band], 0), code(layout.first_rows[band + 1], 0))
+  listed =
+    keys.map(key => code(layout.row_of(band, key), Int(key) % (1 << layout.packing.column_bits)))
+  prove every at in start..end {
+    blocks.cells[at].row == band
+      and blocks.cells[at].column == keys[ranks[at - start]]
+      and all[at] == listed[ranks[at - start]]
+  }
+
+  prove every at, number in all { (low <= number < high) == (start <= at < end) }
+  prove every rank in 0..keys.size { all.has(listed[rank]) and listed[rank] >= low } by {
+    if ranks.find_where(other => other == rank) is some(i) { prove all[start + i] == listed[rank] }
+  }
+
+  prove every later, number in listed {
+    every earlier in 0..later { listed[earlier] < number }
+  }
+
+  prove lists(listed, all, low, high)
+  prove every at in start..end { ranks[at - start] == place_in_band(blocks, at) } by {
+    distinct_is_a_position(listed, all, low, all[at], ranks[at - start])
   }
 }

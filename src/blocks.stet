@@ -20,7 +20,7 @@ import ./numbering { are_first_blocks, are_numbered, nth_slot, piece_splits, pie
 import ./pattern { are_offsets, sorted_offsets }
 import ./placement { Trail }
 import ./sources { Source }
-import ./stripe { BlockBits, Stripe, hold, of_band, packed }
+import ./stripe { BlockBits, Stripe, hold, of_band, packed, run_is_next_in_band }
 
 // Some entries of one band.
 pub data Run<V: Plain> { keys: [u32], values: [V] }
@@ -185,6 +185,8 @@ pub fn Blocks.largest_band(self) -> Int {
 
 // `places` has to be in the order that `read_band` gives the entries.
 pub fn Blocks.trail(self, take places: List<u32>) -> Trail {
+  claim @have_left(result), result.places == places
+
   starts = List.filled_by(
     @stripes.size,
     k => List.filled_by(@layout.band_count(), band => @piece_starts[@piece(band, k)]),

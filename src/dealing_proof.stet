@@ -374,9 +374,14 @@ proof fn tables_find_blocks<V: Plain>(
 
 // Each band has its entries in the order that they were given.
 pub spec fn Blocks.keep_the_order_of(self, given: [Cell<V>]) -> Bool {
-  every band in 0..@layout.first_rows.size - 1 {
+  given.size <= @stripes.size * @stripe_size and every band in 0..@layout.first_rows.size - 1 {
     (start, end) = (@start_of(band), @start_of(band + 1))
-    0 <= start <= end <= @cells.size and identical(@cells[start..end], of_band(given, band))
+    0 <= start <= end <= @cells.size
+      and identical(@cells[start..end], of_band(given, band))
+      and every k in 0..@stripes.size {
+        @piece_starts.get(band * @stripes.size + k) is some(first)
+          and first == start + of_band(given[..min(k * @stripe_size, given.size)], band).size
+      }
   }
 }
 
@@ -424,4 +429,51 @@ proof fn tables_keep_order<V: Plain>(
     pieces_make_a_band(given, blocks.stripe_size, stripes, band, stripes)
     joining_only_adds(given, blocks.stripe_size, stripes, (band + 1) * stripes, bands * stripes)
   }
+
+  prove every band in 0..bands {
+    every k in 0..stripes {
+      blocks.piece_starts.get(band * stripes + k) is some(first)
+        and first
+          == blocks.start_of(band)
+            + of_band(given[..min(k * blocks.stripe_size, given.size)], band).size
+    }
+  } by {
+    pieces_make_a_band(given, blocks.stripe_size, stripes, band, k)
+  }
+}
+
+pub spec fn Blocks.have_left(self, trail: Trail) -> Bool {
+  identical(trail.layout, @layout)
+    and trail.stripe_size == @stripe_size
+    and trail.starts.size == @stripes.size
+    and every k, starts in trail.starts {
+      starts.size == @layout.first_rows.size - 1
+        and every band, start in starts { @piece_starts.get(band * @stripes.size + k) == start }
+    }
+}
+
+pub proof fn trail_finds_cell<V: Plain>(blocks: Blocks<V>, trail: Trail, given: [Cell<V>], i: Int) {
+  require blocks.have_left(trail),
+    blocks.keep_the_order_of(given),
+    0 <= i < given.size,
+    0 <= given[i].row < blocks.layout.first_rows.size - 1
+
+  spec bands = given.map(cell => cell.row)
+  claim blocks.cells.get(trail.index_of(bands, i)) is some(cell) and identical(cell, given[i])
+
+  (band, k) = (given[i].row, i / blocks.stripe_size)
+  first = k * blocks.stripe_size
+  prove 0 <= k < blocks.stripes.size, first <= i
+  run_is_next_in_band(given, i, i + 1, band)
+  band_is_counted(given, band, first, i + 1)
+  prove trail.index_of(bands, i) == blocks.start_of(band) + of_band(given[..i], band).size
+}
+
+proof fn band_is_counted<V: Plain>(given: [Cell<V>], band: Int, start: Int, end: Int) {
+  require 0 <= start <= end <= given.size
+  decreases end
+  claim given.map(cell => cell.row)[start..end].count_of(band)
+    == of_band(given[..end], band).size - of_band(given[..start], band).size
+
+  if start < end { band_is_counted(given, band, start, end - 1) }
 }

@@ -1,5 +1,5 @@
 // Turns the blocks of a few bands into finished rows, within one core's cache.
-import ./band_goal { are_added, are_well_routed, cells_of, has_band, keys_of }
+import ./band_goal { are_added, are_trail, are_well_routed, cells_of, has_band, keys_of }
 import ./blocks { Blocks, later_bands_are_kept }
 import ./cells as entry_cells { Cell }
 import ./goal { Finished, Goal, Task, rows_carry_over }
@@ -53,6 +53,9 @@ pub fn Finisher.finish(
   spec goal = Goal.of(task, blocks)
   spec first_rows = blocks.layout.first_rows
   claim has_rows(@output, goal, first_rows[first_band], first_rows[end_band])
+  claim if task is :combine {
+    are_trail(@places, blocks, blocks.start_of(first_band), blocks.start_of(end_band))
+  }
 
   // Lists that grew by doubling would leave their old memory behind, whereas spare room is never
   // touched.
@@ -67,6 +70,9 @@ pub fn Finisher.finish(
   @output.clear()
   for band in first_band..end_band {
     invariant has_rows(@output, goal, first_rows[first_band], first_rows[band])
+    invariant if task is :combine {
+      are_trail(@places, blocks, blocks.start_of(first_band), blocks.start_of(band))
+    }
 
     spec (before, first_row) = (@output, first_rows[first_band])
     proof later_bands_are_kept(blocks, first_band, band, keys, values)
@@ -103,6 +109,16 @@ fn Finisher.finish_band(
   claim Goal.of(task, blocks).is_met(as_rows(@output, base), first_row, end_row),
     @output.ends.size == end_row - base
   claim as_rows(@output, base).start(end_row) == @output.columns.size == @output.values.size
+  claim (old @places).is_prefix_of(@places)
+    and if task is :combine {
+      are_trail(
+        @places[old @places.size..],
+        blocks,
+        blocks.start_of(band),
+        blocks.start_of(band + 1),
+      )
+    }
+
   claim (old @output.ends).is_prefix_of(@output.ends),
     (old @output.columns).is_prefix_of(@output.columns)
   claim every at, value in old @output.values {
@@ -139,6 +155,7 @@ fn Finisher.finish_band(
 
     prove has_band(rows, blocks, band, sorted, placed)
     if task is :combine {
+      band_goal.ranks_make_a_trail(blocks, band, @places[first..], sorted)
       band_goal.band_is_combined(rows, blocks, band, @places[first..], sorted, placed)
     } else {
       band_goal.placing_reorders(@places[first..], band, sorted, placed, cells_of(blocks, band))
@@ -159,7 +176,7 @@ simd fn read_keys<V: Value>(
     band < blocks.layout.first_rows.size - 1
   spec first = old found.size
   spec own = keys_of(cells_of(blocks, band))
-  claim found.size == first + own.size, found[first..] == own
+  claim found.size == first + own.size, found[first..] == own, (old found).is_prefix_of(found)
 
   blocks.read_band(
     band,
@@ -167,7 +184,8 @@ simd fn read_keys<V: Value>(
     values,
     run => prefetch_lines(run.keys, keys_in_line),
     (done, run) => {
-      invariant 0 <= done <= own.size,
+      invariant (old found).is_prefix_of(found),
+        0 <= done <= own.size,
         found.size == first + done,
         every at in first..found.size { found[at] == own[at - first] }
 

@@ -22,7 +22,7 @@ pub spec fn rows_before<V: Plain>(outputs: [read Output<V>], k: Int) -> Int {
   outputs[..k.clamp(0, outputs.size)].sum(output => output.ends.size)
 }
 
-spec fn items_before<T: Exact>(lists: [[T]], k: Int) -> Int {
+pub spec fn items_before<T: Exact>(lists: [[T]], k: Int) -> Int {
   lists[..k.clamp(0, lists.size)].sum(list => list.size)
 }
 
@@ -40,7 +40,7 @@ pub spec fn has_ends(ends: [Int], start: Int, part: [Int], offset: Int) -> Bool 
   }
 }
 
-spec fn is_joined<T: Exact>(whole: [T], lists: [[T]], skipped: Int) -> Bool {
+pub spec fn is_joined<T: Exact>(whole: [T], lists: [[T]], skipped: Int) -> Bool {
   every k, list in lists { has_part(whole, items_before(lists, k) - skipped, list) }
 }
 

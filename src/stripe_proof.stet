@@ -107,7 +107,7 @@ spec fn are_same_from<V: Plain>(
 }
 
 // Neighbors that are for one band are neighbors within it too.
-proof fn run_is_next_in_band<V: Plain>(cells: [Cell<V>], start: Int, end: Int, band: Int) {
+pub proof fn run_is_next_in_band<V: Plain>(cells: [Cell<V>], start: Int, end: Int, band: Int) {
   require 0 <= start <= end <= cells.size, every at in start..end { cells[at].row == band }
 
   spec first = of_band(cells[..start], band).size

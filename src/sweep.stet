@@ -6,18 +6,19 @@
 
 part sweep_proof
 
-import ./band_goal { are_well_routed }
+import ./band_goal { are_trail, are_well_routed, place_in_band }
 import ./bands
-import ./blocks { Blocks, bands_survive, later_bands_are_kept, one_more_band }
+import ./blocks { Blocks, bands_survive, later_bands_are_kept, one_more_band, trail_finds_cell }
 import ./cells as entry_cells { Cell, come_in_order, in_row, loose, mirrored, row_at, stored }
+import ./counting { code, codes, distinct, order_is_ignored }
 import ./finisher { Finisher, as_rows, has_rows }
 import ./goal { Goal, Task, rows_carry_over, whole }
 import ./lanes { Lanes, lane_count }
 import ./layout { Layout, packing_loses_nothing }
 import ./long_bands
 import ./output {
-  Output, are_ends_joined, copy_joined, entries_before, has_part, part_count, rows_before,
-  write_back,
+  Output, are_ends_joined, copy_joined, entries_before, has_part, is_joined, items_before,
+  part_count, rows_before, write_back,
 }
 import ./packing { Dimension }
 import ./pattern { are_offsets, are_sorted, never_falls, sorted_offsets }
@@ -34,6 +35,7 @@ pub data Rows { offsets: List<Int>, is_combined: Bool, trail: Trail? = none }
 
 // The rows have the given entries' sums, or else those entries themselves.
 pub spec fn Rows.hold<V: Value>(self, columns: [u32], values: [V], given: [Cell<V>]) -> Bool {
+  if @trail is some(trail) and not trail.suits(given) { return false }
   if @is_combined { return are_totals(@offsets, columns, values, given) }
   are_sorted(@offsets, columns) and is_permutation(stored(@offsets, columns, values), given)
 }
@@ -87,10 +89,8 @@ fn assemble_by_blocks<V: Value>(
   }
 
   has_trail = wants_trail and is_combined
-  offsets = sweep(edit blocks, edit columns, edit values, sizes, task, (lanes, start) => {
-    if has_trail { save_places(lanes, edit rows[start..]) }
-  })
-
+  trail_size = if has_trail { rows.size } else { 0 }
+  offsets = sweep(edit blocks, edit columns, edit values, sizes, task, edit rows[..trail_size])
   proof if is_combined {
     rows_are_totals(
       Goal.of(task, blocks),
@@ -109,7 +109,11 @@ fn assemble_by_blocks<V: Value>(
     )
   }
 
-  Rows { offsets, is_combined, trail: if has_trail { blocks.trail(rows.take()) } else { none } }
+  if not has_trail { return Rows { offsets, is_combined } }
+
+  trail = blocks.trail(rows.take())
+  proof trail_suits_entries(blocks, trail, loose(old rows, old columns, old values))
+  Rows { offsets, is_combined, trail }
 }
 
 fn deal<V: Value, S: Source>(
@@ -125,6 +129,7 @@ fn deal<V: Value, S: Source>(
     result.keep_bands_from(0, keys, values),
     are_well_routed(result)
   claim is_permutation(Goal.of(:place, result).given, given)
+  claim result.keep_the_order_of(given.map(cell => result.layout.pack(cell)))
   claim if come_in_order(given) { Goal.of(:place, result).is_possible() }
 
   spec routed = packed(source, layout, 0, keys, values)
@@ -134,6 +139,7 @@ fn deal<V: Value, S: Source>(
     packing_loses_nothing(layout, given[at])
   }
 
+  prove identical(routed, given.map(cell => layout.pack(cell)))
   blocks = Blocks.deal(edit keys, edit values, layout, bits, source)
   proof {
     permutation_all(blocks.cells, routed, cell => blocks.layout.is_well_routed(cell))
@@ -145,13 +151,29 @@ fn deal<V: Value, S: Source>(
   blocks
 }
 
-fn save_places<V: Value>(lanes: Lanes<Finisher<V>>, edit trail: [u32]) {
+// Adds the lanes' places to the trail.
+fn save_places<V: Value>(
+  lanes: Lanes<Finisher<V>>,
+  blocks: Blocks<V>,
+  cuts: [Int],
+  edit trail: [u32],
+) {
+  proved require are_cuts(cuts, blocks.layout.first_rows), is_trail_before(trail, blocks, cuts[0])
+  proved require every k in 0..lane_count {
+    are_trail(lanes.get(k).places, blocks, blocks.start_of(cuts[k]), blocks.start_of(cuts[k + 1]))
+  }
+
+  claim is_trail_before(trail, blocks, cuts[lane_count])
+
   lists = List.filled_by(lane_count, k => lanes.get(k).places[..])
-  size = lists.sum(list => list.size)
-  trail[..size].parallel_chunks(
-    size / part_count + 1,
-    (start, edit part) => copy_joined(lists, start, edit part),
-  )
+  edit added = trail[blocks.band_start(cuts[0])..blocks.band_start(cuts[lane_count])]
+  added.parallel_chunks(added.size / part_count + 1, (start, edit part) => {
+    invariant is_joined(added[..min(start, added.size)], lists, 0)
+
+    copy_joined(lists, start, edit part)
+  })
+
+  proof places_follow_on(added, lists, blocks, cuts.map(cut => blocks.start_of(cut)), lane_count)
 }
 
 // Turns compressed rows into those of the transpose, and returns the new offsets.
@@ -197,21 +219,23 @@ fn transpose_by_blocks<V: Value>(
   Plan { layout, sizes } = take plan
   var blocks = deal(edit columns, edit values, layout, sizes.block_bits, source)
 
+  var no_trail = List<u32>()
+
   // Blocks keep the entries in order of their old rows, so each new row is already sorted.
-  new_offsets = sweep(edit blocks, edit columns, edit values, sizes, :place, (_, _) => {})
+  new_offsets = sweep(edit blocks, edit columns, edit values, sizes, :place, edit no_trail)
   proof rows_are_all_there(Goal.of(:place, blocks), new_offsets, columns, values, given)
   new_offsets
 }
 
-// Finishes all of the bands, and returns the rows' offsets. `after_wave` is given the lanes, and
-// the number of entries that earlier waves read.
+// Finishes all of the bands, and returns the rows' offsets. Unless `trail` is empty, it gets each
+// entry's place in its band.
 fn sweep<V: Value>(
   edit blocks: Blocks<V>,
   edit keys: [u32],
   edit values: [V],
   sizes: Sizes,
   task: Task,
-  after_wave: fn(Lanes<Finisher<V>>, Size),
+  edit trail: [u32],
 ) -> List<Int> {
   proved require blocks.keep_bands_from(0, keys, values),
     are_well_routed(blocks),
@@ -219,7 +243,13 @@ fn sweep<V: Value>(
   spec goal = Goal.of(task, old blocks)
   claim result.size == blocks.layout.total_rows() + 1, blocks.are_like(old blocks)
   claim goal.is_met_before(result.size - 1, result, keys, values)
+  claim if task is :combine and trail.size > 0 {
+    is_trail_before(trail, blocks, blocks.layout.first_rows.size - 1)
+  }
 
+  claim blocks.start_of(blocks.layout.first_rows.size - 1) == keys.size
+
+  wants_trail = task is :combine and trail.size > 0
   band_count = blocks.layout.band_count()
   var offsets = List.filled(blocks.layout.first_rows[band_count] + 1, 0), band: Size = 0
   var lanes = Lanes.new(Finisher<V>.new())
@@ -230,6 +260,7 @@ fn sweep<V: Value>(
     decreases band_count - band
     invariant blocks.are_like(old blocks), blocks.keep_bands_from(band, keys, values)
     invariant goal.is_met_before(blocks.layout.first_rows[band], offsets, keys, values)
+    invariant if wants_trail { is_trail_before(trail, old blocks, band) }
 
     if blocks.band_size(band) > longest {
       var end = band + 1
@@ -258,7 +289,7 @@ fn sweep<V: Value>(
     finish_shares(edit lanes, task, blocks, cuts, keys, values)
     outputs: List<read Output<V>> = List.filled_by(lane_count, k => lanes.get(k).output)
     write_wave(outputs, cuts, edit blocks, edit offsets, edit keys, edit values, proof_only(goal))
-    after_wave(lanes, blocks.band_start(band))
+    if wants_trail { save_places(lanes, blocks, cuts, edit trail) }
     band = next
   }
 
@@ -280,6 +311,12 @@ fn finish_shares<V: Value>(
     blocks.keep_bands_from(cuts[0], keys, values),
     are_well_routed(blocks),
     goal.is_possible()
+  claim if task is :combine {
+    every k in 0..lane_count {
+      are_trail(lanes.get(k).places, blocks, blocks.start_of(cuts[k]), blocks.start_of(cuts[k + 1]))
+    }
+  }
+
   claim every k in 0..lane_count {
     has_rows(lanes.get(k).output, goal, first_rows[cuts[k]], first_rows[cuts[k + 1]])
   }
@@ -289,6 +326,17 @@ fn finish_shares<V: Value>(
   }
 
   lanes.run((k, edit lane) => {
+    invariant if task is :combine {
+      every done in 0..min(k, lane_count) {
+        are_trail(
+          lanes.get(done).places,
+          blocks,
+          blocks.start_of(cuts[done]),
+          blocks.start_of(cuts[done + 1]),
+        )
+      }
+    }
+
     invariant every done in 0..min(k, lane_count) {
       has_rows(lanes.get(done).output, goal, first_rows[cuts[done]], first_rows[cuts[done + 1]])
     }

@@ -210,3 +210,62 @@ proof fn dealing_keeps_rows_in_order<V: Value>(blocks: Blocks<V>, routed: [Cell<
       identical(own[later - start], given[later])
   }
 }
+
+// The trail has the places of all of the bands before this one.
+spec fn is_trail_before<V: Value>(trail: [u32], blocks: Blocks<V>, band: Int) -> Bool {
+  blocks.start_of(band) <= trail.size
+    and every at in 0..blocks.start_of(band) { trail[at] == place_in_band(blocks, at) }
+}
+
+proof fn places_follow_on<V: Value>(
+  added: [u32],
+  lists: [[u32]],
+  blocks: Blocks<V>,
+  starts: [Int],
+  count: Int,
+) {
+  require 0 <= count <= lists.size, starts.size == lists.size + 1, is_joined(added, lists, 0)
+  require every k, list in lists { are_trail(list, blocks, starts[k], starts[k + 1]) }
+  decreases count
+  claim items_before(lists, count) == starts[count] - starts[0]
+  claim every at in starts[0]..min(starts[count], starts[0] + added.size) {
+    added[at - starts[0]] == place_in_band(blocks, at)
+  }
+
+  if count > 0 { places_follow_on(added, lists, blocks, starts, count - 1) }
+}
+
+proof fn trail_suits_entries<V: Value>(blocks: Blocks<V>, trail: Trail, given: [Cell<V>]) {
+  spec (layout, sorted) = (blocks.layout, Goal.of(:combine, blocks).given)
+  spec routed = given.map(cell => layout.pack(cell))
+
+  require layout.suits(given),
+    blocks.keep_the_order_of(routed),
+    is_permutation(sorted, given),
+    blocks.have_left(trail)
+  require trail.places.size == given.size,
+    every at, place in trail.places { place == place_in_band(blocks, at) }
+
+  claim trail.suits(given)
+
+  bands = given.map(cell => layout.band_of(cell.row))
+  prove bands == routed.map(cell => cell.row)
+  permutation_map(sorted, given, cell => code(cell.row, cell.column))
+  prove every i in 0..given.size {
+    trail.places.get(trail.index_of(bands, i)) is some(place)
+      and place == distinct(
+        codes(given),
+        code(layout.first_rows[bands[i]], 0),
+        code(given[i].row, given[i].column),
+      )
+  } by {
+    packing_loses_nothing(layout, given[i])
+    trail_finds_cell(blocks, trail, routed, i)
+    order_is_ignored(
+      codes(sorted),
+      codes(given),
+      code(layout.first_rows[bands[i]], 0),
+      code(given[i].row, given[i].column),
+    )
+  }
+}
