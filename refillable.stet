@@ -10,6 +10,7 @@ pub type Refillable<V: Value> {
   // The entry that was given at i is added into matrix.values[placement[i]].
   pub readonly placement: List<Int>,
 }
+  claim every at in @placement { 0 <= at < @matrix.values.size }
 
 // A refill needs one value for each of the original entries.
 pub data WrongValueCount { expected: Int, given: Int }

@@ -250,8 +250,9 @@ fn Sorter.sort_bands(
 
 // Sorts all or part of a band by key. What's too large for the scratch space, which may be one long
 // row, is first chased into ranges of keys.
-pub fn Sorter.sort(edit self, edit keys: [u32], edit values: [V]) {
+pub fn Sorter.sort(edit self, edit keys: [u32], edit values: [V], splits_left: Size = 32) {
   require values.size == keys.size
+  decreases splits_left
   claim is_permutation(keyed(keys, values), keyed(old keys, old values)),
     never_falls(keys, 0, keys.size)
 
@@ -280,8 +281,8 @@ pub fn Sorter.sort(edit self, edit keys: [u32], edit values: [V]) {
     spec (keys_before, values_before) = (keys, values)
     (start, end) = (starts[part], starts[part + 1])
 
-    // allow(may-not-terminate): each split takes at least one of the 32 bits off the keys' range.
-    @sort(edit keys[start..end], edit values[start..end])
+    // allow(deep-input): each split takes at least one of the 32 bits off the keys' range.
+    @sort(edit keys[start..end], edit values[start..end], splits_left - 1)
     proof band_is_reordered(starts, part, keys, values, keys_before, values_before)
   }
 

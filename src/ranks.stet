@@ -97,6 +97,7 @@ simd fn split(
   edit levels: [Level],
 ) -> Size {
   require 0 <= shift < 32, found <= distinct.size
+  decreases (levels.size, 0)
   claim are_ranked(keys, old keys, distinct, found, result),
     is_same_before(distinct, old distinct, found)
 
@@ -127,7 +128,7 @@ simd fn split(
     } else if size <= longest_compared {
       compare_pairs<longest_compared>(edit stretch, size, edit distinct, total)
     } else {
-      // allow(may-not-terminate): each split takes some of the 32 bits off the keys' range.
+      // allow(deep-input): each split takes some of the 32 bits off the keys' range.
       split_by_radix(edit stretch[..size], edit distinct, total, edit levels[1..])
     }
 
@@ -249,6 +250,7 @@ fn split_by_radix(
   found: Size,
   edit levels: [Level],
 ) -> Size {
+  decreases (levels.size, 1)
   claim are_ranked(keys, old keys, distinct, found, result),
     is_same_before(distinct, old distinct, found)
 

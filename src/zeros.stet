@@ -125,7 +125,7 @@ fn remove_in_waves<V: Value>(
 
     kept += outputs.sum(output => output.values.size)
     row += outputs.sum(output => output.ends.size)
-    wave = cuts[lane_count]
+    wave = min(wave + lane_count * Int(share), size)
   }
 
   columns.truncate(kept)
