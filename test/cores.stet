@@ -32,7 +32,7 @@ fn generate(edit rng: random.Rng, pattern: Pattern, shape: Shape, size: Size) ->
 
 fn sorted(take cells: List<Cell>, order: Order) -> List<Cell> {
   cells.sort_by_int(((row, column, _)) => {
-    if order is :by_row { (Int(row) << 31) + column } else { (Int(column) << 31) + row }
+    if order is :by_row { (Int(row) << 32) + column } else { (Int(column) << 32) + row }
   })
 
   cells
@@ -108,7 +108,45 @@ fn check_overflow(take entries: Entries<Int>, shape: Shape, order: Order) {
   fail CheckFailed { what: "reporting an overflow" }
 }
 
+// The claims say nothing about a call that panics, so these look for a guard that can fail.
+type Oddity = one_coordinate | last_row | rising | falling | two_corners | powers_of_two
+
+fn odd_entries(oddity: Oddity, shape: Shape, size: Size) -> Entries<Int> {
+  var entries = Entries<Int> {}
+  (last_row, last_column) = (shape.rows - 1, shape.columns - 1)
+  for i in 0..size {
+    (row, column) = match oddity {
+      :one_coordinate => (last_row / 2, last_column)
+      :last_row => (last_row, i * 7919 % shape.columns)
+      :rising => (i * shape.rows / size, i * shape.columns / size)
+      :falling => (last_row - i * shape.rows / size, last_column - i % shape.columns)
+      :two_corners => (i % 2 * last_row, i % 2 * last_column)
+      :powers_of_two => (last_row >> (i % 19), last_column >> (i % 33))
+    }
+
+    entries.add(u32(row), u32(column), i % 3 - 1)
+  }
+
+  entries
+}
+
+fn check_oddity(oddity: Oddity) {
+  // These are on each side of where blocks begin, and of where a band outgrows a lane.
+  for size in [65_535, 65_536, 262_144, 262_145] {
+    for (rows, columns) in [(1, 1), (3, 70_000), (65_537, 65_537), (50, 1 << 32)] {
+      shape = Shape { rows, columns }
+      Console.print("{oddity} {shape} {size}")
+      entries = odd_entries(oddity, shape, size)
+      if columns < 1 << 32 { check_reshaping(entries, shape, :by_row) }
+      check_refill(entries, shape, :by_row)
+      check_overflow(entries, shape, :by_row)
+    }
+  }
+}
+
 fn main() {
+  for oddity in Oddity.all { check_oddity(oddity) }
+
   var rng = random.new(1)
   for pattern in Pattern.all {
     for order in Order.all {
