@@ -3,7 +3,7 @@
 ## Open questions
 - **How wide is an index?** SPEC.md doesn't say. Rows and columns are u32s, so that an entry with an F64 takes 16 bytes and not 24. A matrix can have up to 2^32 rows and 2^32 columns, and any number of entries.
 - **In what order are float duplicates added?** SPEC.md promises exact sums only for integers. Chasing entries singly loses the order they came in, so it's unspecified, though the same input always gives the same bits, on any number of cores.
-- **Does a fixed buffer count as "depends only on the dimensions"?** I took it that it does. The buffers for blocks are sized to about 4% of the entries at most, and to no more than about 8 million entries, or one for each row and column if that's more. Very uneven rows can take a few times that. A matrix that would need more has its entries chased singly.
+- **May extra memory grow with the entries, up to a limit that the dimensions set?** SPEC.md says that it "depends only on" them. I took that to mean a limit, which README.md gives, since the tuned speed needs blocks that grow with the entries. If it has to be flat, lower the allowance in src/plan.stet, and large matrices will be chased singly, several times slower.
 - **May entries be chased in blocks?** SPEC.md says that they're chased into their row's stretch. I took it that they may travel in blocks, and make their last move through scratch space.
 - **May `Refillable` gain a private field?** A plan stored there made refills of a randomly numbered mesh about twice as fast in a trial. But a caller's pattern `Refillable { matrix, placement }` would stop compiling, so there's none.
 
@@ -14,7 +14,7 @@
 4. An entry that's zero stays until I ask for zeros to be removed.
 5. Transposing, or switching order, never loses or alters a value.
 6. Refilling gives the matrix that assembling the new values would, apart from how floats round.
-7. Without a placement map, the extra memory that I need is bounded by the dimensions, however many entries I have.
+7. Without a placement map, the extra memory that I need is bounded by the dimensions, however many entries I have: about 128 MB, plus 100 bytes for each line of the result.
 
 ## Other rules
 - If several sums overflow, the one that's reported is the first in the matrix's order.

@@ -36,16 +36,24 @@ Row r is at `offsets[r]..offsets[r + 1]` of `indexes` and `values`, with each of
 
 **Values** can be F32, F64, any integer type of up to 64 bits, or your own type that implements `sparse.Value`, as `Complex` does in tests/assemble.tests. An integer sum fails with `Overflow` only if its true total doesn't fit, whatever the partial sums do. Floats round as usual and can reach infinity. Assembly adds them in an unspecified but repeatable order, and a refill in the order given, so the two can round differently.
 
-**Failures** lose nothing. `UnevenLists`, `OutOfRange` and a refill's `WrongValueCount` or `Overflow` change nothing. After assembly's `Overflow`, all of the entries are still there, but sorted.
+**Failures** lose nothing. `UnevenLists`, `OutOfRange` and a refill's `WrongValueCount` or `Overflow` change nothing. After assembly's `Overflow`, all of the entries are still there, but sorted in the matrix's order.
 
-**Extra memory** is the offsets, and scratch space that's typically a few percent of a large matrix's entries. However many entries there are, it never passes a fixed limit plus a few words for each row and column. A placement map adds 8 bytes for each original entry. A refill briefly takes 2 bits for each of those, and 2 bytes for each stored entry if they came in no particular order. With integers that are large enough to risk overflow, it takes up to 16 bytes for each stored entry.
+**Extra memory** never passes about 128 MB plus 100 bytes for each row that's made (or each column, if it's stored by column), with values of up to 64 bits. Below that limit it does grow with the entries, since larger blocks are faster. A matrix whose blocks wouldn't fit is chased singly on one core, which takes almost no memory and can be several times slower. These are megabytes of real peak memory in `assemble`, with Int values. Each million entries take 16 themselves.
+
+| Millions of entries | 1 | 8 | 32 | 64 | 256 | 512 |
+|-|-:|-:|-:|-:|-:|-:|
+| Evenly in 3,000 by 3,000 | 3 | 5 | | 27 | 41 | 1 |
+| In very uneven rows of 100,000 by 70,000 | | 9 to 18 | | 59 | 71 | |
+| In very uneven rows of 100 by 2^32 | | | 12 | | | |
+
+A placement map adds 8 bytes for each original entry. A refill briefly takes 2 bits for each of those, and 2 bytes for each stored entry if they came in no particular order. With integers that are large enough to risk overflow, it takes up to 16 bytes for each stored entry.
 
 **Cores.** From 65,536 entries, most of the work is shared among four cores. The results are the same on any number, and `STET_CORES=1` keeps a program to one.
 
 ## How it works, and how fast
 Each core deals a stripe of the entries, in place, into blocks that are each for one band of neighboring rows (src/stripe.stet). The bands are then finished in order, several at a time (src/sweep.stet). A band's rows are counted and sorted in the cache, any blocks in its stretch are chased out into slots that finished bands have left (src/blocks.stet), and its sums are written there with no gaps. A row of up to 64 entries is sorted by vector comparisons, and a longer one is first split by radix (src/ranks.stet). A transpose takes the same path, works out each entry's row from the old offsets, and needs no sorting.
 
-Entries are chased singly, on one core, if there are few of them, if blocks would take too much memory, or if a band outgrows the scratch space (src/bands.stet). In a refill, each core owns a quarter of the sums (src/scatter.stet).
+Entries are chased singly, on one core (src/bands.stet), if there are few of them or if blocks would take too much memory (src/plan.stet). So are those of a band that outgrows the scratch space, with up to four neighboring bands at once (src/long_bands.stet). In a refill, each core owns a quarter of the sums (src/scatter.stet).
 
 These are milliseconds for 64 million entries, on four cores of a virtual EPYC, as the median of five runs. Runs differ by 20% or more. To measure your own, run `stet build bench/load.stet -o tmp/load`, and then `tmp/load 100`.
 
@@ -67,13 +75,23 @@ These are nanoseconds for each of 20 million F64 entries, as the median of three
 | A few very long rows among short ones | 29 | 11 | 4.8 | 28 | 2.3 |
 
 ## What's proved and what's tested
-These are proved, for calls that don't panic:
-- `assemble` fails with `UnevenLists` or `OutOfRange` exactly when the lists differ in size or an entry is outside the shape, and the entries are then unchanged.
-- A refill that fails changes nothing, and one that succeeds changes only the values.
-- For each integer type, one wrapped addition and its carry make the true sum (proved.stet). Counting those carries over all of a coordinate's duplicates is only tested.
-- Packing a coordinate, into a band's key that has room for its column or into the placement map, loses none of it.
-- After `transpose_and_switch_order`, `get(column, row)` returns what `get(row, column)` did.
+These are proved for every built-in type of value and every size, on the tuned code itself, for calls that don't panic:
+- **Every Matrix is sound.** Its offsets run from 0 to its size and never fall, and each line's indexes rise strictly and are inside the shape.
+- **Assembly counts each entry once,** with or without a map. The matrix has just the coordinates that were given, zeros included, and each integer is their true sum. That an assembled float is the sum of its duplicates is only tested.
+- **Assembly fails only when it should, and loses nothing.** It gives `UnevenLists` or `OutOfRange` exactly when the lists differ in size or an entry is outside the shape, and the entries are then unchanged. With integers, an `Overflow` names the first sum that doesn't fit, and leaves the same entries, sorted.
+- **`transpose` and `switch_order`** keep every value, bit for bit, at the right coordinate. So does `transpose_and_switch_order`.
+- **`remove_zeros`** keeps just the entries that aren't zero, unchanged and in their own lines.
+- **A placement map** sends each entry to its own coordinate.
+- **A refill** adds each value once, where the map sends it and in the order given, and changes nothing else. With integers, each sum is exact, or else the first that doesn't fit is reported. A refill that fails changes nothing.
+- **`get` and `position`** find just what's stored, and never panic.
+- **The plan for blocks is limited by the rows alone.** It has at most 4 million buffered entries and blocks, plus 4 for each row. That the code allocates no more than the plan calls for is only measured.
 
-The compiler also checks that the passes that combine duplicates and remove zeros on one core allocate nothing. On several cores, both use scratch space.
+The proofs take it from Stet that a parallel loop gives a plain loop's result. They say nothing about the sums of a value type of your own. The claims are at the top of each function in sparse.stet and refillable.stet, and promises.stet defines their terms. To read a file without its proofs, run `stet doc FILE --code`.
 
-Everything else is only tested. That includes the main promises: that assembly, transposing, switching order, removing zeros and refilling give the right entries in the right order, and report just the sums that overflow. They're compared with a plain version in tests/model.tests, and on real threads in test/cores.stet. test/memory.stet measures real peak memory on 8 million entries. Indexes that the compiler can't prove safe are checked at run time.
+The compiler also checks that each loop and recursion has a measure that falls, and that the passes that combine duplicates and remove zeros on one core allocate nothing. On several cores, both use scratch space.
+
+These are only tested, or checked at run time:
+- **That a valid call doesn't panic.** About 290 indexes and conversions are checked at run time. So are a chase's counts, and that each wave makes progress. A bug there would panic, and not give a wrong matrix. The tests in tests/ compare every call with a plain version, and test/cores.stet does so on real threads, with large and odd inputs.
+- **Real memory.** test/memory.stet measures its peak for several shapes and sizes, on success and on `Overflow`. slow/memory.sh runs the cases that take gigabytes. The limit above is worked out by hand from the plan's, and the most that they reach is about 90 MB.
+- **That floats have the same bits on any number of cores,** which test/float_bits.stet checks on 1, 2, 3, 4 and 7.
+- What `each` visits, the fields of `UnevenLists`, `OutOfRange` and `WrongValueCount`, and that floats never give `Overflow`.
