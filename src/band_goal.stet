@@ -137,10 +137,6 @@ pub proof fn band_is_sorted<V: Value>(
     permutation_filter(sorted, own, cell => cell.row == row)
     stretch_is_one_row(sorted, row, from - start, to - start)
     prove identical(
-      sorted[from - start..to - start].filter(cell => cell.row == row),
-      sorted[from - start..to - start],
-    )
-    prove identical(
       sorted[from - start..to - start],
       in_row(row, rows.columns[from..to], rows.values[from..to]),
     )

@@ -236,16 +236,12 @@ proof fn counting_ones(word: u64, end: Int) {
   }
 }
 
-// The set bits before `end` are numbered in order, with no number left out.
+// The set bits before `end` are numbered in order.
 proof fn ones_are_numbered(word: u64, end: Int) {
   require 0 <= end <= 64
   decreases end
   claim every bit in 0..end {
     if has_bit(word, bit) { ones_below(word, bit) < ones_below(word, end) }
-  }
-
-  claim every number in 0..ones_below(word, end) {
-    any bit in 0..end { has_bit(word, bit) and ones_below(word, bit) == number }
   }
 
   if end > 0 { ones_are_numbered(word, end - 1) }
@@ -260,6 +256,19 @@ spec fn marks_counts(seen: u64, keys: [u32], end: Int) -> Bool {
 
 spec fn rank_by_pairs(seen: u64, keys: [u32], k: Int) -> Int {
   ones_below(seen, keys_below(keys, keys.get(k) else 0))
+}
+
+proof fn rank_has_a_key(seen: u64, keys: [u32], end: Int, rank: Int) {
+  require marks_counts(seen, keys, keys.size), 0 < end <= 64, 0 <= rank < ones_below(seen, end)
+  decreases end
+  claim any k in 0..keys.size { rank_by_pairs(seen, keys, k) == rank }
+
+  if rank < ones_below(seen, end - 1) {
+    rank_has_a_key(seen, keys, end - 1, rank)
+  } else {
+    // The last bit is the one with this rank.
+    prove has_bit(seen, end - 1) and rank == ones_below(seen, end - 1)
+  }
 }
 
 proof fn pairs_give_ranks(seen: u64, keys: [u32]) {
@@ -280,12 +289,12 @@ proof fn pairs_give_ranks(seen: u64, keys: [u32]) {
     == (seen & u64((1 << 63) - 1)).count_ones() + Int(has_bit(seen, 63)) by bits
   prove seen.count_ones() == ones_below(seen, 64)
   ones_are_numbered(seen, 64)
-  prove every bit in 0..64 {
-    if has_bit(seen, bit) {
-      any k in 0..keys.size {
-        keys_below(keys, keys[k]) == bit and rank_by_pairs(seen, keys, k) == ones_below(seen, bit)
-      }
-    }
+
+  // Each rank is that of some set bit, and so of the keys that set it.
+  prove every rank in 0..seen.count_ones() {
+    any k in 0..keys.size { rank_by_pairs(seen, keys, k) == rank }
+  } by {
+    rank_has_a_key(seen, keys, 64, rank)
   }
 
   prove every k in 0..keys.size {
