@@ -1,7 +1,7 @@
 # sparse
 A Stet package that turns unordered row, column and value entries into compressed sparse rows or columns, within the same lists. It adds up duplicates, transposes without a copy, and can refill a pattern with new values.
 
-Add it to a project with `stet add DIR local/sparse`, where DIR is this folder.
+Add it to a project with `stet add DIR local/sparse`, where DIR is this folder. Your first `stet prove` or `stet release` then proves the package for your type of value, which takes about 45 seconds on four cores. Later ones reuse those proofs.
 
 ```stet
 import local/sparse { Entries, Shape }

@@ -136,13 +136,46 @@ pub proof fn band_is_sorted<V: Value>(
     row_is_a_stretch(goal.given, row, blocks.start_of(band), blocks.start_of(band + 1))
     permutation_filter(sorted, own, cell => cell.row == row)
     stretch_is_one_row(sorted, row, from - start, to - start)
-    prove identical(
-      sorted[from - start..to - start],
-      in_row(row, rows.columns[from..to], rows.values[from..to]),
-    )
-    prove every later in from - start..to - start {
-      every earlier in from - start..later { sorted[earlier].column <= sorted[later].column }
-    }
+    row_has_its_keys(rows, blocks, band, keys, values, row)
+  }
+}
+
+// This is a lemma of its own so that an importer's release finds its proof quickly.
+proof fn row_has_its_keys<V: Value>(
+  rows: Finished<V>,
+  blocks: Blocks<V>,
+  band: Int,
+  keys: [u32],
+  values: [V],
+  row: Int,
+) {
+  require has_band(rows, blocks, band, keys, values), never_falls(keys, 0, keys.size)
+  require blocks.layout.first_rows[band] <= row < blocks.layout.first_rows[band + 1],
+    rows.start(row) <= rows.start(row + 1)
+
+  spec (from, to, start) =
+    (rows.start(row), rows.start(row + 1), rows.start(blocks.layout.first_rows[band]))
+  spec (columns, own) = (rows.columns[from..to], rows.values[from..to])
+  spec sorted = in_row(band, keys, values).map(cell => blocks.layout.unpack(cell))
+  claim identical(sorted[from - start..to - start], in_row(row, columns, own)),
+    never_falls(columns, 0, columns.size)
+
+  // Each of the row's entries comes from a key of that row.
+  prove every i in 0..to - from {
+    at = from - start + i
+    blocks.layout.row_of(band, keys[at]) == row
+      and columns[i] == blocks.layout.packing.column(keys[at])
+      and identical(own[i], values[at])
+  }
+
+  // Masking a key takes its remainder.
+  prove every key in keys {
+    blocks.layout.packing.column(key) == Int(key) % (1 << blocks.layout.packing.column_bits)
+  }
+
+  // So the two lists agree, cell by cell.
+  prove every i in 0..to - from {
+    identical(sorted[from - start + i], Cell { row, column: columns[i], value: own[i] })
   }
 }
 

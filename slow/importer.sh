@@ -1,0 +1,46 @@
+#!/bin/sh
+# Proves a program that uses the package, as a user's first release does: for its own types, and
+# without the proofs that are saved here. Start it in the project's folder, with any types to try.
+set -e
+package=$PWD
+work=$(mktemp -d)
+trap 'rm -rf "$work"' EXIT
+stet new "$work/user" tool empty
+cd "$work/user"
+stet add "$package" local/sparse
+rm -f src/main.tests
+
+for type in ${*:-F64 Int Cents Complex}; do
+  cat > src/main.stet <<END
+import local/sparse { Entries, Shape }
+
+pub data Cents { count: Int }
+pub data Complex { real: F64, imaginary: F64 }
+
+Cents is sparse.Value {
+  zero = Cents { count: 0 }
+  can_overflow = true
+  fn plus(self, other: Cents) -> Cents { Cents { count: @count +% other.count } }
+  fn carry(self, other: Cents) -> Int { Int(@count +% other.count < @count) - Int(other.count < 0) }
+}
+
+Complex is sparse.Value {
+  zero = Complex { real: 0.0, imaginary: 0.0 }
+  fn plus(self, other: Complex) -> Complex {
+    Complex { real: @real + other.real, imaginary: @imaginary + other.imaginary }
+  }
+}
+
+fn main() {
+  var entries = Entries<$type> {}
+  var matrix = sparse.assemble(edit entries, Shape { rows: 2, columns: 3 })
+  matrix.transpose()
+  matrix.remove_zeros()
+  var refillable = sparse.assemble_refillable(edit entries, matrix.shape)
+  refillable.refill(matrix.values)
+  Console.print("{refillable.matrix.get(0, 0) is none}")
+}
+END
+  echo "With values of type $type:"
+  stet prove --fresh --thorough
+done
