@@ -77,7 +77,7 @@ These are nanoseconds for each of 20 million F64 entries, as the median of three
 ## What's proved and what's tested
 These are proved for every built-in type of value and every size, on the tuned code itself, for calls that don't panic:
 - **Every Matrix is sound.** Its offsets run from 0 to its size and never fall, and each line's indexes rise strictly and are inside the shape.
-- **Assembly counts each entry once,** with or without a map. The matrix has just the coordinates that were given, zeros included, and each integer is their true sum. That an assembled float is the sum of its duplicates is only tested.
+- **Assembly counts each entry once,** with or without a map. The matrix has just the coordinates that were given, zeros included, and each integer is their true sum. The values of assembled floats are only tested.
 - **Assembly fails only when it should, and loses nothing.** It gives `UnevenLists` or `OutOfRange` exactly when the lists differ in size or an entry is outside the shape, and the entries are then unchanged. With integers, an `Overflow` names the first sum that doesn't fit, and leaves the same entries, sorted.
 - **`transpose` and `switch_order`** keep every value, bit for bit, at the right coordinate. So does `transpose_and_switch_order`.
 - **`remove_zeros`** keeps just the entries that aren't zero, unchanged and in their own lines.
@@ -91,7 +91,7 @@ The proofs take it from Stet that a parallel loop gives a plain loop's result. T
 The compiler also checks that each loop and recursion has a measure that falls, and that the passes that combine duplicates and remove zeros on one core allocate nothing. On several cores, both use scratch space.
 
 These are only tested, or checked at run time:
-- **That a valid call doesn't panic.** About 290 indexes and conversions are checked at run time. So are a chase's counts, and that each wave makes progress. A bug there would panic, and not give a wrong matrix. The tests in tests/ compare every call with a plain version, and test/cores.stet does so on real threads, with large and odd inputs.
+- **That a valid call doesn't panic.** About 290 indexes and conversions are checked at run time. So are a chase's counts, and that each wave makes progress, on every call. A bug there would panic, and not give a wrong matrix. The tests in tests/ compare every call with a plain version, and test/cores.stet does so on real threads, with large and odd inputs.
 - **Real memory.** test/memory.stet measures its peak for several shapes and sizes, on success and on `Overflow`. slow/memory.sh runs the cases that take gigabytes. The limit above is worked out by hand from the plan's, and the most that they reach is about 90 MB.
 - **That floats have the same bits on any number of cores,** which test/float_bits.stet checks on 1, 2, 3, 4 and 7.
-- What `each` visits, the fields of `UnevenLists`, `OutOfRange` and `WrongValueCount`, and that floats never give `Overflow`.
+- What `each` visits, the fields of `UnevenLists`, `OutOfRange` and `WrongValueCount`, and that assembling or refilling floats never gives `Overflow`.

@@ -131,9 +131,12 @@ pub fn assemble<V: Value>(
 ) -> Matrix<V> fails UnevenLists | OutOfRange | Overflow {
   claim (fails UnevenLists or fails OutOfRange) == not (old entries).fit(shape)
   claim if not (old entries).fit(shape) { identical(entries, old entries) }
+
+  // Each entry is counted once, at its own coordinate, and nothing else appears.
   claim if succeeds { result.shape == shape and result.order == order }
   claim if succeeds { result.adds_up(old entries) and entries.are_used_up() }
 
+  // An overflow is real, and loses none of the entries.
   claim if fails Overflow(overflow) { entries.are_given_back(old entries, order, overflow) }
 
   entries.validate(shape)
