@@ -10,12 +10,15 @@ cd "$work/user"
 stet add "$package" local/sparse
 rm -f src/main.tests
 
-for type in ${*:-F64 Int Cents Complex}; do
+for type in ${*:-F64 Int Cents Complex Money Fraction}; do
   cat > src/main.stet <<END
 import local/sparse { Entries, Shape }
 
 pub data Cents { count: Int }
 pub data Complex { real: F64, imaginary: F64 }
+pub type Usd = Decimal(2)
+pub data Money { amount: Usd }
+pub type Fraction { top: Int, bottom: Int }
 
 Cents is sparse.Value {
   zero = Cents { count: 0 }
@@ -28,6 +31,22 @@ Complex is sparse.Value {
   zero = Complex { real: 0.0, imaginary: 0.0 }
   fn plus(self, other: Complex) -> Complex {
     Complex { real: @real + other.real, imaginary: @imaginary + other.imaginary }
+  }
+}
+
+Money is sparse.Value {
+  zero = Money { amount: 0 }
+  fn plus(self, other: Money) -> Money { Money { amount: @amount + other.amount } }
+}
+
+Fraction is Equal {
+  fn equals(self, other: Fraction) -> Bool { @top * other.bottom == other.top * @bottom }
+}
+
+Fraction is sparse.Value {
+  zero = Fraction { top: 0, bottom: 1 }
+  fn plus(self, other: Fraction) -> Fraction {
+    Fraction { top: @top * other.bottom + other.top * @bottom, bottom: @bottom * other.bottom }
   }
 }
 
