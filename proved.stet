@@ -76,7 +76,7 @@ pub proof fn u8_is_an_integer(a: u8, sum: Int) {
 }
 
 // Generic code is proved for the types that it's used with, so this uses it with every built-in
-// one.
+// one, and with one that stands for a user's.
 pub fn use_every_type(shape: Shape, order: Order) {
   use_type<F64>(shape, order)
   use_type<F32>(shape, order)
@@ -88,6 +88,24 @@ pub fn use_every_type(shape: Shape, order: Order) {
   use_type<u32>(shape, order)
   use_type<u16>(shape, order)
   use_type<u8>(shape, order)
+  use_type<Unruly>(shape, order)
+}
+
+// An importer has to prove the package again for a type of their own. Each of this one's members
+// may panic, and none obeys any law, so a proof fails here if it needs more than the trait asks
+// for.
+type Unruly { seed: Int }
+
+Unruly is Equal {
+  fn equals(self, other: Unruly) -> Bool { @seed / other.seed > 9 }
+}
+
+Unruly is sparse.Value {
+  zero = Unruly { seed: 7 }
+  can_overflow = true
+  fn plus(self, other: Unruly) -> Unruly { Unruly { seed: @seed / other.seed } }
+  fn carry(self, other: Unruly) -> Int { other.seed / @seed }
+  fn are_small(values: [Unruly]) -> Bool { values[0].seed > 9 }
 }
 
 fn use_type<V: Value>(shape: Shape, order: Order) {
