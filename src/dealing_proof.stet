@@ -201,8 +201,16 @@ proof fn bands_join<V: Plain>(given: [Cell<V>], stripe_size: Size, stripes: Int,
       all,
       joined(given, stripe_size, stripes, (bands - 1) * stripes) + of_band(given, bands - 1),
     )
+    band_has_no_others(given, bands - 1)
     one_more_band(given, bands - 1)
   }
+}
+
+// `filter` claims this too, but its claims can't be proved for a type that has its own `equals`.
+proof fn band_has_no_others<V: Plain>(given: [Cell<V>], band: Int) {
+  claim every cell in of_band(given, band) { cell.row == band }
+
+  if given.size > 0 { band_has_no_others(given[..given.size - 1], band) }
 }
 
 pub proof fn one_more_band<V: Plain>(given: [Cell<V>], band: Int) {

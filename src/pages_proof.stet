@@ -25,7 +25,7 @@ spec fn queued_sum<V: Value>(slots: [u16], queued: [V], start: Int, end: Int, sl
 
   if not 0 <= start < end <= min(slots.size, queued.size) { return V.zero }
   before = queued_sum(slots, queued, start, end - 1, slot)
-  if slots[end - 1] == slot { before.plus(queued[end - 1]) } else { before }
+  if slots[end - 1] == slot { added(before, queued[end - 1]) } else { before }
 }
 
 // What one sum would be if its page were settled now.
@@ -64,7 +64,7 @@ spec fn Pages.have_added<V: Value>(
     and sums.size == sums_before.size
     and every at in 0..sums.size {
       sum = before.sum(sums_before, at)
-      identical(@sum(sums, at), if at == position { sum.plus(value) } else { sum })
+      identical(@sum(sums, at), if at == position { added(sum, value) } else { sum })
     }
 }
 

@@ -1,5 +1,5 @@
 // What the sums of a refill should be, and whether they fit their type.
-import ./value { Value, any_sum_fits, excess, fits, gains, is_integer, losses, modulus }
+import ./value { Value, added, any_sum_fits, excess, fits, gains, is_integer, losses, modulus }
 
 // The values before `end` that are placed at one position, added in the order given.
 pub spec fn sum_at<V: Value>(placement: [Int], values: [V], end: Int, position: Int) -> V {
@@ -7,7 +7,7 @@ pub spec fn sum_at<V: Value>(placement: [Int], values: [V], end: Int, position: 
 
   if not 0 < end <= min(placement.size, values.size) { return V.zero }
   before = sum_at(placement, values, end - 1, position)
-  if placement[end - 1] == position { before.plus(values[end - 1]) } else { before }
+  if placement[end - 1] == position { added(before, values[end - 1]) } else { before }
 }
 
 // Their true total, which can't wrap.

@@ -56,6 +56,12 @@ pub spec fn excess<V: Value>(number: Int) -> Int {
 pub spec fn modulus<V: Value>() -> Int { V.greatest_integer() - V.least_integer() + 1 }
 spec fn wrap<V: Value>(number: Int) -> Int { number - excess<V>(number) * modulus<V>() }
 
+// Claims say this in place of `plus`, since a caller's `plus` may panic, as an Int's `+` does. A
+// claim that called it would have every importer prove that theirs can't.
+pub spec fn added<V: Value>(sum: V, value: V) -> V {
+  if sum.plus(value) returns _ { sum.plus(value) } else { sum }
+}
+
 // The true sum, which can't overflow.
 pub spec fn total<V: Value>(values: [V]) -> Int { values.sum(value => value.as_integer()) }
 pub spec fn losses<V: Value>(values: [V]) -> Int { values.sum(value => min(value.as_integer(), 0)) }
