@@ -28,6 +28,21 @@ pub spec fn Matrix.adds_up(self, entries: Entries<V>) -> Bool {
   }
 }
 
+// The lists have these sizes, which aren't all the same.
+pub spec fn Entries.are_uneven(self, sizes: UnevenLists) -> Bool {
+  (sizes.rows, sizes.columns, sizes.values) == (@rows.size, @columns.size, @values.size)
+    and not @rows.size == @columns.size == @values.size
+}
+
+// The lists are even, and this is the first of their entries that's outside the shape.
+pub spec fn Entries.first_outside_is(self, outside: OutOfRange, shape: Shape) -> Bool {
+  @rows.size == @columns.size == @values.size
+    and 0 <= outside.entry < @rows.size
+    and (outside.row, outside.column) == (@rows[outside.entry], @columns[outside.entry])
+    and (outside.row >= shape.rows or outside.column >= shape.columns)
+    and every i in 0..outside.entry { @rows[i] < shape.rows and @columns[i] < shape.columns }
+}
+
 pub spec fn Entries.are_used_up(self) -> Bool { @rows.size == @columns.size == @values.size == 0 }
 
 // These are the given entries, sorted, and the overflow is the first true sum that doesn't fit.

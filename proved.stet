@@ -1,6 +1,6 @@
 // This file is only here for its proofs, and the package's users can't import it.
 import ./sparse { Entries, Order, Shape }
-import ./src/value { Value, fits, is_integer }
+import ./src/value { Value, added, fits, is_integer }
 
 // For each integer type, a wrapped sum and its carry add up to the true sum.
 
@@ -73,6 +73,19 @@ pub proof fn u16_is_an_integer(a: u16, sum: Int) {
 pub proof fn u8_is_an_integer(a: u8, sum: Int) {
   claim is_integer<u8>() and a.as_integer() == a
   claim fits<u8>(sum) == (0 <= sum < 1 << 8)
+}
+
+// The other claims are in terms of `added`, `zero` and `can_overflow`. For floats, those mean what
+// they should.
+
+pub proof fn f64_is_a_float(a: F64, b: F64) {
+  claim identical(added(a, b), a + b) and identical(F64.zero, -0.0)
+  claim (a == F64.zero) == (a == 0.0) and not F64.can_overflow
+}
+
+pub proof fn f32_is_a_float(a: F32, b: F32) {
+  claim identical(added(a, b), a + b) and identical(F32.zero, -0.0)
+  claim (a == F32.zero) == (a == 0.0) and not F32.can_overflow
 }
 
 // Generic code is proved for the types that it's used with, so this uses it with every built-in

@@ -29,6 +29,9 @@ pub fn assemble_refillable<V: Value>(
 ) -> Refillable<V> fails UnevenLists | OutOfRange | Overflow {
   claim (fails UnevenLists or fails OutOfRange) == not (old entries).fit(shape)
   claim if not (old entries).fit(shape) { identical(entries, old entries) }
+  claim if fails UnevenLists(sizes) { (old entries).are_uneven(sizes) }
+  claim if fails OutOfRange(outside) { (old entries).first_outside_is(outside, shape) }
+  claim if fails Overflow { V.can_overflow }
   claim if succeeds {
     result.matrix.shape == shape
       and result.matrix.order == order
@@ -87,6 +90,11 @@ pub fn Refillable.refill(edit self, values: [V]) fails WrongValueCount | Overflo
   })
 
   claim (fails WrongValueCount) == (values.size != @placement.size)
+  claim if fails WrongValueCount { expected, given } {
+    expected == @placement.size and given == values.size
+  }
+
+  claim if fails Overflow { V.can_overflow }
 
   // With integers, it succeeds just when every true total fits, and otherwise names the first that
   // doesn't.

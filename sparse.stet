@@ -106,6 +106,8 @@ pub spec fn Entries.fit(self, shape: Shape) -> Bool {
 
 fn Entries.validate(self, shape: Shape) fails UnevenLists | OutOfRange {
   claim succeeds == @fit(shape)
+  claim if fails UnevenLists(sizes) { @are_uneven(sizes) }
+  claim if fails OutOfRange(outside) { @first_outside_is(outside, shape) }
 
   if @columns.size != @rows.size or @values.size != @rows.size {
     fail UnevenLists { rows: @rows.size, columns: @columns.size, values: @values.size }
@@ -131,6 +133,9 @@ pub fn assemble<V: Value>(
 ) -> Matrix<V> fails UnevenLists | OutOfRange | Overflow {
   claim (fails UnevenLists or fails OutOfRange) == not (old entries).fit(shape)
   claim if not (old entries).fit(shape) { identical(entries, old entries) }
+  claim if fails UnevenLists(sizes) { (old entries).are_uneven(sizes) }
+  claim if fails OutOfRange(outside) { (old entries).first_outside_is(outside, shape) }
+  claim if fails Overflow { V.can_overflow }
 
   // Each entry is counted once, at its own coordinate, and nothing else appears.
   claim if succeeds { result.shape == shape and result.order == order }
@@ -179,7 +184,8 @@ fn compress_lines<V: Value>(
   }
 
   claim if fails {
-    lines.size == values.size
+    V.can_overflow
+      and lines.size == values.size
       and are_in_order(lines, indexes)
       and is_permutation(loose(lines, indexes, values), given)
   }

@@ -72,6 +72,7 @@ pub fn combine<V: Value>(
   require values.size == columns.size, offsets.first() == 0
   claim offsets[0] == 0
   claim never allocates
+  claim result is none or V.can_overflow
   claim if result is not none {
     offsets == old offsets and columns == old columns and identical(values, old values)
   }
@@ -94,6 +95,7 @@ pub fn combine<V: Value>(
 fn find_overflow<V: Value>(offsets: [Int], columns: [u32], values: [V]) -> (u32, u32)? {
   require values.size == columns.size
   claim never allocates
+  claim result is none or V.can_overflow
   claim if is_integer<V>() and are_sorted(offsets, columns) {
     match result {
       some((row, column)) => is_first_overflow(offsets, columns, values, row, column)

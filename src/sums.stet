@@ -49,7 +49,7 @@ pub spec fn are_sums<V: Value>(
 // Returns the first of `count` positions whose total doesn't fit.
 pub fn find_overflow<V: Value>(placement: [Int], values: [V], count: Size) -> Size? {
   require values.size == placement.size
-  claim if result is some(position) { position < count }
+  claim if result is some(position) { V.can_overflow and position < count }
   claim if is_integer<V>() {
     (every position in 0..(result else count) {
       fits<V>(total_at(placement, values, values.size, position))
