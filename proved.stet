@@ -1,5 +1,5 @@
 // This file is only here for its proofs, and the package's users can't import it.
-import ./sparse { Entries, Order, Shape }
+import ./sparse { Entries, Matrix, Order, Shape }
 import ./src/value { Value, added, fits, is_integer }
 
 // For each integer type, a wrapped sum and its carry add up to the true sum.
@@ -88,6 +88,26 @@ pub proof fn f32_is_a_float(a: F32, b: F32) {
   claim (a == F32.zero) == (a == 0.0) and not F32.can_overflow
 }
 
+// `each` visits every stored entry once, in order, with its own row and column.
+fn visited<V: Value>(matrix: Matrix<V>) -> List<(u32, u32, V)> {
+  claim result.size == matrix.values.size and are_stored(result, matrix)
+
+  var seen = List<(u32, u32, V)>()
+  matrix.each((row, column, value) => {
+    invariant are_stored(seen, matrix)
+
+    seen.push((row, column, value))
+  })
+
+  seen
+}
+
+spec fn are_stored<V: Value>(seen: [(u32, u32, V)], matrix: Matrix<V>) -> Bool {
+  every at, entry in seen {
+    matrix.is_at(at, entry.0, entry.1) and identical(entry.2, matrix.values[at])
+  }
+}
+
 // Generic code is proved for the types that it's used with, so this uses it with every built-in
 // one, and with one that stands for a user's.
 pub fn use_every_type(shape: Shape, order: Order) {
@@ -123,12 +143,16 @@ Unruly is sparse.Value {
 
 fn use_type<V: Value>(shape: Shape, order: Order) {
   var entries = Entries<V> {}
+  entries.reserve(1)
+  entries.add(0, 0, V.zero)
   var matrix = sparse.assemble(edit entries, shape, order)
   matrix.remove_zeros()
   matrix.transpose()
   matrix.shrink_to_fit()
   _ = matrix.get(0, 0)
+  _ = visited(matrix)
 
   var refillable = sparse.assemble_refillable(edit entries, shape, order)
   refillable.refill(matrix.values)
+  _ = refillable.into_matrix().into_lists()
 }

@@ -148,7 +148,11 @@ spec fn Refillable.total_at(self, values: [V], at: Int) -> Int {
 }
 
 // Drops the map, so that the matrix can be transposed or have its zeros removed.
-pub fn Refillable.into_matrix(take self) -> Matrix<V> { take @matrix }
+pub fn Refillable.into_matrix(take self) -> Matrix<V> {
+  claim identical(result, old @matrix)
+
+  take @matrix
+}
 
 // The cell has a line and an index.
 spec fn Matrix.has_cell_at(self, at: Int, cell: Cell<V>) -> Bool {

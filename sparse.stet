@@ -86,6 +86,9 @@ fn Order.opposite(self) -> Order {
 }
 
 pub fn Entries.add(edit self, row: u32, column: u32, value: V) {
+  claim @rows == old @rows + [row] and @columns == old @columns + [column]
+  claim identical(@values, old @values + [value])
+
   @rows.push(row)
   @columns.push(column)
   @values.push(value)
@@ -93,6 +96,8 @@ pub fn Entries.add(edit self, row: u32, column: u32, value: V) {
 
 // Makes room for this many more entries, so that the lists needn't move as they grow.
 pub fn Entries.reserve(edit self, more: Size) {
+  claim identical(self, old self)
+
   @rows.reserve(more)
   @columns.reserve(more)
   @values.reserve(more)
@@ -319,6 +324,8 @@ pub fn Matrix.transpose(edit self) {
 // rows are its transpose's columns.
 pub fn Matrix.transpose_and_switch_order(edit self) {
   claim never allocates
+  claim @order != old @order
+  claim @shape == Shape { rows: old @shape.columns, columns: old @shape.rows }
   claim identical(@cells(), mirrored((old self).cells()))
   claim every row: Int {
     every column: Int { identical(@get(column, row), (old self).get(row, column)) }
@@ -357,6 +364,8 @@ pub fn Matrix.shrink_to_fit(edit self) {
 
 // Gives up the offsets, indexes and values, for a caller that wants to own or change them.
 pub fn Matrix.into_lists(take self) -> (List<Int>, List<u32>, List<V>) {
+  claim identical(result, (old @offsets, old @indexes, old @values))
+
   Matrix { offsets, indexes, values, .. } = take self
   (offsets, indexes, values)
 }
