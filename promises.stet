@@ -28,6 +28,16 @@ pub spec fn Matrix.adds_up(self, entries: Entries<V>) -> Bool {
   }
 }
 
+// Each stored value is what its own entries come to, if they're added once each in some order. This
+// holds for floats too.
+pub spec fn Matrix.has_sums_of(self, entries: Entries<V>) -> Bool {
+  every line in 0..@offsets.size - 1 {
+    every at in @offsets[line]..@offsets[line + 1] {
+      is_a_sum(@values[at], entries.cells(@order), line, @indexes[at])
+    }
+  }
+}
+
 // The lists have these sizes, which aren't all the same.
 pub spec fn Entries.are_uneven(self, sizes: UnevenLists) -> Bool {
   (sizes.rows, sizes.columns, sizes.values) == (@rows.size, @columns.size, @values.size)
@@ -71,7 +81,7 @@ pub spec fn Entries.are_given_back(
 proof fn lines_add_up<V: Value>(matrix: Matrix<V>, entries: Entries<V>) {
   require entries.fit(matrix.shape),
     are_totals(matrix.offsets, matrix.indexes, matrix.values, entries.cells(matrix.order))
-  claim matrix.adds_up(entries)
+  claim matrix.adds_up(entries), matrix.has_sums_of(entries)
 
   (by_row, by_column) = (entries.cells(:by_row), entries.cells(:by_column))
   prove identical(by_column, mirrored(by_row))

@@ -39,6 +39,7 @@ pub fn assemble_refillable<V: Value>(
   }
 
   claim if succeeds { result.matrix.adds_up(old entries) and entries.are_used_up() }
+  claim if succeeds { result.matrix.has_sums_of(old entries) }
 
   claim if fails Overflow(overflow) { entries.are_given_back(old entries, order, overflow) }
 

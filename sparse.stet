@@ -15,6 +15,7 @@ import ./src/placement { Trail, is_found_at, pack_all, search, unpack }
 import ./src/scatter
 import ./src/sums
 import ./src/sweep
+import ./src/terms { is_a_sum }
 import ./src/totals { are_totals, has_entry, overflows_first, total_of }
 import ./src/value as arithmetic { fits, is_integer }
 import ./src/zeros
@@ -145,6 +146,7 @@ pub fn assemble<V: Value>(
   // Each entry is counted once, at its own coordinate, and nothing else appears.
   claim if succeeds { result.shape == shape and result.order == order }
   claim if succeeds { result.adds_up(old entries) and entries.are_used_up() }
+  claim if succeeds { result.has_sums_of(old entries) }
 
   // An overflow is real, and loses none of the entries.
   claim if fails Overflow(overflow) { entries.are_given_back(old entries, order, overflow) }

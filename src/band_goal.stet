@@ -6,7 +6,8 @@ import ./goal { Finished, Goal, Task, row_is_a_stretch }
 import ./pattern { never_falls }
 import ./places as placing { are_places }
 import ./ranks as ranking { are_in_order_by_digit, are_ranked }
-import ./sums { are_sums, sum_is_exact, total_at }
+import ./sums { are_sums, sum_at, sum_is_exact, total_at }
+import ./terms { any_order_gives_a_sum, is_a_sum, other_rows_add_nothing, sum_in_order }
 import ./totals { has_entry, is_row_of_totals, total_of }
 import ./value { Value, is_integer }
 
@@ -196,6 +197,7 @@ proof fn ranks_give_totals<V: Value>(
 
   decreases end
   claim total_at(ranks, values, end, rank) == total_of(cells[..end], row, column)
+  claim identical(sum_at(ranks, values, end, rank), sum_in_order(cells[..end], row, column))
 
   if end > 0 {
     ranks_give_totals(ranks, values, cells, end - 1, rank, row, column)
@@ -260,10 +262,11 @@ pub proof fn band_is_combined<V: Value>(
   }
 
   prove every rank in 0..keys.size {
-    if is_integer<V>() {
-      values[rank].as_integer()
-        == total_of(goal.given, layout.row_of(band, keys[rank]), layout.packing.column(keys[rank]))
-    }
+    (row, column) = (layout.row_of(band, keys[rank]), layout.packing.column(keys[rank]))
+    is_a_sum(values[rank], goal.given, row, column)
+      and if is_integer<V>() {
+        values[rank].as_integer() == total_of(goal.given, row, column)
+      }
   } by {
     (row, column) = (layout.row_of(band, keys[rank]), layout.packing.column(keys[rank]))
     (places, added) = (ranks.map(other => Int(other)), cells.map(cell => cell.value))
@@ -274,7 +277,15 @@ pub proof fn band_is_combined<V: Value>(
     ranks_give_totals(places, added, own, own.size, rank, row, column)
     row_is_in_band(:combine, blocks, band, row)
     row_is_a_stretch(goal.given, row, blocks.start_of(band), blocks.start_of(band + 1))
-    sum_is_exact(places, added, rank)
+    other_rows_add_nothing(
+      goal.given,
+      row,
+      column,
+      blocks.start_of(band),
+      blocks.start_of(band + 1),
+    )
+    any_order_gives_a_sum(goal.given, goal.given, row, column)
+    if is_integer<V>() { sum_is_exact(places, added, rank) }
   }
 
   prove every row in first..end {

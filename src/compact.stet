@@ -1,7 +1,7 @@
 // Passes over sorted rows that combine duplicates and close the gaps.
 // Row r is at offsets[r]..offsets[r + 1].
 import ./pattern { are_sorted, never_falls, rises }
-import ./value { Value, excess, fits, is_integer, modulus, sum_fits, total }
+import ./value { Value, added, excess, fits, is_integer, modulus, sum_fits, total }
 
 // The true sum of the values at start..end that are in one column.
 pub spec fn total_at<V: Value>(
@@ -16,6 +16,15 @@ pub spec fn total_at<V: Value>(
   if not 0 <= start < end <= min(columns.size, values.size) { return 0 }
   total_at(columns, values, start, end - 1, column)
     + if columns[end - 1] == column { values[end - 1].as_integer() } else { 0 }
+}
+
+// The same values, added to zero in order.
+pub spec fn sum_at<V: Value>(columns: [u32], values: [V], start: Int, end: Int, column: Int) -> V {
+  decreases max(end - start, 0)
+
+  if not 0 <= start < end <= min(columns.size, values.size) { return V.zero }
+  before = sum_at(columns, values, start, end - 1, column)
+  if columns[end - 1] == column { added(before, values[end - 1]) } else { before }
 }
 
 // Each sum at start..end fits its type, for the columns below `limit`.
@@ -174,6 +183,22 @@ proof fn absent_columns_are_zero<V: Value>(columns: [u32], values: [V], start: I
   if start < end { absent_columns_are_zero(columns, values, start, end - 1) }
 }
 
+proof fn new_column_starts_at_zero<V: Value>(
+  columns: [u32],
+  values: [V],
+  start: Int,
+  end: Int,
+  column: Int,
+) {
+  require 0 <= start <= end <= columns.size, every at in start..end { columns[at] != column }
+  decreases end - start
+  claim identical(sum_at(columns, values, start, end, column), V.zero)
+
+  if start < end {
+    new_column_starts_at_zero(columns, values, start, end - 1, column)
+  }
+}
+
 // If a column's entries are just those at first..next, their sum is its total.
 proof fn total_of_run<V: Value>(
   columns: [u32],
@@ -203,7 +228,7 @@ spec fn can_combine<V: Value>(columns: [u32], values: [V], start: Int, end: Int)
 }
 
 // The entries at first..last have the columns that those given at start..end had, and no others.
-// Each has its column's true total, if those were sorted integers whose sums fit.
+// If those were sorted, each has its column's sum, which is exact for integers whose sums fit.
 spec fn is_combined<V: Value>(
   columns: [u32],
   values: [V],
@@ -218,7 +243,11 @@ spec fn is_combined<V: Value>(
     and 0 <= start <= end <= given_columns.size
     and (every at in start..end { columns[first..last].has(given_columns[at]) })
     and (every at in first..last { given_columns[start..end].has(columns[at]) })
-    and (if never_falls(given_columns, start, end) { rises(columns, first, last) })
+    and (if never_falls(given_columns, start, end) {
+      rises(columns, first, last) and every at in first..last {
+        identical(values[at], sum_at(given_columns, given_values, start, end, columns[at]))
+      }
+    })
     and if can_combine(given_columns, given_values, start, end) {
       every at in first..last {
         values[at].as_integer() == total_at(given_columns, given_values, start, end, columns[at])
@@ -323,6 +352,12 @@ inline fn combine_row<V: Value>(
     invariant every done in start..at { columns[first..kept].has(given_columns[done]) }
     invariant every done in first..kept { given_columns[start..end].has(columns[done]) }
     invariant if never_falls(given_columns, start, end) { rises(columns, first, kept) }
+    invariant if never_falls(given_columns, start, end) {
+      every done in first..kept {
+        identical(values[done], sum_at(given_columns, given_values, start, at, columns[done]))
+      }
+    }
+
     invariant if at > start {
       start <= run < at
         and columns[kept - 1] == previous_column
@@ -360,6 +395,10 @@ inline fn combine_row<V: Value>(
       total_of_run(given_columns, given_values, start, end, run, at + 1)
       prove fits<V>(total_at(given_columns, given_values, start, end, column))
       prove carries == 0
+    }
+
+    proof if is_new and never_falls(given_columns, start, end) {
+      new_column_starts_at_zero(given_columns, given_values, start, at, column)
     }
 
     columns[kept - 1] = column

@@ -26,6 +26,7 @@ import ./placement { Trail }
 import ./plan { Plan, Sizes }
 import ./sources { Listed, Source, Transposed, located }
 import ./stripe { BlockBits, of_band, packed }
+import ./terms { is_a_sum, reordering_keeps_a_sum }
 import ./totals { are_totals, is_row_of_totals, total_of }
 import ./value { Value, any_sum_fits, gains, is_integer, losses }
 

@@ -97,6 +97,11 @@ proof fn rows_are_totals<V: Value>(
   }
 
   prove are_totals(offsets, columns, values, goal.given)
+  prove every row in 0..offsets.size - 1 {
+    every at in offsets[row]..offsets[row + 1] { is_a_sum(values[at], given, row, columns[at]) }
+  } by {
+    reordering_keeps_a_sum(values[at], goal.given, given, row, columns[at])
+  }
 }
 
 // The first few rows have just the entries that were given for them.

@@ -1,7 +1,8 @@
 // What assembly should make of some entries, whatever their order.
 import ./cells { Cell, mirrored, row_at, stored }
-import ./compact { are_combined, is_first_overflow, total_at }
+import ./compact { are_combined, is_first_overflow, sum_at, total_at }
 import ./pattern { are_offsets, are_sorted, is_row, is_sound, rises, sorted_offsets }
+import ./terms { any_order_gives_a_sum, is_a_sum, sum_in_order }
 import ./value { Value, fits, is_integer }
 
 pub spec fn has_entry<V: Value>(given: [Cell<V>], row: Int, column: Int) -> Bool {
@@ -31,6 +32,7 @@ pub spec fn is_row_of_totals<V: Value>(
     })
     and every i, column in columns {
       has_entry(given, row, column)
+        and is_a_sum(values[i], given, row, column)
         and if is_integer<V>() { values[i].as_integer() == total_of(given, row, column) }
     }
 }
@@ -72,6 +74,10 @@ proof fn total_so_far<V: Value>(
   decreases end
   claim total_of(stored(offsets, columns, values)[..end], row, column)
     == total_at(columns, values, offsets[row], min(end, offsets[row + 1]), column)
+  claim identical(
+    sum_in_order(stored(offsets, columns, values)[..end], row, column),
+    sum_at(columns, values, offsets[row], min(end, offsets[row + 1]), column),
+  )
 
   if end > 0 {
     total_so_far(offsets, columns, values, end - 1, row, column)
@@ -114,6 +120,25 @@ proof fn sorting_keeps_totals<V: Value>(
   prove every at in start..end { sorted[at].row == row and sorted[at].column == columns[at] }
 }
 
+proof fn sorting_keeps_sums<V: Value>(
+  offsets: [Int],
+  columns: [u32],
+  values: [V],
+  given: [Cell<V>],
+  row: Int,
+) {
+  require values.size == columns.size,
+    are_offsets(offsets, columns.size),
+    0 <= row < offsets.size - 1
+  require is_permutation(stored(offsets, columns, values), given)
+  claim every column in 0..1 << 32 {
+    is_a_sum(sum_at(columns, values, offsets[row], offsets[row + 1], column), given, row, column)
+  } by {
+    total_so_far(offsets, columns, values, columns.size, row, column)
+    any_order_gives_a_sum(stored(offsets, columns, values), given, row, column)
+  }
+}
+
 pub proof fn combining_gives_totals<V: Value>(
   offsets: [Int],
   columns: [u32],
@@ -137,6 +162,7 @@ pub proof fn combining_gives_totals<V: Value>(
     )
   } by {
     sorting_keeps_totals(sorted_offsets, sorted_columns, sorted_values, given, row)
+    sorting_keeps_sums(sorted_offsets, sorted_columns, sorted_values, given, row)
   }
 }
 

@@ -1,0 +1,65 @@
+// What it means to add up a coordinate's entries, for values whose sum depends on their order.
+import ./cells as entry_cells { Cell }
+import ./value { Value, added }
+
+spec data Reordered<V: Value> { cells: List<Cell<V>> }
+
+// The values at one coordinate, added to zero in the order that they're listed.
+pub spec fn sum_in_order<V: Value>(cells: [Cell<V>], row: Int, column: Int) -> V {
+  last = cells.last() else return V.zero
+  before = sum_in_order(cells[..cells.size - 1], row, column)
+  if last.row == row and last.column == column { added(before, last.value) } else { before }
+}
+
+// Adding each of a coordinate's values once, in some order, gives just this sum.
+pub spec fn is_a_sum<V: Value>(sum: V, given: [Cell<V>], row: Int, column: Int) -> Bool {
+  opaque
+
+  any reordered: Reordered<V> {
+    is_permutation(reordered.cells, given)
+      and identical(sum, sum_in_order(reordered.cells, row, column))
+  }
+}
+
+pub proof fn any_order_gives_a_sum<V: Value>(
+  cells: [Cell<V>],
+  given: [Cell<V>],
+  row: Int,
+  column: Int,
+) {
+  require is_permutation(cells, given)
+  claim is_a_sum(sum_in_order(cells, row, column), given, row, column)
+
+  reordered = Reordered { cells }
+  prove is_permutation(reordered.cells, given)
+}
+
+pub proof fn reordering_keeps_a_sum<V: Value>(
+  sum: V,
+  cells: [Cell<V>],
+  given: [Cell<V>],
+  row: Int,
+  column: Int,
+) {
+  require is_permutation(cells, given), is_a_sum(sum, cells, row, column)
+  claim is_a_sum(sum, given, row, column)
+}
+
+// If a row's cells are all at start..end, the others add nothing to it.
+pub proof fn other_rows_add_nothing<V: Value>(
+  cells: [Cell<V>],
+  row: Int,
+  column: Int,
+  start: Int,
+  end: Int,
+) {
+  require 0 <= start <= end <= cells.size,
+    every at, cell in cells { cell.row != row or start <= at < end }
+  decreases cells.size
+  claim identical(sum_in_order(cells, row, column), sum_in_order(cells[start..end], row, column))
+
+  last = cells.size - 1
+  if last >= 0 {
+    other_rows_add_nothing(cells[..last], row, column, min(start, last), min(end, last))
+  }
+}
