@@ -105,3 +105,11 @@ test "a caller's own type of value" {
   entries.add(1, 1, Complex { real: 3.0, imaginary: 4.0 })
   expect sparse.assemble(edit entries, small).values == [Complex { real: 4.0, imaginary: 6.0 }]
 }
+
+// The sign says which side of a branch cut the number is on, as for a square root.
+test "a lone Complex keeps the sign of a zero part" {
+  value = Complex { real: each(-1.0, 0.0, -0.0), imaginary: each(0.0, -0.0) }
+  var entries = Entries<Complex> { rows: [0], columns: [0], values: [value] }
+  found = sparse.assemble(edit entries, small).values[0]
+  expect found.real.bits() == value.real.bits() and found.imaginary.bits() == value.imaginary.bits()
+}
