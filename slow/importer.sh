@@ -28,7 +28,7 @@ Cents is sparse.Value {
 }
 
 Complex is sparse.Value {
-  zero = Complex { real: 0.0, imaginary: 0.0 }
+  zero = Complex { real: -0.0, imaginary: -0.0 }
   fn plus(self, other: Complex) -> Complex {
     Complex { real: @real + other.real, imaginary: @imaginary + other.imaginary }
   }

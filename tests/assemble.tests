@@ -93,7 +93,8 @@ test "a lone float is stored as it came" {
 data Complex { real: F64, imaginary: F64 }
 
 Complex is sparse.Value {
-  zero = Complex { real: 0.0, imaginary: 0.0 }
+  // Every sum starts from this, and 0.0 + -0.0 would lose the sign.
+  zero = Complex { real: -0.0, imaginary: -0.0 }
   fn plus(self, other: Complex) -> Complex {
     Complex { real: @real + other.real, imaginary: @imaginary + other.imaginary }
   }
