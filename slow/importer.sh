@@ -62,4 +62,10 @@ fn main() {
 END
   echo "With values of type $type:"
   stet prove --fresh --thorough
+
+  if [ "$type" = Cents ]; then
+    echo "Without can_overflow, its sums would wrap unnoticed, so it has to be refused:"
+    sed -i '/can_overflow/d' src/main.stet
+    stet prove --thorough 2>&1 | grep 'can_overflow` is false'
+  fi
 done
