@@ -15,6 +15,8 @@ pub trait Value: Plain + Equal {
 
   // 1 if `plus` wraps past the largest value, -1 if it wraps past the smallest, and otherwise 0.
   carry(self, _other: Self) -> Int uses nothing {
+    // A type that carries has to say so, or its sums would wrap unnoticed.
+    claim result == 0 or Self.can_overflow
     claim if is_integer<Self>() { result == excess<Self>(@as_integer() + _other.as_integer()) }
 
     0
