@@ -144,8 +144,59 @@ fn check_oddity(oddity: Oddity) {
   }
 }
 
+// These draw the shape, the size and the spreads, to reach mixes that nobody thought of.
+type Spread = even | low | high | rising | few | runs | cycle | near_powers | nearly_all_first
+
+fn draw_indexes(edit rng: random.Rng, limit: Size, size: Size) -> List<u32> {
+  var indexes = List<u32>(), index = 0
+  (spread, scale) = (Spread.all[rng.below(Spread.all.size)], 1 + rng.below(100))
+  for i in 0..size {
+    index = match spread {
+      :even => rng.below(limit)
+      :low => rng.below(limit) >> rng.below(1 + scale % 32)
+      :high => limit - 1 - (rng.below(limit) >> rng.below(1 + scale % 32))
+      :rising => i * limit / size
+      :few => rng.below(scale) * 2_654_435_761 % limit
+      :runs => if rng.below(scale) == 0 { rng.below(limit) } else { index }
+      :cycle => i / scale % limit
+      :near_powers => ((1 << rng.below(33)) - rng.below(2)) % limit
+      :nearly_all_first => if rng.below(20_000) == 0 { rng.below(limit) } else { 0 }
+    }
+
+    indexes.push(u32(index))
+  }
+
+  indexes
+}
+
+// Half of these are within one of a power of two, where the thresholds are.
+fn draw_count(edit rng: random.Rng, least_bits: Int, most_bits: Int) -> Size {
+  power = 1 << (least_bits + rng.below(most_bits - least_bits + 1))
+  extra = if rng.below(2) == 0 { rng.below(3) - 1 } else { rng.below(power) }
+  (power + extra).clamp(1, 1 << 32)
+}
+
+fn check_drawn(seed: Int) {
+  var rng = random.new(seed), entries = Entries<Int> {}
+  shape = Shape { rows: draw_count(edit rng, 0, 20), columns: draw_count(edit rng, 0, 32) }
+  for _ in 0..1 + rng.below(3) {
+    size = draw_count(edit rng, 14, 18)
+    entries.rows.extend(draw_indexes(edit rng, shape.rows, size))
+    entries.columns.extend(draw_indexes(edit rng, shape.columns, size))
+    for _ in 0..size { entries.values.push(rng.below(3) - 1) }
+  }
+
+  Console.print("seed {seed}: {shape} {entries.rows.size}")
+
+  // A wider matrix's transpose would be nearly all offsets.
+  if shape.columns < 1 << 22 { check_reshaping(entries, shape, :by_row) }
+  check_refill(entries, shape, :by_row)
+  check_overflow(entries, shape, :by_row)
+}
+
 fn main() {
   for oddity in Oddity.all { check_oddity(oddity) }
+  for seed in 0..100 { check_drawn(seed) }
 
   var rng = random.new(1)
   for pattern in Pattern.all {
