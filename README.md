@@ -45,6 +45,9 @@ Row r is at `offsets[r]..offsets[r + 1]` of `indexes` and `values`, with each of
 | Evenly in 3,000 by 3,000 | 3 | 5 | | 27 | 41 | 1 |
 | In very uneven rows of 100,000 by 70,000 | | 9 to 18 | | 59 | 71 | |
 | In very uneven rows of 100 by 2^32 | | | 12 | | | |
+| In rows of 200,000 to 250,000 entries each | 20 | 21 | | | | |
+
+So a matrix of up to about a million entries can take more extra memory than a copy would.
 
 A placement map adds 8 bytes for each original entry. A refill briefly takes 2 bits for each of those, and 2 bytes for each stored entry if they came in no particular order. With integers that are large enough to risk overflow, it takes up to 16 bytes for each stored entry.
 

@@ -14,6 +14,7 @@ table Case   | spread: Rows | rows: Int | columns: Int | millions: Int | assembl
   long_row   | :one_long    | 100_000   | 70_000       | 8             | 12            | 12
   uneven     | :uneven      | 100_000   | 70_000       | 8             | 12            | 20
   wide       | :uneven      | 100       | 1 << 32      | 32            | 30            | 30
+  four_rows  | :even        | 4         | 1_000_000    | 1             | 26            | 45
   square_1   | :even        | 3000      | 3000         | 1             | 5             | 6
   square_8   | :even        | 3000      | 3000         | 8             | 9             | 9
   square_64  | :even        | 3000      | 3000         | 64            | 40            | 40
