@@ -22,4 +22,5 @@
 - If several sums overflow, the one that's reported is the first in the matrix's order.
 - `remove_zeros` also removes zeros that were given as zeros, and -0.0. It keeps a NaN.
 - A float with no duplicates keeps its value, even if that's -0.0.
+- A user's release is refused if their value type's `carry` can be nonzero and it doesn't set `can_overflow`.
 - `get` and `position` return none for a coordinate outside the shape.

@@ -36,6 +36,8 @@ Row r is at `offsets[r]..offsets[r + 1]` of `indexes` and `values`, with each of
 
 **Values** can be F32, F64, any integer type of up to 64 bits, or your own type that implements `sparse.Value`, as `Complex` does in tests/assemble.tests. An integer sum fails with `Overflow` only if its true total doesn't fit, whatever the partial sums do. Floats round as usual and can reach infinity. Assembly adds them in an unspecified but repeatable order, and a refill in the order given, so the two can round differently.
 
+For a type of your own, adding `zero` has to change nothing, so a float part's is -0.0. To get `Overflow`, have `plus` wrap, define `carry` and set `can_overflow = true`, as `Cents` does in slow/importer.sh. A `plus` that uses an Int's `+` works too, but panics if any partial sum doesn't fit.
+
 **Failures** lose nothing. `UnevenLists`, `OutOfRange` and a refill's `WrongValueCount` or `Overflow` change nothing. After assembly's `Overflow`, all of the entries are still there, but sorted in the matrix's order.
 
 **Extra memory** never passes about 128 MB plus 100 bytes for each row that's made (or each column, if it's stored by column), with values of up to 64 bits. Below that limit it does grow with the entries, since larger blocks are faster. A matrix whose blocks wouldn't fit is chased singly on one core, which takes almost no memory and can be several times slower. These are megabytes of real peak memory in `assemble`, with Int values. Each million entries take 16 themselves.
@@ -80,21 +82,22 @@ These are nanoseconds for each of 20 million F64 entries, as the median of three
 ## What's proved and what's tested
 These are proved for every built-in type of value and every size, on the tuned code itself, for calls that don't panic:
 - **Every Matrix is sound.** Its offsets run from 0 to its size and never fall, and each line's indexes rise strictly and are inside the shape.
-- **Assembly counts each entry once,** with or without a map. The matrix has just the coordinates that were given, zeros included, and each integer is their true sum. The values of assembled floats are only tested.
-- **Assembly fails only when it should, and loses nothing.** It gives `UnevenLists` or `OutOfRange` exactly when the lists differ in size or an entry is outside the shape, and the entries are then unchanged. With integers, an `Overflow` names the first sum that doesn't fit, and leaves the same entries, sorted.
+- **Assembly counts each entry once,** with or without a map. The matrix has just the coordinates that were given, zeros included, and each integer is their true sum. Each float is what its own entries come to, if they're added to -0.0 once each in some order.
+- **Assembly fails only when it should, and loses nothing.** It gives `UnevenLists` or `OutOfRange` exactly when the lists differ in size or an entry is outside the shape, with those sizes or the first such entry, and the entries are then unchanged. Floats never give `Overflow`. With integers, an `Overflow` names the first sum that doesn't fit, and leaves the same entries, sorted.
 - **`transpose` and `switch_order`** keep every value, bit for bit, at the right coordinate. So does `transpose_and_switch_order`.
 - **`remove_zeros`** keeps just the entries that aren't zero, unchanged and in their own lines.
 - **A placement map** sends each entry to its own coordinate.
-- **A refill** adds each value once, where the map sends it and in the order given, and changes nothing else. With integers, each sum is exact, or else the first that doesn't fit is reported. A refill that fails changes nothing.
-- **`get` and `position`** find just what's stored, and never panic.
+- **A refill** adds each value once, where the map sends it and in the order given, and changes nothing else. With integers, each sum is exact, or else the first that doesn't fit is reported. Otherwise it fails only for the wrong number of values, and reports both numbers. A refill that fails changes nothing.
+- **`get` and `position`** find just what's stored, and never panic. `each` visits every stored entry once, in order, which is proved for a closure that lists them.
+- **`add`** appends just its entry. `reserve`, `shrink_to_fit`, `into_lists` and `into_matrix` change no data.
 - **The plan for blocks is limited by the rows alone.** It has at most 4 million buffered entries and blocks, plus 4 for each row. That the code allocates no more than the plan calls for is only measured.
 
-The proofs take it from Stet that a parallel loop gives a plain loop's result. They say nothing about the sums of a value type of your own. The claims are at the top of each function in sparse.stet and refillable.stet, and promises.stet defines their terms. To read a file without its proofs, run `stet doc FILE --code`.
+The proofs take it from Stet that a parallel loop gives a plain loop's result. They don't say that the sums of a value type of your own are exact. The claims are at the top of each function in sparse.stet and refillable.stet, promises.stet defines their terms, and proved.stet has the rest. To read a file without its proofs, run `stet doc FILE --code`.
 
 The compiler also checks that each loop and recursion has a measure that falls, and that the passes that combine duplicates and remove zeros on one core allocate nothing. On several cores, both use scratch space.
 
 These are only tested, or checked at run time:
-- **That a valid call doesn't panic.** About 290 indexes and conversions are checked at run time. So are a chase's counts, and that each wave makes progress, on every call. A bug there would panic, and not give a wrong matrix. The tests in tests/ compare every call with a plain version, and test/cores.stet does so on real threads, with large and odd inputs.
+- **That a valid call doesn't panic.** About 290 indexes and conversions are checked at run time. So are a chase's counts, and that each wave makes progress, on every call. A bug there would panic, and not give a wrong matrix. The tests in tests/ compare every call with a plain version, and test/cores.stet does so on real threads, with large inputs that are odd or drawn at random.
 - **Real memory.** test/memory.stet measures its peak for several shapes and sizes, on success and on `Overflow`. slow/memory.sh runs the cases that take gigabytes. The limit above is worked out by hand from the plan's, and the most that they reach is about 90 MB.
 - **That floats have the same bits on any number of cores,** which test/float_bits.stet checks on 1, 2, 3, 4 and 7.
-- What `each` visits, the fields of `UnevenLists`, `OutOfRange` and `WrongValueCount`, and that assembling or refilling floats never gives `Overflow`.
+- **That your release can prove the package for a type of your own.** proved.stet tries one whose every member may panic, and slow/importer.sh tries four more from a user's project.
