@@ -94,6 +94,7 @@ fn visited<V: Value>(matrix: Matrix<V>) -> List<(u32, u32, V)> {
 
   var seen = List<(u32, u32, V)>()
   matrix.each((row, column, value) => {
+    // Each visit is to the position after the last one.
     invariant are_stored(seen, matrix)
 
     seen.push((row, column, value))

@@ -29,9 +29,6 @@ pub proof fn any_order_gives_a_sum<V: Value>(
 ) {
   require is_permutation(cells, given)
   claim is_a_sum(sum_in_order(cells, row, column), given, row, column)
-
-  reordered = Reordered { cells }
-  prove is_permutation(reordered.cells, given)
 }
 
 pub proof fn reordering_keeps_a_sum<V: Value>(

@@ -135,6 +135,8 @@ proof fn sorting_keeps_sums<V: Value>(
     is_a_sum(sum_at(columns, values, offsets[row], offsets[row + 1], column), given, row, column)
   } by {
     total_so_far(offsets, columns, values, columns.size, row, column)
+
+    // The order that gives this sum is the one that sorting left.
     any_order_gives_a_sum(stored(offsets, columns, values), given, row, column)
   }
 }
