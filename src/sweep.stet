@@ -1,4 +1,4 @@
-// Assembles or transposes a large matrix on several cores.
+// Assembles, sorts or transposes a large matrix on several cores.
 //
 // Its entries are first dealt into blocks. The bands are then finished in *waves*: each core sorts
 // a few bands in its own cache, their stretch is cleared of other blocks, and they're written
@@ -115,6 +115,47 @@ fn assemble_by_blocks<V: Value>(
   trail = blocks.trail(rows.take())
   proof trail_suits_entries(blocks, trail, loose(old rows, old columns, old values))
   Rows { offsets, is_combined, trail }
+}
+
+// Sorts the columns and values, keeping every duplicate, and returns the rows' offsets. `rows` no
+// longer lines up with them.
+pub fn sort<V: Value>(
+  rows: [u32],
+  edit columns: [u32],
+  edit values: [V],
+  row_count: Dimension,
+  column_count: Dimension,
+) -> List<Int> {
+  require rows.size == columns.size == values.size
+  proved require every row in rows { row < row_count }
+  proved require every column in columns { column < column_count }
+  claim is_permutation(stored(result, columns, values), loose(rows, old columns, old values))
+  claim result.size == row_count + 1, are_sorted(result, columns)
+
+  match Plan.choose(rows, row_count, column_count) {
+    some(plan) => sort_by_blocks(rows, edit columns, edit values, plan)
+    none => bands.sort_entries(rows, edit columns, edit values, row_count, column_count)
+  }
+}
+
+fn sort_by_blocks<V: Value>(
+  rows: [u32],
+  edit columns: [u32],
+  edit values: [V],
+  take plan: Plan,
+) -> List<Int> {
+  proved require plan.layout.suits(loose(rows, columns, values)), rows.size == columns.size
+  spec given = loose(rows, old columns, old values)
+  claim is_permutation(stored(result, columns, values), given)
+  claim result.size == plan.layout.total_rows() + 1, are_sorted(result, columns)
+
+  prove identical(located(Listed { rows }, columns, values), given)
+  Plan { layout, sizes } = take plan
+  var blocks = deal(edit columns, edit values, layout, sizes.block_bits, Listed { rows })
+  var no_trail = List<u32>()
+  offsets = sweep(edit blocks, edit columns, edit values, sizes, :sort, edit no_trail)
+  proof rows_are_all_there(Goal.of(:sort, blocks), offsets, columns, values, given)
+  offsets
 }
 
 fn deal<V: Value, S: Source>(

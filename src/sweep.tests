@@ -59,6 +59,18 @@ fn check_assembly(size: Size, rows: Dimension, columns: Dimension, sizes: Sizes,
   expect map.map(at => (found[at].0, found[at].1)) == cells.map(cell => (cell.0, cell.1))
 }
 
+fn check_sort(size: Size, rows: Dimension, columns: Dimension, sizes: Sizes) {
+  cells = lopsided_cells(size, rows, columns)
+  var keys = cells.map(cell => cell.1), values = cells.map(cell => cell.2)
+  var lines = cells.map(cell => cell.0)
+  plan = Plan { layout: Layout.new(lines, rows, columns, sizes.band), sizes }
+  bands.fill_rows(sort_by_blocks(lines, edit keys, edit values, plan), edit lines)
+
+  found = List.filled_by(size, at => (lines[at], keys[at], values[at]))
+  expect found.is_sorted_by(cell => (cell.0, cell.1))
+  expect found.sorted() == cells.sorted()
+}
+
 fn check_both(size: Size, rows: Dimension, columns: Dimension, sizes: Sizes) {
   check_transpose(size, rows, columns, sizes)
   for is_huge in [false, true] { check_assembly(size, rows, columns, sizes, is_huge) }
@@ -84,4 +96,8 @@ test "many waves, with and without bands that are too large for a lane" {
 
 test "a matrix whose coordinates don't fit in a key" {
   check_both(1500, 70_000, 70_000, Sizes { band: 2000, share: 2000, scratch: 2000, block_bits: 3 })
+}
+
+test "sorting keeps every duplicate" (size: Few, rows: Few, columns: Few, band: Few, share: Few) {
+  check_sort(size, rows, columns, Sizes { band, share, scratch: each(9, 300), block_bits: 2 })
 }
