@@ -147,6 +147,8 @@ fn use_type<V: Value>(shape: Shape, order: Order) {
   entries.reserve(1)
   entries.add(0, 0, V.zero)
   var matrix = sparse.assemble(edit entries, shape, order)
+  entries.add(0, 0, V.zero)
+  matrix.add_batch(edit entries)
   matrix.remove_zeros()
   matrix.transpose()
   matrix.shrink_to_fit()

@@ -2,13 +2,14 @@
 
 pub module
 
-part promises, refillable
+part batches, promises, refillable
 
 import ./src/bands
 import ./src/bounds { are_below }
 import ./src/cells { Cell, are_in_order, loose, mirrored, mirroring_keeps_cells, row_at, stored }
 import ./src/compact
 import ./src/counting
+import ./src/merge
 import ./src/packing
 import ./src/pattern
 import ./src/placement { Trail, is_found_at, pack_all, search, unpack }
