@@ -107,6 +107,16 @@ test "a caller's own type of value" {
   expect sparse.assemble(edit entries, small).values == [Complex { real: 4.0, imaginary: 6.0 }]
 }
 
+test "a batch of a caller's own type of value" {
+  value = Complex { real: 1.0, imaginary: 2.0 }
+  var entries = Entries<Complex> { rows: [1], columns: [1], values: [value] }
+  var matrix = sparse.assemble(edit entries, small)
+  entries.add(1, 1, value)
+  entries.add(0, 1, value)
+  matrix.add_batch(edit entries)
+  expect matrix.values == [value, Complex { real: 2.0, imaginary: 4.0 }]
+}
+
 // The sign says which side of a branch cut the number is on, as for a square root.
 test "a lone Complex keeps the sign of a zero part" {
   value = Complex { real: each(-1.0, 0.0, -0.0), imaginary: each(0.0, -0.0) }

@@ -13,6 +13,15 @@ fn check_limit<N: Number + Value>(largest: N, one: N) {
   var refillable = sparse.assemble_refillable(edit entries, small)
   expect refillable.refill([one, largest]) fails Overflow { row: 1, column: 2 }
   expect refillable.matrix.values == [largest]
+
+  entries = duplicates(largest - one, N.zero)
+  var matrix = sparse.assemble(edit entries, small)
+  entries = duplicates(one, one)
+  expect matrix.add_batch(edit entries) fails Overflow { row: 1, column: 2 }
+
+  entries = duplicates(N.zero, one)
+  matrix.add_batch(edit entries)
+  expect matrix.values == [largest]
 }
 
 test "every integer type reaches its largest value, and reports going past it" {
@@ -24,6 +33,30 @@ test "every integer type reaches its largest value, and reports going past it" {
   check_limit(u16.max_value(), 1)
   check_limit(u32.max_value(), 1)
   check_limit(u64.max_value(), 1)
+}
+
+data Cents { count: Int }
+
+Cents is Value {
+  zero = Cents { count: 0 }
+  can_overflow = true
+  fn plus(self, other: Cents) -> Cents { Cents { count: @count +% other.count } }
+  fn carry(self, other: Cents) -> Int { Int(@count +% other.count < @count) - Int(other.count < 0) }
+}
+
+test "a batch of a caller's own type overflows only if its carries don't cancel" {
+  (most, least) = (Cents { count: Int.max_value() }, Cents { count: -Int.max_value() })
+  var entries = duplicates(least, Cents.zero)
+  var matrix = sparse.assemble(edit entries, small)
+  entries = duplicates(most, most)
+  matrix.add_batch(edit entries)
+
+  entries = duplicates(most, most)
+  expect matrix.add_batch(edit entries) fails Overflow { row: 1, column: 2 }
+
+  for _ in 0..2 { entries.add(1, 2, least) }
+  matrix.add_batch(edit entries)
+  expect matrix.values == [most]
 }
 
 test "a float sum that's too large is infinite" {
