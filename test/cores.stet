@@ -108,6 +108,42 @@ fn check_overflow(take entries: Entries<Int>, shape: Shape, order: Order) {
   fail CheckFailed { what: "reporting an overflow" }
 }
 
+fn add_cells(edit entries: Entries<Int>, cells: [Cell]) {
+  for (row, column, value) in cells { entries.add(row, column, value) }
+}
+
+// Adds a quarter of the entries, then one, and then the rest, which are refused at first.
+fn check_batches(take entries: Entries<Int>, shape: Shape, order: Order) {
+  (cells, quarter) = (loose_cells(entries), entries.rows.size / 4)
+  var batch = Entries<Int> {}
+  var matrix = sparse.assemble(edit batch, shape, order)
+  for (start, end) in [(0, quarter), (quarter, quarter + 1)] {
+    add_cells(edit batch, cells[start..end])
+    matrix.add_batch(edit batch)
+  }
+
+  // Sums overflow in the middle and at the end, which different cores are likely to find.
+  middle = Overflow { row: u32(shape.rows / 2), column: u32(shape.columns / 2) }
+  last = Overflow { row: u32(shape.rows - 1), column: u32(shape.columns - 1) }
+  huge = [last, middle, last, middle].map(at => (at.row, at.column, Int.max_value()))
+  add_cells(edit batch, cells[quarter + 1..] + huge)
+
+  (before, size) = (copy matrix, batch.rows.size)
+  var reported: Overflow? = none
+  matrix.add_batch(edit batch) catch Overflow(overflow) { reported = overflow }
+  require_that(reported == middle, "reporting a batch's first overflow")
+  require_that(matrix == before and batch.rows.size == size, "refusing a batch")
+
+  // Canceling the huge values leaves their coordinates stored.
+  for (row, column, value) in huge {
+    batch.add(row, column, -value)
+    entries.add(row, column, 0)
+  }
+
+  matrix.add_batch(edit batch)
+  require_that(cells_of(matrix) == plain_sums(entries, order), "adding batches")
+}
+
 // The claims say nothing about a call that panics, so these look for a guard that can fail.
 type Oddity = one_coordinate | last_row | rising | falling | two_corners | powers_of_two
 
@@ -140,6 +176,7 @@ fn check_oddity(oddity: Oddity) {
       if columns < 1 << 32 { check_reshaping(entries, shape, :by_row) }
       check_refill(entries, shape, :by_row)
       check_overflow(entries, shape, :by_row)
+      check_batches(entries, shape, :by_row)
     }
   }
 }
@@ -192,6 +229,7 @@ fn check_drawn(seed: Int) {
   if shape.columns < 1 << 22 { check_reshaping(entries, shape, :by_row) }
   check_refill(entries, shape, :by_row)
   check_overflow(entries, shape, :by_row)
+  check_batches(entries, shape, :by_row)
 }
 
 fn main() {
@@ -209,6 +247,7 @@ fn main() {
         check_reshaping(entries, shape, order)
         check_refill(entries, shape, order)
         check_overflow(entries, shape, order)
+        check_batches(entries, shape, order)
       }
     }
   }

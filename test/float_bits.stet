@@ -4,7 +4,7 @@ import exec
 import random
 import sparse { Entries, Shape }
 
-// These reach each way of adding duplicates, in assembly and in a refill.
+// These reach each way of adding duplicates, in assembly, in a refill and in a batch.
 table Case       | rows: Int | columns: Int | size: Int {
   chased_singly  | 100       | 100          | 50_000
   even           | 1000      | 300          | 1_000_000
@@ -51,6 +51,11 @@ fn print_hashes(case: Case) {
   Console.print("{case}, with a map: {hash(refillable.matrix.values)}")
   refillable.refill(given.values.reversed())
   Console.print("{case}, refilled: {hash(refillable.matrix.values)}")
+
+  var matrix = refillable.into_matrix()
+  entries = Entries { ..given, columns: given.columns.reversed() }
+  matrix.add_batch(edit entries)
+  Console.print("{case}, with a batch: {hash(matrix.values)}")
 }
 
 fn hashes_on(cores: Setting) -> Text {
