@@ -91,7 +91,11 @@ fn assemble_by_blocks<V: Value>(
 
   has_trail = wants_trail and is_combined
   trail_size = if has_trail { rows.size } else { 0 }
-  offsets = sweep(edit blocks, edit columns, edit values, sizes, task, edit rows[..trail_size])
+
+  // Sorting takes a lane the most memory, and unlike the other tasks, is about as fast in place.
+  scratch = if is_combined { sizes.scratch } else { min(2 * sizes.share, sizes.scratch) }
+  limits = Sizes { ..sizes, scratch }
+  offsets = sweep(edit blocks, edit columns, edit values, limits, task, edit rows[..trail_size])
   proof if is_combined {
     rows_are_totals(
       Goal.of(task, blocks),
@@ -153,6 +157,8 @@ fn sort_by_blocks<V: Value>(
   Plan { layout, sizes } = take plan
   var blocks = deal(edit columns, edit values, layout, sizes.block_bits, Listed { rows })
   var no_trail = List<u32>()
+
+  // This takes all of the scratch space, so that long rows of duplicates keep up with combining.
   offsets = sweep(edit blocks, edit columns, edit values, sizes, :sort, edit no_trail)
   proof rows_are_all_there(Goal.of(:sort, blocks), offsets, columns, values, given)
   offsets
@@ -295,9 +301,7 @@ fn sweep<V: Value>(
   band_count = blocks.layout.band_count()
   var offsets = List.filled(blocks.layout.first_rows[band_count] + 1, 0), band: Size = 0
   var lanes = Lanes.new(Finisher<V>.new())
-
-  // Sorting takes a lane the most memory, and unlike the other tasks, is about as fast in place.
-  longest = if task is :sort { min(2 * sizes.share, sizes.scratch) } else { sizes.scratch }
+  longest = sizes.scratch
   while band < band_count {
     decreases band_count - band
     invariant blocks.are_like(old blocks), blocks.keep_bands_from(band, keys, values)
