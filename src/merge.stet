@@ -133,8 +133,10 @@ fn merge_jobs<V: Value>(
   columns.edit_split(middle, (edit low_columns, edit high_columns) => {
     values.edit_split(middle, (edit low_values, edit high_values) => {
       _ = parallel.both_complete(
-        // allow(deep-input): each call has half of the jobs.
+        // allow(deep-input): this call has half of the jobs.
         () => merge_jobs(cuts[..=half], offsets, gaps, edit low_columns, edit low_values, batch),
+
+        // allow(deep-input): so has this one.
         () => merge_jobs(cuts[half..], offsets, gaps, edit high_columns, edit high_values, batch),
       )
     })
