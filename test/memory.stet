@@ -1,5 +1,6 @@
 // Checks the process's real peak memory while a large matrix is assembled, transposed and tidied,
-// or fails with an Overflow. A peak never falls, so each case runs in a new copy of this program.
+// takes a batch, or fails with an Overflow. A peak never falls, so each case runs in a new copy of
+// this program.
 import exec
 import random
 import sparse { Entries, Matrix, Overflow, Shape }
@@ -22,6 +23,9 @@ table Case   | spread: Rows | rows: Int | columns: Int | millions: Int | assembl
   square_512 | :even        | 3000      | 3000         | 512           | 9             | 12
   uneven_256 | :uneven      | 100_000   | 70_000       | 256           | 90            | 100
 }
+
+// A batch is sorted with its duplicates, which takes more scratch space than combining them.
+fn Case.batch(self) -> Int { @later + 8 }
 
 // Larger cases take gigabytes, and are left to slow/memory.sh.
 const most_millions = 64
@@ -47,10 +51,16 @@ fn check_peak(step: Str, baseline: Int, megabytes: Int) {
   }
 }
 
-fn verify(step: Str, matrix: Matrix<Int>, expected: Int, baseline: Int, megabytes: Int) {
+fn fingerprint_stored(matrix: Matrix<Int>) -> Int {
   var total = 0
   matrix.each((row, column, value) => { total = total +% fingerprint(row, column, value) })
-  if total != expected { fail CheckFailed { what: "{step} changed the entries" } }
+  total
+}
+
+fn verify(step: Str, matrix: Matrix<Int>, expected: Int, baseline: Int, megabytes: Int) {
+  if fingerprint_stored(matrix) != expected {
+    fail CheckFailed { what: "{step} changed the entries" }
+  }
 
   for line in 0..matrix.offsets.size - 1 {
     for at in matrix.offsets[line] + 1..matrix.offsets[line + 1] {
@@ -72,10 +82,10 @@ fn fingerprint_all(entries: Entries<Int>) -> Int {
   total
 }
 
-fn generate(case: Case) -> Entries<Int> {
+fn generate(case: Case, seed: Int = 1) -> Entries<Int> {
   size = case.millions * 1_000_000
-  var rng = random.new(1), entries = Entries<Int> {}
-  entries.reserve(size + 2)  // `check_overflow` adds two.
+  var rng = random.new(seed), entries = Entries<Int> {}
+  entries.reserve(size + 4)  // The checks of overflow add up to four.
   for i in 0..size {
     row = match case.spread {
       :even => rng.below(case.rows)
@@ -131,11 +141,36 @@ fn check_overflow(case: Case) {
   fail CheckFailed { what: "no overflow was reported" }
 }
 
+// The batch is as large as the one that made the matrix. It's refused, and then mended and added.
+fn check_batch(case: Case) {
+  var entries = generate(case), rng = random.new(2)
+  var matrix = sparse.assemble(edit entries, Shape { rows: case.rows, columns: case.columns })
+  matrix.shrink_to_fit()
+
+  // This lifts the memory in use above the peak so far, which could otherwise hide a copy.
+  ballast = List.filled_by(case.assembly * 1_000_000 / 2, _ => u32(rng.below(2)))
+  var batch = generate(case, seed: 3), was_refused = false
+  for _ in 0..2 { batch.add(u32(case.rows - 1), 0, Int.max_value()) }
+
+  (stored, before, baseline) = (matrix.values.size, fingerprint_stored(matrix), peak_bytes())
+  added = fingerprint_all(batch) -% 2 *% fingerprint(u32(case.rows - 1), 0, Int.max_value())
+  matrix.add_batch(edit batch) catch Overflow(_) { was_refused = true }
+  if not was_refused { fail CheckFailed { what: "no overflow was reported" } }
+  verify("refusing a batch", matrix, before, baseline, case.batch())
+
+  for _ in 0..2 { batch.add(u32(case.rows - 1), 0, -Int.max_value()) }
+  matrix.add_batch(edit batch)
+  room = 12 * (matrix.values.size - stored)
+  verify("adding a batch", matrix, before +% added, baseline + room, case.batch())
+  Console.print("  the ballast is still held, and adds up to {ballast.sum()}")
+}
+
 fn run_each(cases: [Case]) {
   for case in cases {
     Console.print(case.name)
     Console.print(exec.output("/proc/self/exe success {Int(case)}"))
     Console.print(exec.output("/proc/self/exe overflow {Int(case)}"))
+    Console.print(exec.output("/proc/self/exe batch {Int(case)}"))
   }
 }
 
@@ -145,6 +180,7 @@ fn main() {
   match Env.args().map(argument => "{argument}") {
     ["success", number] => check_success(numbered(number))
     ["overflow", number] => check_overflow(numbered(number))
+    ["batch", number] => check_batch(numbered(number))
     ["large"] => run_each(Case.all.filter(case => case.millions > most_millions))
     else => run_each(Case.all.filter(case => case.millions <= most_millions))
   }
