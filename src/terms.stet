@@ -21,6 +21,15 @@ pub spec fn is_a_sum<V: Value>(sum: V, given: [Cell<V>], row: Int, column: Int) 
   }
 }
 
+// The first value at a coordinate is taken as it is.
+pub spec fn one_more<V: Value>(sum: V?, value: V) -> V {
+  if sum is some(so_far) { added(so_far, value) } else { value }
+}
+
+pub spec fn integer_in<V: Value>(stored: V?) -> Int {
+  if stored is some(value) { value.as_integer() } else { 0 }
+}
+
 pub proof fn any_order_gives_a_sum<V: Value>(
   cells: [Cell<V>],
   given: [Cell<V>],
