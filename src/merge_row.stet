@@ -105,17 +105,19 @@ pub spec fn sum_fits<V: Value>(stored: Row<V>, batch: Row<V>, column: Int) -> Bo
   fits<V>(integer_in(stored.get(column)) + batch.total(batch.columns.size, column))
 }
 
+// The total in this column doesn't fit, and those before it do. With none, they all fit.
+pub spec fn is_first_overflow<V: Value>(stored: Row<V>, batch: Row<V>, overflow: u32?) -> Bool {
+  match overflow {
+    some(column) => not sum_fits(stored, batch, column)
+      and every earlier in 0..column { sum_fits(stored, batch, earlier) }
+    none => every column in 0..1 << 32 { sum_fits(stored, batch, column) }
+  }
+}
+
 // Returns the first column whose stored value and batch entries have a total that doesn't fit.
 pub fn find_overflow<V: Value>(stored: Row<V>, batch: Row<V>) -> u32? {
   spec applies = is_integer<V>() and can_merge(stored.columns, batch.columns)
-  claim if applies {
-    match result {
-      some(column) => not sum_fits(stored, batch, column)
-        and every earlier in 0..column { sum_fits(stored, batch, earlier) }
-      none => every column in 0..1 << 32 { sum_fits(stored, batch, column) }
-    }
-  }
-
+  claim if applies { is_first_overflow(stored, batch, result) }
   claim never allocates
 
   var next: Size = 0, previous = -1, sum = V.zero, carries = 0
