@@ -78,6 +78,52 @@ pub spec fn Entries.are_given_back(
     and if is_integer<V>() { overflows_first(given.cells(order), line, index) }
 }
 
+spec fn Matrix.value_at(self, line: Int, index: Int) -> V? {
+  if @order is :by_row { @get(line, index) } else { @get(index, line) }
+}
+
+// This is the matrix `before`, with each of the batch's entries added at its own coordinate.
+pub spec fn Matrix.is_sum_of(self, before: Matrix<V>, batch: Entries<V>) -> Bool {
+  @has_added(before, batch.cells(@order))
+}
+
+spec fn Matrix.has_added(self, before: Matrix<V>, given: [Cell<V>]) -> Bool {
+  every line in 0..@offsets.size - 1 {
+    every index in 0..1 << 32 {
+      is_updated(@value_at(line, index), before.value_at(line, index), given, line, index)
+    }
+  }
+}
+
+// The stored value plus all of the batch's entries doesn't fit here, and does everywhere before.
+pub spec fn Matrix.first_overflow_is(self, overflow: Overflow, batch: Entries<V>) -> Bool {
+  @overflows_with(batch.cells(@order), overflow)
+}
+
+spec fn Matrix.overflows_with(self, given: [Cell<V>], overflow: Overflow) -> Bool {
+  (line, index) = if @order is :by_row {
+    (overflow.row, overflow.column)
+  } else {
+    (overflow.column, overflow.row)
+  }
+
+  not @sum_fits(given, line, index) and every earlier in 0..line + 1 {
+    every other in 0..if earlier < line { 1 << 32 } else { Int(index) } {
+      @sum_fits(given, earlier, other)
+    }
+  }
+}
+
+spec fn Matrix.sum_fits(self, given: [Cell<V>], line: Int, index: Int) -> Bool {
+  fits<V>(integer_in(@value_at(line, index)) + total_of(given, line, index))
+}
+
+// These are the given entries, each as it was, in any order.
+pub spec fn Entries.are_reordered(self, given: Entries<V>) -> Bool {
+  @rows.size == @columns.size == @values.size
+    and is_permutation(@cells(:by_row), given.cells(:by_row))
+}
+
 proof fn lines_add_up<V: Value>(matrix: Matrix<V>, entries: Entries<V>) {
   require entries.fit(matrix.shape),
     are_totals(matrix.offsets, matrix.indexes, matrix.values, entries.cells(matrix.order))

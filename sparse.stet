@@ -2,21 +2,23 @@
 
 pub module
 
-part batches, promises, refillable
+part batches, batches_proof, promises, refillable
 
 import ./src/bands
+import ./src/batch_totals { is_sorted_from, is_updated }
 import ./src/bounds { are_below }
 import ./src/cells { Cell, are_in_order, loose, mirrored, mirroring_keeps_cells, row_at, stored }
 import ./src/compact
 import ./src/counting
 import ./src/merge
+import ./src/merge_row { can_merge }
 import ./src/packing
 import ./src/pattern
 import ./src/placement { Trail, is_found_at, pack_all, search, unpack }
 import ./src/scatter
 import ./src/sums
 import ./src/sweep
-import ./src/terms { is_a_sum }
+import ./src/terms { integer_in, is_a_sum }
 import ./src/totals { are_totals, has_entry, overflows_first, total_of }
 import ./src/value as arithmetic { fits, is_integer }
 import ./src/zeros

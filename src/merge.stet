@@ -232,19 +232,26 @@ fn merge_jobs<V: Value>(
   spec end_row = cuts[cuts.size - 1]
   spec before = Row { columns: old columns, values: old values }
   require cuts.size >= 2, values.size == columns.size
-  proved require are_cuts(cuts, first_row, end_row), 0 <= first_row, end_row <= gaps.size
-  proved require batch.agree(), offsets.size == batch.offsets.size == gaps.size + 1
-  proved require are_offsets(offsets, offsets[gaps.size]),
-    columns.size == offsets[end_row] - offsets[first_row]
   decreases cuts.size
-  claim are_merged(Row { columns, values }, before, offsets, gaps, batch, first_row, end_row)
+
+  // This isn't a `proved require`, since Stet can't follow one through recursion on several cores.
+  spec applies = are_cuts(cuts, first_row, end_row)
+    and are_stretches(offsets, gaps, batch, first_row, end_row, columns.size)
+  claim if applies {
+    are_merged(Row { columns, values }, before, offsets, gaps, batch, first_row, end_row)
+  }
 
   first = offsets[cuts[0]]
   if cuts.size <= 2 {
     for row in cuts[0]..cuts[1] {
-      invariant are_merged(Row { columns, values }, before, offsets, gaps, batch, first_row, row)
-      invariant every at in offsets[row] - first..columns.size {
-        columns[at] == before.columns[at] and identical(values[at], before.values[at])
+      invariant if applies {
+        are_merged(Row { columns, values }, before, offsets, gaps, batch, first_row, row)
+      }
+
+      invariant if applies {
+        every at in offsets[row] - first..columns.size {
+          columns[at] == before.columns[at] and identical(values[at], before.values[at])
+        }
       }
 
       (start, end) = (offsets[row] - first, offsets[row + 1] - first)

@@ -44,6 +44,22 @@ spec fn Rows.has_behind_gap(self, row: Int, gap: Int, given: Rows<V>) -> Bool {
   @offsets[row] + gap == start + shift and given.is_copied_to(@columns, @values, start, end, shift)
 }
 
+// The rows at first..end exist, and have `size` entries between them.
+spec fn are_stretches<V: Value>(
+  offsets: [Int],
+  gaps: [Size],
+  batch: Rows<V>,
+  first: Int,
+  end: Int,
+  size: Int,
+) -> Bool {
+  batch.agree()
+    and offsets.size == batch.offsets.size == gaps.size + 1
+    and 0 <= first <= end <= gaps.size
+    and are_offsets(offsets, offsets[gaps.size])
+    and size == offsets[end] - offsets[first]
+}
+
 spec fn part_of<V: Value>(entries: Row<V>, start: Int, end: Int) -> Row<V> {
   Row { columns: entries.columns[start..end], values: entries.values[start..end] }
 }

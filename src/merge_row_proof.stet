@@ -93,3 +93,14 @@ proof fn rest_is_in_place<V: Value>(
   prove every column in stored.columns { merged.get(column) is not none }
   prove every column in batch.columns { merged.get(column) is not none }
 }
+
+pub proof fn sum_stays_inside<V: Value>(sum: Row<V>, stored: Row<V>, batch: Row<V>, limit: Int) {
+  require sum.is_sum_of(stored, batch)
+  require every column in stored.columns { column < limit }
+  require every column in batch.columns { column < limit }
+  claim every column in sum.columns { column < limit } by {
+    prove sum.get(column) is not none
+    prove identical(sum.get(column), batch.added_to(stored.get(column), batch.columns.size, column))
+    prove stored.get(column) is not none or batch.columns.has(column)
+  }
+}

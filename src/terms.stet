@@ -26,6 +26,30 @@ pub spec fn one_more<V: Value>(sum: V?, value: V) -> V {
   if sum is some(so_far) { added(so_far, value) } else { value }
 }
 
+// What a coordinate that held `start` comes to, if its values are added in the order that they're
+// listed.
+pub spec fn sum_onto<V: Value>(start: V?, cells: [Cell<V>], row: Int, column: Int) -> V? {
+  last = cells.last() else return start
+  before = sum_onto(start, cells[..cells.size - 1], row, column)
+  if last.row == row and last.column == column { one_more(before, last.value) } else { before }
+}
+
+// Adding each of a coordinate's values to `start` once, in some order, gives just this sum.
+pub spec fn is_a_sum_onto<V: Value>(
+  sum: V?,
+  start: V?,
+  given: [Cell<V>],
+  row: Int,
+  column: Int,
+) -> Bool {
+  opaque
+
+  any reordered: Reordered<V> {
+    is_permutation(reordered.cells, given)
+      and identical(sum, sum_onto(start, reordered.cells, row, column))
+  }
+}
+
 pub spec fn integer_in<V: Value>(stored: V?) -> Int {
   if stored is some(value) { value.as_integer() } else { 0 }
 }
@@ -38,6 +62,17 @@ pub proof fn any_order_gives_a_sum<V: Value>(
 ) {
   require is_permutation(cells, given)
   claim is_a_sum(sum_in_order(cells, row, column), given, row, column)
+}
+
+pub proof fn any_order_adds_on<V: Value>(
+  start: V?,
+  cells: [Cell<V>],
+  given: [Cell<V>],
+  row: Int,
+  column: Int,
+) {
+  require is_permutation(cells, given)
+  claim is_a_sum_onto(sum_onto(start, cells, row, column), start, given, row, column)
 }
 
 pub proof fn reordering_keeps_a_sum<V: Value>(
