@@ -1,5 +1,9 @@
 // This file is only here for its proofs, and the package's users can't import it.
 import ./sparse { Entries, Matrix, Order, Shape }
+import ./src/batch_totals { is_updated }
+import ./src/cells { Cell, loose, mirrored }
+import ./src/terms { integer_in }
+import ./src/totals { has_entry, total_of }
 import ./src/value { Value, added, fits, is_integer }
 
 // For each integer type, a wrapped sum and its carry add up to the true sum.
@@ -109,6 +113,125 @@ spec fn are_stored<V: Value>(seen: [(u32, u32, V)], matrix: Matrix<V>) -> Bool {
   }
 }
 
+// However the entries are split into batches, the same coordinates are stored as if they were
+// assembled at once, and with the same integers.
+fn both_ways<V: Value>(
+  all: Entries<V>,
+  batches: [Entries<V>],
+  shape: Shape,
+  order: Order,
+) -> (Matrix<V>, Matrix<V>) {
+  claim if succeeds {
+    result.0.shape == result.1.shape == shape and result.0.order == result.1.order == order
+  }
+
+  claim if succeeds and is_permutation(cells_of(all), joined(batches)) {
+    every row in 0..shape.rows {
+      every column in 0..shape.columns {
+        (first, second) = (result.0.get(row, column), result.1.get(row, column))
+        (first is none) == (second is none)
+          and if is_integer<V>() { integer_in(first) == integer_in(second) }
+      }
+    }
+  }
+
+  var entries = copy all
+  at_once = sparse.assemble(edit entries, shape, order)
+  proof assembly_has_totals(at_once, all)
+
+  spec no_entries = entries
+  var in_batches = sparse.assemble(edit entries, shape, order)
+  proof assembly_has_totals(in_batches, no_entries)
+  for k, batch in batches {
+    invariant in_batches.shape == shape, in_batches.order == order
+    invariant has_totals(in_batches, joined(batches[..k]))
+
+    spec before = in_batches
+    entries = copy batch
+    in_batches.add_batch(edit entries)
+    proof batch_adds_to_totals(in_batches, before, joined(batches[..k]), batch)
+  }
+
+  proof if is_permutation(cells_of(all), joined(batches)) {
+    reordering_keeps_totals(at_once, cells_of(all), joined(batches))
+  }
+
+  (at_once, in_batches)
+}
+
+spec fn cells_of<V: Value>(entries: Entries<V>) -> [Cell<V>] {
+  loose(entries.rows, entries.columns, entries.values)
+}
+
+spec fn joined<V: Value>(batches: [Entries<V>]) -> [Cell<V>] {
+  batches.flat_map(batch => cells_of(batch))
+}
+
+spec fn is_total<V: Value>(value: V?, given: [Cell<V>], row: Int, column: Int) -> Bool {
+  (value is not none) == has_entry(given, row, column)
+    and if is_integer<V>() { integer_in(value) == total_of(given, row, column) }
+}
+
+spec fn has_totals<V: Value>(matrix: Matrix<V>, given: [Cell<V>]) -> Bool {
+  every row in 0..matrix.shape.rows {
+    every column in 0..matrix.shape.columns {
+      is_total(matrix.get(row, column), given, row, column)
+    }
+  }
+}
+
+proof fn assembly_has_totals<V: Value>(matrix: Matrix<V>, entries: Entries<V>) {
+  require matrix.adds_up(entries)
+  claim has_totals(matrix, cells_of(entries))
+}
+
+proof fn reordering_keeps_totals<V: Value>(
+  matrix: Matrix<V>,
+  given: [Cell<V>],
+  reordered: [Cell<V>],
+) {
+  require has_totals(matrix, given), is_permutation(given, reordered)
+  claim has_totals(matrix, reordered)
+
+  permutation_has_same_items(given, reordered)
+  prove every row in 0..matrix.shape.rows {
+    every column in 0..matrix.shape.columns {
+      has_entry(given, row, column) == has_entry(reordered, row, column)
+        and total_of(given, row, column) == total_of(reordered, row, column)
+    }
+  }
+}
+
+proof fn batch_adds_to_totals<V: Value>(
+  now: Matrix<V>,
+  before: Matrix<V>,
+  earlier: [Cell<V>],
+  batch: Entries<V>,
+) {
+  require has_totals(before, earlier), now.is_sum_of(before, batch)
+  require now.shape == before.shape, now.order == before.order
+  claim has_totals(now, earlier + cells_of(batch))
+
+  (by_row, by_column) = (cells_of(batch), loose(batch.columns, batch.rows, batch.values))
+  prove identical(by_column, mirrored(by_row))
+  prove every row in 0..now.shape.rows {
+    every column in 0..now.shape.columns {
+      is_total(now.get(row, column), earlier + by_row, row, column)
+    }
+  } by {
+    (value, was) = (now.get(row, column), before.get(row, column))
+    prove is_total(was, earlier, row, column)
+    prove is_updated(value, was, by_row, row, column)
+      or is_updated(value, was, by_column, column, row)
+    prove has_entry(by_row, row, column) == has_entry(by_column, column, row)
+    prove total_of(by_row, row, column) == total_of(by_column, column, row)
+    prove has_entry(earlier + by_row, row, column)
+      == (has_entry(earlier, row, column) or has_entry(by_row, row, column))
+    prove total_of(earlier + by_row, row, column)
+      == total_of(earlier, row, column) + total_of(by_row, row, column)
+  }
+}
+
 // Generic code is proved for the types that it's used with, so this uses it with every built-in
 // one, and with one that stands for a user's.
 pub fn use_every_type(shape: Shape, order: Order) {
@@ -154,6 +277,7 @@ fn use_type<V: Value>(shape: Shape, order: Order) {
   matrix.shrink_to_fit()
   _ = matrix.get(0, 0)
   _ = visited(matrix)
+  _ = both_ways(entries, [entries], shape, order)
 
   var refillable = sparse.assemble_refillable(edit entries, shape, order)
   refillable.refill(matrix.values)

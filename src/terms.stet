@@ -29,6 +29,15 @@ pub spec fn one_more<V: Value>(sum: V?, value: V) -> V {
 // What a coordinate that held `start` comes to, if its values are added in the order that they're
 // listed.
 pub spec fn sum_onto<V: Value>(start: V?, cells: [Cell<V>], row: Int, column: Int) -> V? {
+  // A lone value at a new coordinate keeps its bits.
+  spec count = cells.count(cell => cell.row == row and cell.column == column)
+  claim if count == 0 { identical(result, start) }
+  claim if count == 1 and start is none {
+    every cell in cells {
+      if cell.row == row and cell.column == column { identical(result, some(cell.value)) }
+    }
+  }
+
   last = cells.last() else return start
   before = sum_onto(start, cells[..cells.size - 1], row, column)
   if last.row == row and last.column == column { one_more(before, last.value) } else { before }
