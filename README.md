@@ -1,7 +1,7 @@
 # sparse
-A Stet package that turns unordered row, column and value entries into compressed sparse rows or columns, within the same lists. It adds up duplicates, transposes without a copy, and can refill a pattern with new values.
+A Stet package that turns unordered row, column and value entries into compressed sparse rows or columns, within the same lists. It adds up duplicates, takes more entries a batch at a time, transposes without a copy, and can refill a pattern with new values.
 
-Add it to a project with `stet add DIR local/sparse`, where DIR is this folder. Your first `stet prove` or `stet release` then proves the package for your type of value, which takes about 45 seconds on four cores. Later ones reuse those proofs.
+Add it to a project with `stet add DIR local/sparse`, where DIR is this folder. Your first `stet prove` or `stet release` then proves the package for your type of value, which takes about a minute on four cores. Your first `stet build` is slow too, at 10 to 30 seconds. Later ones reuse that work.
 
 ```stet
 import local/sparse { Entries, Shape }
@@ -22,6 +22,7 @@ Row r is at `offsets[r]..offsets[r + 1]` of `indexes` and `values`, with each of
 |-|-|
 | `entries.add(row, column, value)`, `entries.reserve(n)` | Collect entries, if you don't have the three lists already. |
 | `assemble(edit entries, shape, order = :by_row)` | Makes a Matrix from the entries' own memory, and leaves `entries` empty. |
+| `matrix.add_batch(edit batch)` | Adds more loose entries to the matrix, within its own lists, and leaves `batch` empty. |
 | `matrix.get(row, column)`, `matrix.position(row, column)` | Return the stored value, or its place in `values`, if there is one. |
 | `matrix.each((row, column, value) => …)` | Visits the entries in the order that they're stored. |
 | `matrix.remove_zeros()` | Removes the entries that are zero. Nothing else does. |
@@ -34,11 +35,11 @@ Row r is at `offsets[r]..offsets[r + 1]` of `indexes` and `values`, with each of
 | `refillable.refill(values)` | Takes a new value for each original entry, in their original order. |
 | `refillable.into_matrix()` | Drops the map, so that the pattern can change again. |
 
-**Values** can be F32, F64, any integer type of up to 64 bits, or your own type that implements `sparse.Value`, as `Complex` does in tests/assemble.tests. An integer sum fails with `Overflow` only if its true total doesn't fit, whatever the partial sums do. Floats round as usual and can reach infinity. Assembly adds them in an unspecified but repeatable order, and a refill in the order given, so the two can round differently.
+**Values** can be F32, F64, any integer type of up to 64 bits, or your own type that implements `sparse.Value`, as `Complex` does in tests/assemble.tests. An integer sum fails with `Overflow` only if its true total doesn't fit, whatever the partial sums do. Floats round as usual and can reach infinity. Assembly and `add_batch` add them in an unspecified but repeatable order, and a refill in the order given, so they can round differently.
 
 For a type of your own, adding `zero` has to change nothing, so a float part's is -0.0. To get `Overflow`, have `plus` wrap, define `carry` and set `can_overflow = true`, as `Cents` does in slow/importer.sh. A `plus` that uses an Int's `+` works too, but panics if any partial sum doesn't fit.
 
-**Failures** lose nothing. `UnevenLists`, `OutOfRange` and a refill's `WrongValueCount` or `Overflow` change nothing. After assembly's `Overflow`, all of the entries are still there, but sorted in the matrix's order.
+**Failures** lose nothing. `UnevenLists`, `OutOfRange` and a refill's `WrongValueCount` or `Overflow` change nothing. After assembly's `Overflow`, all of the entries are still there, but sorted in the matrix's order. After a batch's, the matrix is as it was, and the batch has each of its entries, though perhaps reordered.
 
 **Extra memory** never passes about 128 MB plus 100 bytes for each row that's made (or each column, if it's stored by column), with values of up to 64 bits. Below that limit it does grow with the entries, since larger blocks are faster. A matrix whose blocks wouldn't fit is chased singly on one core, which takes almost no memory and can be several times slower. These are megabytes of real peak memory in `assemble`, with Int values. Each million entries take 16 themselves.
 
@@ -55,10 +56,40 @@ A placement map adds 8 bytes for each original entry. A refill briefly takes 2 b
 
 **Cores.** From 65,536 entries, most of the work is shared among four cores. The results are the same on any number, and `STET_CORES=1` keeps a program to one.
 
+## Assembling in batches
+To avoid holding all of the loose entries at once, start from none and add them a batch at a time. Contact or boundary terms can be added later in the same way.
+
+```stet
+var batch = Entries<F64> {}
+var matrix = sparse.assemble(edit batch, Shape { rows: 3, columns: 3 })
+for spring in 0..2 {
+  ends = [u32(spring), u32(spring + 1)]
+  for row in ends {
+    for column in ends { batch.add(row, column, if row == column { 1.0 } else { -1.0 }) }
+  }
+
+  matrix.add_batch(edit batch)  // The batch is now empty, and keeps its room for the next.
+}
+
+Console.print("{matrix.values}")  // [1, -1, -1, 2, -1, -1, 1]
+```
+An entry at a stored coordinate is added to that value, and any other becomes stored. Zeros stay. An integer overflows only if the stored value plus all of the batch's entries there doesn't fit. A Refillable's matrix takes no batch until you call `into_matrix`.
+
+Beyond the batch and the room for new coordinates, a call keeps to the limit on extra memory above. It takes one to three times as long as assembling the batch would, plus a few passes over the matrix. Even one new entry can move all of the stored ones, so a few large batches are faster than many small ones.
+
+These are for a mesh of a million bricks, whose 64 million F64 entries make a matrix of 335 MB. The times leave out making the entries, and are medians of five runs on four cores, about half as fast as those in the next section. The peaks are the whole program's real memory. To measure your own, run `stet build test/mesh.stet -o tmp/mesh`, and then `tmp/mesh`.
+
+| Nodes | At once | Its peak | In 16 batches | Their peak |
+|-|-:|-:|-:|-:|
+| Numbered in order | 306 ms | 1,066 MB | 958 ms | 435 MB |
+| Numbered at random | 405 ms | 1,072 MB | 1,512 ms | 432 MB |
+
 ## How it works, and how fast
 Each core deals a stripe of the entries, in place, into blocks that are each for one band of neighboring rows (src/stripe.stet). The bands are then finished in order, several at a time (src/sweep.stet). A band's rows are counted and sorted in the cache, any blocks in its stretch are chased out into slots that finished bands have left (src/blocks.stet), and its sums are written there with no gaps. A row of up to 64 entries is sorted by vector comparisons, and a longer one is first split by radix (src/ranks.stet). A transpose takes the same path, works out each entry's row from the old offsets, and needs no sorting.
 
 Entries are chased singly, on one core (src/bands.stet), if there are few of them or if blocks would take too much memory (src/plan.stet). So are those of a band that outgrows the scratch space, with up to four neighboring bands at once (src/long_bands.stet). In a refill, each core owns a quarter of the sums (src/scatter.stet).
+
+A batch is sorted in the same ways, but keeps its duplicates until it's known that no sum overflows. The matrix's lists then grow, its rows move up to make room, and each is merged with the batch's row in its own stretch (src/merge.stet).
 
 These are milliseconds for 64 million entries, on four cores of a virtual EPYC, as the median of five runs. Runs differ by 20% or more. To measure your own, run `stet build bench/load.stet -o tmp/load`, and then `tmp/load 100`.
 
@@ -84,6 +115,9 @@ These are proved for every built-in type of value and every size, on the tuned c
 - **Every Matrix is sound.** Its offsets run from 0 to its size and never fall, and each line's indexes rise strictly and are inside the shape.
 - **Assembly counts each entry once,** with or without a map. The matrix has just the coordinates that were given, zeros included, and each integer is their true sum. Each float is what its own entries come to, if they're added to -0.0 once each in some order.
 - **Assembly fails only when it should, and loses nothing.** It gives `UnevenLists` or `OutOfRange` exactly when the lists differ in size or an entry is outside the shape, with those sizes or the first such entry, and the entries are then unchanged. Floats never give `Overflow`. With integers, an `Overflow` names the first sum that doesn't fit, and leaves the same entries, sorted.
+- **A batch goes in whole.** The matrix keeps its shape and order, and gains just the batch's coordinates. Each integer is the true sum of what was stored and the batch's entries. Each float is what those come to if they're added once each, and nothing else is, so one that's untouched or alone keeps its bits. The batch is left empty.
+- **A refused batch loses nothing,** and leaves the matrix exactly as it was. `UnevenLists` and `OutOfRange` are given just as in assembly. Floats never give `Overflow`. With integers, it names the first sum that doesn't fit, and the batch keeps the same entries.
+- **Any split into batches gives what assembling at once does,** if every call succeeds: the same coordinates and the same integers.
 - **`transpose` and `switch_order`** keep every value, bit for bit, at the right coordinate. So does `transpose_and_switch_order`.
 - **`remove_zeros`** keeps just the entries that aren't zero, unchanged and in their own lines.
 - **A placement map** sends each entry to its own coordinate.
@@ -92,12 +126,12 @@ These are proved for every built-in type of value and every size, on the tuned c
 - **`add`** appends just its entry. `reserve`, `shrink_to_fit`, `into_lists` and `into_matrix` change no data.
 - **The plan for blocks is limited by the rows alone.** It has at most 4 million buffered entries and blocks, plus 4 for each row. That the code allocates no more than the plan calls for is only measured.
 
-The proofs take it from Stet that a parallel loop gives a plain loop's result. They don't say that the sums of a value type of your own are exact. The claims are at the top of each function in sparse.stet and refillable.stet, promises.stet defines their terms, and proved.stet has the rest. To read a file without its proofs, run `stet doc FILE --code`.
+The proofs take it from Stet that a parallel loop gives a plain loop's result. They don't say that the sums of a value type of your own are exact. The claims are at the top of each function in sparse.stet, batches.stet and refillable.stet, promises.stet defines their terms, and proved.stet has the rest. To read a file without its proofs, run `stet doc FILE --code`.
 
-The compiler also checks that each loop and recursion has a measure that falls, and that the passes that combine duplicates and remove zeros on one core allocate nothing. On several cores, both use scratch space.
+The compiler also checks that each loop and recursion has a measure that falls, and that the passes that combine duplicates and remove zeros on one core allocate nothing. On several cores, both use scratch space. Moving rows apart for a batch, and merging a row, allocate nothing either.
 
 These are only tested, or checked at run time:
-- **That a valid call doesn't panic.** About 290 indexes and conversions are checked at run time. So are a chase's counts, and that each wave makes progress, on every call. A bug there would panic, and not give a wrong matrix. The tests in tests/ compare every call with a plain version, and test/cores.stet does so on real threads, with large inputs that are odd or drawn at random.
-- **Real memory.** test/memory.stet measures its peak for several shapes and sizes, on success and on `Overflow`. slow/memory.sh runs the cases that take gigabytes. The limit above is worked out by hand from the plan's, and the most that they reach is about 90 MB.
+- **That a valid call doesn't panic.** About 320 indexes and conversions are checked at run time. So are a chase's counts, and that each wave makes progress, on every call. A bug there would panic, and not give a wrong matrix. The tests in tests/ compare every call with a plain version, and test/cores.stet does so on real threads, with large inputs that are odd or drawn at random.
+- **Real memory.** test/memory.stet measures its peak for several shapes and sizes, on success and on `Overflow`, and test/mesh.stet for the mesh in batches. Those also check that a matrix grows without being copied, which is up to Stet's runtime. slow/memory.sh runs the cases that take gigabytes. The limit above is worked out by hand from the plan's, and the most that they reach is about 90 MB.
 - **That floats have the same bits on any number of cores,** which test/float_bits.stet checks on 1, 2, 3, 4 and 7.
 - **That your release can prove the package for a type of your own.** proved.stet tries one whose every member may panic, and slow/importer.sh tries four more from a user's project.
