@@ -2,7 +2,7 @@
 
 pub module
 
-part batches, batches_proof, promises, refillable
+part batches, batches_proof, promises, refillable, resizing
 
 import ./src/bands
 import ./src/batch_totals { is_sorted_from, is_updated }

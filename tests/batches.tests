@@ -1,14 +1,5 @@
-import sparse { Entries, Matrix, Order, OutOfRange, Overflow, Shape, UnevenLists, Value }
-import ./model { Cell, SmallEntry, entries_of, small }
-
-fn assembled<V: Value>(cells: [Cell<V>], shape: Shape, order: Order = :by_row) -> Matrix<V> {
-  var entries = entries_of(cells)
-  sparse.assemble(edit entries, shape, order)
-}
-
-fn two_by_three(order: Order) -> Matrix<Int> {
-  assembled<Int>([(0, 0, 3), (0, 1, 7), (1, 2, 5)], Shape { rows: 2, columns: 3 }, order)
-}
+import sparse { Entries, Order, OutOfRange, Overflow, Shape, UnevenLists }
+import ./model { Cell, SmallEntry, assembled, entries_of, small, two_by_three }
 
 test "a batch adds to stored values, stores new ones, and is left empty" {
   var matrix = two_by_three(:by_row)

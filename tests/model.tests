@@ -47,6 +47,11 @@ pub fn first_overflow(totals: [Cell<Int>], order: Order) -> sparse.Overflow? {
   sparse.Overflow { row, column }
 }
 
+pub fn first_outside<V: Value>(cells: [Cell<V>], shape: Shape) -> sparse.OutOfRange? {
+  entry = try cells.find_where(((row, column, _)) => row >= shape.rows or column >= shape.columns)
+  sparse.OutOfRange { entry, row: cells[entry].0, column: cells[entry].1 }
+}
+
 pub fn entries_of<V: Value>(cells: [Cell<V>]) -> Entries<V> {
   var entries = Entries<V> {}
   for (row, column, value) in cells { entries.add(row, column, value) }
@@ -55,6 +60,15 @@ pub fn entries_of<V: Value>(cells: [Cell<V>]) -> Entries<V> {
 
 pub fn cells_of<V: Value>(entries: Entries<V>) -> List<Cell<V>> {
   List.filled_by(entries.rows.size, i => (entries.rows[i], entries.columns[i], entries.values[i]))
+}
+
+pub fn assembled<V: Value>(cells: [Cell<V>], shape: Shape, order: Order = :by_row) -> Matrix<V> {
+  var entries = entries_of(cells)
+  sparse.assemble(edit entries, shape, order)
+}
+
+pub fn two_by_three(order: Order) -> Matrix<Int> {
+  assembled<Int>([(0, 0, 3), (0, 1, 7), (1, 2, 5)], Shape { rows: 2, columns: 3 }, order)
 }
 
 // Compares the matrix's own lists with the ones that the sums call for.

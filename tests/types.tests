@@ -1,4 +1,4 @@
-import sparse { Entries, OutOfRange, Overflow, UnevenLists, Value, WrongValueCount }
+import sparse { Entries, OutOfRange, Overflow, Shape, UnevenLists, Value, WrongValueCount }
 import ./model { small }
 
 fn duplicates<V: Value>(first: V, second: V) -> Entries<V> {
@@ -57,6 +57,13 @@ test "a batch of a caller's own type overflows only if its carries don't cancel"
   for _ in 0..2 { entries.add(1, 2, least) }
   matrix.add_batch(edit entries)
   expect matrix.values == [most]
+}
+
+test "a matrix of a caller's own type can be resized" {
+  var entries = duplicates(Cents { count: 3 }, Cents { count: 4 })
+  var matrix = sparse.assemble(edit entries, small)
+  matrix.resize(Shape { rows: 4, columns: 3 })
+  expect matrix.into_lists() == ([0, 0, 1, 1, 1], [2], [Cents { count: 7 }])
 }
 
 test "a float sum that's too large is infinite" {

@@ -1,0 +1,38 @@
+// Gives an assembled matrix a new shape.
+
+part of sparse
+
+// Adds or removes rows and columns at the end. No entry moves, and growing doesn't read any.
+//
+// It fails, and changes nothing, if a stored entry would be outside the shape, even a zero. The
+// failure's `entry` is the first such position in `indexes` and `values`.
+pub fn Matrix.resize(edit self, shape: Shape) fails OutOfRange {
+  (line_count, line_length) = @order.orient(shape.rows, shape.columns)
+  if @find_outside(line_count, line_length) is some(entry) {
+    line = @offsets.partition_point(offset => offset <= entry) - 1
+    (row, column) = @order.orient(u32(line), @indexes[entry])
+    fail OutOfRange { entry, row, column }
+  }
+
+  resize_offsets(edit @offsets, line_count + 1, @values.size)
+  @shape = shape
+}
+
+// Returns the position of the first entry that lines of this number and length wouldn't hold.
+fn Matrix.find_outside(self, line_count: Dimension, line_length: Dimension) -> Int? {
+  kept = @indexes[..@offsets[min(line_count, @offsets.size - 1)]]
+  (_, present_length) = @order.orient(@shape.rows, @shape.columns)
+  if line_length < present_length and not are_below(kept, line_length) {
+    return kept.find_where(index => index >= line_length)
+  }
+
+  if kept.size < @indexes.size { kept.size } else { none }
+}
+
+fn resize_offsets(edit offsets: List<Int>, size: Size, end: Int) {
+  // Freeing room copies the offsets, so it waits until their number falls past a power of two.
+  frees_room = size.bit_width() < offsets.size.bit_width()
+  offsets.truncate(size)
+  offsets.grow_to(size, end)
+  if frees_room { offsets.shrink_to_fit() }
+}
