@@ -124,6 +124,22 @@ pub spec fn Entries.are_reordered(self, given: Entries<V>) -> Bool {
     and is_permutation(@cells(:by_row), given.cells(:by_row))
 }
 
+// Every stored entry is inside this shape.
+pub spec fn Matrix.is_inside(self, shape: Shape) -> Bool { @is_inside_until(@values.size, shape) }
+
+// This is the first stored entry that's outside the shape.
+pub spec fn Matrix.first_outside_is(self, outside: OutOfRange, shape: Shape) -> Bool {
+  @is_at(outside.entry, outside.row, outside.column)
+    and (outside.row >= shape.rows or outside.column >= shape.columns)
+    and @is_inside_until(outside.entry, shape)
+}
+
+spec fn Matrix.is_inside_until(self, end: Int, shape: Shape) -> Bool {
+  every at, cell in @cells() {
+    if at < end { cell.row < shape.rows and cell.column < shape.columns }
+  }
+}
+
 proof fn lines_add_up<V: Value>(matrix: Matrix<V>, entries: Entries<V>) {
   require entries.fit(matrix.shape),
     are_totals(matrix.offsets, matrix.indexes, matrix.values, entries.cells(matrix.order))

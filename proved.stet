@@ -272,6 +272,7 @@ fn use_type<V: Value>(shape: Shape, order: Order) {
   var matrix = sparse.assemble(edit entries, shape, order)
   entries.add(0, 0, V.zero)
   matrix.add_batch(edit entries)
+  matrix.resize(shape)
   matrix.remove_zeros()
   matrix.transpose()
   matrix.shrink_to_fit()

@@ -7,6 +7,22 @@ part of sparse
 // It fails, and changes nothing, if a stored entry would be outside the shape, even a zero. The
 // failure's `entry` is the first such position in `indexes` and `values`.
 pub fn Matrix.resize(edit self, shape: Shape) fails OutOfRange {
+  claim never panics
+  claim succeeds == (old self).is_inside(shape)
+  claim if fails OutOfRange(outside) { (old self).first_outside_is(outside, shape) }
+  claim if fails or shape == old @shape { identical(self, old self) }
+  claim if succeeds { @shape == shape and @order == old @order }
+
+  // No entry is ever lost, moved or altered, and none appears.
+  claim identical(@indexes, old @indexes) and identical(@values, old @values)
+  claim every line in 0..min(@offsets.size, old @offsets.size) {
+    @offsets[line] == (old @offsets)[line]
+  }
+
+  claim every row: Int {
+    every column: Int { identical(@get(row, column), (old self).get(row, column)) }
+  }
+
   (line_count, line_length) = @order.orient(shape.rows, shape.columns)
   if @find_outside(line_count, line_length) is some(entry) {
     line = @offsets.partition_point(offset => offset <= entry) - 1
