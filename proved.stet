@@ -232,6 +232,44 @@ proof fn batch_adds_to_totals<V: Value>(
   }
 }
 
+// Growing a matrix and resizing it straight back always succeeds, and changes no bit of it.
+fn grow_and_return<V: Value>(edit matrix: Matrix<V>, larger: Shape) {
+  claim if larger.rows >= old matrix.shape.rows and larger.columns >= old matrix.shape.columns {
+    succeeds
+  }
+
+  claim identical(matrix, old matrix)
+
+  shape = matrix.shape
+  matrix.resize(larger)
+  matrix.resize(shape)
+}
+
+// An assembled matrix can be resized to just the shapes that its entries fit. All that `assemble`
+// claims of a matrix in that shape is then true of it.
+fn resize_assembled<V: Value>(edit matrix: Matrix<V>, entries: Entries<V>, shape: Shape) {
+  spec was_assembled = entries.fit(old matrix.shape)
+    and (old matrix).adds_up(entries)
+    and (old matrix).has_sums_of(entries)
+  claim if was_assembled { succeeds == entries.fit(shape) }
+  claim if was_assembled { matrix.adds_up(entries) and matrix.has_sums_of(entries) }
+
+  proof if was_assembled { entries_are_stored(matrix, entries) }
+  matrix.resize(shape)
+}
+
+proof fn entries_are_stored<V: Value>(matrix: Matrix<V>, entries: Entries<V>) {
+  require entries.fit(matrix.shape), matrix.adds_up(entries)
+  claim every i, row in entries.rows {
+    any at in 0..matrix.values.size { matrix.is_at(at, row, entries.columns[i]) }
+  }
+
+  given = cells_of(entries)
+  prove every i, row in entries.rows {
+    given[i].row == row and has_entry(given, row, entries.columns[i])
+  }
+}
+
 // Generic code is proved for the types that it's used with, so this uses it with every built-in
 // one, and with one that stands for a user's.
 pub fn use_every_type(shape: Shape, order: Order) {
@@ -278,6 +316,8 @@ fn use_type<V: Value>(shape: Shape, order: Order) {
   matrix.shrink_to_fit()
   _ = matrix.get(0, 0)
   _ = visited(matrix)
+  grow_and_return(edit matrix, shape)
+  resize_assembled(edit matrix, entries, shape)
   _ = both_ways(entries, [entries], shape, order)
 
   var refillable = sparse.assemble_refillable(edit entries, shape, order)
