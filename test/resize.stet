@@ -49,19 +49,24 @@ fn check_resizing(edit matrix: Matrix<Int>) {
   check_refusal(edit matrix, square(side / 2))
 }
 
-fn check_refusal(edit matrix: Matrix<Int>, shape: Shape) {
-  var entry = 0, expected: OutOfRange? = none, reported: OutOfRange? = none
-  matrix.each((row, column, _) => {
-    if expected is none and (row >= shape.rows or column >= shape.columns) {
-      expected = OutOfRange { entry, row, column }
+fn first_outside(matrix: Matrix<Int>, shape: Shape) -> OutOfRange? {
+  for line in 0..matrix.offsets.size - 1 {
+    for entry in matrix.offsets[line]..matrix.offsets[line + 1] {
+      index = matrix.indexes[entry]
+      (row, column) = if matrix.order is :by_row { (u32(line), index) } else { (index, u32(line)) }
+      if row >= shape.rows or column >= shape.columns { return OutOfRange { entry, row, column } }
     }
+  }
 
-    entry += 1
-  })
+  none
+}
 
+fn check_refusal(edit matrix: Matrix<Int>, shape: Shape) {
+  (size, expected) = (matrix.values.size, first_outside(matrix, shape))
+  var reported: OutOfRange? = none
   matrix.resize(shape) catch outside { reported = outside }
   require_that(reported is not none and reported == expected, "the first entry that's outside")
-  require_that(matrix.shape == square(side) and matrix.values.size == entry, "refusing a shape")
+  require_that(matrix.shape == square(side) and matrix.values.size == size, "refusing a shape")
 }
 
 // Each of these has 400 MB of offsets for a moment, so the peak only holds if it gives them back.
