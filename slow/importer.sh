@@ -53,6 +53,7 @@ Fraction is sparse.Value {
 fn main() {
   var entries = Entries<$type> {}
   var matrix = sparse.assemble(edit entries, Shape { rows: 2, columns: 3 })
+  matrix.resize(Shape { rows: 4, columns: 2 })
   matrix.add_batch(edit entries)
   matrix.transpose()
   matrix.remove_zeros()
