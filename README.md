@@ -23,6 +23,7 @@ Row r is at `offsets[r]..offsets[r + 1]` of `indexes` and `values`, with each of
 | `entries.add(row, column, value)`, `entries.reserve(n)` | Collect entries, if you don't have the three lists already. |
 | `assemble(edit entries, shape, order = :by_row)` | Makes a Matrix from the entries' own memory, and leaves `entries` empty. |
 | `matrix.add_batch(edit batch)` | Adds more loose entries to the matrix, within its own lists, and leaves `batch` empty. |
+| `matrix.resize(shape)` | Adds or removes empty rows and columns at the end, without moving any entry. |
 | `matrix.get(row, column)`, `matrix.position(row, column)` | Return the stored value, or its place in `values`, if there is one. |
 | `matrix.each((row, column, value) => …)` | Visits the entries in the order that they're stored. |
 | `matrix.remove_zeros()` | Removes the entries that are zero. Nothing else does. |
@@ -73,7 +74,7 @@ for spring in 0..2 {
 
 Console.print("{matrix.values}")  // [1, -1, -1, 2, -1, -1, 1]
 ```
-An entry at a stored coordinate is added to that value, and any other becomes stored. Zeros stay. An integer overflows only if the stored value plus all of the batch's entries there doesn't fit. A Refillable's matrix takes no batch until you call `into_matrix`.
+An entry at a stored coordinate is added to that value, and any other becomes stored. Zeros stay. An integer overflows only if the stored value plus all of the batch's entries there doesn't fit. A Refillable's matrix takes no batch, and can't be resized, until you call `into_matrix`.
 
 Beyond the batch and the room for new coordinates, a call keeps to the limit on extra memory above. It takes one to three times as long as assembling the batch would, plus a few passes over the matrix. Even one new entry can move all of the stored ones, so a few large batches are faster than many small ones.
 
@@ -83,6 +84,18 @@ These are for a mesh of a million bricks, whose 64 million F64 entries make a ma
 |-|-:|-:|-:|-:|
 | Numbered in order | 306 ms | 1,066 MB | 958 ms | 435 MB |
 | Numbered at random | 405 ms | 1,072 MB | 1,512 ms | 432 MB |
+
+**If you don't know the final shape,** call `resize` before each batch, as this does to add a spring to a new node.
+
+```stet
+matrix.resize(Shape { rows: 4, columns: 4 })
+batch = Entries { rows: [2, 2, 3, 3], columns: [2, 3, 2, 3], values: [1.0, -1.0, -1.0, 1.0] }
+matrix.add_batch(edit batch)
+Console.print("{matrix.offsets}")  // [0, 2, 5, 8, 10]
+```
+It can also remove spare rows and columns, but never drops an entry. If a stored one would be outside, even a zero, it fails with `OutOfRange` and changes nothing. That names the first in the matrix's order, and its `entry` is the place in `values`.
+
+Growing adds an offset for each new row (or column, if it's stored by column), and reads no entries. Making a matrix smaller may take a pass over its indexes, and a second to find the entry that it's refused for. Either may now and then copy the offsets, to make or free their room. With a million rows, growing by one row and column took about 60 ns on average, whether there were 16 or 512 million entries. Resizing back took about 6 and 80 ms. Those come from `stet build test/resize.stet -o tmp/resize`, and then `tmp/resize 512`.
 
 ## How it works, and how fast
 Each core deals a stripe of the entries, in place, into blocks that are each for one band of neighboring rows (src/stripe.stet). The bands are then finished in order, several at a time (src/sweep.stet). A band's rows are counted and sorted in the cache, any blocks in its stretch are chased out into slots that finished bands have left (src/blocks.stet), and its sums are written there with no gaps. A row of up to 64 entries is sorted by vector comparisons, and a longer one is first split by radix (src/ranks.stet). A transpose takes the same path, works out each entry's row from the old offsets, and needs no sorting.
@@ -118,6 +131,8 @@ These are proved for every built-in type of value and every size, on the tuned c
 - **A batch goes in whole.** The matrix keeps its shape and order, and gains just the batch's coordinates. Each integer is the true sum of what was stored and the batch's entries. Each float is what those come to if they're added once each, and nothing else is, so one that's untouched or alone keeps its bits. The batch is left empty.
 - **A refused batch loses nothing,** and leaves the matrix exactly as it was. `UnevenLists` and `OutOfRange` are given just as in assembly. Floats never give `Overflow`. With integers, it names the first sum that doesn't fit, and the batch keeps the same entries.
 - **Any split into batches gives what assembling at once does,** if every call succeeds: the same coordinates and the same integers.
+- **`resize`** gives the matrix the new shape in the same order, keeps every entry at its coordinate, bit for bit, adds none and never panics. It fails exactly when a stored entry would be outside, and then names the first and changes nothing. Growing and resizing straight back always succeeds, and gives the very same matrix.
+- **A resized matrix is as if it were assembled in that shape.** An assembled matrix can be resized to just the shapes that its entries fit, and what's said above of its coordinates and sums still holds. The other calls' claims hold for every Matrix, resized or not.
 - **`transpose` and `switch_order`** keep every value, bit for bit, at the right coordinate. So does `transpose_and_switch_order`.
 - **`remove_zeros`** keeps just the entries that aren't zero, unchanged and in their own lines.
 - **A placement map** sends each entry to its own coordinate.
@@ -133,5 +148,6 @@ The compiler also checks that each loop and recursion has a measure that falls, 
 These are only tested, or checked at run time:
 - **That a valid call doesn't panic.** About 320 indexes and conversions are checked at run time. So are a chase's counts, and that each wave makes progress, on every call. A bug there would panic, and not give a wrong matrix. The tests in tests/ compare every call with a plain version, and test/cores.stet does so on real threads, with large inputs that are odd or drawn at random.
 - **Real memory.** test/memory.stet measures its peak for several shapes and sizes, on success and on `Overflow`, and test/mesh.stet for the mesh in batches. Those also check that a matrix grows without being copied, which is up to Stet's runtime. slow/memory.sh runs the cases that take gigabytes. The limit above is worked out by hand from the plan's, and the most that they reach is about 90 MB.
+- **That growing a shape takes no longer for more entries, and that resizing copies none,** which test/resize.stet measures.
 - **That floats have the same bits on any number of cores,** which test/float_bits.stet checks on 1, 2, 3, 4 and 7.
 - **That your release can prove the package for a type of your own.** proved.stet tries one whose every member may panic, and slow/importer.sh tries four more from a user's project.
