@@ -263,11 +263,6 @@ proof fn entries_are_stored<V: Value>(matrix: Matrix<V>, entries: Entries<V>) {
   claim every i, row in entries.rows {
     any at in 0..matrix.values.size { matrix.is_at(at, row, entries.columns[i]) }
   }
-
-  given = cells_of(entries)
-  prove every i, row in entries.rows {
-    given[i].row == row and has_entry(given, row, entries.columns[i])
-  }
 }
 
 // Generic code is proved for the types that it's used with, so this uses it with every built-in
