@@ -1,7 +1,7 @@
 # sparse
 A Stet package that turns unordered row, column and value entries into compressed sparse rows or columns, within the same lists. It adds up duplicates, takes more entries a batch at a time, transposes without a copy, and can refill a pattern with new values.
 
-Add it to a project with `stet add DIR local/sparse`, where DIR is this folder. Your first `stet prove` or `stet release` then proves the package for your type of value, which takes about a minute on four cores. Your first `stet build` is slow too, at 10 to 30 seconds. Later ones reuse that work.
+Add it to a project with `stet add DIR local/sparse`, where DIR is this folder. Your first `stet prove` or `stet release` then repeats part of the package's proof for your type of value, which takes about a minute on four cores. Your first `stet build` is slow too, at 10 to 30 seconds. Later ones reuse that work.
 
 ```stet
 import local/sparse { Entries, Shape }
@@ -124,30 +124,32 @@ These are nanoseconds for each of 20 million F64 entries, as the median of three
 | A few very long rows among short ones | 29 | 11 | 4.8 | 28 | 2.3 |
 
 ## What's proved and what's tested
-These are proved for every built-in type of value and every size, on the tuned code itself, for calls that don't panic:
+These are proved of the real code, for every built-in type of value and every size, unless a call panics or runs out of memory. A *line* is a row, or a column if the matrix is stored by column.
 - **Every Matrix is sound.** Its offsets run from 0 to its size and never fall, and each line's indexes rise strictly and are inside the shape.
-- **Assembly counts each entry once,** with or without a map. The matrix has just the coordinates that were given, zeros included, and each integer is their true sum. Each float is what its own entries come to, if they're added to -0.0 once each in some order.
+- **Assembly counts each entry once,** with or without a map. The matrix has just the coordinates that were given, zeros included, and each integer is their true sum. Each float is the sum of its own entries, added once each in some order.
 - **Assembly fails only when it should, and loses nothing.** It gives `UnevenLists` or `OutOfRange` exactly when the lists differ in size or an entry is outside the shape, with those sizes or the first such entry, and the entries are then unchanged. Floats never give `Overflow`. With integers, an `Overflow` names the first sum that doesn't fit, and leaves the same entries, sorted.
-- **A batch goes in whole.** The matrix keeps its shape and order, and gains just the batch's coordinates. Each integer is the true sum of what was stored and the batch's entries. Each float is what those come to if they're added once each, and nothing else is, so one that's untouched or alone keeps its bits. The batch is left empty.
+- **A batch goes in whole.** The matrix keeps its shape and order, and gains just the batch's coordinates. Each integer is the true sum of what was stored and the batch's entries. Each float is the sum of those, added once each in some order. A float that the batch doesn't touch keeps its bits, and so does a lone entry at a new coordinate. The batch is left empty.
 - **A refused batch loses nothing,** and leaves the matrix exactly as it was. `UnevenLists` and `OutOfRange` are given just as in assembly. Floats never give `Overflow`. With integers, it names the first sum that doesn't fit, and the batch keeps the same entries.
 - **Any split into batches gives what assembling at once does,** if every call succeeds: the same coordinates and the same integers.
 - **`resize`** gives the matrix the new shape in the same order, keeps every entry at its coordinate, bit for bit, adds none and never panics. It fails exactly when a stored entry would be outside, and then names the first and changes nothing. Growing and resizing straight back always succeeds, and gives the very same matrix.
-- **A resized matrix is as if it were assembled in that shape.** An assembled matrix can be resized to just the shapes that its entries fit, and what's said above of its coordinates and sums still holds. The other calls' claims hold for every Matrix, resized or not.
+- **A resized matrix has the coordinates and integers that assembling in that shape gives.** Its floats can round differently, since the shape affects the order in which assembly adds them. The other calls' rules hold for every Matrix, resized or not.
 - **`transpose` and `switch_order`** keep every value, bit for bit, at the right coordinate. So does `transpose_and_switch_order`.
 - **`remove_zeros`** keeps just the entries that aren't zero, unchanged and in their own lines.
 - **A placement map** sends each entry to its own coordinate.
-- **A refill** adds each value once, where the map sends it and in the order given, and changes nothing else. With integers, each sum is exact, or else the first that doesn't fit is reported. Otherwise it fails only for the wrong number of values, and reports both numbers. A refill that fails changes nothing.
+- **A refill** replaces each stored value with the sum of the new values that the map sends there, in the order given, and changes nothing else. With integers, each sum is exact, or else the first that doesn't fit is reported. Otherwise it fails only for the wrong number of values, and reports both numbers. A refill that fails changes nothing.
 - **`get` and `position`** find just what's stored, and never panic. `each` visits every stored entry once, in order, which is proved for a closure that lists them.
 - **`add`** appends just its entry. `reserve`, `shrink_to_fit`, `into_lists` and `into_matrix` change no data.
-- **The plan for blocks is limited by the rows alone.** It has at most 4 million buffered entries and blocks, plus 4 for each row. That the code allocates no more than the plan calls for is only measured.
+- **Extra memory is limited by the number of lines,** but only the plan for it is proved. A call plans for at most 4 million buffered entries and blocks, plus 4 for each line. What it really allocates is only measured.
 
-The proofs take it from Stet that a parallel loop gives a plain loop's result. They don't say that the sums of a value type of your own are exact. The claims are at the top of each function in sparse.stet, batches.stet and refillable.stet, promises.stet defines their terms, and proved.stet has the rest. To read a file without its proofs, run `stet doc FILE --code`.
+For a value type of your own, your release proves that every Matrix is sound, but not the whole list. Nothing proves that your type's sums are exact, or that each overflow is reported. A sum has just one count of carries, so in a type with several integer parts, one part's overflow can cancel another's.
 
-The compiler also checks that each loop and recursion has a measure that falls, and that the passes that combine duplicates and remove zeros on one core allocate nothing. On several cores, both use scratch space. Moving rows apart for a batch, and merging a row, allocate nothing either.
+The proofs assume that a parallel loop gives a plain loop's result, as Stet promises. The claims are at the top of each function in sparse.stet, batches.stet, resizing.stet and refillable.stet. promises.stet defines their terms, and proved.stet has the rest. To read a file without its proofs, run `stet doc FILE --code`.
+
+The compiler also checks that each loop and recursion ends, and that the passes that combine duplicates and remove zeros on one core allocate nothing. On several cores, both use scratch space. Moving rows apart for a batch, and merging a row, allocate nothing either.
 
 These are only tested, or checked at run time:
 - **That a valid call doesn't panic.** About 320 indexes and conversions are checked at run time. So are a chase's counts, and that each wave makes progress, on every call. A bug there would panic, and not give a wrong matrix. The tests in tests/ compare every call with a plain version, and test/cores.stet does so on real threads, with large inputs that are odd or drawn at random.
 - **Real memory.** test/memory.stet measures its peak for several shapes and sizes, on success and on `Overflow`, and test/mesh.stet for the mesh in batches. Those also check that a matrix grows without being copied, which is up to Stet's runtime. slow/memory.sh runs the cases that take gigabytes. The limit above is worked out by hand from the plan's, and the most that they reach is about 90 MB.
 - **That growing a shape takes no longer for more entries, and that resizing copies none,** which test/resize.stet measures.
 - **That floats have the same bits on any number of cores,** which test/float_bits.stet checks on 1, 2, 3, 4 and 7.
-- **That your release can prove the package for a type of your own.** proved.stet tries one whose every member may panic, and slow/importer.sh tries four more from a user's project.
+- **That your release passes with a value type of your own.** proved.stet tries one whose every member may panic, and slow/importer.sh tries four more from a user's project.
