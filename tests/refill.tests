@@ -87,3 +87,29 @@ test "a large refill adds its floats in the order given" {
   expect refillable.matrix.values == dense.filter(sum => sum != 0.0)
   expect refillable == copy refillable
 }
+
+test "a map that's made after an overflow goes by the order that the entries were given in" {
+  (order, shape) = (each(Order.all), Shape { rows: 2, columns: 2 })
+  var entries = model.entries_of<i8>([(1, 1, 100), (1, 1, 90), (0, 0, 1)])
+  expect sparse.assemble_refillable(edit entries, shape, order) fails Overflow { row: 1, column: 1 }
+  expect entries == Entries<i8> { rows: [1, 1, 0], columns: [1, 1, 0], values: [100, 90, 1] }
+
+  entries.values.fill(0)
+  var refillable = sparse.assemble_refillable(edit entries, shape, order)
+  expect refillable.placement == [1, 1, 0]
+
+  refillable.refill([10, 20, 3])
+  expect refillable.matrix.values == [3, 30]
+}
+
+test "an overflow leaves many entries as they were with a map, and sorted without one" {
+  set_time_limit(120s)
+  (order, shape) = (each(Order.all), Shape { rows: 300, columns: 7 })
+  cells = List.filled_by(200_000, i => (u32(299 - i % 300), u32(i % 7), i8(i % 101)))
+  var entries = model.entries_of(cells)
+  expect sparse.assemble_refillable(edit entries, shape, order) fails Overflow { row: 0, column: 0 }
+  expect entries == model.entries_of(cells)
+
+  expect sparse.assemble(edit entries, shape, order) fails Overflow { row: 0, column: 0 }
+  model.expect_given_back(entries, cells, order)
+}
