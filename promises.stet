@@ -62,12 +62,6 @@ pub spec fn Entries.are_given_back(
   order: Order,
   overflow: Overflow,
 ) -> Bool {
-  (line, index) = if order is :by_row {
-    (overflow.row, overflow.column)
-  } else {
-    (overflow.column, overflow.row)
-  }
-
   @rows.size == @columns.size == @values.size
     and is_permutation(@cells(order), given.cells(order))
     and (if order is :by_row {
@@ -75,7 +69,16 @@ pub spec fn Entries.are_given_back(
     } else {
       are_in_order(@columns, @rows)
     })
-    and if is_integer<V>() { overflows_first(given.cells(order), line, index) }
+    and if is_integer<V>() { given.first_overflow_is(overflow, order) }
+}
+
+// The true sum doesn't fit here, and does everywhere before.
+pub spec fn Entries.first_overflow_is(self, overflow: Overflow, order: Order) -> Bool {
+  if order is :by_row {
+    overflows_first(@cells(order), overflow.row, overflow.column)
+  } else {
+    overflows_first(@cells(order), overflow.column, overflow.row)
+  }
 }
 
 spec fn Matrix.value_at(self, line: Int, index: Int) -> V? {

@@ -28,7 +28,6 @@ pub fn assemble_refillable<V: Value>(
   order: Order = :by_row,
 ) -> Refillable<V> fails UnevenLists | OutOfRange | Overflow {
   claim (fails UnevenLists or fails OutOfRange) == not (old entries).fit(shape)
-  claim if not (old entries).fit(shape) { identical(entries, old entries) }
   claim if fails UnevenLists(sizes) { (old entries).are_uneven(sizes) }
   claim if fails OutOfRange(outside) { (old entries).first_outside_is(outside, shape) }
   claim if fails Overflow { V.can_overflow }
@@ -41,7 +40,11 @@ pub fn assemble_refillable<V: Value>(
   claim if succeeds { result.matrix.adds_up(old entries) and entries.are_used_up() }
   claim if succeeds { result.matrix.has_sums_of(old entries) }
 
-  claim if fails Overflow(overflow) { entries.are_given_back(old entries, order, overflow) }
+  // A map goes by the entries' order, so a caller who tries again needs that order back.
+  claim if fails { identical(entries, old entries) }
+  claim if is_integer<V>() and fails Overflow(overflow) {
+    (old entries).first_overflow_is(overflow, order)
+  }
 
   // The map sends each entry to its own coordinate.
   claim if succeeds {

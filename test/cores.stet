@@ -94,6 +94,7 @@ fn check_overflow(take entries: Entries<Int>, shape: Shape, order: Order) {
   for _ in 0..2 { entries.add(row, column, Int.max_value()) }
 
   (size, expected) = (entries.rows.size, plain_sums(entries, order))
+  check_overflow_with_map(entries, shape, order, Overflow { row, column })
   _ = sparse.assemble(edit entries, shape, order) catch Overflow(overflow) {
     require_that(overflow == Overflow { row, column }, "the overflow's coordinate")
     require_that(
@@ -106,6 +107,15 @@ fn check_overflow(take entries: Entries<Int>, shape: Shape, order: Order) {
   }
 
   fail CheckFailed { what: "reporting an overflow" }
+}
+
+fn check_overflow_with_map(given: Entries<Int>, shape: Shape, order: Order, expected: Overflow) {
+  var entries = copy given
+  _ = sparse.assemble_refillable(edit entries, shape, order) catch Overflow(overflow) {
+    return require_that(overflow == expected and entries == given, "overflowing with a map")
+  }
+
+  fail CheckFailed { what: "reporting an overflow with a map" }
 }
 
 fn add_cells(edit entries: Entries<Int>, cells: [Cell]) {

@@ -12,11 +12,16 @@ fn assemble(edit entries: Entries<i8>, shape: Shape, order: Order, has_map: Bool
 
 // Checks either outcome against the model, and returns whether it was an overflow.
 fn overflows(cells: [Cell<i8>], shape: Shape) -> Bool {
-  (order, totals) = (each(Order.all), model.sums(cells))
+  (order, has_map, totals) = (each(Order.all), each(false, true), model.sums(cells))
   var entries = model.entries_of(cells)
-  matrix = assemble(edit entries, shape, order, each(false, true)) catch Overflow(overflow) {
+  matrix = assemble(edit entries, shape, order, has_map) catch Overflow(overflow) {
     expect model.first_overflow(totals, order) == overflow
-    model.expect_given_back(entries, cells, order)
+    if has_map {
+      expect entries == model.entries_of(cells)
+    } else {
+      model.expect_given_back(entries, cells, order)
+    }
+
     return true
   }
 
