@@ -16,10 +16,12 @@
 10. The extra memory that a batch needs is bounded by the dimensions, however large the matrix and the batch are. Beyond the batch and the room for newly stored coordinates, it has rule 7's limit, whether the call succeeds or fails.
 11. Once resized, a matrix works in every later call just as one assembled in that shape does.
 12. If I grow a matrix and then resize it straight back, I have the matrix that I started with, bit for bit.
+13. If assembly with a placement map fails, my entries are exactly as I gave them.
 
 ## Other rules
 - Rows and columns are u32s, so a matrix can have up to 2^32 of each, and any number of entries.
 - If several sums overflow, the one that's reported is the first in the matrix's order.
+- To keep rule 13, values that might overflow may briefly take more memory. Other integers may cost one more pass over the values, and floats nothing.
 - `remove_zeros` also removes zeros that were given as zeros, and -0.0. It keeps a NaN.
 - A float with no duplicates keeps its value, even if that's -0.0.
 - A user's release is refused if their value type's `carry` can be nonzero and it doesn't set `can_overflow`.

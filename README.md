@@ -40,7 +40,7 @@ Row r is at `offsets[r]..offsets[r + 1]` of `indexes` and `values`, with each of
 
 For a type of your own, adding `zero` has to change nothing, so a float part's is -0.0. To get `Overflow`, have `plus` wrap, define `carry` and set `can_overflow = true`, as `Cents` does in slow/importer.sh. A `plus` that uses an Int's `+` works too, but panics if any partial sum doesn't fit.
 
-**Failures** lose nothing. `UnevenLists`, `OutOfRange` and a refill's `WrongValueCount` or `Overflow` change nothing. After assembly's `Overflow`, all of the entries are still there, but sorted in the matrix's order. After a batch's, the matrix is as it was, and the batch has each of its entries, though perhaps reordered.
+**Failures** lose nothing. `UnevenLists`, `OutOfRange` and a refill's `WrongValueCount` or `Overflow` change nothing. Nor does any failure of `assemble_refillable`, so you can mend the values and call it again. After `assemble`'s `Overflow`, all of the entries are still there, but sorted in the matrix's order. After a batch's, the matrix is as it was, and the batch has each of its entries, though perhaps reordered. **A map that's made from those entries afterwards goes by their new order,** so refilling it in the order that you first made them would put values at the wrong coordinates.
 
 **Extra memory** never passes about 128 MB plus 100 bytes for each row that's made (or each column, if it's stored by column), with values of up to 64 bits. Below that limit it does grow with the entries, since larger blocks are faster. A matrix whose blocks wouldn't fit is chased singly on one core, which takes almost no memory and can be several times slower. These are megabytes of real peak memory in `assemble`, with Int values. Each million entries take 16 themselves.
 
@@ -53,7 +53,9 @@ For a type of your own, adding `zero` has to change nothing, so a float part's i
 
 So a matrix of up to about a million entries can take more extra memory than a copy would.
 
-A placement map adds 8 bytes for each original entry. A refill briefly takes 2 bits for each of those, and 2 bytes for each stored entry if they came in no particular order. With integers that are large enough to risk overflow, it takes up to 16 bytes for each stored entry.
+A placement map adds 8 bytes for each original entry. If the values risk overflow, `assemble_refillable` also holds a copy of them during the call, which is another 8 bytes for each Int entry, or 1 for each i8. Integers risk it if all of the positive ones together, or all of the negative ones, wouldn't fit their type, which takes one pass to find out. A type of your own that can overflow is always taken to risk it, and floats never are.
+
+A refill briefly takes 2 bits for each original entry, and 2 bytes for each stored entry if they came in no particular order. With integers that risk overflow, it takes up to 16 bytes for each stored entry.
 
 **Cores.** From 65,536 entries, most of the work is shared among four cores. The results are the same on any number, and `STET_CORES=1` keeps a program to one.
 

@@ -21,7 +21,8 @@ WrongValueCount is Shown {
   }
 }
 
-// Does what `assemble` does, and saves where each entry went, at a cost of 8 bytes for each.
+// Does what `assemble` does, and saves where each entry went, at a cost of 8 bytes for each. If
+// the call fails, the entries are as they were. That takes a copy of values that might overflow.
 pub fn assemble_refillable<V: Value>(
   edit entries: Entries<V>,
   shape: Shape,
@@ -60,7 +61,7 @@ pub fn assemble_refillable<V: Value>(
     :by_column => pack_all(entries.columns, entries.rows)
   }
 
-  (matrix, trail) = entries.compress(shape, order, wants_trail: true)
+  (matrix, trail) = entries.compress_or_restore(shape, order, placement)
   proof lines_add_up(matrix, old entries)
   spec (given, packed) = ((old entries).cells(order), placement)
   match trail {
@@ -82,6 +83,31 @@ pub fn assemble_refillable<V: Value>(
 
   prove every i, cell in given { matrix.has_cell_at(placement[i], cell) }
   Refillable { matrix, placement }
+}
+
+// Compressing sorts the entries before it finds an overflow, so this puts them back. `packed` has
+// each one's line and index.
+fn Entries.compress_or_restore(
+  edit self,
+  shape: Shape,
+  order: Order,
+  packed: [Int],
+) -> (Matrix<V>, Trail?) fails Overflow {
+  proved require @fit(shape), packed.size == @rows.size
+  proved require every i, item in packed { unpack(item) == order.orient(@rows[i], @columns[i]) }
+
+  values: List<V>? = if might_overflow(@values) { copy @values } else { none }
+  @compress(shape, order, wants_trail: true) catch overflow {
+    @values.copy_from(
+      values else panic("a sum overflowed, though `are_small` said that none could")
+    )
+    for i, item in packed {
+      (line, index) = unpack(item)
+      (@rows[i], @columns[i]) = order.orient(line, index)
+    }
+
+    fail overflow
+  }
 }
 
 // Replaces the matrix's values. Give one for each original entry, duplicates included, in the order

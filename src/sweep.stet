@@ -28,7 +28,7 @@ import ./sources { Listed, Source, Transposed, located }
 import ./stripe { BlockBits, of_band, packed }
 import ./terms { is_a_sum, reordering_keeps_a_sum }
 import ./totals { are_totals, is_row_of_totals, total_of }
-import ./value { Value, any_sum_fits, gains, is_integer, losses }
+import ./value { Value, any_sum_fits, gains, is_integer, losses, might_overflow }
 
 // Sorted rows. Duplicates are left for the caller if any band was sorted in place, or if a sum
 // might overflow, since that failure has to give every entry back.
@@ -79,7 +79,7 @@ fn assemble_by_blocks<V: Value>(
   claim result.offsets.size == plan.layout.total_rows() + 1, result.offsets[0] == 0
 
   prove identical(located(Listed { rows }, columns, values), loose(rows, columns, values))
-  are_sums_safe = not V.can_overflow or V.are_small(values)
+  are_sums_safe = not might_overflow(values)
   Plan { layout, sizes } = take plan
   var blocks = deal(edit columns, edit values, layout, sizes.block_bits, Listed { rows })
 

@@ -176,6 +176,9 @@ pub u8 is Value {
 
 pub inline fn add_to<V: Value>(edit sum: V, value: V) { sum = sum.plus(value) }
 
+// A quick test. If it's false, no choice among these values overflows.
+pub fn might_overflow<V: Value>(values: [V]) -> Bool { V.can_overflow and not V.are_small(values) }
+
 // A sum has wrapped if it moved the wrong way.
 fn carry_of<N: Number>(start: N, added: N, sum: N) -> Int { Int(sum < start) - Int(added < 0) }
 

@@ -1,6 +1,6 @@
 // Checks the process's real peak memory while a large matrix is assembled, transposed and tidied,
-// takes a batch, or fails with an Overflow. A peak never falls, so each case runs in a new copy of
-// this program.
+// gets a map, takes a batch, or fails with an Overflow. A peak never falls, so each case runs in a
+// new copy of this program.
 import exec
 import random
 import sparse { Entries, Matrix, Overflow, Shape }
@@ -141,6 +141,28 @@ fn check_overflow(case: Case) {
   fail CheckFailed { what: "no overflow was reported" }
 }
 
+// The map takes 8 bytes for each entry, and small values aren't copied.
+fn check_map(case: Case) {
+  var entries = generate(case)
+  baseline = peak_bytes() + 8 * entries.rows.size
+  _ = sparse.assemble_refillable(edit entries, Shape { rows: case.rows, columns: case.columns })
+  check_peak("making a map", baseline, case.later)
+}
+
+// A copy of the values takes 8 more.
+fn check_map_overflow(case: Case) {
+  var entries = generate(case)
+  for _ in 0..2 { entries.add(u32(case.rows - 1), 0, Int.max_value()) }
+
+  baseline = peak_bytes() + 16 * entries.rows.size
+  shape = Shape { rows: case.rows, columns: case.columns }
+  _ = sparse.assemble_refillable(edit entries, shape) catch Overflow(_) {
+    return check_peak("overflowing with a map", baseline, case.later)
+  }
+
+  fail CheckFailed { what: "no overflow was reported" }
+}
+
 // The batch is as large as the one that made the matrix. It's refused, and then mended and added.
 fn check_batch(case: Case) {
   var entries = generate(case), rng = random.new(2)
@@ -170,6 +192,8 @@ fn run_each(cases: [Case]) {
     Console.print(case.name)
     Console.print(exec.output("/proc/self/exe success {Int(case)}"))
     Console.print(exec.output("/proc/self/exe overflow {Int(case)}"))
+    Console.print(exec.output("/proc/self/exe map {Int(case)}"))
+    Console.print(exec.output("/proc/self/exe map_overflow {Int(case)}"))
     Console.print(exec.output("/proc/self/exe batch {Int(case)}"))
   }
 }
@@ -180,6 +204,8 @@ fn main() {
   match Env.args().map(argument => "{argument}") {
     ["success", number] => check_success(numbered(number))
     ["overflow", number] => check_overflow(numbered(number))
+    ["map", number] => check_map(numbered(number))
+    ["map_overflow", number] => check_map_overflow(numbered(number))
     ["batch", number] => check_batch(numbered(number))
     ["large"] => run_each(Case.all.filter(case => case.millions > most_millions))
     else => run_each(Case.all.filter(case => case.millions <= most_millions))
