@@ -1,12 +1,10 @@
 #!/bin/sh
-# Builds programs whose own type of value leaves out part of its declaration. None may wrap a sum.
+# Builds a program for each way to declare, or half declare, that a type of value can overflow. Each
+# has to report an overflow, or be refused. It's a script because a refusal stops the build.
 set -e
 mkdir -p tmp
 work=$(mktemp -d tmp/declarations_XXXXXX)
 trap 'rm -rf "$work"' EXIT
-
-says_so='can_overflow = true'
-carry='fn carry(self, other: Self) -> Int { @count.carry(other.count) }'
 
 # Adds the largest cents to themselves in each call, and prints what comes of it. The arguments are
 # the members that the type gives besides `zero` and `plus`.
@@ -14,15 +12,15 @@ outcome() {
   cat > "$work/main.stet" <<END
 import ../../sparse { Entries, Shape, Value }
 
-data Cents { count: Int }
+data $declared { count: $part }
 
-Cents is Value {
-  zero = Cents { count: 0 }
-  fn plus(self, other: Self) -> Self { Cents { count: @count +% other.count } }
+$line is Value {
+  zero = Cents { count: $zero }
+  fn plus(self, other: Self) -> Self { Cents { count: @count.plus(other.count) } }
 $(for member in "$@"; do echo "  $member"; done)
 }
 
-fn twice(count: Int) -> Entries<Cents> {
+fn twice(count: Int) -> Entries<$type> {
   Entries { rows: [0, 0], columns: [0, 0], values: [Cents { count }, Cents { count }] }
 }
 
@@ -45,27 +43,42 @@ fn main() {
   Console.print(sums.join(" "))
 }
 END
-  if stet build "$work/main.stet" -o "$work/main" > "$work/log" 2>&1; then
+  if stet build $flag "$work/main.stet" -o "$work/main" > "$work/log" 2>&1; then
     "$work/main"
   else
     cat "$work/log"
   fi
 }
 
-# The first argument has to be in the outcome of the rest.
+status=0
+
 expect() {
-  expected=$1
-  shift
-  found=$(outcome "$@")
   case $found in
-    *"$expected"*) ;;
-    *) echo "With [$*], expected [$expected], but got: $found"; status=1 ;;
+    *"$1"*) ;;
+    *) echo "$type with [$says] [$carry] $flag: expected [$1], but got: $found"; status=1 ;;
   esac
 }
 
-status=0
-overflows='overflow overflow overflow overflow'
-refused='has to define `carry`'
-expect "$overflows" "$carry"
-expect "$refused" "$says_so"
+try_each_declaration() {
+  for says in '' 'can_overflow = true'; do
+    for carry in '' 'fn carry(self, other: Self) -> Int { @count.carry(other.count) }'; do
+      found=$(outcome "$says" "$carry")
+      if [ -n "$carry" ]; then
+        expect 'overflow overflow overflow overflow'
+      elif [ -n "$says" ]; then
+        expect 'has to define `carry`'
+      else
+        # This type's sums are meant to wrap.
+        expect '-2 -2 -2 -2'
+      fi
+    done
+  done
+}
+
+flag='' type='Cents' declared='Cents' line='Cents' part='Int' zero='0'
+try_each_declaration
+
+# Stet checks a generic type only where it's used.
+flag='--dev' type='Cents<Int>' declared='Cents<N: Value>' line='Cents<N>' part='N' zero='N.zero'
+try_each_declaration
 exit $status
