@@ -24,7 +24,8 @@
 - To keep rule 13, values that might overflow may briefly take more memory. Other integers may cost one more pass over the values, and floats nothing.
 - `remove_zeros` also removes zeros that were given as zeros, and -0.0. It keeps a NaN.
 - A float with no duplicates keeps its value, even if that's -0.0.
-- A user's release is refused if their value type's `carry` can be nonzero and it doesn't set `can_overflow`.
+- A value type that defines `carry` can overflow, whether or not it says so. One that says so and has no `carry` is refused by every build, and so is one whose zeros carry. One that gives neither never reports an overflow.
+- A user's release is refused if their value type's `carry` can be nonzero and it sets `can_overflow = false`.
 - `get` and `position` return none for a coordinate outside the shape.
 - A batch overflows only if a stored value plus all of the batch's entries there doesn't fit. The batch then keeps each of its entries, uncombined.
 - A batch is checked against the matrix's present shape, and its entries are numbered from its own start.

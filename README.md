@@ -38,7 +38,7 @@ Row r is at `offsets[r]..offsets[r + 1]` of `indexes` and `values`, with each of
 
 **Values** can be F32, F64, any integer type of up to 64 bits, or your own type that implements `sparse.Value`, as `Complex` does in tests/assemble.tests. An integer sum fails with `Overflow` only if its true total doesn't fit, whatever the partial sums do. Floats round as usual and can reach infinity. Assembly and `add_batch` add them in an unspecified but repeatable order, and a refill in the order given, so they can round differently.
 
-For a type of your own, adding `zero` has to change nothing, so a float part's is -0.0. To get `Overflow`, have `plus` wrap, define `carry` and set `can_overflow = true`, as `Cents` does in slow/importer.sh. A `plus` that uses an Int's `+` works too, but panics if any partial sum doesn't fit.
+For a type of your own, adding `zero` has to change nothing, so a float part's is -0.0. To get `Overflow`, have `plus` wrap and define `carry`, as `Cents` does in slow/importer.sh. That implies `can_overflow = true`, and a type that sets this without a `carry` doesn't build. A `plus` that uses an Int's `+` works too, but panics if any partial sum doesn't fit.
 
 **Failures** lose nothing. `UnevenLists`, `OutOfRange` and a refill's `WrongValueCount` or `Overflow` change nothing. Nor does any failure of `assemble_refillable`, so you can mend the values and call it again. After `assemble`'s `Overflow`, all of the entries are still there, but sorted in the matrix's order. After a batch's, the matrix is as it was, and the batch has each of its entries, though perhaps reordered. **A map that's made from those entries afterwards goes by their new order,** so refilling it in the order that you first made them would put values at the wrong coordinates.
 

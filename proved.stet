@@ -294,7 +294,7 @@ Unruly is sparse.Value {
   zero = Unruly { seed: 7 }
   can_overflow = true
   fn plus(self, other: Unruly) -> Unruly { Unruly { seed: @seed / other.seed } }
-  fn carry(self, other: Unruly) -> Int { other.seed / @seed }
+  fn carry(self, other: Unruly) -> Int { other.seed / @seed - 1 }
   fn are_small(values: [Unruly]) -> Bool { values[0].seed > 9 }
 }
 

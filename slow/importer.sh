@@ -66,8 +66,8 @@ END
   stet prove --fresh --thorough
 
   if [ "$type" = Cents ]; then
-    echo "Without can_overflow, its sums would wrap unnoticed, so it has to be refused:"
-    sed -i '/can_overflow/d' src/main.stet
+    echo "If it says that it can't overflow, its sums would wrap unnoticed, so it has to be refused:"
+    sed -i 's/can_overflow = true/can_overflow = false/' src/main.stet
     stet prove --thorough 2>&1 | grep 'can_overflow` is false'
   fi
 done

@@ -5,7 +5,7 @@ part merge_row_proof
 
 import ./pattern { never_falls }
 import ./terms { integer_in, one_more }
-import ./value { Value, add_to, fits, is_integer, modulus }
+import ./value { Value, add_counting, add_to, fits, is_integer, modulus }
 
 pub data Row<V: Value> { columns: [u32], values: [V] } where columns.size == values.size
 
@@ -162,8 +162,7 @@ pub fn find_overflow<V: Value>(stored: Row<V>, batch: Row<V>) -> u32? {
       }
     }
 
-    carries += sum.carry(batch.values[at])
-    add_to(edit sum, batch.values[at])
+    add_counting(edit sum, edit carries, batch.values[at])
   }
 
   prove if applies { (carries == 0) == sum_fits(stored, batch, previous) }

@@ -1,5 +1,7 @@
 // What the sums of a refill should be, and whether they fit their type.
-import ./value { Value, added, any_sum_fits, excess, fits, gains, is_integer, losses, modulus }
+import ./value {
+  Value, add_counting, added, any_sum_fits, excess, fits, gains, is_integer, losses, modulus,
+}
 
 // The values before `end` that are placed at one position, added in the order given.
 pub spec fn sum_at<V: Value>(placement: [Int], values: [V], end: Int, position: Int) -> V {
@@ -77,8 +79,7 @@ pub fn find_overflow<V: Value>(placement: [Int], values: [V], count: Size) -> Si
       every at, carry in carries { carry == carries_at(placement, values, i, at) }
     }
 
-    carries[position] += sums[position].carry(values[i])
-    sums[position] = sums[position].plus(values[i])
+    add_counting(edit sums[position], edit carries[position], values[i])
   }
 
   prove if is_integer<V>() {

@@ -1,5 +1,6 @@
 // What a matrix needs of its values.
 import parallel
+import type_parts { Refused }
 
 // An integer sum wraps, and its carries are counted beside it. It's exact just when they cancel, so
 // whether it overflows doesn't depend on the order of its terms.
@@ -8,7 +9,10 @@ pub trait Value: Plain + Equal {
   const zero: Self
 
   // Carries are only counted if this is true.
-  const can_overflow: Bool = false
+  const can_overflow: Bool = true
+
+  // Working this out stops the build if `carry` is needed and missing.
+  internal const is_declared: Bool = check_declaration<Self>()
 
   plus(self, other: Self) -> Self uses nothing
     claim result.as_integer() == wrap<Self>(@as_integer() + other.as_integer())
@@ -19,7 +23,8 @@ pub trait Value: Plain + Equal {
     claim result == 0 or Self.can_overflow
     claim if is_integer<Self>() { result == excess<Self>(@as_integer() + _other.as_integer()) }
 
-    0
+    // For all that's known, any sum may have wrapped.
+    Int(Self.can_overflow)
   }
 
   // A quick test that no choice among these values can overflow. It's always safe to say false.
@@ -39,6 +44,22 @@ pub trait Value: Plain + Equal {
 
   spec least_integer() -> Int { 0 }
   spec greatest_integer() -> Int { 0 }
+}
+
+// A type that gives neither of these never overflows. One that gives either gets the trait's own
+// default for the other, so leaving one out can't make a sum wrap unnoticed.
+every other type is Value {
+  can_overflow = false
+  fn carry(self, _other: Self) -> Int { 0 }
+}
+
+// Zero and zero never wrap, so only the trait's own `carry` says that they might.
+fn check_declaration<V: Value>() -> Bool fails Refused {
+  if V.zero.carry(V.zero) != 0 {
+    fail Refused { message: "A sparse.Value that can overflow has to define `carry`." }
+  }
+
+  true
 }
 
 // proved.stet shows that this is true of each built-in integer type.
@@ -176,6 +197,14 @@ pub u8 is Value {
 
 pub inline fn add_to<V: Value>(edit sum: V, value: V) { sum = sum.plus(value) }
 
+// Adds a value to a sum, and counts its carry.
+pub inline fn add_counting<V: Value>(edit sum: V, edit carries: Int, value: V) {
+  // A generic type's declaration is only checked where this is named.
+  _ = V.is_declared
+  carries += sum.carry(value)
+  add_to(edit sum, value)
+}
+
 // A quick test. If it's false, no choice among these values overflows.
 pub fn might_overflow<V: Value>(values: [V]) -> Bool { V.can_overflow and not V.are_small(values) }
 
@@ -277,8 +306,7 @@ pub fn sum_fits<V: Value>(values: [V]) -> Bool {
       sum.as_integer() + carries * modulus<V>() == total(values[..at])
     }
 
-    carries += sum.carry(value)
-    sum = sum.plus(value)
+    add_counting(edit sum, edit carries, value)
   }
 
   carries == 0
