@@ -1,0 +1,109 @@
+// Values with several integer parts, each of which can overflow by itself.
+import sparse { Entries, Matrix, Order, Overflow, Shape, Value }
+import ./model { Cell }
+
+data Pair { real: Int, imaginary: Int }
+
+Pair is Value {
+  zero = Pair { real: 0, imaginary: 0 }
+  can_overflow = true
+
+  fn plus(self, other: Pair) -> Pair {
+    Pair { real: @real +% other.real, imaginary: @imaginary +% other.imaginary }
+  }
+
+  fn carry(self, other: Pair) -> Int { @real.carry(other.real) + @imaginary.carry(other.imaginary) }
+}
+
+data Block { parts: [i8; 9] }
+
+Block is Value {
+  zero = Block { parts: [0; 9] }
+  can_overflow = true
+
+  fn plus(self, other: Block) -> Block {
+    var sum = self
+    for k in 0..9 { sum.parts[k] +%= other.parts[k] }
+    sum
+  }
+
+  fn carry(self, other: Block) -> Int {
+    var carry = 0
+    for k in 0..9 { carry += @parts[k].carry(other.parts[k]) }
+    carry
+  }
+}
+
+const most = Int.max_value()
+const least = Int.min_value()
+const single = Shape { rows: 1, columns: 1 }
+
+type Call = assembly | assembly_with_map | batch | refill
+
+// Adds up the cells by one of the calls, and checks that a refusal changes nothing that it mustn't.
+fn add_up<V: Value>(cells: [Cell<V>], shape: Shape, order: Order, call: Call) -> Matrix<V> {
+  var entries = model.entries_of(cells)
+  match call {
+    :assembly => sparse.assemble(edit entries, shape, order)
+    :assembly_with_map => {
+      refillable = sparse.assemble_refillable(edit entries, shape, order) catch failure {
+        expect entries == model.entries_of(cells)
+        fail failure
+      }
+
+      refillable.into_matrix()
+    }
+    :batch => {
+      var matrix = model.assembled(cells.first_items(1), shape, order)
+      entries = model.entries_of(cells[matrix.values.size..])
+      matrix.add_batch(edit entries) catch failure {
+        expect matrix == model.assembled(cells[..1], shape, order)
+        fail failure
+      }
+
+      matrix
+    }
+    :refill => {
+      entries.values.fill(V.zero)
+      var refillable = sparse.assemble_refillable(edit entries, shape, order)
+      before = copy refillable
+      refillable.refill(cells.map(cell => cell.2)) catch failure {
+        expect refillable == before
+        fail failure
+      }
+
+      refillable.into_matrix()
+    }
+  }
+}
+
+fn pairs(values: [(Int, Int)]) -> List<Cell<Pair>> {
+  values.map(((real, imaginary)) => (u32(0), u32(0), Pair { real, imaginary }))
+}
+
+test "parts that overflow in opposite directions don't cancel" {
+  cells =
+    each(pairs([(most, 0), (most, 0), (0, least), (0, least)]), pairs([(most, least), (1, -1)]))
+  expect add_up(cells, single, each(Order.all), each(Call.all)) fails Overflow { row: 0, column: 0 }
+}
+
+test "parts that only wrap on the way are exact" {
+  cells = pairs([(most, least), (1, -1), (-1, 1)])
+  expect add_up(cells, single, each(Order.all), each(Call.all)).values == [cells[0].2]
+}
+
+fn blocks(eighth: i8, ninth: i8, first: i8) -> List<Cell<Block>> {
+  upper = (u32(0), u32(1), Block { parts: [0, 0, 0, 0, 0, 0, 0, eighth, ninth] })
+  lower = (u32(1), u32(0), Block { parts: [first, 0, 0, 0, 0, 0, 0, 0, 0] })
+  [upper, upper, lower, lower]
+}
+
+test "the first block with a part that doesn't fit is the one that's reported" {
+  (shape, call) = (Shape { rows: 2, columns: 2 }, each(Call.all))
+  cells = blocks(100, -100, 64)
+  expect add_up(cells, shape, :by_row, call) fails Overflow { row: 0, column: 1 }
+  expect add_up(cells, shape, :by_column, call) fails Overflow { row: 1, column: 0 }
+
+  matrix = add_up(blocks(63, -64, 63), shape, each(Order.all), call)
+  for (row, column, sum) in blocks(126, -128, 126) { expect matrix.get(row, column) == sum }
+}
