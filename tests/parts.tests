@@ -1,4 +1,5 @@
 // Values with several integer parts, each of which can overflow by itself.
+import random
 import sparse { Entries, Matrix, Order, Overflow, Shape, Value }
 import ./model { Cell }
 
@@ -92,6 +93,18 @@ test "parts that only wrap on the way are exact" {
   expect add_up(cells, single, each(Order.all), each(Call.all)).values == [cells[0].2]
 }
 
+test "a batch's parts are added to the stored ones" {
+  stored = pairs([(most, least)])
+  var matrix = model.assembled(stored, single, each(Order.all))
+  var batch = model.entries_of(pairs([(1, -1), (-1, 1)]))
+  matrix.add_batch(edit batch)
+  expect matrix.values == [stored[0].2]
+
+  batch = model.entries_of(pairs([(1, -1)]))
+  expect matrix.add_batch(edit batch) fails Overflow { row: 0, column: 0 }
+  expect matrix.values == [stored[0].2]
+}
+
 fn blocks(eighth: i8, ninth: i8, first: i8) -> List<Cell<Block>> {
   upper = (u32(0), u32(1), Block { parts: [0, 0, 0, 0, 0, 0, 0, eighth, ninth] })
   lower = (u32(1), u32(0), Block { parts: [first, 0, 0, 0, 0, 0, 0, 0, 0] })
@@ -106,4 +119,55 @@ test "the first block with a part that doesn't fit is the one that's reported" {
 
   matrix = add_up(blocks(63, -64, 63), shape, each(Order.all), call)
   for (row, column, sum) in blocks(126, -128, 126) { expect matrix.get(row, column) == sum }
+}
+
+// Each part has to behave as a matrix of its own would, and the model says how that is.
+fn check_blocks(cells: [Cell<Block>], shape: Shape, order: Order, call: Call) {
+  totals = List.filled_by(9, k => {
+    model.sums(cells.map(((row, column, block)) => (row, column, block.parts[k])))
+  })
+
+  expected = model.first_overflow(totals.flat_map(part => part), order)
+  matrix = add_up(cells, shape, order, call) catch Overflow(overflow) {
+    expect expected == overflow
+    return
+  }
+
+  expect expected is none and matrix.values.size == totals[0].size
+  for k, part in totals {
+    for (row, column, total) in part {
+      expect matrix.get(row, column) is some(block) and block.parts[k] == total
+    }
+  }
+}
+
+// One part in ten is near a limit, so that some sums fit, and several parts of others don't.
+fn random_block(edit rng: random.Rng) -> Block {
+  var block = Block.zero
+  for edit part in block.parts {
+    part = if rng.below(10) == 0 { [i8(127), -128, 64, -65][rng.below(4)] } else { 0 }
+  }
+
+  block
+}
+
+test "every part of every sum is exact, or the first that isn't is reported" (
+  seed: u32,
+  order: Order,
+) {
+  var rng = random.new(seed)
+  cells = List.filled_by(
+    rng.below(24),
+    _ => (u32(rng.below(2)), u32(rng.below(2)), random_block(edit rng)),
+  )
+  check_blocks(cells, Shape { rows: 2, columns: 2 }, order, each(Call.all))
+}
+
+test "parts are told apart among enough entries to share between cores" {
+  set_time_limit(120s)
+  shape = Shape { rows: 90, columns: 80 }
+  var cells = model.random_cells(shape, 66_000)
+    .map(((row, column, value)) => (row, column, Block { parts: [value; 9] }))
+  if each(false, true) { cells.extend(blocks(100, -100, 0)) }
+  check_blocks(cells, shape, :by_row, each(Call.all))
 }
