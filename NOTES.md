@@ -17,6 +17,7 @@
 11. Once resized, a matrix works in every later call just as one assembled in that shape does.
 12. If I grow a matrix and then resize it straight back, I have the matrix that I started with, bit for bit.
 13. If assembly with a placement map fails, my entries are exactly as I gave them.
+14. With a type declared as README.md shows, every integer part of every sum is exact, or I'm told that it overflowed.
 
 ## Other rules
 - Rows and columns are u32s, so a matrix can have up to 2^32 of each, and any number of entries.
@@ -24,7 +25,7 @@
 - To keep rule 13, values that might overflow may briefly take more memory. Other integers may cost one more pass over the values, and floats nothing.
 - `remove_zeros` also removes zeros that were given as zeros, and -0.0. It keeps a NaN.
 - A float with no duplicates keeps its value, even if that's -0.0.
-- A value type that defines `carry` can overflow, whether or not it says so. One that says so and has no `carry` is refused by every build, and so is one whose zeros carry. One that gives neither never reports an overflow.
+- A value type that defines `carry` or `carries` can overflow, whether or not it says so. One that says so and has neither is refused by every build, and so is one whose zeros carry. One with none of the three never reports an overflow.
 - A user's release is refused if their value type's `carry` can be nonzero and it sets `can_overflow = false`.
 - `get` and `position` return none for a coordinate outside the shape.
 - A batch overflows only if a stored value plus all of the batch's entries there doesn't fit. The batch then keeps each of its entries, uncombined.

@@ -36,9 +36,7 @@ Row r is at `offsets[r]..offsets[r + 1]` of `indexes` and `values`, with each of
 | `refillable.refill(values)` | Takes a new value for each original entry, in their original order. |
 | `refillable.into_matrix()` | Drops the map, so that the pattern can change again. |
 
-**Values** can be F32, F64, any integer type of up to 64 bits, or your own type that implements `sparse.Value`, as `Complex` does in tests/assemble.tests. An integer sum fails with `Overflow` only if its true total doesn't fit, whatever the partial sums do. Floats round as usual and can reach infinity. Assembly and `add_batch` add them in an unspecified but repeatable order, and a refill in the order given, so they can round differently.
-
-For a type of your own, adding `zero` has to change nothing, so a float part's is -0.0. To get `Overflow`, have `plus` wrap and define `carry`, as `Cents` does in slow/importer.sh. That implies `can_overflow = true`, and a type that sets this without a `carry` doesn't build. A `plus` that uses an Int's `+` works too, but panics if any partial sum doesn't fit.
+**Values** can be F32, F64, any integer type of up to 64 bits, or [a type of your own](#your-own-type-of-value). An integer sum fails with `Overflow` only if its true total doesn't fit, whatever the partial sums do. Floats round as usual and can reach infinity. Assembly and `add_batch` add them in an unspecified but repeatable order, and a refill in the order given, so they can round differently.
 
 **Failures** lose nothing. `UnevenLists`, `OutOfRange` and a refill's `WrongValueCount` or `Overflow` change nothing. Nor does any failure of `assemble_refillable`, so you can mend the values and call it again. After `assemble`'s `Overflow`, all of the entries are still there, but sorted in the matrix's order. After a batch's, the matrix is as it was, and the batch has each of its entries, though perhaps reordered. **A map that's made from those entries afterwards goes by their new order,** so refilling it in the order that you first made them would put values at the wrong coordinates.
 
@@ -55,9 +53,57 @@ So a matrix of up to about a million entries can take more extra memory than a c
 
 A placement map adds 8 bytes for each original entry. If the values risk overflow, `assemble_refillable` also holds a copy of them during the call, which is another 8 bytes for each Int entry, or 1 for each i8. Integers risk it if all of the positive ones together, or all of the negative ones, wouldn't fit their type, which takes one pass to find out. A type of your own that can overflow is always taken to risk it, and floats never are.
 
-A refill briefly takes 2 bits for each original entry, and 2 bytes for each stored entry if they came in no particular order. With integers that risk overflow, it takes up to 16 bytes for each stored entry.
+A refill briefly takes 2 bits for each original entry, and 2 bytes for each stored entry if they came in no particular order. With integers that risk overflow, it takes up to 16 bytes for each stored entry. For a type of your own that can overflow, that's the size of a value, and 8 bytes for each of its carries.
 
 **Cores.** From 65,536 entries, most of the work is shared among four cores. The results are the same on any number, and `STET_CORES=1` keeps a program to one.
+
+## Your own type of value
+Implement `sparse.Value`, with a `zero` and a `plus`. Adding `zero` has to change nothing, so a float part's is -0.0, as in tests/assemble.tests' `Complex`. To get `Overflow`, have `plus` wrap, and say when it does. A type with one integer part defines `carry`, which is 1 if the sum wraps past the largest value, -1 if it wraps past the smallest, and otherwise 0. Each built-in integer has a `carry` that you can call. A type with several defines `carries`, which returns an array with the carry of every one.
+
+```stet
+data Cents { count: Int }
+
+Cents is sparse.Value {
+  zero = Cents { count: 0 }
+  fn plus(self, other: Cents) -> Cents { Cents { count: @count +% other.count } }
+  fn carry(self, other: Cents) -> Int { @count.carry(other.count) }
+}
+
+data Pair { real: Int, imaginary: Int }
+
+Pair is sparse.Value {
+  zero = Pair { real: 0, imaginary: 0 }
+
+  fn plus(self, other: Pair) -> Pair {
+    Pair { real: @real +% other.real, imaginary: @imaginary +% other.imaginary }
+  }
+
+  fn carries(self, other: Pair) -> [Int; 2] {
+    [@real.carry(other.real), @imaginary.carry(other.imaginary)]
+  }
+}
+
+data Block { parts: [i8; 9] }
+
+Block is sparse.Value {
+  zero = Block { parts: [0; 9] }
+
+  fn plus(self, other: Block) -> Block {
+    var sum = self
+    for k in 0..9 { sum.parts[k] +%= other.parts[k] }
+    sum
+  }
+
+  fn carries(self, other: Block) -> [Int; 9] {
+    var counts = [0; 9]
+    for k in 0..9 { counts[k] = @parts[k].carry(other.parts[k]) }
+    counts
+  }
+}
+```
+Assembly, a batch and a refill then fail with `Overflow` exactly when some part's true total doesn't fit, and name the first such coordinate in the matrix's order. The package sets no limit on the number of parts. **Never add several parts' carries together in `carry`,** since one part's overflow would cancel another's, and the package can't tell.
+
+Defining `carry` or `carries` implies `can_overflow = true`. A type that sets that and defines neither doesn't build, and the message says what's missing. A type with none of the three never gives `Overflow`. Its `plus` can use an Int's `+`, but then the call may panic if a partial sum doesn't fit, even though the total would.
 
 ## Assembling in batches
 To avoid holding all of the loose entries at once, start from none and add them a batch at a time. Contact or boundary terms can be added later in the same way.
@@ -143,7 +189,7 @@ These are proved of the real code, for every built-in type of value and every si
 - **`add`** appends just its entry. `reserve`, `shrink_to_fit`, `into_lists` and `into_matrix` change no data.
 - **Extra memory is limited by the number of lines,** but only the plan for it is proved. A call plans for at most 4 million buffered entries and blocks, plus 4 for each line. What it really allocates is only measured.
 
-For a value type of your own, your release proves that every Matrix is sound, but not the whole list. Nothing proves that your type's sums are exact, or that each overflow is reported. A sum has just one count of carries, so in a type with several integer parts, one part's overflow can cancel another's.
+For a value type of your own, your release proves that every Matrix is sound, but not the whole list. Nothing proves that your type's sums are exact, or that each overflow is reported.
 
 The proofs assume that a parallel loop gives a plain loop's result, as Stet promises. The claims are at the top of each function in sparse.stet, batches.stet, resizing.stet and refillable.stet. promises.stet defines their terms, and proved.stet has the rest. To read a file without its proofs, run `stet doc FILE --code`.
 
@@ -154,4 +200,4 @@ These are only tested, or checked at run time:
 - **Real memory.** test/memory.stet measures its peak for several shapes and sizes, on success and on `Overflow`, and test/mesh.stet for the mesh in batches. Those also check that a matrix grows without being copied, which is up to Stet's runtime. slow/memory.sh runs the cases that take gigabytes. The limit above is worked out by hand from the plan's, and the most that they reach is about 90 MB.
 - **That growing a shape takes no longer for more entries, and that resizing copies none,** which test/resize.stet measures.
 - **That floats have the same bits on any number of cores,** which test/float_bits.stet checks on 1, 2, 3, 4 and 7.
-- **That your release passes with a value type of your own.** proved.stet tries one whose every member may panic, and slow/importer.sh tries four more from a user's project.
+- **That your release passes with a value type of your own.** proved.stet tries one whose every member may panic, and slow/importer.sh tries five more from a user's project.

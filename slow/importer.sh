@@ -10,11 +10,12 @@ cd "$work/user"
 stet add "$package" local/sparse
 rm -f src/main.tests
 
-for type in ${*:-F64 Int Cents Complex Money Fraction}; do
+for type in ${*:-F64 Int Cents Pair Complex Money Fraction}; do
   cat > src/main.stet <<END
 import local/sparse { Entries, Shape }
 
 pub data Cents { count: Int }
+pub data Pair { real: Int, imaginary: Int }
 pub data Complex { real: F64, imaginary: F64 }
 pub type Usd = Decimal(2)
 pub data Money { amount: Usd }
@@ -25,6 +26,18 @@ Cents is sparse.Value {
   can_overflow = true
   fn plus(self, other: Cents) -> Cents { Cents { count: @count +% other.count } }
   fn carry(self, other: Cents) -> Int { Int(@count +% other.count < @count) - Int(other.count < 0) }
+}
+
+Pair is sparse.Value {
+  zero = Pair { real: 0, imaginary: 0 }
+
+  fn plus(self, other: Pair) -> Pair {
+    Pair { real: @real +% other.real, imaginary: @imaginary +% other.imaginary }
+  }
+
+  fn carries(self, other: Pair) -> [Int; 2] {
+    [@real.carry(other.real), @imaginary.carry(other.imaginary)]
+  }
 }
 
 Complex is sparse.Value {

@@ -5,7 +5,7 @@ part merge_row_proof
 
 import ./pattern { never_falls }
 import ./terms { integer_in, one_more }
-import ./value { Value, add_counting, add_to, fits, is_integer, modulus }
+import ./value { Value, add_counting, add_to, carried, fits, is_integer, modulus }
 
 pub data Row<V: Value> { columns: [u32], values: [V] } where columns.size == values.size
 
@@ -120,9 +120,9 @@ pub fn find_overflow<V: Value>(stored: Row<V>, batch: Row<V>) -> u32? {
   claim if applies { is_first_overflow(stored, batch, result) }
   claim never allocates
 
-  var next: Size = 0, previous = -1, sum = V.zero, carries = 0
+  var next: Size = 0, previous = -1, sum = V.zero, carries = V.Carries.of(0)
   for at, column in batch.columns {
-    invariant next <= stored.columns.size, at > 0 or carries == 0
+    invariant next <= stored.columns.size, at > 0 or carries.cancel()
     invariant previous == if at == 0 { -1 } else { batch.columns[at - 1] }
     invariant if applies {
       every passed in 0..next { stored.columns[passed] < previous }
@@ -133,14 +133,14 @@ pub fn find_overflow<V: Value>(stored: Row<V>, batch: Row<V>) -> u32? {
     }
 
     invariant if applies {
-      sum.as_integer() + carries * modulus<V>()
+      sum.as_integer() + carried<V>(carries) * modulus<V>()
         == integer_in(stored.get(previous)) + batch.total(at, previous)
     }
 
     if column != previous {
       proof if applies { totals_are_final(batch, at, batch.columns.size) }
-      prove if applies { (carries == 0) == sum_fits(stored, batch, previous) }
-      if carries != 0 { return u32(previous) }
+      prove if applies { carries.cancel() == sum_fits(stored, batch, previous) }
+      if not carries.cancel() { return u32(previous) }
 
       prove if applies {
         every skipped in previous + 1..column { sum_fits(stored, batch, skipped) }
@@ -165,8 +165,8 @@ pub fn find_overflow<V: Value>(stored: Row<V>, batch: Row<V>) -> u32? {
     add_counting(edit sum, edit carries, batch.values[at])
   }
 
-  prove if applies { (carries == 0) == sum_fits(stored, batch, previous) }
-  if carries == 0 { none } else { u32(previous) }
+  prove if applies { carries.cancel() == sum_fits(stored, batch, previous) }
+  if carries.cancel() { none } else { u32(previous) }
 }
 
 // Each column has what was stored there, with the batch's entries added to it in order.

@@ -1,6 +1,7 @@
 // What the sums of a refill should be, and whether they fit their type.
 import ./value {
-  Value, add_counting, added, any_sum_fits, excess, fits, gains, is_integer, losses, modulus,
+  Value, add_counting, added, any_sum_fits, carried, excess, fits, gains, is_integer, losses,
+  modulus,
 }
 
 // The values before `end` that are placed at one position, added in the order given.
@@ -72,23 +73,23 @@ pub fn find_overflow<V: Value>(placement: [Int], values: [V], count: Size) -> Si
     return none
   }
 
-  var sums = List.filled(count, V.zero), carries = List.filled(count, 0)
+  var sums = List.filled(count, V.zero), carries = List.filled(count, V.Carries.of(0))
   for i, position in placement {
     invariant are_sums(sums, 0, placement, values, i)
     invariant if is_integer<V>() {
-      every at, carry in carries { carry == carries_at(placement, values, i, at) }
+      every at, counts in carries { carried<V>(counts) == carries_at(placement, values, i, at) }
     }
 
     add_counting(edit sums[position], edit carries[position], values[i])
   }
 
   prove if is_integer<V>() {
-    every at, carry in carries {
-      (carry == 0) == fits<V>(total_at(placement, values, values.size, at))
+    every at, counts in carries {
+      counts.cancel() == fits<V>(total_at(placement, values, values.size, at))
     }
   }
 
-  carries.find_where(carry => carry != 0)
+  carries.find_where(counts => not counts.cancel())
 }
 
 proof fn total_is_between<V: Value>(placement: [Int], values: [V], end: Int, position: Int) {

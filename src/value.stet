@@ -1,6 +1,7 @@
 // What a matrix needs of its values.
 import parallel
 import type_parts { Refused }
+import ./carries { Carries }
 
 // An integer sum wraps, and its carries are counted beside it. It's exact just when they cancel, so
 // whether it overflows doesn't depend on the order of its terms.
@@ -11,7 +12,10 @@ pub trait Value: Plain + Equal {
   // Carries are only counted if this is true.
   const can_overflow: Bool = true
 
-  // Working this out stops the build if `carry` is needed and missing.
+  // This is learned from the result of `carries`.
+  type Carries: Carries = Int
+
+  // Working this out stops the build if carries are needed and missing.
   internal const is_declared: Bool = check_declaration<Self>()
 
   plus(self, other: Self) -> Self uses nothing
@@ -26,6 +30,10 @@ pub trait Value: Plain + Equal {
     // For all that's known, any sum may have wrapped.
     Int(Self.can_overflow)
   }
+
+  // A type with several integer parts gives this in place of `carry`, and returns an array with
+  // each part's own. Adding them together would let one part's overflow cancel another's.
+  carries(self, other: Self) -> Self.Carries uses nothing { Self.Carries.of(@carry(other)) }
 
   // A quick test that no choice among these values can overflow. It's always safe to say false.
   are_small(_values: [Self]) -> Bool uses nothing {
@@ -46,17 +54,19 @@ pub trait Value: Plain + Equal {
   spec greatest_integer() -> Int { 0 }
 }
 
-// A type that gives neither of these never overflows. One that gives either gets the trait's own
-// default for the other, so leaving one out can't make a sum wrap unnoticed.
+// A type that gives none of these never overflows. One that gives any gets the trait's own defaults
+// for the rest, so leaving one out can't make a sum wrap unnoticed.
 every other type is Value {
   can_overflow = false
+  Carries = Int
   fn carry(self, _other: Self) -> Int { 0 }
+  fn carries(self, _other: Self) -> Int { 0 }
 }
 
 // Zero and zero never wrap, so only the trait's own `carry` says that they might.
 fn check_declaration<V: Value>() -> Bool fails Refused {
-  if V.zero.carry(V.zero) != 0 {
-    fail Refused { message: "A sparse.Value that can overflow has to define `carry`." }
+  if not V.zero.carries(V.zero).cancel() {
+    fail Refused { message: "A sparse.Value that can overflow has to define `carry` or `carries`." }
   }
 
   true
@@ -75,6 +85,9 @@ pub spec fn fits<V: Value>(number: Int) -> Bool {
 pub spec fn excess<V: Value>(number: Int) -> Int {
   if number > V.greatest_integer() { 1 } else if number < V.least_integer() { -1 } else { 0 }
 }
+
+// The count that's kept for the integer that a value stands for.
+pub spec fn carried<V: Value>(carries: V.Carries) -> Int { carries.of_part(0) }
 
 pub spec fn modulus<V: Value>() -> Int { V.greatest_integer() - V.least_integer() + 1 }
 spec fn wrap<V: Value>(number: Int) -> Int { number - excess<V>(number) * modulus<V>() }
@@ -197,11 +210,11 @@ pub u8 is Value {
 
 pub inline fn add_to<V: Value>(edit sum: V, value: V) { sum = sum.plus(value) }
 
-// Adds a value to a sum, and counts its carry.
-pub inline fn add_counting<V: Value>(edit sum: V, edit carries: Int, value: V) {
+// Adds a value to a sum, and counts its carries.
+pub inline fn add_counting<V: Value>(edit sum: V, edit carries: V.Carries, value: V) {
   // A generic type's declaration is only checked where this is named.
   _ = V.is_declared
-  carries += sum.carry(value)
+  carries.add(sum.carries(value))
   add_to(edit sum, value)
 }
 
@@ -300,14 +313,14 @@ inline fn widen<N: Number + Value>(edit lowest: N, edit highest: N, value: N) ->
 pub fn sum_fits<V: Value>(values: [V]) -> Bool {
   claim if is_integer<V>() { result == fits<V>(total(values)) }
 
-  var sum = V.zero, carries = 0
+  var sum = V.zero, carries = V.Carries.of(0)
   for at, value in values {
     invariant if is_integer<V>() {
-      sum.as_integer() + carries * modulus<V>() == total(values[..at])
+      sum.as_integer() + carried<V>(carries) * modulus<V>() == total(values[..at])
     }
 
     add_counting(edit sum, edit carries, value)
   }
 
-  carries == 0
+  carries.cancel()
 }

@@ -50,6 +50,8 @@ END
   fi
 }
 
+one_part='fn carry(self, other: Self) -> Int { @count.carry(other.count) }'
+two_parts='fn carries(self, other: Self) -> [Int; 2] { [0, @count.carry(other.count)] }'
 status=0
 
 expect() {
@@ -61,7 +63,7 @@ expect() {
 
 try_each_declaration() {
   for says in '' 'can_overflow = true'; do
-    for carry in '' 'fn carry(self, other: Self) -> Int { @count.carry(other.count) }'; do
+    for carry in '' "$one_part" "$two_parts"; do
       found=$(outcome "$says" "$carry")
       if [ -n "$carry" ]; then
         expect 'overflow overflow overflow overflow'

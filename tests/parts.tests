@@ -7,20 +7,20 @@ data Pair { real: Int, imaginary: Int }
 
 Pair is Value {
   zero = Pair { real: 0, imaginary: 0 }
-  can_overflow = true
 
   fn plus(self, other: Pair) -> Pair {
     Pair { real: @real +% other.real, imaginary: @imaginary +% other.imaginary }
   }
 
-  fn carry(self, other: Pair) -> Int { @real.carry(other.real) + @imaginary.carry(other.imaginary) }
+  fn carries(self, other: Pair) -> [Int; 2] {
+    [@real.carry(other.real), @imaginary.carry(other.imaginary)]
+  }
 }
 
 data Block { parts: [i8; 9] }
 
 Block is Value {
   zero = Block { parts: [0; 9] }
-  can_overflow = true
 
   fn plus(self, other: Block) -> Block {
     var sum = self
@@ -28,10 +28,10 @@ Block is Value {
     sum
   }
 
-  fn carry(self, other: Block) -> Int {
-    var carry = 0
-    for k in 0..9 { carry += @parts[k].carry(other.parts[k]) }
-    carry
+  fn carries(self, other: Block) -> [Int; 9] {
+    var counts = [0; 9]
+    for k in 0..9 { counts[k] = @parts[k].carry(other.parts[k]) }
+    counts
   }
 }
 
