@@ -38,6 +38,15 @@ Row r is at `offsets[r]..offsets[r + 1]` of `indexes` and `values`, with each of
 
 **Values** can be F32, F64, any integer type of up to 64 bits, or [a type of your own](#your-own-type-of-value). An integer sum fails with `Overflow` only if its true total doesn't fit, whatever the partial sums do. Floats round as usual and can reach infinity. Assembly and `add_batch` add them in an unspecified but repeatable order, and a refill in the order given, so they can round differently.
 
+**A symmetric mesh can give a matrix that isn't exactly symmetric,** because the floats on the two sides of the diagonal may be added in different orders. That happens only at some sizes, so a trial at another size can miss it. To get every sum in the order given, assemble with a map and refill with the same values. The matrix is then symmetric if each coordinate and its mirror image were given the same values in the same order, as they are by symmetric elements. It costs the map and a copy of the values, and batches have no such way.
+
+```stet
+values = copy entries.values
+var refillable = sparse.assemble_refillable(edit entries, shape)
+refillable.refill(values)
+var matrix = refillable.into_matrix()
+```
+
 **Failures** lose nothing. `UnevenLists`, `OutOfRange` and a refill's `WrongValueCount` or `Overflow` change nothing. Nor does any failure of `assemble_refillable`, so you can mend the values and call it again. After `assemble`'s `Overflow`, all of the entries are still there, but sorted in the matrix's order. After a batch's, the matrix is as it was, and the batch has each of its entries, though perhaps reordered. **A map that's made from those entries afterwards goes by their new order,** so refilling it in the order that you first made them would put values at the wrong coordinates.
 
 **Extra memory** never passes about 128 MB plus 100 bytes for each row that's made (or each column, if it's stored by column), with values of up to 64 bits. Below that limit it does grow with the entries, since larger blocks are faster. A matrix whose blocks wouldn't fit is chased singly on one core, which takes almost no memory and can be several times slower. These are megabytes of real peak memory in `assemble`, with Int values. Each million entries take 16 themselves.
