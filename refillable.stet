@@ -96,11 +96,16 @@ fn Entries.compress_or_restore(
   proved require @fit(shape), packed.size == @rows.size
   proved require every i, item in packed { unpack(item) == order.orient(@rows[i], @columns[i]) }
 
-  values: List<V>? = if might_overflow(@values) { copy @values } else { none }
+  saved: List<V>? = if might_overflow(@values) { copy @values } else { none }
   @compress(shape, order, wants_trail: true) catch overflow {
-    @values.copy_from(
-      values else panic("a sum overflowed, though `are_small` said that none could")
-    )
+    // Only a caller's own `are_small` can be wrong, so no built-in type reaches the panic.
+    prove if is_integer<V>() { saved is not none } by {
+      (line, index) = order.orient(overflow.row, overflow.column)
+      totals.total_is_between((old self).cells(order), old @values, line, index)
+    }
+
+    values = saved else panic("a sum overflowed, though `are_small` said that none could")
+    @values.copy_from(values)
     for i, item in packed {
       (line, index) = unpack(item)
       (@rows[i], @columns[i]) = order.orient(line, index)

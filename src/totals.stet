@@ -3,7 +3,7 @@ import ./cells { Cell, mirrored, row_at, stored }
 import ./compact { are_combined, is_first_overflow, sum_at, total_at }
 import ./pattern { are_offsets, are_sorted, is_row, is_sound, rises, sorted_offsets }
 import ./terms { any_order_gives_a_sum, is_a_sum, sum_in_order }
-import ./value { Value, fits, is_integer }
+import ./value { Value, fits, gains, is_integer, losses }
 
 pub spec fn has_entry<V: Value>(given: [Cell<V>], row: Int, column: Int) -> Bool {
   any cell in given { cell.row == row and cell.column == column }
@@ -57,6 +57,14 @@ pub spec fn overflows_first<V: Value>(given: [Cell<V>], row: Int, column: Int) -
       fits<V>(total_of(given, other_row, other))
     }
   }
+}
+
+pub proof fn total_is_between<V: Value>(given: [Cell<V>], values: [V], row: Int, column: Int) {
+  require identical(given.map(cell => cell.value), values)
+  claim losses(values) <= total_of(given, row, column) <= gains(values)
+
+  prove losses(values) == given.sum(cell => min(cell.value.as_integer(), 0)),
+    gains(values) == given.sum(cell => max(cell.value.as_integer(), 0))
 }
 
 proof fn total_so_far<V: Value>(
