@@ -184,7 +184,8 @@ These are nanoseconds for each of 20 million F64 entries, as the median of three
 These are proved of the real code, for every built-in type of value and every size, unless a call panics or runs out of memory. A *line* is a row, or a column if the matrix is stored by column.
 - **Every Matrix is sound.** Its offsets run from 0 to its size and never fall, and each line's indexes rise strictly and are inside the shape.
 - **Assembly counts each entry once,** with or without a map. The matrix has just the coordinates that were given, zeros included, and each integer is their true sum. Each float is the sum of its own entries, added once each in some order.
-- **Assembly fails only when it should, and loses nothing.** It gives `UnevenLists` or `OutOfRange` exactly when the lists differ in size or an entry is outside the shape, with those sizes or the first such entry, and the entries are then unchanged. Floats never give `Overflow`. With integers, an `Overflow` names the first sum that doesn't fit, and leaves the same entries, sorted.
+- **Assembly fails only when it should, and loses nothing.** It gives `UnevenLists` or `OutOfRange` exactly when the lists differ in size or an entry is outside the shape, with those sizes or the first such entry, and the entries are then unchanged. Floats never give `Overflow`. With integers, an `Overflow` names the first sum that doesn't fit. Without a map, it leaves the same entries, sorted.
+- **If assembly with a map fails, the entries are exactly as they were given.**
 - **A batch goes in whole.** The matrix keeps its shape and order, and gains just the batch's coordinates. Each integer is the true sum of what was stored and the batch's entries. Each float is the sum of those, added once each in some order. A float that the batch doesn't touch keeps its bits, and so does a lone entry at a new coordinate. The batch is left empty.
 - **A refused batch loses nothing,** and leaves the matrix exactly as it was. `UnevenLists` and `OutOfRange` are given just as in assembly. Floats never give `Overflow`. With integers, it names the first sum that doesn't fit, and the batch keeps the same entries.
 - **Any split into batches gives what assembling at once does,** if every call succeeds: the same coordinates and the same integers.
@@ -198,15 +199,18 @@ These are proved of the real code, for every built-in type of value and every si
 - **`add`** appends just its entry. `reserve`, `shrink_to_fit`, `into_lists` and `into_matrix` change no data.
 - **Extra memory is limited by the number of lines,** but only the plan for it is proved. A call plans for at most 4 million buffered entries and blocks, plus 4 for each line. What it really allocates is only measured.
 
-For a value type of your own, your release proves that every Matrix is sound, but not the whole list. Nothing proves that your type's sums are exact, or that each overflow is reported.
+For the `Pair` above, it's also proved that both parts of every sum are exact whenever assembly, a batch or a refill succeeds. For any other type of your own, your release proves that every Matrix is sound, but not the whole list. Nothing proves that its carries are right, or that its sums are exact.
 
 The proofs assume that a parallel loop gives a plain loop's result, as Stet promises. The claims are at the top of each function in sparse.stet, batches.stet, resizing.stet and refillable.stet. promises.stet defines their terms, and proved.stet has the rest. To read a file without its proofs, run `stet doc FILE --code`.
 
 The compiler also checks that each loop and recursion ends, and that the passes that combine duplicates and remove zeros on one core allocate nothing. On several cores, both use scratch space. Moving rows apart for a batch, and merging a row, allocate nothing either.
 
 These are only tested, or checked at run time:
-- **That a valid call doesn't panic.** About 320 indexes and conversions are checked at run time. So are a chase's counts, and that each wave makes progress, on every call. A bug there would panic, and not give a wrong matrix. The tests in tests/ compare every call with a plain version, and test/cores.stet does so on real threads, with large inputs that are odd or drawn at random.
-- **Real memory.** test/memory.stet measures its peak for several shapes and sizes, on success and on `Overflow`, and test/mesh.stet for the mesh in batches. Those also check that a matrix grows without being copied, which is up to Stet's runtime. slow/memory.sh runs the cases that take gigabytes. The limit above is worked out by hand from the plan's, and the most that they reach is about 90 MB.
+- **That a valid call doesn't panic.** About 330 indexes and conversions are checked at run time. So are a chase's counts, and that each wave makes progress, on every call. A bug there would panic, and not give a wrong matrix. The tests in tests/ compare every call with a plain version, and test/cores.stet does so on real threads, with large inputs that are odd or drawn at random.
+- **That a type with several parts overflows only when one of them doesn't fit,** and all that's said of `Block`. tests/parts.tests compares each of its nine parts with a plain version.
+- **That a half-declared type reports its overflow or doesn't build,** which test/declarations.sh tries.
+- **That sums in the order given make a symmetric mesh's matrix symmetric,** which tests/float_order.tests tries.
+- **Real memory.** test/memory.stet measures its peak for several shapes and sizes, with and without a map, on success and on `Overflow`, and test/mesh.stet for the mesh in batches. Those also check that a matrix grows without being copied, which is up to Stet's runtime. slow/memory.sh runs the cases that take gigabytes. The limit above is worked out by hand from the plan's, and the most that they reach is about 90 MB.
 - **That growing a shape takes no longer for more entries, and that resizing copies none,** which test/resize.stet measures.
 - **That floats have the same bits on any number of cores,** which test/float_bits.stet checks on 1, 2, 3, 4 and 7.
 - **That your release passes with a value type of your own.** proved.stet tries one whose every member may panic, and slow/importer.sh tries five more from a user's project.

@@ -110,7 +110,7 @@ spec fn Matrix.overflows_with(self, given: [Cell<V>], overflow: Overflow) -> Boo
     (overflow.column, overflow.row)
   }
 
-  not @sum_fits(given, line, index) and every earlier in 0..line + 1 {
+  (has_other_parts<V>() or not @sum_fits(given, line, index)) and every earlier in 0..line + 1 {
     every other in 0..if earlier < line { 1 << 32 } else { Int(index) } {
       @sum_fits(given, earlier, other)
     }

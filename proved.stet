@@ -4,7 +4,7 @@ import ./src/batch_totals { is_updated }
 import ./src/cells { Cell, loose, mirrored }
 import ./src/terms { integer_in }
 import ./src/totals { has_entry, total_of }
-import ./src/value { Value, added, fits, is_integer }
+import ./src/value { Value, added, fits, has_other_parts, is_integer }
 
 // For each integer type, a wrapped sum and its carry add up to the true sum.
 
@@ -40,42 +40,42 @@ pub proof fn u8_carries_exactly(a: u8, b: u8) { claim a.plus(b) + a.carry(b) * (
 // those mean what they should.
 
 pub proof fn int_is_an_integer(a: Int, sum: Int) {
-  claim is_integer<Int>() and a.as_integer() == a
+  claim is_integer<Int>() and not has_other_parts<Int>() and a.as_integer() == a
   claim fits<Int>(sum) == (-(1 << 63) <= sum < 1 << 63)
 }
 
 pub proof fn i32_is_an_integer(a: i32, sum: Int) {
-  claim is_integer<i32>() and a.as_integer() == a
+  claim is_integer<i32>() and not has_other_parts<i32>() and a.as_integer() == a
   claim fits<i32>(sum) == (-(1 << 31) <= sum < 1 << 31)
 }
 
 pub proof fn i16_is_an_integer(a: i16, sum: Int) {
-  claim is_integer<i16>() and a.as_integer() == a
+  claim is_integer<i16>() and not has_other_parts<i16>() and a.as_integer() == a
   claim fits<i16>(sum) == (-(1 << 15) <= sum < 1 << 15)
 }
 
 pub proof fn i8_is_an_integer(a: i8, sum: Int) {
-  claim is_integer<i8>() and a.as_integer() == a
+  claim is_integer<i8>() and not has_other_parts<i8>() and a.as_integer() == a
   claim fits<i8>(sum) == (-(1 << 7) <= sum < 1 << 7)
 }
 
 pub proof fn u64_is_an_integer(a: u64, sum: Int) {
-  claim is_integer<u64>() and a.as_integer() == a
+  claim is_integer<u64>() and not has_other_parts<u64>() and a.as_integer() == a
   claim fits<u64>(sum) == (0 <= sum < 1 << 64)
 }
 
 pub proof fn u32_is_an_integer(a: u32, sum: Int) {
-  claim is_integer<u32>() and a.as_integer() == a
+  claim is_integer<u32>() and not has_other_parts<u32>() and a.as_integer() == a
   claim fits<u32>(sum) == (0 <= sum < 1 << 32)
 }
 
 pub proof fn u16_is_an_integer(a: u16, sum: Int) {
-  claim is_integer<u16>() and a.as_integer() == a
+  claim is_integer<u16>() and not has_other_parts<u16>() and a.as_integer() == a
   claim fits<u16>(sum) == (0 <= sum < 1 << 16)
 }
 
 pub proof fn u8_is_an_integer(a: u8, sum: Int) {
-  claim is_integer<u8>() and a.as_integer() == a
+  claim is_integer<u8>() and not has_other_parts<u8>() and a.as_integer() == a
   claim fits<u8>(sum) == (0 <= sum < 1 << 8)
 }
 
@@ -266,7 +266,7 @@ proof fn entries_are_stored<V: Value>(matrix: Matrix<V>, entries: Entries<V>) {
 }
 
 // Generic code is proved for the types that it's used with, so this uses it with every built-in
-// one, and with one that stands for a user's.
+// one, with one that has two parts, and with one that stands for a user's.
 pub fn use_every_type(shape: Shape, order: Order) {
   use_type<F64>(shape, order)
   use_type<F32>(shape, order)
@@ -278,7 +278,39 @@ pub fn use_every_type(shape: Shape, order: Order) {
   use_type<u32>(shape, order)
   use_type<u16>(shape, order)
   use_type<u8>(shape, order)
+  use_type<Pair<0>>(shape, order)
+  use_type<Pair<1>>(shape, order)
   use_type<Unruly>(shape, order)
+}
+
+// This is README.md's complex integer. The claims follow one part of a value, and `followed` only
+// says which, so using it both ways proves that both parts of every sum are exact.
+data Pair<followed> { real: Int, imaginary: Int }
+
+Pair<followed> is sparse.Value {
+  zero = Pair { real: 0, imaginary: 0 }
+
+  fn plus(self, other: Self) -> Self {
+    Pair { real: @real +% other.real, imaginary: @imaginary +% other.imaginary }
+  }
+
+  fn carries(self, other: Self) -> [Int; 2] {
+    [@real.carry(other.real), @imaginary.carry(other.imaginary)]
+  }
+
+  spec fn as_integer(self) -> Int {
+    if followed == 0 { @real } else { @imaginary }
+  }
+
+  spec fn least_integer() -> Int { Int.min_value() }
+  spec fn greatest_integer() -> Int { Int.max_value() }
+  spec fn proved_part() -> Int { min(followed, 1) }
+}
+
+pub proof fn pair_parts_are_integers(real: Int, imaginary: Int, sum: Int) {
+  claim is_integer<Pair<0>>() and Pair<0> { real, imaginary }.as_integer() == real
+  claim is_integer<Pair<1>>() and Pair<1> { real, imaginary }.as_integer() == imaginary
+  claim fits<Pair<0>>(sum) == fits<Int>(sum) and fits<Pair<1>>(sum) == fits<Int>(sum)
 }
 
 // An importer has to prove the package again for a type of their own. Each of this one's members

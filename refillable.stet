@@ -95,11 +95,12 @@ fn Entries.compress_or_restore(
 ) -> (Matrix<V>, Trail?) fails Overflow {
   proved require @fit(shape), packed.size == @rows.size
   proved require every i, item in packed { unpack(item) == order.orient(@rows[i], @columns[i]) }
+  claim if fails { identical(self, old self) }
 
   saved: List<V>? = if might_overflow(@values) { copy @values } else { none }
   @compress(shape, order, wants_trail: true) catch overflow {
     // Only a caller's own `are_small` can be wrong, so no built-in type reaches the panic.
-    prove if is_integer<V>() { saved is not none } by {
+    prove if is_integer<V>() and not has_other_parts<V>() { saved is not none } by {
       (line, index) = order.orient(overflow.row, overflow.column)
       totals.total_is_between((old self).cells(order), old @values, line, index)
     }
@@ -140,7 +141,7 @@ pub fn Refillable.refill(edit self, values: [V]) fails WrongValueCount | Overflo
   claim if is_integer<V>() and fails Overflow { row, column } {
     any at in 0..@matrix.values.size {
       @matrix.is_at(at, row, column)
-        and not fits<V>(@total_at(values, at))
+        and (has_other_parts<V>() or not fits<V>(@total_at(values, at)))
         and every earlier in 0..at { fits<V>(@total_at(values, earlier)) }
     }
   }

@@ -12,6 +12,7 @@ pub trait Carries: Plain {
   cancel(self) -> Bool uses nothing
 
   spec of_part(self, part: Int) -> Int
+  spec are_several() -> Bool
 }
 
 pub Int is Carries {
@@ -19,6 +20,7 @@ pub Int is Carries {
   fn add(edit self, more: Int) { self += more }
   fn cancel(self) -> Bool { self == 0 }
   spec fn of_part(self, _part: Int) -> Int { self }
+  spec fn are_several() -> Bool { false }
 }
 
 pub Array<C: Carries, n> is Carries {
@@ -30,4 +32,5 @@ pub Array<C: Carries, n> is Carries {
 
   fn cancel(self) -> Bool { @all(counts => counts.cancel()) }
   spec fn of_part(self, part: Int) -> Int { @get(part)?.of_part(0) else 0 }
+  spec fn are_several() -> Bool { true }
 }

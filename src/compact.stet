@@ -1,7 +1,7 @@
 // Passes over sorted rows that combine duplicates and close the gaps.
 // Row r is at offsets[r]..offsets[r + 1].
 import ./pattern { are_sorted, never_falls, rises }
-import ./value { Value, added, excess, fits, is_integer, modulus, sum_fits, total }
+import ./value { Value, added, excess, fits, has_other_parts, is_integer, modulus, sum_fits, total }
 
 // The true sum of the values at start..end that are in one column.
 pub spec fn total_at<V: Value>(
@@ -40,7 +40,8 @@ pub spec fn is_first_overflow<V: Value>(
   column: Int,
 ) -> Bool {
   0 <= row < offsets.size - 1
-    and not fits<V>(total_at(columns, values, offsets[row], offsets[row + 1], column))
+    and (has_other_parts<V>()
+      or not fits<V>(total_at(columns, values, offsets[row], offsets[row + 1], column)))
     and sums_fit(columns, values, offsets[row], offsets[row + 1], column)
     and every earlier in 0..row {
       sums_fit(columns, values, offsets[earlier], offsets[earlier + 1], 1 << 32)
@@ -136,7 +137,8 @@ inline fn overflow_in_row<V: Value>(columns: [u32], values: [V], start: Int, end
   spec applies = is_integer<V>() and never_falls(columns, start, end)
   claim if applies {
     match result {
-      some(column) => not fits<V>(total_at(columns, values, start, end, column))
+      some(column) => (has_other_parts<V>()
+          or not fits<V>(total_at(columns, values, start, end, column)))
         and sums_fit(columns, values, start, end, column)
       none => sums_fit(columns, values, start, end, 1 << 32)
     }

@@ -5,7 +5,7 @@ part merge_row_proof
 
 import ./pattern { never_falls }
 import ./terms { integer_in, one_more }
-import ./value { Value, add_counting, add_to, carried, fits, is_integer, modulus }
+import ./value { Value, add_counting, add_to, carried, fits, has_other_parts, is_integer, modulus }
 
 pub data Row<V: Value> { columns: [u32], values: [V] } where columns.size == values.size
 
@@ -108,7 +108,7 @@ pub spec fn sum_fits<V: Value>(stored: Row<V>, batch: Row<V>, column: Int) -> Bo
 // The total in this column doesn't fit, and those before it do. With none, they all fit.
 pub spec fn is_first_overflow<V: Value>(stored: Row<V>, batch: Row<V>, overflow: u32?) -> Bool {
   match overflow {
-    some(column) => not sum_fits(stored, batch, column)
+    some(column) => (has_other_parts<V>() or not sum_fits(stored, batch, column))
       and every earlier in 0..column { sum_fits(stored, batch, earlier) }
     none => every column in 0..1 << 32 { sum_fits(stored, batch, column) }
   }
@@ -139,7 +139,10 @@ pub fn find_overflow<V: Value>(stored: Row<V>, batch: Row<V>) -> u32? {
 
     if column != previous {
       proof if applies { totals_are_final(batch, at, batch.columns.size) }
-      prove if applies { carries.cancel() == sum_fits(stored, batch, previous) }
+      prove if applies {
+        (carried<V>(carries) == 0) == sum_fits(stored, batch, previous)
+      }
+
       if not carries.cancel() { return u32(previous) }
 
       prove if applies {
@@ -165,7 +168,10 @@ pub fn find_overflow<V: Value>(stored: Row<V>, batch: Row<V>) -> u32? {
     add_counting(edit sum, edit carries, batch.values[at])
   }
 
-  prove if applies { carries.cancel() == sum_fits(stored, batch, previous) }
+  prove if applies {
+    (carried<V>(carries) == 0) == sum_fits(stored, batch, previous)
+  }
+
   if carries.cancel() { none } else { u32(previous) }
 }
 

@@ -1,7 +1,7 @@
 // What the sums of a refill should be, and whether they fit their type.
 import ./value {
-  Value, add_counting, added, any_sum_fits, carried, excess, fits, gains, is_integer, losses,
-  modulus,
+  Value, add_counting, added, any_sum_fits, carried, excess, fits, gains, has_other_parts,
+  is_integer, losses, modulus,
 }
 
 // The values before `end` that are placed at one position, added in the order given.
@@ -58,7 +58,7 @@ pub fn find_overflow<V: Value>(placement: [Int], values: [V], count: Size) -> Si
       fits<V>(total_at(placement, values, values.size, position))
     })
       and if result is some(position) {
-        not fits<V>(total_at(placement, values, values.size, position))
+        has_other_parts<V>() or not fits<V>(total_at(placement, values, values.size, position))
       }
   }
 
@@ -85,7 +85,7 @@ pub fn find_overflow<V: Value>(placement: [Int], values: [V], count: Size) -> Si
 
   prove if is_integer<V>() {
     every at, counts in carries {
-      counts.cancel() == fits<V>(total_at(placement, values, values.size, at))
+      (carried<V>(counts) == 0) == fits<V>(total_at(placement, values, values.size, at))
     }
   }
 

@@ -25,7 +25,6 @@ pub trait Value: Plain + Equal {
   carry(self, _other: Self) -> Int uses nothing {
     // A type that carries has to say so, or its sums would wrap unnoticed.
     claim result == 0 or Self.can_overflow
-    claim if is_integer<Self>() { result == excess<Self>(@as_integer() + _other.as_integer()) }
 
     // For all that's known, any sum may have wrapped.
     Int(Self.can_overflow)
@@ -33,7 +32,13 @@ pub trait Value: Plain + Equal {
 
   // A type with several integer parts gives this in place of `carry`, and returns an array with
   // each part's own. Adding them together would let one part's overflow cancel another's.
-  carries(self, other: Self) -> Self.Carries uses nothing { Self.Carries.of(@carry(other)) }
+  carries(self, other: Self) -> Self.Carries uses nothing {
+    claim if is_integer<Self>() {
+      carried<Self>(result) == excess<Self>(@as_integer() + other.as_integer())
+    }
+
+    Self.Carries.of(@carry(other))
+  }
 
   // A quick test that no choice among these values can overflow. It's always safe to say false.
   are_small(_values: [Self]) -> Bool uses nothing {
@@ -52,6 +57,9 @@ pub trait Value: Plain + Equal {
 
   spec least_integer() -> Int { 0 }
   spec greatest_integer() -> Int { 0 }
+
+  // If a value has several parts, this is the one that they describe.
+  spec proved_part() -> Int { 0 }
 }
 
 // A type that gives none of these never overflows. One that gives any gets the trait's own defaults
@@ -87,7 +95,10 @@ pub spec fn excess<V: Value>(number: Int) -> Int {
 }
 
 // The count that's kept for the integer that a value stands for.
-pub spec fn carried<V: Value>(carries: V.Carries) -> Int { carries.of_part(0) }
+pub spec fn carried<V: Value>(carries: V.Carries) -> Int { carries.of_part(V.proved_part()) }
+
+// The claims follow one part of a value, so they can't say that an overflow is in that part.
+pub spec fn has_other_parts<V: Value>() -> Bool { V.Carries.are_several() }
 
 pub spec fn modulus<V: Value>() -> Int { V.greatest_integer() - V.least_integer() + 1 }
 spec fn wrap<V: Value>(number: Int) -> Int { number - excess<V>(number) * modulus<V>() }
@@ -311,7 +322,9 @@ inline fn widen<N: Number + Value>(edit lowest: N, edit highest: N, value: N) ->
 
 // Whether the true sum of the values is within their type's range.
 pub fn sum_fits<V: Value>(values: [V]) -> Bool {
-  claim if is_integer<V>() { result == fits<V>(total(values)) }
+  claim if is_integer<V>() {
+    if result { fits<V>(total(values)) } else { has_other_parts<V>() or not fits<V>(total(values)) }
+  }
 
   var sum = V.zero, carries = V.Carries.of(0)
   for at, value in values {
