@@ -26,7 +26,7 @@ None.
 - `remove_zeros` also removes zeros that were given as zeros, and -0.0. It keeps a NaN.
 - A float with no duplicates keeps its value, even if that's -0.0.
 - A value type that defines `carry` or `carries` can overflow, whether or not it says so. One that says so and has neither is refused by every build, and so is one whose zeros carry. One with none of the three never reports an overflow.
-- A user's release is refused if their value type's `carry` can be nonzero and it sets `can_overflow = false`.
+- A user's release is refused if their value type's carries can be nonzero and it sets `can_overflow = false`.
 - If a value type's own `plus` panics on a partial sum, the call may panic.
 - `get` and `position` return none for a coordinate outside the shape.
 - A batch overflows only if a stored value plus all of the batch's entries there doesn't fit. The batch then keeps each of its entries, uncombined.

@@ -78,9 +78,9 @@ END
   echo "With values of type $type:"
   stet prove --fresh --thorough
 
-  if [ "$type" = Cents ]; then
+  if [ "$type" = Cents ] || [ "$type" = Pair ]; then
     echo "If it says that it can't overflow, its sums would wrap unnoticed, so it has to be refused:"
-    sed -i 's/can_overflow = true/can_overflow = false/' src/main.stet
+    sed -i -e '/can_overflow/d' -e "/^$type is sparse.Value/a\  can_overflow = false" src/main.stet
     stet prove --thorough 2>&1 | grep 'can_overflow` is false'
   fi
 done

@@ -23,9 +23,6 @@ pub trait Value: Plain + Equal {
 
   // 1 if `plus` wraps past the largest value, -1 if it wraps past the smallest, and otherwise 0.
   carry(self, _other: Self) -> Int uses nothing {
-    // A type that carries has to say so, or its sums would wrap unnoticed.
-    claim result == 0 or Self.can_overflow
-
     // For all that's known, any sum may have wrapped.
     Int(Self.can_overflow)
   }
@@ -33,6 +30,8 @@ pub trait Value: Plain + Equal {
   // A type with several integer parts gives this in place of `carry`, and returns an array with
   // each part's own. Adding them together would let one part's overflow cancel another's.
   carries(self, other: Self) -> Self.Carries uses nothing {
+    // A type that carries mustn't deny it, or its sums would wrap unnoticed.
+    claim Self.can_overflow or result.cancel()
     claim if is_integer<Self>() {
       carried<Self>(result) == excess<Self>(@as_integer() + other.as_integer())
     }
