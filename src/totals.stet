@@ -63,9 +63,6 @@ pub spec fn overflows_first<V: Value>(given: [Cell<V>], row: Int, column: Int) -
 pub proof fn total_is_between<V: Value>(given: [Cell<V>], values: [V], row: Int, column: Int) {
   require identical(given.map(cell => cell.value), values)
   claim losses(values) <= total_of(given, row, column) <= gains(values)
-
-  prove losses(values) == given.sum(cell => min(cell.value.as_integer(), 0)),
-    gains(values) == given.sum(cell => max(cell.value.as_integer(), 0))
 }
 
 proof fn total_so_far<V: Value>(
