@@ -60,7 +60,7 @@ var matrix = refillable.into_matrix()
 
 So a matrix of up to about a million entries can take more extra memory than a copy would.
 
-A placement map adds 8 bytes for each original entry. If the values risk overflow, `assemble_refillable` also holds a copy of them during the call, which is another 8 bytes for each Int entry, or 1 for each i8. Integers risk it if all of the positive ones together, or all of the negative ones, wouldn't fit their type, which takes one pass to find out. A type of your own that can overflow is always taken to risk it, and floats never are.
+A placement map adds 8 bytes for each original entry. If the values risk overflow, `assemble_refillable` also holds a copy of them during the call, which is another 8 bytes for each Int entry, or 1 for each i8. Integers risk it if all of the positive ones together, or all of the negative ones, wouldn't fit their type, which takes one pass to find out. A type of your own that can overflow is taken to risk it, unless it defines `are_small` to say otherwise. Floats never do.
 
 A refill briefly takes 2 bits for each original entry, and 2 bytes for each stored entry if they came in no particular order. With integers that risk overflow, it takes up to 16 bytes for each stored entry. For a type of your own that can overflow, that's the size of a value, and 8 bytes for each of its carries.
 
