@@ -16,7 +16,7 @@ fn main() {
   Console.print("{matrix.offsets} {matrix.indexes} {matrix.values}")  // [0, 1, 2, 2] [0, 0] [3, 7]
 }
 ```
-Row r is at `offsets[r]..offsets[r + 1]` of `indexes` and `values`, with each of its columns once, in rising order. demo/main.stet shows refilling, and `stet build demo/main.stet -o tmp/demo` builds it.
+Rows and columns are u32s, so a matrix can have up to 2^32 of each, and any number of entries. Row r is at `offsets[r]..offsets[r + 1]` of `indexes` and `values`, with each of its columns once, in rising order. demo/main.stet shows refilling, and `stet build demo/main.stet -o tmp/demo` builds it.
 
 | Call | What it does |
 |-|-|
@@ -112,7 +112,7 @@ Block is sparse.Value {
 ```
 Assembly, a batch and a refill then fail with `Overflow` exactly when some part's true total doesn't fit, and name the first such coordinate in the matrix's order. The package sets no limit on the number of parts. **Never add several parts' carries together in `carry`,** since one part's overflow would cancel another's, and the package can't tell.
 
-Defining `carry` or `carries` implies `can_overflow = true`. A type that sets that and defines neither doesn't build, and the message says what's missing. A type with none of the three never gives `Overflow`. Its `plus` can use an Int's `+`, but then the call may panic if a partial sum doesn't fit, even though the total would.
+Defining `carry` or `carries` implies `can_overflow = true`. A type that sets that and defines neither doesn't build, and the message says what's missing. One that has carries and sets `can_overflow = false` builds, but its release is refused. A type with none of the three never gives `Overflow`. Its `plus` can use an Int's `+`, but then the call may panic if a partial sum doesn't fit, even though the total would.
 
 ## Assembling in batches
 To avoid holding all of the loose entries at once, start from none and add them a batch at a time. Contact or boundary terms can be added later in the same way.
