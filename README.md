@@ -67,7 +67,7 @@ A refill briefly takes 2 bits for each original entry, and 2 bytes for each stor
 **Cores.** From 65,536 entries, most of the work is shared among four cores. The results are the same on any number, and `STET_CORES=1` keeps a program to one.
 
 ## Your own type of value
-Implement `sparse.Value`, with a `zero` and a `plus`. Adding `zero` has to change nothing, so a float part's is -0.0, as in tests/assemble.tests' `Complex`. To get `Overflow`, have `plus` wrap, and say when it does. A type with one integer part defines `carry`, which is 1 if the sum wraps past the largest value, -1 if it wraps past the smallest, and otherwise 0. Each built-in integer has a `carry` that you can call. A type with several defines `carries`, which returns an array with the carry of every one.
+Implement `sparse.Value`, with a `zero` and a `plus`. Adding `zero` has to change nothing, so a float part's is -0.0, as in tests/own_types.tests' `Complex`. To get `Overflow`, have `plus` wrap, and say when it does. A type with one integer part defines `carry`, which is 1 if the sum wraps past the largest value, -1 if it wraps past the smallest, and otherwise 0. Each built-in integer has a `carry` that you can call. A type with several defines `carries`, which returns an array with the carry of every one.
 
 ```stet
 data Cents { count: Int }
@@ -207,7 +207,7 @@ The compiler also checks that each loop and recursion ends, and that the passes 
 
 These are only tested, or checked at run time:
 - **That a valid call doesn't panic.** About 330 indexes and conversions are checked at run time. So are a chase's counts, and that each wave makes progress, on every call. A bug there would panic, and not give a wrong matrix. The tests in tests/ compare every call with a plain version, and test/cores.stet does so on real threads, with large inputs that are odd or drawn at random.
-- **That a type with several parts overflows only when one of them doesn't fit,** and all that's said of `Block`. tests/parts.tests compares each of its nine parts with a plain version.
+- **That a type with several parts overflows only when one of them doesn't fit,** and all that's said of `Block`. tests/own_types.tests compares each of its nine parts with a plain version.
 - **That a half-declared type reports its overflow or doesn't build,** which test/declarations.sh tries.
 - **That sums in the order given make a symmetric mesh's matrix symmetric,** which tests/float_order.tests tries.
 - **Real memory.** test/memory.stet measures its peak for several shapes and sizes, with and without a map, on success and on `Overflow`, and test/mesh.stet for the mesh in batches. Those also check that a matrix grows without being copied, which is up to Stet's runtime. slow/memory.sh runs the cases that take gigabytes. The limit above is worked out by hand from the plan's, and the most that they reach is about 90 MB.

@@ -89,38 +89,3 @@ test "a lone float is stored as it came" {
   matrix = sparse.assemble(edit entries, small)
   expect matrix.values[0].bits() == value.bits() and matrix.values[1] == 1.0
 }
-
-data Complex { real: F64, imaginary: F64 }
-
-Complex is sparse.Value {
-  // Every sum starts from this, and 0.0 + -0.0 would lose the sign.
-  zero = Complex { real: -0.0, imaginary: -0.0 }
-  fn plus(self, other: Complex) -> Complex {
-    Complex { real: @real + other.real, imaginary: @imaginary + other.imaginary }
-  }
-}
-
-test "a caller's own type of value" {
-  var entries = Entries<Complex> {}
-  entries.add(1, 1, Complex { real: 1.0, imaginary: 2.0 })
-  entries.add(1, 1, Complex { real: 3.0, imaginary: 4.0 })
-  expect sparse.assemble(edit entries, small).values == [Complex { real: 4.0, imaginary: 6.0 }]
-}
-
-test "a batch of a caller's own type of value" {
-  value = Complex { real: 1.0, imaginary: 2.0 }
-  var entries = Entries<Complex> { rows: [1], columns: [1], values: [value] }
-  var matrix = sparse.assemble(edit entries, small)
-  entries.add(1, 1, value)
-  entries.add(0, 1, value)
-  matrix.add_batch(edit entries)
-  expect matrix.values == [value, Complex { real: 2.0, imaginary: 4.0 }]
-}
-
-// The sign says which side of a branch cut the number is on, as for a square root.
-test "a lone Complex keeps the sign of a zero part" {
-  value = Complex { real: each(-1.0, 0.0, -0.0), imaginary: each(0.0, -0.0) }
-  var entries = Entries<Complex> { rows: [0], columns: [0], values: [value] }
-  found = sparse.assemble(edit entries, small).values[0]
-  expect found.real.bits() == value.real.bits() and found.imaginary.bits() == value.imaginary.bits()
-}

@@ -58,6 +58,11 @@ pub fn entries_of<V: Value>(cells: [Cell<V>]) -> Entries<V> {
   entries
 }
 
+// Two entries at row 1 and column 2.
+pub fn duplicates<V: Value>(first: V, second: V) -> Entries<V> {
+  Entries { rows: [1, 1], columns: [2, 2], values: [first, second] }
+}
+
 pub fn cells_of<V: Value>(entries: Entries<V>) -> List<Cell<V>> {
   List.filled_by(entries.rows.size, i => (entries.rows[i], entries.columns[i], entries.values[i]))
 }

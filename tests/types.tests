@@ -1,9 +1,6 @@
-import sparse { Entries, OutOfRange, Overflow, Shape, UnevenLists, Value, WrongValueCount }
-import ./model { small }
-
-fn duplicates<V: Value>(first: V, second: V) -> Entries<V> {
-  Entries { rows: [1, 1], columns: [2, 2], values: [first, second] }
-}
+// The built-in types of value, and the failures' messages.
+import sparse { OutOfRange, Overflow, Shape, UnevenLists, Value, WrongValueCount }
+import ./model { duplicates, small }
 
 fn check_limit<N: Number + Value>(largest: N, one: N) {
   var entries = duplicates(largest, one)
@@ -33,37 +30,6 @@ test "every integer type reaches its largest value, and reports going past it" {
   check_limit(u16.max_value(), 1)
   check_limit(u32.max_value(), 1)
   check_limit(u64.max_value(), 1)
-}
-
-data Cents { count: Int }
-
-Cents is Value {
-  zero = Cents { count: 0 }
-  can_overflow = true
-  fn plus(self, other: Cents) -> Cents { Cents { count: @count +% other.count } }
-  fn carry(self, other: Cents) -> Int { Int(@count +% other.count < @count) - Int(other.count < 0) }
-}
-
-test "a batch of a caller's own type overflows only if its carries don't cancel" {
-  (most, least) = (Cents { count: Int.max_value() }, Cents { count: -Int.max_value() })
-  var entries = duplicates(least, Cents.zero)
-  var matrix = sparse.assemble(edit entries, small)
-  entries = duplicates(most, most)
-  matrix.add_batch(edit entries)
-
-  entries = duplicates(most, most)
-  expect matrix.add_batch(edit entries) fails Overflow { row: 1, column: 2 }
-
-  for _ in 0..2 { entries.add(1, 2, least) }
-  matrix.add_batch(edit entries)
-  expect matrix.values == [most]
-}
-
-test "a matrix of a caller's own type can be resized" {
-  var entries = duplicates(Cents { count: 3 }, Cents { count: 4 })
-  var matrix = sparse.assemble(edit entries, small)
-  matrix.resize(Shape { rows: 4, columns: 3 })
-  expect matrix.into_lists() == ([0, 0, 1, 1, 1], [2], [Cents { count: 7 }])
 }
 
 test "a float sum that's too large is infinite" {

@@ -1,8 +1,84 @@
-// Values with several integer parts, each of which can overflow by itself.
+// A caller's own types of value. test/declarations.sh has those that mustn't build.
 import random
 import sparse { Entries, Matrix, Order, Overflow, Shape, Value }
-import ./model { Cell }
+import ./model { Cell, small }
 
+const most = Int.max_value()
+const least = Int.min_value()
+const single = Shape { rows: 1, columns: 1 }
+
+// This has no integer part, so it never overflows.
+data Complex { real: F64, imaginary: F64 }
+
+Complex is Value {
+  // Every sum starts from this, and 0.0 + -0.0 would lose the sign.
+  zero = Complex { real: -0.0, imaginary: -0.0 }
+  fn plus(self, other: Complex) -> Complex {
+    Complex { real: @real + other.real, imaginary: @imaginary + other.imaginary }
+  }
+}
+
+test "a caller's own type of value" {
+  var entries = Entries<Complex> {}
+  entries.add(1, 1, Complex { real: 1.0, imaginary: 2.0 })
+  entries.add(1, 1, Complex { real: 3.0, imaginary: 4.0 })
+  expect sparse.assemble(edit entries, small).values == [Complex { real: 4.0, imaginary: 6.0 }]
+}
+
+test "a batch of a caller's own type of value" {
+  value = Complex { real: 1.0, imaginary: 2.0 }
+  var entries = Entries<Complex> { rows: [1], columns: [1], values: [value] }
+  var matrix = sparse.assemble(edit entries, small)
+  entries.add(1, 1, value)
+  entries.add(0, 1, value)
+  matrix.add_batch(edit entries)
+  expect matrix.values == [value, Complex { real: 2.0, imaginary: 4.0 }]
+}
+
+// The sign says which side of a branch cut the number is on, as for a square root.
+test "a lone Complex keeps the sign of a zero part" {
+  value = Complex { real: each(-1.0, 0.0, -0.0), imaginary: each(0.0, -0.0) }
+  var entries = Entries<Complex> { rows: [0], columns: [0], values: [value] }
+  found = sparse.assemble(edit entries, small).values[0]
+  expect found.real.bits() == value.real.bits() and found.imaginary.bits() == value.imaginary.bits()
+}
+
+// README.md once showed this form, which sets `can_overflow` and works out its own carry. It's here
+// because callers' types that are declared so have to keep working.
+data OlderCents { count: Int }
+
+OlderCents is Value {
+  zero = OlderCents { count: 0 }
+  can_overflow = true
+  fn plus(self, other: OlderCents) -> OlderCents { OlderCents { count: @count +% other.count } }
+  fn carry(self, other: OlderCents) -> Int {
+    Int(@count +% other.count < @count) - Int(other.count < 0)
+  }
+}
+
+test "a batch of a type in the older form overflows only if its carries don't cancel" {
+  (credit, debt) = (OlderCents { count: most }, OlderCents { count: -most })
+  var entries = model.duplicates(debt, OlderCents.zero)
+  var matrix = sparse.assemble(edit entries, small)
+  entries = model.duplicates(credit, credit)
+  matrix.add_batch(edit entries)
+
+  entries = model.duplicates(credit, credit)
+  expect matrix.add_batch(edit entries) fails Overflow { row: 1, column: 2 }
+
+  for _ in 0..2 { entries.add(1, 2, debt) }
+  matrix.add_batch(edit entries)
+  expect matrix.values == [credit]
+}
+
+test "a matrix of a type in the older form can be resized" {
+  var entries = model.duplicates(OlderCents { count: 3 }, OlderCents { count: 4 })
+  var matrix = sparse.assemble(edit entries, small)
+  matrix.resize(Shape { rows: 4, columns: 3 })
+  expect matrix.into_lists() == ([0, 0, 1, 1, 1], [2], [OlderCents { count: 7 }])
+}
+
+// This and Block are README.md's types with several parts, each of which can overflow by itself.
 data Pair { real: Int, imaginary: Int }
 
 Pair is Value {
@@ -34,10 +110,6 @@ Block is Value {
     counts
   }
 }
-
-const most = Int.max_value()
-const least = Int.min_value()
-const single = Shape { rows: 1, columns: 1 }
 
 type Call = assembly | assembly_with_map | batch | refill
 
