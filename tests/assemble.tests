@@ -1,5 +1,5 @@
 import sparse { Entries, Order, OutOfRange, Overflow, Shape, UnevenLists }
-import ./model { Cell, SmallEntry, small }
+import ./model { Cell, SmallEntry, small, two_by_two }
 
 fn check_assembly(cells: [Cell<i8>], shape: Shape, order: Order) {
   totals = model.sums(cells)
@@ -88,4 +88,23 @@ test "a lone float is stored as it came" {
   var entries = Entries<F64> { rows: [0, 0], columns: [0, 1], values: [value, 1.0] }
   matrix = sparse.assemble(edit entries, small)
   expect matrix.values[0].bits() == value.bits() and matrix.values[1] == 1.0
+}
+
+data Negative { row: u32, column: u32 }
+
+test "a failure in `each` ends the visits, and reaches the caller" {
+  (order, listed, stop) = each(
+    (Order.by_row, [3, -7], Negative { row: 0, column: 1 }),
+    (Order.by_column, [3, -5], Negative { row: 1, column: 0 }),
+  )
+  matrix = model.assembled<Int>([(0, 0, 3), (0, 1, -7), (1, 0, -5), (1, 1, 2)], two_by_two, order)
+  var seen = List<Int>(), reported: Negative? = none
+  matrix.each((row, column, value) => {
+    seen.push(value)
+    if value < 0 { fail Negative { row, column } }
+  }) catch negative {
+    reported = negative
+  }
+
+  expect seen == listed and reported == stop
 }

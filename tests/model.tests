@@ -4,6 +4,8 @@ import sparse { Entries, Matrix, Order, Shape, Value }
 
 pub type Cell<V> = (u32, u32, V)
 
+pub const two_by_two = Shape { rows: 2, columns: 2 }
+
 // With so few coordinates, generated entries often collide, and sums of i8s often overflow.
 pub const small = Shape { rows: 3, columns: 5 }
 pub type SmallRow = u32 where it < 3

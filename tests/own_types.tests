@@ -1,7 +1,7 @@
 // A caller's own types of value. test/declarations.sh has those that mustn't build.
 import random
 import sparse { Entries, Matrix, Order, Overflow, Shape, Value }
-import ./model { Cell, small }
+import ./model { Cell, small, two_by_two }
 
 const most = Int.max_value()
 const least = Int.min_value()
@@ -43,6 +43,39 @@ test "a lone Complex keeps the sign of a zero part" {
   expect found.real.bits() == value.real.bits() and found.imaginary.bits() == value.imaginary.bits()
 }
 
+// This is README.md's type with one part, and a quick test that spares the search for an overflow.
+data Cents { count: Int }
+
+Cents is Value {
+  zero = Cents { count: 0 }
+  fn plus(self, other: Cents) -> Cents { Cents { count: @count +% other.count } }
+  fn carry(self, other: Cents) -> Int { @count.carry(other.count) }
+
+  fn are_small(values: [Cents]) -> Bool {
+    values.size <= 1000 and values.all(value => -1000 <= value.count <= 1000)
+  }
+}
+
+fn cents(counts: [Int]) -> List<Cents> { counts.map(count => Cents { count }) }
+
+test "a type's own `are_small` hides no overflow, in assembly with a map or in a refill" {
+  order = each(Order.all)
+  given = Entries { rows: [1, 0, 1], columns: [1, 0, 1], values: cents([most, 4, 1]) }
+  var entries = copy given
+  expect sparse.assemble_refillable(edit entries, two_by_two, order) fails Overflow {
+    row: 1,
+    column: 1,
+  }
+
+  expect entries == given
+
+  entries.values[0].count = 6
+  var refillable = sparse.assemble_refillable(edit entries, two_by_two, order)
+  expect refillable.placement == [1, 0, 1] and refillable.matrix.values == cents([4, 7])
+  expect refillable.refill(given.values) fails Overflow { row: 1, column: 1 }
+  expect refillable.matrix.values == cents([4, 7])
+}
+
 // README.md once showed this form, which sets `can_overflow` and works out its own carry. It's here
 // because callers' types that are declared so have to keep working.
 data OlderCents { count: Int }
@@ -76,6 +109,36 @@ test "a matrix of a type in the older form can be resized" {
   var matrix = sparse.assemble(edit entries, small)
   matrix.resize(Shape { rows: 4, columns: 3 })
   expect matrix.into_lists() == ([0, 0, 1, 1, 1], [2], [OlderCents { count: 7 }])
+}
+
+// One part can overflow, and the other is a float.
+data Tally { count: u8, weight: F64 }
+
+Tally is Value {
+  zero = Tally { count: 0, weight: -0.0 }
+
+  fn plus(self, other: Tally) -> Tally {
+    Tally { count: @count +% other.count, weight: @weight + other.weight }
+  }
+
+  fn carry(self, other: Tally) -> Int { @count.carry(other.count) }
+}
+
+fn tallies(values: [(u8, F64)]) -> List<Cell<Tally>> {
+  values.map(((count, weight)) => (u32(1), u32(0), Tally { count, weight }))
+}
+
+test "a batch whose integer part overflows doesn't add its float part either" {
+  var matrix = model.assembled(tallies([(200, 0.5), (55, 0.25)]), two_by_two, each(Order.all))
+  expect matrix.values == [Tally { count: 255, weight: 0.75 }]
+
+  var batch = model.entries_of(tallies([(1, 1.0)]))
+  expect matrix.add_batch(edit batch) fails Overflow { row: 1, column: 0 }
+  expect matrix.values == [Tally { count: 255, weight: 0.75 }]
+
+  batch.values[0].count = 0
+  matrix.add_batch(edit batch)
+  expect matrix.values == [Tally { count: 255, weight: 1.75 }]
 }
 
 // This and Block are README.md's types with several parts, each of which can overflow by itself.
@@ -175,6 +238,23 @@ test "a batch's parts are added to the stored ones" {
   batch = model.entries_of(pairs([(1, -1)]))
   expect matrix.add_batch(edit batch) fails Overflow { row: 0, column: 0 }
   expect matrix.values == [stored[0].2]
+}
+
+test "a pair is only removed as a zero if both of its parts are" {
+  var entries = Entries<Pair> {}
+  entries.add(0, 1, Pair { real: 2, imaginary: 5 })
+  entries.add(0, 1, Pair { real: -2, imaginary: 0 })
+  entries.add(1, 2, Pair { real: 4, imaginary: -4 })
+  entries.add(1, 2, Pair { real: -4, imaginary: 4 })
+  entries.add(1, 0, Pair { real: 7, imaginary: 0 })
+  var matrix = sparse.assemble(edit entries, Shape { rows: 2, columns: 3 }, each(Order.all))
+  expect matrix.values.size == 3
+
+  matrix.remove_zeros()
+  matrix.transpose()
+  expect matrix.shape == Shape { rows: 3, columns: 2 } and matrix.values.size == 2
+  expect matrix.get(0, 1) == Pair { real: 7, imaginary: 0 }
+  expect matrix.get(1, 0) == Pair { real: 0, imaginary: 5 }
 }
 
 fn blocks(eighth: i8, ninth: i8, first: i8) -> List<Cell<Block>> {

@@ -1,5 +1,5 @@
 import sparse { Entries, Order, OutOfRange, Overflow, Shape, UnevenLists, WrongValueCount }
-import ./model { Cell, SmallEntry, small }
+import ./model { Cell, SmallEntry, small, two_by_two }
 
 // Assembles the cells' pattern with other values, and then refills it with their own.
 fn check_refill(cells: [Cell<i8>], shape: Shape, order: Order) {
@@ -102,6 +102,20 @@ test "a map that's made after an overflow goes by the order that the entries wer
   expect refillable.matrix.values == [3, 30]
 }
 
+test "a map that's made after `assemble` overflows goes by the entries' sorted order" {
+  order = each(Order.all)
+  var entries = model.entries_of<i8>([(1, 1, 100), (1, 1, 90), (0, 0, 1)])
+  expect sparse.assemble(edit entries, two_by_two, order) fails Overflow { row: 1, column: 1 }
+  expect entries.rows == [0, 1, 1] and entries.columns == [0, 1, 1]
+
+  entries.values.fill(0)
+  var refillable = sparse.assemble_refillable(edit entries, two_by_two, order)
+  expect refillable.placement == [0, 1, 1]
+
+  refillable.refill([10, 20, 3])
+  expect refillable.matrix.values == [10, 23]
+}
+
 test "an overflow leaves many entries as they were with a map, and sorted without one" {
   set_time_limit(120s)
   (order, shape) = (each(Order.all), Shape { rows: 300, columns: 7 })
@@ -112,4 +126,15 @@ test "an overflow leaves many entries as they were with a map, and sorted withou
 
   expect sparse.assemble(edit entries, shape, order) fails Overflow { row: 0, column: 0 }
   model.expect_given_back(entries, cells, order)
+}
+
+test "a refill gives each zero its own sign, and both kinds can then be removed" {
+  var entries = model.entries_of<F64>([(0, 0, 1.0), (1, 1, 2.0), (1, 1, 3.0)])
+  var refillable = sparse.assemble_refillable(edit entries, two_by_two, each(Order.all))
+  refillable.refill([-0.0, 0.0, -0.0])
+  expect refillable.matrix.values.map(F64.bits) == [-0.0, 0.0].map(F64.bits)
+
+  var matrix = refillable.into_matrix()
+  matrix.remove_zeros()
+  expect matrix.shape == two_by_two and matrix.offsets == [0, 0, 0]
 }
