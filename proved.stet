@@ -4,7 +4,7 @@ import ./src/batch_totals { is_updated }
 import ./src/cells { Cell, loose, mirrored }
 import ./src/terms { integer_in }
 import ./src/totals { has_entry, total_of }
-import ./src/value { Value, added, fits, has_other_parts, is_integer }
+import ./src/values/value { Value, added, fits, has_other_parts, is_integer }
 
 // For each integer type, a wrapped sum and its carry add up to the true sum.
 

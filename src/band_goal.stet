@@ -9,7 +9,7 @@ import ./ranks as ranking { are_in_order_by_digit, are_ranked }
 import ./sums { are_sums, sum_at, sum_is_exact, total_at }
 import ./terms { any_order_gives_a_sum, is_a_sum, other_rows_add_nothing, sum_in_order }
 import ./totals { has_entry, is_row_of_totals, total_of }
-import ./value { Value, is_integer }
+import ./values/value { Value, is_integer }
 
 pub spec fn cells_of<V: Value>(blocks: Blocks<V>, band: Int) -> [Cell<V>] {
   (start, end) = (blocks.start_of(band), blocks.start_of(band + 1))

@@ -4,7 +4,7 @@ import ./merge { Rows }
 import ./merge_row { Row, sum_fits }
 import ./terms { any_order_adds_on, integer_in, is_a_sum_onto, sum_onto }
 import ./totals { has_entry, total_of }
-import ./value { Value, excess, is_integer, modulus }
+import ./values/value { Value, excess, is_integer, modulus }
 
 // A coordinate held `before`, and holds `now` once the given entries are added. If it has none of
 // them it's just as it was, and an integer is its true sum.

@@ -1,7 +1,9 @@
 // Passes over sorted rows that combine duplicates and close the gaps.
 // Row r is at offsets[r]..offsets[r + 1].
 import ./pattern { are_sorted, never_falls, rises }
-import ./value { Value, added, excess, fits, has_other_parts, is_integer, modulus, sum_fits, total }
+import ./values/value {
+  Value, added, excess, fits, has_other_parts, is_integer, modulus, sum_fits, total,
+}
 
 // The true sum of the values at start..end that are in one column.
 pub spec fn total_at<V: Value>(

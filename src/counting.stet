@@ -2,7 +2,7 @@
 import ./cells as entry_cells { Cell, row_at, stored }
 import ./pattern { is_sound }
 import ./totals { are_totals, coordinates_rise, has_entry, is_row_of_totals }
-import ./value { Value }
+import ./values/value { Value }
 
 // One number for each coordinate, in the matrix's order.
 pub spec fn code(row: Int, column: Int) -> Int { (row << 32) + column }

@@ -10,7 +10,7 @@ import ./output { Output }
 import ./pattern { never_falls }
 import ./places as placing { are_places }
 import ./ranks { Ranker, are_in_order_by_digit, are_ranked }
-import ./value { Value, add_to }
+import ./values/value { Value, add_to }
 
 // One core's working space. `places` has the place in its band of each entry in the core's share.
 pub type Finisher<V: Value> {

@@ -3,7 +3,7 @@ import ./blocks { Blocks }
 import ./cells as entry_cells { Cell, come_in_order, in_row, row_at, stored }
 import ./pattern { are_offsets, are_sorted, never_falls }
 import ./totals { are_totals, is_row_of_totals, total_of }
-import ./value { Value, fits, is_integer }
+import ./values/value { Value, fits, is_integer }
 
 // What has to be done with each row's entries.
 pub type Task =

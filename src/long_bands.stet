@@ -8,7 +8,7 @@ import ./goal { Goal, Task, rows_carry_over, whole }
 import ./packing { Packing }
 import ./pattern { never_falls }
 import ./stripe { hold }
-import ./value { Value }
+import ./values/value { Value }
 
 // Brings the bands at first..end together and sorts them, each on a core of its own.
 pub fn finish<V: Value>(

@@ -9,7 +9,7 @@ import parallel
 import ./lanes { lane_count }
 import ./merge_row { Row, can_merge, count_new, is_first_overflow, new_count }
 import ./pattern { are_offsets }
-import ./value { Value, is_integer }
+import ./values/value { Value, is_integer }
 
 // The fewest of a batch's entries that are worth a job of their own. Tests pass a smaller number.
 const default_share = 1 << 15

@@ -5,7 +5,9 @@ part merge_row_proof
 
 import ./pattern { never_falls }
 import ./terms { integer_in, one_more }
-import ./value { Value, add_counting, add_to, carried, fits, has_other_parts, is_integer, modulus }
+import ./values/value {
+  Value, add_counting, add_to, carried, fits, has_other_parts, is_integer, modulus,
+}
 
 pub data Row<V: Value> { columns: [u32], values: [V] } where columns.size == values.size
 

@@ -10,7 +10,7 @@ import masks
 import ./loops { prefetching }
 import ./owners { Share, is_listed, one_more_listed, rise_below, word_size }
 import ./sums as expected { are_sums, others_add_nothing, sum_at }
-import ./value { Value, add_to, added }
+import ./values/value { Value, add_to, added }
 
 // A u16 can name a position in a page. With a power of two, the ends of all the queues would
 // compete for the same few sets of the cache.

@@ -10,7 +10,7 @@ import ./owners {
 }
 import ./pages
 import ./sums as expected { are_sums, others_add_nothing }
-import ./value { Value, add_to }
+import ./values/value { Value, add_to }
 
 // Fewer entries than this aren't worth sharing out.
 const min_shared = 1 << 16

@@ -1,5 +1,5 @@
 // What the sums of a refill should be, and whether they fit their type.
-import ./value {
+import ./values/value {
   Value, add_counting, added, any_sum_fits, carried, excess, fits, gains, has_other_parts,
   is_integer, losses, modulus,
 }

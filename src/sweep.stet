@@ -28,7 +28,7 @@ import ./sources { Listed, Source, Transposed, located }
 import ./stripe { BlockBits, of_band, packed }
 import ./terms { is_a_sum, reordering_keeps_a_sum }
 import ./totals { are_totals, is_row_of_totals, total_of }
-import ./value { Value, any_sum_fits, gains, is_integer, losses, might_overflow }
+import ./values/value { Value, any_sum_fits, gains, is_integer, losses, might_overflow }
 
 // Sorted rows. Duplicates are left for the caller if any band was sorted in place, or if a sum
 // might overflow, since that failure has to give every entry back.

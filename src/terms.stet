@@ -1,6 +1,6 @@
 // What it means to add up a coordinate's entries, for values whose sum depends on their order.
 import ./cells as entry_cells { Cell }
-import ./value { Value, added }
+import ./values/value { Value, added }
 
 spec data Reordered<V: Value> { cells: List<Cell<V>> }
 

@@ -3,7 +3,7 @@ import ./cells { Cell, mirrored, row_at, stored }
 import ./compact { are_combined, is_first_overflow, sum_at, total_at }
 import ./pattern { are_offsets, are_sorted, is_row, is_sound, rises, sorted_offsets }
 import ./terms { any_order_gives_a_sum, is_a_sum, sum_in_order }
-import ./value { Value, fits, gains, has_other_parts, is_integer, losses }
+import ./values/value { Value, fits, gains, has_other_parts, is_integer, losses }
 
 pub spec fn has_entry<V: Value>(given: [Cell<V>], row: Int, column: Int) -> Bool {
   any cell in given { cell.row == row and cell.column == column }

@@ -7,7 +7,7 @@ import ./lanes { Lanes, lane_count }
 import ./loops { prefetching }
 import ./output { Output, entries_before, rows_before, write_back }
 import ./pattern { are_offsets, is_row, is_sound }
-import ./value { Value }
+import ./values/value { Value }
 
 // How many entries one core takes at a time.
 const default_share = 1 << 15
