@@ -326,7 +326,10 @@ Unruly is sparse.Value {
   zero = Unruly { seed: 7 }
   can_overflow = true
   fn plus(self, other: Unruly) -> Unruly { Unruly { seed: @seed / other.seed } }
+
+  // Every build refuses a type whose zeros carry, so this subtracts the 1 that 7 / 7 would give.
   fn carry(self, other: Unruly) -> Int { other.seed / @seed - 1 }
+
   fn are_small(values: [Unruly]) -> Bool { values[0].seed > 9 }
 }
 

@@ -124,7 +124,7 @@ pub fn find_overflow<V: Value>(stored: Row<V>, batch: Row<V>) -> u32? {
 
   var next: Size = 0, previous = -1, sum = V.zero, carries = V.Carries.of(0)
   for at, column in batch.columns {
-    invariant next <= stored.columns.size, at > 0 or carries.cancel()
+    invariant next <= stored.columns.size, at > 0 or carries.are_zero()
     invariant previous == if at == 0 { -1 } else { batch.columns[at - 1] }
     invariant if applies {
       every passed in 0..next { stored.columns[passed] < previous }
@@ -145,7 +145,7 @@ pub fn find_overflow<V: Value>(stored: Row<V>, batch: Row<V>) -> u32? {
         (carried<V>(carries) == 0) == sum_fits(stored, batch, previous)
       }
 
-      if not carries.cancel() { return u32(previous) }
+      if not carries.are_zero() { return u32(previous) }
 
       prove if applies {
         every skipped in previous + 1..column { sum_fits(stored, batch, skipped) }
@@ -174,7 +174,7 @@ pub fn find_overflow<V: Value>(stored: Row<V>, batch: Row<V>) -> u32? {
     (carried<V>(carries) == 0) == sum_fits(stored, batch, previous)
   }
 
-  if carries.cancel() { none } else { u32(previous) }
+  if carries.are_zero() { none } else { u32(previous) }
 }
 
 // Each column has what was stored there, with the batch's entries added to it in order.

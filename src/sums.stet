@@ -89,7 +89,7 @@ pub fn find_overflow<V: Value>(placement: [Int], values: [V], count: Size) -> Si
     }
   }
 
-  carries.find_where(counts => not counts.cancel())
+  carries.find_where(counts => not counts.are_zero())
 }
 
 proof fn total_is_between<V: Value>(placement: [Int], values: [V], end: Int, position: Int) {

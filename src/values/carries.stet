@@ -8,8 +8,8 @@ pub trait Carries: Plain {
 
   add(edit self, more: Self) uses nothing
 
-  // Whether every part's count is 0.
-  cancel(self) -> Bool uses nothing
+  // Whether every part's count is 0, which means that the sum is exact.
+  are_zero(self) -> Bool uses nothing
 
   spec of_part(self, part: Int) -> Int
   spec are_several() -> Bool
@@ -18,7 +18,7 @@ pub trait Carries: Plain {
 pub Int is Carries {
   fn of(count: Int) -> Int { count }
   fn add(edit self, more: Int) { self += more }
-  fn cancel(self) -> Bool { self == 0 }
+  fn are_zero(self) -> Bool { self == 0 }
   spec fn of_part(self, _part: Int) -> Int { self }
   spec fn are_several() -> Bool { false }
 }
@@ -30,7 +30,7 @@ pub Array<C: Carries, n> is Carries {
     for part in 0..n { self[part].add(more[part]) }
   }
 
-  fn cancel(self) -> Bool { @all(counts => counts.cancel()) }
+  fn are_zero(self) -> Bool { @all(counts => counts.are_zero()) }
   spec fn of_part(self, part: Int) -> Int { @get(part)?.of_part(0) else 0 }
   spec fn are_several() -> Bool { true }
 }

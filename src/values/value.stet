@@ -1,18 +1,21 @@
 // What a matrix needs of its values.
 
-part built_in, extremes, value_terms
+part built_in, declaration, extremes, value_terms
 
 import parallel
 import type_parts { Refused }
 import ./carries { Carries }
 
-// An integer sum wraps, and its carries are counted beside it. It's exact just when they cancel, so
-// whether it overflows doesn't depend on the order of its terms.
+// An integer sum wraps, and its carries are counted beside it. It's exact just when they come to 0,
+// so whether it overflows doesn't depend on the order of its terms.
+//
+// src/values/declaration.stet explains the defaults of `can_overflow`, `carry` and `carries`.
 pub trait Value: Plain + Equal {
   // Adding this to a value has to leave the value as it was.
   const zero: Self
 
-  // Carries are only counted if this is true.
+  // Carries are only counted if this is true. A type that leaves it out can overflow just if it
+  // gives `carry` or `carries`.
   const can_overflow: Bool = true
 
   // This is learned from the result of `carries`.
@@ -26,7 +29,7 @@ pub trait Value: Plain + Equal {
 
   // 1 if `plus` wraps past the largest value, -1 if it wraps past the smallest, and otherwise 0.
   carry(self, _other: Self) -> Int uses nothing {
-    // For all that's known, any sum may have wrapped.
+    // This isn't a real carry. It lets `check_declaration` see that the type gave none.
     Int(Self.can_overflow)
   }
 
@@ -34,7 +37,7 @@ pub trait Value: Plain + Equal {
   // each part's own. Adding them together would let one part's overflow cancel another's.
   carries(self, other: Self) -> Self.Carries uses nothing {
     // A type that carries mustn't deny it, or its sums would wrap unnoticed.
-    claim Self.can_overflow or result.cancel()
+    claim Self.can_overflow or result.are_zero()
     claim if is_integer<Self>() {
       carried<Self>(result) == excess<Self>(@as_integer() + other.as_integer())
     }
@@ -64,30 +67,11 @@ pub trait Value: Plain + Equal {
   spec proved_part() -> Int { 0 }
 }
 
-// A type that gives none of these never overflows. One that gives any gets the trait's own defaults
-// for the rest, so leaving one out can't make a sum wrap unnoticed.
-every other type is Value {
-  can_overflow = false
-  Carries = Int
-  fn carry(self, _other: Self) -> Int { 0 }
-  fn carries(self, _other: Self) -> Int { 0 }
-}
-
-// Zero and zero never wrap, so only the trait's own `carry` says that they might.
-fn check_declaration<V: Value>() -> Bool fails Refused {
-  if not V.zero.carries(V.zero).cancel() {
-    fail Refused { message: "A sparse.Value that can overflow has to define `carry` or `carries`." }
-  }
-
-  true
-}
-
 pub inline fn add_to<V: Value>(edit sum: V, value: V) { sum = sum.plus(value) }
 
 // Adds a value to a sum, and counts its carries.
 pub inline fn add_counting<V: Value>(edit sum: V, edit carries: V.Carries, value: V) {
-  // A generic type's declaration is only checked where this is named.
-  _ = V.is_declared
+  refuse_if_half_declared<V>()
   carries.add(sum.carries(value))
   add_to(edit sum, value)
 }
@@ -110,5 +94,5 @@ pub fn sum_fits<V: Value>(values: [V]) -> Bool {
     add_counting(edit sum, edit carries, value)
   }
 
-  carries.cancel()
+  carries.are_zero()
 }
