@@ -68,8 +68,8 @@ proof fn batch_overflow_is_real<V: Value>(
 
   prove every earlier in 0..line + 1 {
     every other in 0..1 << 32 {
-      matrix.sum_fits(given, earlier, other)
-        == merge_row.sum_fits(matrix.lines().at(earlier), batch.at(earlier), other)
+      matrix.total_with(given, earlier, other)
+        == merge_row.total_with(matrix.lines().at(earlier), batch.at(earlier), other)
     }
   } by {
     line_is_as_stored(matrix, earlier)

@@ -110,15 +110,16 @@ spec fn Matrix.overflows_with(self, given: [Cell<V>], overflow: Overflow) -> Boo
     (overflow.column, overflow.row)
   }
 
-  (has_other_parts<V>() or not @sum_fits(given, line, index)) and every earlier in 0..line + 1 {
+  justifies_overflow<V>(@total_with(given, line, index)) and every earlier in 0..line + 1 {
     every other in 0..if earlier < line { 1 << 32 } else { Int(index) } {
-      @sum_fits(given, earlier, other)
+      fits<V>(@total_with(given, earlier, other))
     }
   }
 }
 
-spec fn Matrix.sum_fits(self, given: [Cell<V>], line: Int, index: Int) -> Bool {
-  fits<V>(integer_in(@value_at(line, index)) + total_of(given, line, index))
+// The true total of what's stored at a coordinate and what's given for it.
+spec fn Matrix.total_with(self, given: [Cell<V>], line: Int, index: Int) -> Int {
+  integer_in(@value_at(line, index)) + total_of(given, line, index)
 }
 
 // These are the given entries, each as it was, in any order.

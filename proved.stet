@@ -4,7 +4,7 @@ import ./src/batch_totals { is_updated }
 import ./src/cells { Cell, loose, mirrored }
 import ./src/terms { integer_in }
 import ./src/totals { has_entry, total_of }
-import ./src/values/value { Value, added, fits, has_other_parts, is_integer }
+import ./src/values/value { Value, added, fits, has_other_parts, is_integer, justifies_overflow }
 
 // For each integer type, a wrapped sum and its carry add up to the true sum.
 
@@ -36,47 +36,55 @@ pub proof fn u16_carries_exactly(a: u16, b: u16) {
 
 pub proof fn u8_carries_exactly(a: u8, b: u8) { claim a.plus(b) + a.carry(b) * (1 << 8) == a + b }
 
-// The claims about sums are in terms of `as_integer` and `fits`. For each built-in integer type,
-// those mean what they should.
+// The claims about sums are in terms of `as_integer`, `fits` and `justifies_overflow`. For each
+// built-in integer type, those mean what they should.
 
 pub proof fn int_is_an_integer(a: Int, sum: Int) {
   claim is_integer<Int>() and not has_other_parts<Int>() and a.as_integer() == a
   claim fits<Int>(sum) == (-(1 << 63) <= sum < 1 << 63)
+  claim justifies_overflow<Int>(sum) == not fits<Int>(sum)
 }
 
 pub proof fn i32_is_an_integer(a: i32, sum: Int) {
   claim is_integer<i32>() and not has_other_parts<i32>() and a.as_integer() == a
   claim fits<i32>(sum) == (-(1 << 31) <= sum < 1 << 31)
+  claim justifies_overflow<i32>(sum) == not fits<i32>(sum)
 }
 
 pub proof fn i16_is_an_integer(a: i16, sum: Int) {
   claim is_integer<i16>() and not has_other_parts<i16>() and a.as_integer() == a
   claim fits<i16>(sum) == (-(1 << 15) <= sum < 1 << 15)
+  claim justifies_overflow<i16>(sum) == not fits<i16>(sum)
 }
 
 pub proof fn i8_is_an_integer(a: i8, sum: Int) {
   claim is_integer<i8>() and not has_other_parts<i8>() and a.as_integer() == a
   claim fits<i8>(sum) == (-(1 << 7) <= sum < 1 << 7)
+  claim justifies_overflow<i8>(sum) == not fits<i8>(sum)
 }
 
 pub proof fn u64_is_an_integer(a: u64, sum: Int) {
   claim is_integer<u64>() and not has_other_parts<u64>() and a.as_integer() == a
   claim fits<u64>(sum) == (0 <= sum < 1 << 64)
+  claim justifies_overflow<u64>(sum) == not fits<u64>(sum)
 }
 
 pub proof fn u32_is_an_integer(a: u32, sum: Int) {
   claim is_integer<u32>() and not has_other_parts<u32>() and a.as_integer() == a
   claim fits<u32>(sum) == (0 <= sum < 1 << 32)
+  claim justifies_overflow<u32>(sum) == not fits<u32>(sum)
 }
 
 pub proof fn u16_is_an_integer(a: u16, sum: Int) {
   claim is_integer<u16>() and not has_other_parts<u16>() and a.as_integer() == a
   claim fits<u16>(sum) == (0 <= sum < 1 << 16)
+  claim justifies_overflow<u16>(sum) == not fits<u16>(sum)
 }
 
 pub proof fn u8_is_an_integer(a: u8, sum: Int) {
   claim is_integer<u8>() and not has_other_parts<u8>() and a.as_integer() == a
   claim fits<u8>(sum) == (0 <= sum < 1 << 8)
+  claim justifies_overflow<u8>(sum) == not fits<u8>(sum)
 }
 
 // The other claims are in terms of `added`, `zero` and `can_overflow`. For floats, those mean what

@@ -141,7 +141,7 @@ pub fn Refillable.refill(edit self, values: [V]) fails WrongValueCount | Overflo
   claim if is_integer<V>() and fails Overflow { row, column } {
     any at in 0..@matrix.values.size {
       @matrix.is_at(at, row, column)
-        and (has_other_parts<V>() or not fits<V>(@total_at(values, at)))
+        and justifies_overflow<V>(@total_at(values, at))
         and every earlier in 0..at { fits<V>(@total_at(values, earlier)) }
     }
   }

@@ -20,7 +20,9 @@ import ./src/sums
 import ./src/sweep
 import ./src/terms { integer_in, is_a_sum }
 import ./src/totals { are_totals, has_entry, overflows_first, total_of }
-import ./src/values/value as arithmetic { fits, has_other_parts, is_integer, might_overflow }
+import ./src/values/value as arithmetic {
+  fits, has_other_parts, is_integer, justifies_overflow, might_overflow,
+}
 import ./src/zeros
 
 // F32, F64 and the integer types of up to 64 bits are Values, and your own type can be one too.

@@ -2,7 +2,7 @@
 // Row r is at offsets[r]..offsets[r + 1].
 import ./pattern { are_sorted, never_falls, rises }
 import ./values/value {
-  Value, added, excess, fits, has_other_parts, is_integer, modulus, sum_fits, total,
+  Value, added, excess, fits, is_integer, justifies_overflow, modulus, sum_fits, total,
 }
 
 // The true sum of the values at start..end that are in one column.
@@ -42,8 +42,7 @@ pub spec fn is_first_overflow<V: Value>(
   column: Int,
 ) -> Bool {
   0 <= row < offsets.size - 1
-    and (has_other_parts<V>()
-      or not fits<V>(total_at(columns, values, offsets[row], offsets[row + 1], column)))
+    and justifies_overflow<V>(total_at(columns, values, offsets[row], offsets[row + 1], column))
     and sums_fit(columns, values, offsets[row], offsets[row + 1], column)
     and every earlier in 0..row {
       sums_fit(columns, values, offsets[earlier], offsets[earlier + 1], 1 << 32)
@@ -139,8 +138,7 @@ inline fn overflow_in_row<V: Value>(columns: [u32], values: [V], start: Int, end
   spec applies = is_integer<V>() and never_falls(columns, start, end)
   claim if applies {
     match result {
-      some(column) => (has_other_parts<V>()
-          or not fits<V>(total_at(columns, values, start, end, column)))
+      some(column) => justifies_overflow<V>(total_at(columns, values, start, end, column))
         and sums_fit(columns, values, start, end, column)
       none => sums_fit(columns, values, start, end, 1 << 32)
     }

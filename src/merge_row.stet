@@ -6,7 +6,7 @@ part merge_row_proof
 import ./pattern { never_falls }
 import ./terms { integer_in, one_more }
 import ./values/value {
-  Value, add_counting, add_to, carried, fits, has_other_parts, is_integer, modulus,
+  Value, add_counting, add_to, carried, fits, is_integer, justifies_overflow, modulus,
 }
 
 pub data Row<V: Value> { columns: [u32], values: [V] } where columns.size == values.size
@@ -103,14 +103,19 @@ pub fn count_new(stored: [u32], batch: [u32]) -> Size {
   count
 }
 
+// The true total of a column's stored value and its entries in the batch.
+pub spec fn total_with<V: Value>(stored: Row<V>, batch: Row<V>, column: Int) -> Int {
+  integer_in(stored.get(column)) + batch.total(batch.columns.size, column)
+}
+
 pub spec fn sum_fits<V: Value>(stored: Row<V>, batch: Row<V>, column: Int) -> Bool {
-  fits<V>(integer_in(stored.get(column)) + batch.total(batch.columns.size, column))
+  fits<V>(total_with(stored, batch, column))
 }
 
 // The total in this column doesn't fit, and those before it do. With none, they all fit.
 pub spec fn is_first_overflow<V: Value>(stored: Row<V>, batch: Row<V>, overflow: u32?) -> Bool {
   match overflow {
-    some(column) => (has_other_parts<V>() or not sum_fits(stored, batch, column))
+    some(column) => justifies_overflow<V>(total_with(stored, batch, column))
       and every earlier in 0..column { sum_fits(stored, batch, earlier) }
     none => every column in 0..1 << 32 { sum_fits(stored, batch, column) }
   }

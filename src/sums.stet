@@ -1,7 +1,7 @@
 // What the sums of a refill should be, and whether they fit their type.
 import ./values/value {
-  Value, add_counting, added, any_sum_fits, carried, excess, fits, gains, has_other_parts,
-  is_integer, losses, modulus,
+  Value, add_counting, added, any_sum_fits, carried, excess, fits, gains, is_integer,
+  justifies_overflow, losses, might_overflow, modulus,
 }
 
 // The values before `end` that are placed at one position, added in the order given.
@@ -58,16 +58,17 @@ pub fn find_overflow<V: Value>(placement: [Int], values: [V], count: Size) -> Si
       fits<V>(total_at(placement, values, values.size, position))
     })
       and if result is some(position) {
-        has_other_parts<V>() or not fits<V>(total_at(placement, values, values.size, position))
+        justifies_overflow<V>(total_at(placement, values, values.size, position))
       }
   }
 
-  if not V.can_overflow { return none }
-  if V.are_small(values) {
-    prove every position in 0..count {
-      fits<V>(total_at(placement, values, values.size, position))
-    } by {
-      total_is_between(placement, values, values.size, position)
+  if not might_overflow(values) {
+    proof if is_integer<V>() {
+      prove every position in 0..count {
+        fits<V>(total_at(placement, values, values.size, position))
+      } by {
+        total_is_between(placement, values, values.size, position)
+      }
     }
 
     return none

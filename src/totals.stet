@@ -3,7 +3,7 @@ import ./cells { Cell, mirrored, row_at, stored }
 import ./compact { are_combined, is_first_overflow, sum_at, total_at }
 import ./pattern { are_offsets, are_sorted, is_row, is_sound, rises, sorted_offsets }
 import ./terms { any_order_gives_a_sum, is_a_sum, sum_in_order }
-import ./values/value { Value, fits, gains, has_other_parts, is_integer, losses }
+import ./values/value { Value, fits, gains, is_integer, justifies_overflow, losses }
 
 pub spec fn has_entry<V: Value>(given: [Cell<V>], row: Int, column: Int) -> Bool {
   any cell in given { cell.row == row and cell.column == column }
@@ -52,12 +52,11 @@ pub spec fn are_totals<V: Value>(
 
 // The true sum at this coordinate doesn't fit, and all of those before it do.
 pub spec fn overflows_first<V: Value>(given: [Cell<V>], row: Int, column: Int) -> Bool {
-  (has_other_parts<V>() or not fits<V>(total_of(given, row, column)))
-    and every other_row in 0..row + 1 {
-      every other in 0..if other_row < row { 1 << 32 } else { column } {
-        fits<V>(total_of(given, other_row, other))
-      }
+  justifies_overflow<V>(total_of(given, row, column)) and every other_row in 0..row + 1 {
+    every other in 0..if other_row < row { 1 << 32 } else { column } {
+      fits<V>(total_of(given, other_row, other))
     }
+  }
 }
 
 pub proof fn total_is_between<V: Value>(given: [Cell<V>], values: [V], row: Int, column: Int) {

@@ -82,7 +82,7 @@ pub fn might_overflow<V: Value>(values: [V]) -> Bool { V.can_overflow and not V.
 // Whether the true sum of the values is within their type's range.
 pub fn sum_fits<V: Value>(values: [V]) -> Bool {
   claim if is_integer<V>() {
-    if result { fits<V>(total(values)) } else { has_other_parts<V>() or not fits<V>(total(values)) }
+    if result { fits<V>(total(values)) } else { justifies_overflow<V>(total(values)) }
   }
 
   var sum = V.zero, carries = V.Carries.of(0)

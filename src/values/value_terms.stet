@@ -19,8 +19,13 @@ pub spec fn excess<V: Value>(number: Int) -> Int {
 // The count that's kept for the integer that a value stands for.
 pub spec fn carried<V: Value>(carries: V.Carries) -> Int { carries.of_part(V.proved_part()) }
 
-// The claims follow one part of a value, so they can't say that an overflow is in that part.
 pub spec fn has_other_parts<V: Value>() -> Bool { V.Carries.are_several() }
+
+// What's known of the true total where an overflow is reported: that it doesn't fit. The claims
+// follow just one part of a value, so if there are others, the overflow may be in any of them.
+pub spec fn justifies_overflow<V: Value>(number: Int) -> Bool {
+  has_other_parts<V>() or not fits<V>(number)
+}
 
 pub spec fn modulus<V: Value>() -> Int { V.greatest_integer() - V.least_integer() + 1 }
 spec fn wrap<V: Value>(number: Int) -> Int { number - excess<V>(number) * modulus<V>() }
