@@ -183,7 +183,8 @@ spec fn Refillable.total_at(self, values: [V], at: Int) -> Int {
   sums.total_at(@placement, values, values.size, at)
 }
 
-// Drops the map, so that the matrix can be transposed or have its zeros removed.
+// Drops the map, and returns a matrix whose pattern can change again. It can then take a batch, be
+// resized or transposed, switch its order or have its zeros removed.
 pub fn Refillable.into_matrix(take self) -> Matrix<V> {
   claim identical(result, old @matrix)
 

@@ -238,7 +238,7 @@ fn compress_lines<V: Value>(
   lines = []
   indexes.truncate(sorted.offsets[line_count])
   values.truncate(sorted.offsets[line_count])
-  sweep.Rows { offsets, trail, .. } = take sorted
+  sweep.Sorted { offsets, trail, .. } = take sorted
   (Matrix { shape, order, offsets, indexes: indexes.take(), values: values.take() }, trail)
 }
 

@@ -42,7 +42,7 @@ test "each band keeps its entries, in order, while those before it are overwritt
   check_blocks(rows, each(0, 2, 4), Int(band_size) + 1, is_shrinking)
 }
 
-test "several batches of entries, in order, in reverse order or in none" {
+test "more entries than are routed at once, in order, in reverse order or in none" {
   rising = List.filled_by(1500, at => u32(at / 24))
   rows = each(copy rising, rising.reversed(), List.filled_by(1500, at => u32(at * at % 61)))
   check_blocks(rows, 3, 100, each(false, true))

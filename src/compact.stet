@@ -6,7 +6,7 @@ import ./values/value {
 }
 
 // The true sum of the values at start..end that are in one column.
-pub spec fn total_at<V: Value>(
+pub spec fn column_total<V: Value>(
   columns: [u32],
   values: [V],
   start: Int,
@@ -16,22 +16,28 @@ pub spec fn total_at<V: Value>(
   decreases max(end - start, 0)
 
   if not 0 <= start < end <= min(columns.size, values.size) { return 0 }
-  total_at(columns, values, start, end - 1, column)
+  column_total(columns, values, start, end - 1, column)
     + if columns[end - 1] == column { values[end - 1].as_integer() } else { 0 }
 }
 
 // The same values, added to zero in order.
-pub spec fn sum_at<V: Value>(columns: [u32], values: [V], start: Int, end: Int, column: Int) -> V {
+pub spec fn column_sum<V: Value>(
+  columns: [u32],
+  values: [V],
+  start: Int,
+  end: Int,
+  column: Int,
+) -> V {
   decreases max(end - start, 0)
 
   if not 0 <= start < end <= min(columns.size, values.size) { return V.zero }
-  before = sum_at(columns, values, start, end - 1, column)
+  before = column_sum(columns, values, start, end - 1, column)
   if columns[end - 1] == column { added(before, values[end - 1]) } else { before }
 }
 
 // Each sum at start..end fits its type, for the columns below `limit`.
 spec fn sums_fit<V: Value>(columns: [u32], values: [V], start: Int, end: Int, limit: Int) -> Bool {
-  every column in 0..limit { fits<V>(total_at(columns, values, start, end, column)) }
+  every column in 0..limit { fits<V>(column_total(columns, values, start, end, column)) }
 }
 
 pub spec fn is_first_overflow<V: Value>(
@@ -42,7 +48,7 @@ pub spec fn is_first_overflow<V: Value>(
   column: Int,
 ) -> Bool {
   0 <= row < offsets.size - 1
-    and justifies_overflow<V>(total_at(columns, values, offsets[row], offsets[row + 1], column))
+    and justifies_overflow<V>(column_total(columns, values, offsets[row], offsets[row + 1], column))
     and sums_fit(columns, values, offsets[row], offsets[row + 1], column)
     and every earlier in 0..row {
       sums_fit(columns, values, offsets[earlier], offsets[earlier + 1], 1 << 32)
@@ -138,7 +144,7 @@ inline fn overflow_in_row<V: Value>(columns: [u32], values: [V], start: Int, end
   spec applies = is_integer<V>() and never_falls(columns, start, end)
   claim if applies {
     match result {
-      some(column) => justifies_overflow<V>(total_at(columns, values, start, end, column))
+      some(column) => justifies_overflow<V>(column_total(columns, values, start, end, column))
         and sums_fit(columns, values, start, end, column)
       none => sums_fit(columns, values, start, end, 1 << 32)
     }
@@ -150,7 +156,7 @@ inline fn overflow_in_row<V: Value>(columns: [u32], values: [V], start: Int, end
     invariant if applies and start < at < end { columns[at - 1] < columns[at] }
     invariant if applies {
       every done in start..at {
-        fits<V>(total_at(columns, values, start, end, columns[done]))
+        fits<V>(column_total(columns, values, start, end, columns[done]))
       }
     }
 
@@ -178,7 +184,7 @@ proof fn absent_columns_are_zero<V: Value>(columns: [u32], values: [V], start: I
   require 0 <= start <= end <= columns.size
   decreases end - start
   claim every column in 0..1 << 32 {
-    total_at(columns, values, start, end, column) == 0
+    column_total(columns, values, start, end, column) == 0
       or any at in start..end { columns[at] == column }
   }
 
@@ -194,7 +200,7 @@ proof fn new_column_starts_at_zero<V: Value>(
 ) {
   require 0 <= start <= end <= columns.size, every at in start..end { columns[at] != column }
   decreases end - start
-  claim identical(sum_at(columns, values, start, end, column), V.zero)
+  claim identical(column_sum(columns, values, start, end, column), V.zero)
 
   if start < end {
     new_column_starts_at_zero(columns, values, start, end - 1, column)
@@ -213,7 +219,7 @@ proof fn total_of_run<V: Value>(
   require 0 <= start <= first < next <= end <= columns.size, values.size == columns.size
   require every at in start..end { (columns[at] == columns[first]) == (first <= at < next) }
   decreases end
-  claim total_at(columns, values, start, end, columns[first]) == total(values[first..next])
+  claim column_total(columns, values, start, end, columns[first]) == total(values[first..next])
 
   if end > first + 1 {
     total_of_run(columns, values, start, end - 1, first, min(next, end - 1))
@@ -247,12 +253,13 @@ spec fn is_combined<V: Value>(
     and (every at in first..last { given_columns[start..end].has(columns[at]) })
     and (if never_falls(given_columns, start, end) {
       rises(columns, first, last) and every at in first..last {
-        identical(values[at], sum_at(given_columns, given_values, start, end, columns[at]))
+        identical(values[at], column_sum(given_columns, given_values, start, end, columns[at]))
       }
     })
     and if can_combine(given_columns, given_values, start, end) {
       every at in first..last {
-        values[at].as_integer() == total_at(given_columns, given_values, start, end, columns[at])
+        values[at].as_integer()
+          == column_total(given_columns, given_values, start, end, columns[at])
       }
     }
 }
@@ -356,7 +363,7 @@ inline fn combine_row<V: Value>(
     invariant if never_falls(given_columns, start, end) { rises(columns, first, kept) }
     invariant if never_falls(given_columns, start, end) {
       every done in first..kept {
-        identical(values[done], sum_at(given_columns, given_values, start, at, columns[done]))
+        identical(values[done], column_sum(given_columns, given_values, start, at, columns[done]))
       }
     }
 
@@ -376,7 +383,7 @@ inline fn combine_row<V: Value>(
       every done in first..kept {
         (done == kept - 1 and at < end and given_columns[at] == previous_column)
           or values[done].as_integer()
-            == total_at(given_columns, given_values, start, end, columns[done])
+            == column_total(given_columns, given_values, start, end, columns[done])
       }
     }
 
@@ -395,7 +402,7 @@ inline fn combine_row<V: Value>(
 
     proof if applies and (at + 1 == end or given_columns[at + 1] != column) {
       total_of_run(given_columns, given_values, start, end, run, at + 1)
-      prove fits<V>(total_at(given_columns, given_values, start, end, column))
+      prove fits<V>(column_total(given_columns, given_values, start, end, column))
       prove carries == 0
     }
 

@@ -3,14 +3,14 @@ import masks
 import parallel
 import cpu/simd512
 
-// Eight entries make a *group*, eight groups a *word*, and 512 words a *batch*.
+// Eight entries make a *group*, eight groups a *word*, and 512 words a *span*.
 pub const group_size = 8
 pub const word_size = 8 * group_size
-pub const batch_words = 512
-pub const batch_groups = 8 * batch_words
+pub const span_words = 512
+pub const span_groups = 8 * span_words
 
 // For each entry, the two bits of the quarter that has its position. Entries after the last whole
-// word are left out. A batch's *reach* is one more than its largest position.
+// word are left out. A span's *reach* is one more than its largest position.
 pub type Owners {
   pub readonly quarter_size: Size where it > 0,
   high: List<u64>,
@@ -54,12 +54,12 @@ spec fn is_marked(
 
 pub spec fn Owners.describe(self, placement: [Int]) -> Bool {
   @high.size == @low.size == placement.size / word_size
-    and @reaches.size == (@high.size + batch_words - 1) / batch_words
+    and @reaches.size == (@high.size + span_words - 1) / span_words
     and every word in 0..@high.size {
       is_marked(
         @high[word],
         @low[word],
-        @reaches[word / batch_words],
+        @reaches[word / span_words],
         placement,
         word * word_size,
         @quarter_size,
@@ -73,32 +73,32 @@ pub fn Owners.new(placement: [Int], position_count: Size) -> Owners {
   quarter_size = max(position_count.ceil_div(4), 1)
   words = placement.size / word_size
   var high = List.filled(words, u64(0)), low = List.filled(words, u64(0))
-  var reaches = List.filled(words.ceil_div(batch_words), 0)
-  parallel.each_index(reaches.size, batch => {
-    invariant every word in 0..min(batch * batch_words, words) {
+  var reaches = List.filled(words.ceil_div(span_words), 0)
+  parallel.each_index(reaches.size, span => {
+    invariant every word in 0..min(span * span_words, words) {
       is_marked(
         high[word],
         low[word],
-        reaches[word / batch_words],
+        reaches[word / span_words],
         placement,
         word * word_size,
         quarter_size,
       )
     }
 
-    reaches[batch] = mark(
+    reaches[span] = mark(
       placement,
-      batch * batch_words,
+      span * span_words,
       quarter_size,
-      edit high.chunk_up_to(batch, batch_words),
-      edit low.chunk_up_to(batch, batch_words),
+      edit high.chunk_up_to(span, span_words),
+      edit low.chunk_up_to(span, span_words),
     )
   })
 
   Owners { quarter_size, high, low, reaches }
 }
 
-// Fills in the bits of the batch that begins at word `first`, and returns its reach.
+// Fills in the bits of the span that begins at word `first`, and returns its reach.
 simd fn mark(
   placement: [Int],
   first: Size,
@@ -167,9 +167,9 @@ simd fn mark(
 // The share has a bit for each entry that goes to one of its `count` positions, and true reaches.
 pub spec fn Share.covers(self, placement: [Int], count: Int) -> Bool {
   @high.size == @low.size == placement.size / word_size
-    and @reaches.size == (@high.size + batch_words - 1) / batch_words
+    and @reaches.size == (@high.size + span_words - 1) / span_words
     and every i in 0..@high.size * word_size {
-      placement[i] < @reaches[i / word_size / batch_words]
+      placement[i] < @reaches[i / word_size / span_words]
         and if @first <= placement[i] < @first + count {
           has_bit(@word(i / word_size), i % word_size)
         }

@@ -5,7 +5,7 @@ import ./counting { code, codes, distinct }
 import ./layout { Layout }
 
 // How many entries are looked up side by side.
-const batch_size = 64
+const lookups_at_once = 64
 
 // How many entries one core takes at a time.
 const job_size = 1 << 14
@@ -103,9 +103,9 @@ simd fn Trail.follow_stripe(self, offsets: [Int], starts: [Int], edit map: [Int]
   }
 
   band_offsets = @layout.first_rows.map(row => offsets[row])
-  var buffer = [u32(0); batch_size], next = copy starts
-  for number in 0..map.size.ceil_div(batch_size) {
-    spec done = min(number * batch_size, map.size)
+  var buffer = [u32(0); lookups_at_once], next = copy starts
+  for number in 0..map.size.ceil_div(lookups_at_once) {
+    spec done = min(number * lookups_at_once, map.size)
 
     invariant every band, at in next { at == starts[band] + all[..done].count_of(band) }
     invariant every i, item in map {
@@ -117,22 +117,22 @@ simd fn Trail.follow_stripe(self, offsets: [Int], starts: [Int], edit map: [Int]
         }
     }
 
-    edit batch = map.chunk_up_to(number, batch_size)
-    edit bands = buffer[..batch.size]
-    for i, packed in batch { bands[i] = unpack(packed).0 }
+    edit items = map.chunk_up_to(number, lookups_at_once)
+    edit bands = buffer[..items.size]
+    for i, packed in items { bands[i] = unpack(packed).0 }
     @layout.find_bands(edit bands)
     prove every i, band in bands { band == all[done + i] }
     for i, band in bands {
       invariant every other, at in next { at == starts[other] + all[..done + i].count_of(other) }
       invariant every j in 0..i {
-        batch[j] == @position(offsets, all[done + j], index_in_stripe(starts, all[..done + j + 1]))
+        items[j] == @position(offsets, all[done + j], index_in_stripe(starts, all[..done + j + 1]))
       }
 
       at = next[band]
       next[band] = at + 1
-      batch.prefetch(i + 4 * batch_size)
+      items.prefetch(i + 4 * lookups_at_once)
       @places.prefetch(at + 24)
-      batch[i] = band_offsets[band] + @places[at]
+      items[i] = band_offsets[band] + @places[at]
     }
   }
 }
@@ -174,10 +174,10 @@ fn search_part(offsets: [Int], columns: [u32], edit part: [Int]) {
   claim are_found(offsets, columns, part, old part, part.size)
   claim never allocates
 
-  for batch in 0..part.size.ceil_div(batch_size) {
-    invariant are_found(offsets, columns, part, old part, batch * batch_size)
+  for number in 0..part.size.ceil_div(lookups_at_once) {
+    invariant are_found(offsets, columns, part, old part, number * lookups_at_once)
 
-    search_batch(offsets, columns, edit part.chunk_up_to(batch, batch_size))
+    search_side_by_side(offsets, columns, edit part.chunk_up_to(number, lookups_at_once))
   }
 }
 
@@ -191,15 +191,15 @@ spec fn is_within(offsets: [Int], columns: [u32], packed: Int, start: Int, size:
 
 // The binary searches take their steps in turn and without branching, so that their waits for
 // memory overlap.
-fn search_batch(offsets: [Int], columns: [u32], edit batch: [Int]) {
-  require batch.size <= batch_size
-  claim are_found(offsets, columns, batch, old batch, batch.size)
+fn search_side_by_side(offsets: [Int], columns: [u32], edit items: [Int]) {
+  require items.size <= lookups_at_once
+  claim are_found(offsets, columns, items, old items, items.size)
 
   // Search k has narrowed its entry down to the sizes[k] positions from starts[k].
-  var starts = [0; batch_size], sizes = [0; batch_size], longest = 0
-  for k, packed in batch {
+  var starts = [0; lookups_at_once], sizes = [0; lookups_at_once], longest = 0
+  for k, packed in items {
     invariant every done in 0..k {
-      sizes[done] <= longest and is_within(offsets, columns, batch[done], starts[done], sizes[done])
+      sizes[done] <= longest and is_within(offsets, columns, items[done], starts[done], sizes[done])
     }
 
     row = Int(unpack(packed).0)
@@ -210,12 +210,12 @@ fn search_batch(offsets: [Int], columns: [u32], edit batch: [Int]) {
   }
 
   while longest > 1 {
-    invariant every k, packed in batch {
+    invariant every k, packed in items {
       sizes[k] <= longest and is_within(offsets, columns, packed, starts[k], sizes[k])
     }
 
-    for k, packed in batch {
-      invariant every j, other in batch {
+    for k, packed in items {
+      invariant every j, other in items {
         sizes[j] <= longest - Int(j < k) * (longest / 2)
           and is_within(offsets, columns, other, starts[j], sizes[j])
       }
@@ -229,5 +229,5 @@ fn search_batch(offsets: [Int], columns: [u32], edit batch: [Int]) {
     longest -= longest / 2
   }
 
-  batch.copy_from(starts[..batch.size])
+  items.copy_from(starts[..items.size])
 }

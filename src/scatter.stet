@@ -5,7 +5,7 @@
 import masks
 import parallel
 import ./owners {
-  Owners, Share, batch_groups, batch_words, group_size, is_listed, one_more_listed, rise_below,
+  Owners, Share, group_size, is_listed, one_more_listed, rise_below, span_groups, span_words,
   word_size,
 }
 import ./pages
@@ -95,9 +95,9 @@ simd fn add_up_by_groups<V: Value>(share: Share, placement: [Int], values: [V], 
   proved require share.covers(placement, sums.size)
   claim are_sums(sums, share.first, placement, values, share.word_count() * word_size)
 
-  var batch = Batch {}, cleared = 0
+  var span = Span {}, cleared = 0
   for number, reach in share.reaches {
-    spec done = min(number * batch_words, share.word_count()) * word_size
+    spec done = min(number * span_words, share.word_count()) * word_size
 
     invariant 0 <= cleared <= sums.size,
       are_sums(sums[..cleared], share.first, placement, values, done)
@@ -119,14 +119,14 @@ simd fn add_up_by_groups<V: Value>(share: Share, placement: [Int], values: [V], 
     )
     cleared = needed
 
-    word = number * batch_words
-    batch.find_groups(share, word)
-    end = min(word + batch_words, share.word_count()) * word_size
+    word = number * span_words
+    span.find_groups(share, word)
+    end = min(word + span_words, share.word_count()) * word_size
     prove every i in word * word_size..end {
-      i / word_size / batch_words == number and placement[i] < reach
+      i / word_size / span_words == number and placement[i] < reach
     }
 
-    batch.add(share.first, placement, values, word * word_size, end, edit sums[..cleared])
+    span.add(share.first, placement, values, word * word_size, end, edit sums[..cleared])
   }
 
   sums[cleared..].fill(V.zero)
@@ -142,35 +142,35 @@ simd fn add_up_by_groups<V: Value>(share: Share, placement: [Int], values: [V], 
 
 // The first `count` of `groups` are those with entries in a share, and `members` says which
 // entries.
-type Batch {
-  members: [u8; batch_groups] = [0; batch_groups],
-  groups: [u16; batch_groups + entries_ahead] = [0; batch_groups + entries_ahead],
+type Span {
+  members: [u8; span_groups] = [0; span_groups],
+  groups: [u16; span_groups + entries_ahead] = [0; span_groups + entries_ahead],
   count: Size = 0,
 }
 
-spec fn Batch.has(self, entry: Int) -> Bool {
-  0 <= entry < batch_groups * group_size
+spec fn Span.has(self, entry: Int) -> Bool {
+  0 <= entry < span_groups * group_size
     and has_bit(@members[entry / group_size], entry % group_size)
 }
 
 // The first `count` groups are those before `end` that have members, in order.
-spec fn Batch.lists_groups(self, count: Int, end: Int) -> Bool {
-  count <= end <= batch_groups
+spec fn Span.lists_groups(self, count: Int, end: Int) -> Bool {
+  count <= end <= span_groups
     and rise_below(@groups, count, end)
     and (every group in 0..end { @members[group] == 0 or is_listed(@groups, count, group) })
     and every i in 0..count { @members[@groups[i]] != 0 }
 }
 
-simd fn Batch.find_groups(edit self, share: Share, first_word: Size) {
+simd fn Span.find_groups(edit self, share: Share, first_word: Size) {
   spec start = first_word * word_size
-  claim @lists_groups(@count, batch_groups)
-  claim every i in start..min(first_word + batch_words, share.word_count()) * word_size {
+  claim @lists_groups(@count, span_groups)
+  claim every i in start..min(first_word + span_words, share.word_count()) * word_size {
     @has(i - start) == has_bit(share.word(i / word_size), i % word_size)
   }
 
   claim every i in 0..@count { @groups[i] < 8 * (share.word_count() - first_word) }
 
-  words = min(share.word_count() - first_word, batch_words)
+  words = min(share.word_count() - first_word, span_words)
   for word in 0..words {
     invariant every i in start..start + word * word_size {
       @has(i - start) == has_bit(share.word(i / word_size), i % word_size)
@@ -188,11 +188,11 @@ simd fn Batch.find_groups(edit self, share: Share, first_word: Size) {
   @list_groups()
 }
 
-inline fn Batch.list_groups(edit self) {
-  claim @lists_groups(@count, batch_groups), @members == old @members
+inline fn Span.list_groups(edit self) {
+  claim @lists_groups(@count, span_groups), @members == old @members
 
   var count: Size = 0
-  for first in 0..batch_groups by 64 {
+  for first in 0..span_groups by 64 {
     invariant @lists_groups(count, first)
 
     var found = masks.bitmask_x64(k => @members[first + k] != 0)
@@ -221,8 +221,8 @@ inline fn Batch.list_groups(edit self) {
   @count = count
 }
 
-// The batch has the entries at start..end, and `sums` begins at position `first`.
-simd fn Batch.add<V: Value>(
+// The span has the entries at start..end, and `sums` begins at position `first`.
+simd fn Span.add<V: Value>(
   self,
   first: Size,
   placement: [Int],
@@ -232,8 +232,7 @@ simd fn Batch.add<V: Value>(
   edit sums: [V],
 ) {
   require values.size == placement.size, start <= end <= placement.size
-  proved require @lists_groups(@count, batch_groups),
-    are_sums(sums, first, placement, values, start)
+  proved require @lists_groups(@count, span_groups), are_sums(sums, first, placement, values, start)
   proved require every i in 0..@count { start + (@groups[i] + 1) * group_size <= end }
   proved require every i in start..end {
     if first <= placement[i] < first + sums.size { @has(i - start) }

@@ -21,7 +21,7 @@ test "quarters give the sums that following the map would" (size: u8, run_size: 
   check_quarters(runs(size, Int(run_size) + 1, Int(last) + 1), Int(last) + 1)
 }
 
-test "several batches of entries, which come singly or in runs" {
+test "several spans of entries, which come singly or in runs" {
   check_quarters(runs(70_001, each(1, 8, 11), 5000), 5000)
 }
 

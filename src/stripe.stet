@@ -7,8 +7,8 @@ import ./cells as entry_cells { Cell }
 import ./layout { Layout }
 import ./sources { Source }
 
-// How many entries are routed at once.
-const batch_size = 1024
+// How many entries have their bands found before any of them is dealt.
+const routed_at_once = 1024
 
 // How many entries ahead to ask for the entries themselves, and for the buffers that they'll go to.
 const entries_ahead = 256
@@ -50,17 +50,17 @@ pub fn Stripe.deal<V: Plain, S: Source>(
   @labels.reserve(keys.size >> @bits)
 
   spec empty = self
-  var bands = [u32(0); batch_size + 1], start: Size = 0
+  var bands = [u32(0); routed_at_once + 1], start: Size = 0
   while start < keys.size {
     invariant @has_dealt(cells, start, keys, values), @has_room(), @is_like(empty)
     invariant are_same_from(start, keys, values, old keys, old values)
 
-    size = min(keys.size - start, batch_size)
+    size = min(keys.size - start, routed_at_once)
     source.locate(first + start, edit keys[start..start + size], edit bands[..size])
     layout.route(edit bands[..size], edit keys[start..start + size])
     prove are_routed(cells, start, bands[..size], keys, values)
     prove @has_dealt(cells, start, keys, values)
-    if start + batch_size + 8 <= keys.size and has_long_runs(bands) {
+    if start + routed_at_once + 8 <= keys.size and has_long_runs(bands) {
       @deal_runs(bands, start, edit keys, edit values, cells)
     } else {
       @deal_singly(bands[..size], start, edit keys, edit values, cells)
@@ -128,7 +128,7 @@ simd fn Stripe.deal_singly(
 }
 
 inline fn prefetch_entries<V: Plain>(at: Int, keys: [u32], values: [V]) {
-  keys.prefetch(at + batch_size)
+  keys.prefetch(at + routed_at_once)
   values.prefetch(at + entries_ahead)
 }
 
@@ -145,20 +145,22 @@ simd fn has_long_runs(bands: [u32]) -> Bool { run_ends(bands).count_ones() <= 16
 // eight, and any that weren't part of the run are overwritten later.
 simd fn Stripe.deal_runs(
   edit self,
-  bands: [u32; batch_size + 1],
+  bands: [u32; routed_at_once + 1],
   start: Size,
   edit keys: [u32],
   edit values: [V],
   cells: ProofOnly<List<Cell<V>>>,
 ) {
-  require start + batch_size + 8 <= keys.size, values.size == keys.size, @values.size == @keys.size
+  require start + routed_at_once + 8 <= keys.size,
+    values.size == keys.size,
+    @values.size == @keys.size
   proved require @has_dealt(cells, start, keys, values),
     @has_room(),
-    are_routed(cells, start, bands[..batch_size], keys, values)
-  claim @has_dealt(cells, start + batch_size, keys, values), @has_room(), @is_like(old self)
-  claim are_same_from(start + batch_size, keys, values, old keys, old values)
+    are_routed(cells, start, bands[..routed_at_once], keys, values)
+  claim @has_dealt(cells, start + routed_at_once, keys, values), @has_room(), @is_like(old self)
+  claim are_same_from(start + routed_at_once, keys, values, old keys, old values)
 
-  for word in 0..batch_size by 64 {
+  for word in 0..routed_at_once by 64 {
     invariant @has_dealt(cells, start + word, keys, values), @has_room(), @is_like(old self)
     invariant are_same_from(start + word, keys, values, old keys, old values)
 
@@ -173,7 +175,7 @@ simd fn Stripe.deal_runs(
       invariant are_same_from(start + i, keys, values, old keys, old values)
 
       prefetch_entries(start + i, keys, values)
-      if i + buffers_ahead < batch_size {
+      if i + buffers_ahead < routed_at_once {
         coming = Int(@next[bands[i + buffers_ahead]]) + 7
         @keys.prefetch(coming)
         @values.prefetch(coming)

@@ -32,10 +32,10 @@ import ./values/value { Value, any_sum_fits, gains, is_integer, losses, might_ov
 
 // Sorted rows. Duplicates are left for the caller if any band was sorted in place, or if a sum
 // might overflow, since that failure has to give every entry back.
-pub data Rows { offsets: List<Int>, is_combined: Bool, trail: Trail? = none }
+pub data Sorted { offsets: List<Int>, is_combined: Bool, trail: Trail? = none }
 
 // The rows have the given entries' sums, or else those entries themselves.
-pub spec fn Rows.hold<V: Value>(self, columns: [u32], values: [V], given: [Cell<V>]) -> Bool {
+pub spec fn Sorted.hold<V: Value>(self, columns: [u32], values: [V], given: [Cell<V>]) -> Bool {
   if @trail is some(trail) and not trail.suits(given) { return false }
   if @is_combined { return are_totals(@offsets, columns, values, given) }
   are_sorted(@offsets, columns) and is_permutation(stored(@offsets, columns, values), given)
@@ -50,7 +50,7 @@ pub fn assemble<V: Value>(
   row_count: Dimension,
   column_count: Dimension,
   wants_trail: Bool,
-) -> Rows {
+) -> Sorted {
   require rows.size == columns.size == values.size
   proved require every row in rows { row < row_count }
   proved require every column in columns { column < column_count }
@@ -63,7 +63,7 @@ pub fn assemble<V: Value>(
   }
 
   offsets = bands.sort_entries(rows, edit columns, edit values, row_count, column_count)
-  Rows { offsets, is_combined: false }
+  Sorted { offsets, is_combined: false }
 }
 
 fn assemble_by_blocks<V: Value>(
@@ -72,7 +72,7 @@ fn assemble_by_blocks<V: Value>(
   edit values: [V],
   take plan: Plan,
   wants_trail: Bool,
-) -> Rows {
+) -> Sorted {
   proved require plan.layout.suits(loose(rows, columns, values)), rows.size == columns.size
   claim result.hold(columns, values, loose(old rows, old columns, old values))
   claim result.is_combined or rows.size == old rows.size
@@ -114,11 +114,11 @@ fn assemble_by_blocks<V: Value>(
     )
   }
 
-  if not has_trail { return Rows { offsets, is_combined } }
+  if not has_trail { return Sorted { offsets, is_combined } }
 
   trail = blocks.trail(rows.take())
   proof trail_suits_entries(blocks, trail, loose(old rows, old columns, old values))
-  Rows { offsets, is_combined, trail }
+  Sorted { offsets, is_combined, trail }
 }
 
 // Sorts the columns and values, keeping every duplicate, and returns the rows' offsets. `rows` no

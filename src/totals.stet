@@ -1,6 +1,6 @@
 // What assembly should make of some entries, whatever their order.
 import ./cells { Cell, mirrored, row_at, stored }
-import ./compact { are_combined, is_first_overflow, sum_at, total_at }
+import ./compact { are_combined, column_sum, column_total, is_first_overflow }
 import ./pattern { are_offsets, are_sorted, is_row, is_sound, rises, sorted_offsets }
 import ./terms { any_order_gives_a_sum, is_a_sum, sum_in_order }
 import ./values/value { Value, fits, gains, is_integer, justifies_overflow, losses }
@@ -78,10 +78,10 @@ proof fn total_so_far<V: Value>(
     0 <= end <= columns.size
   decreases end
   claim total_of(stored(offsets, columns, values)[..end], row, column)
-    == total_at(columns, values, offsets[row], min(end, offsets[row + 1]), column)
+    == column_total(columns, values, offsets[row], min(end, offsets[row + 1]), column)
   claim identical(
     sum_in_order(stored(offsets, columns, values)[..end], row, column),
-    sum_at(columns, values, offsets[row], min(end, offsets[row + 1]), column),
+    column_sum(columns, values, offsets[row], min(end, offsets[row + 1]), column),
   )
 
   if end > 0 {
@@ -105,7 +105,7 @@ proof fn sorting_keeps_totals<V: Value>(
 
   spec (start, end) = (offsets[row], offsets[row + 1])
   claim every column in 0..1 << 32 {
-    total_at(columns, values, start, end, column) == total_of(given, row, column)
+    column_total(columns, values, start, end, column) == total_of(given, row, column)
   }
 
   claim every at in start..end { has_entry(given, row, columns[at]) }
@@ -115,7 +115,7 @@ proof fn sorting_keeps_totals<V: Value>(
 
   sorted = stored(offsets, columns, values)
   prove every column in 0..1 << 32 {
-    total_at(columns, values, start, end, column) == total_of(given, row, column)
+    column_total(columns, values, start, end, column) == total_of(given, row, column)
   } by {
     total_so_far(offsets, columns, values, columns.size, row, column)
     prove total_of(sorted, row, column) == total_of(given, row, column)
@@ -137,7 +137,12 @@ proof fn sorting_keeps_sums<V: Value>(
     0 <= row < offsets.size - 1
   require is_permutation(stored(offsets, columns, values), given)
   claim every column in 0..1 << 32 {
-    is_a_sum(sum_at(columns, values, offsets[row], offsets[row + 1], column), given, row, column)
+    is_a_sum(
+      column_sum(columns, values, offsets[row], offsets[row + 1], column),
+      given,
+      row,
+      column,
+    )
   } by {
     total_so_far(offsets, columns, values, columns.size, row, column)
 
@@ -189,7 +194,7 @@ pub proof fn overflow_is_real<V: Value>(
 
   prove every other_row in 0..row + 1 {
     every other in 0..1 << 32 {
-      total_at(columns, values, offsets[other_row], offsets[other_row + 1], other)
+      column_total(columns, values, offsets[other_row], offsets[other_row + 1], other)
         == total_of(given, other_row, other)
     }
   } by {
