@@ -61,7 +61,7 @@ fn Matrix.add_lines(edit self, edit lines: [u32], edit indexes: [u32], edit valu
 
   // Duplicates aren't combined yet, since an overflow has to give each of them back.
   offsets = sweep.sort(lines, edit indexes, edit values, line_count, line_length)
-  sorted = merge.Rows { offsets, columns: indexes, values }
+  sorted = Rows { offsets, columns: indexes, values }
   proof lines_can_merge(self, sorted)
   if merge.find_overflow(@lines(), sorted) is some((line, index)) {
     bands.fill_rows(offsets, edit lines)
@@ -84,15 +84,11 @@ fn Matrix.add_lines(edit self, edit lines: [u32], edit indexes: [u32], edit valu
 
   merge.add(edit @offsets, edit @indexes, edit @values, sorted)
   proof merging_stays_sound(
-    merge.Rows { offsets: @offsets, columns: @indexes, values: @values },
+    Rows { offsets: @offsets, columns: @indexes, values: @values },
     old self,
     sorted,
     given,
     line_length,
   )
   proof merging_adds_batch(self, old self, sorted, given)
-}
-
-fn Matrix.lines(self) -> merge.Rows<V> {
-  merge.Rows { offsets: @offsets, columns: @indexes, values: @values }
 }

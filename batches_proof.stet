@@ -25,10 +25,10 @@ proof fn line_is_as_stored<V: Value>(matrix: Matrix<V>, line: Int) {
   require 0 <= line < matrix.offsets.size - 1
 
   spec own = matrix.lines().at(line)
-  claim merge_row.are_rising(own.columns, own.columns.size)
+  claim are_rising(own.columns, own.columns.size)
   claim every index in 0..1 << 32 { identical(matrix.value_at(line, index), own.get(index)) }
 
-  prove merge_row.are_rising(own.columns, own.columns.size)
+  prove are_rising(own.columns, own.columns.size)
   start = matrix.offsets[line]
   prove every at in start..matrix.offsets[line + 1] {
     own.columns[at - start] == matrix.indexes[at]
@@ -40,7 +40,7 @@ proof fn line_is_as_stored<V: Value>(matrix: Matrix<V>, line: Int) {
   }
 }
 
-proof fn lines_can_merge<V: Value>(matrix: Matrix<V>, batch: merge.Rows<V>) {
+proof fn lines_can_merge<V: Value>(matrix: Matrix<V>, batch: Rows<V>) {
   require batch.agree(),
     pattern.are_sorted(batch.offsets, batch.columns),
     batch.offsets.size == matrix.offsets.size
@@ -55,7 +55,7 @@ proof fn lines_can_merge<V: Value>(matrix: Matrix<V>, batch: merge.Rows<V>) {
 
 proof fn batch_overflow_is_real<V: Value>(
   matrix: Matrix<V>,
-  batch: merge.Rows<V>,
+  batch: Rows<V>,
   given: [Cell<V>],
   line: u32,
   index: u32,
@@ -78,15 +78,15 @@ proof fn batch_overflow_is_real<V: Value>(
 }
 
 proof fn merging_stays_sound<V: Value>(
-  now: merge.Rows<V>,
+  now: Rows<V>,
   before: Matrix<V>,
-  batch: merge.Rows<V>,
+  batch: Rows<V>,
   given: [Cell<V>],
   line_length: Int,
 ) {
   require is_sorted_from(batch, given), every cell in given { cell.column < line_length }
   require pattern.is_sound(before.offsets, before.indexes, batch.offsets.size - 1, line_length)
-  require now.are_sums_of(before.lines(), batch)
+  require merge.are_sums_of(now, before.lines(), batch)
 
   claim pattern.is_sound(now.offsets, now.columns, batch.offsets.size - 1, line_length)
 
@@ -105,11 +105,11 @@ proof fn merging_stays_sound<V: Value>(
 proof fn merging_adds_batch<V: Value>(
   now: Matrix<V>,
   before: Matrix<V>,
-  batch: merge.Rows<V>,
+  batch: Rows<V>,
   given: [Cell<V>],
 ) {
   require is_sorted_from(batch, given), batch.offsets.size == before.offsets.size
-  require now.lines().are_sums_of(before.lines(), batch)
+  require merge.are_sums_of(now.lines(), before.lines(), batch)
   require if is_integer<V>() {
     merge.rows_fit(before.lines(), batch, 0, batch.offsets.size - 1)
   }

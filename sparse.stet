@@ -9,6 +9,7 @@ import ./src/batch_totals { is_sorted_from, is_updated }
 import ./src/bounds { are_below }
 import ./src/cells { Cell, are_in_order, loose, mirrored, mirroring_keeps_cells, row_at, stored }
 import ./src/compact
+import ./src/compressed { Rows, are_rising }
 import ./src/counting
 import ./src/merge
 import ./src/merge_row { can_merge }
@@ -345,19 +346,20 @@ pub fn Matrix.transpose_and_switch_order(edit self) {
 // Removes each entry that's zero, whether it came that way or its duplicates canceled.
 pub fn Matrix.remove_zeros(edit self) {
   claim @shape == old @shape and @order == old @order
-  claim (old self).lists().without_zeros_is(@lists())
+  claim zeros.is_without_zeros(@lines(), (old self).lines())
 
   zeros.remove(edit @offsets, edit @indexes, edit @values)
   proof zeros.stays_sound(
-    (old self).lists(),
-    zeros.Lists { offsets: @offsets, columns: @indexes, values: @values },
+    (old self).lines(),
+    Rows { offsets: @offsets, columns: @indexes, values: @values },
     @offsets.size - 1,
     if @order is :by_row { @shape.columns } else { @shape.rows },
   )
 }
 
-spec fn Matrix.lists(self) -> zeros.Lists<V> {
-  zeros.Lists { offsets: @offsets, columns: @indexes, values: @values }
+// The three lists, for the code in src/, which calls each line a row whatever the matrix's order.
+fn Matrix.lines(self) -> Rows<V> {
+  Rows { offsets: @offsets, columns: @indexes, values: @values }
 }
 
 // Frees the room that duplicates and removed zeros left at the ends of the lists. It's never done

@@ -1,7 +1,7 @@
 // What adding a batch should do at each coordinate, whatever the order of its entries.
 import ./cells { Cell, row_at, stored }
-import ./merge { Rows }
-import ./merge_row { Row, sum_fits }
+import ./compressed { Row, Rows }
+import ./merge_row { is_sum_of, sum_fits }
 import ./terms { any_order_adds_on, integer_in, is_a_sum_onto, sum_onto }
 import ./totals { has_entry, total_of }
 import ./values/value { Value, excess, is_integer, modulus }
@@ -98,7 +98,7 @@ pub proof fn merging_updates_a_row<V: Value>(
   row: Int,
 ) {
   require is_sorted_from(batch, given), 0 <= row < batch.offsets.size - 1
-  require now.is_sum_of(before, batch.at(row))
+  require is_sum_of(now, before, batch.at(row))
   require if is_integer<V>() { merge_row.is_first_overflow(before, batch.at(row), none) }
   claim every column in 0..1 << 32 {
     is_updated(now.get(column), before.get(column), given, row, column)

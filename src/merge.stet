@@ -6,8 +6,9 @@
 part merge_proof
 
 import parallel
+import ./compressed { Row, Rows }
 import ./lanes { lane_count }
-import ./merge_row { Row, can_merge, count_new, is_first_overflow, new_count }
+import ./merge_row { can_merge, count_new, has_merged, is_first_overflow, is_sum_of, new_count }
 import ./pattern { are_offsets }
 import ./values/value { Value, is_integer }
 
@@ -16,23 +17,6 @@ const default_share = 1 << 15
 
 // Jobs take uneven times, so there are several for each core.
 const most_jobs = 4 * lane_count
-
-// Row r is at offsets[r]..offsets[r + 1].
-pub data Rows<V: Value> { offsets: [Int], columns: [u32], values: [V] }
-
-inline fn Rows.row(self, row: Int) -> Row<V> {
-  (start, end) = (@offsets[row], @offsets[row + 1])
-  Row { columns: @columns[start..end], values: @values[start..end] }
-}
-
-pub spec fn Rows.at(self, row: Int) -> Row<V> {
-  (start, end) = (@offsets[row], @offsets[row + 1])
-  Row { columns: @columns[start..end], values: @values[start..end] }
-}
-
-pub spec fn Rows.agree(self) -> Bool {
-  @values.size == @columns.size and are_offsets(@offsets, @columns.size)
-}
 
 pub spec fn can_add<V: Value>(stored: Rows<V>, batch: Rows<V>) -> Bool {
   stored.agree()
@@ -61,10 +45,12 @@ pub spec fn overflows_at<V: Value>(
     and is_first_overflow(stored.at(row), batch.at(row), column)
 }
 
-pub spec fn Rows.are_sums_of(self, stored: Rows<V>, batch: Rows<V>) -> Bool {
-  @agree()
-    and @offsets.size == batch.offsets.size
-    and every row in 0..@offsets.size - 1 { @at(row).is_sum_of(stored.at(row), batch.at(row)) }
+pub spec fn are_sums_of<V: Value>(sums: Rows<V>, stored: Rows<V>, batch: Rows<V>) -> Bool {
+  sums.agree()
+    and sums.offsets.size == batch.offsets.size
+    and every row in 0..sums.offsets.size - 1 {
+      is_sum_of(sums.at(row), stored.at(row), batch.at(row))
+    }
 }
 
 // Shares the entries among jobs, of which job k has the rows at cuts[k]..cuts[k + 1].
@@ -131,7 +117,7 @@ pub fn add<V: Value>(
 ) {
   spec stored = Rows { offsets: old offsets, columns: old columns, values: old values }
   proved require can_add(stored, batch)
-  claim Rows { offsets, columns, values }.are_sums_of(stored, batch)
+  claim are_sums_of(Rows { offsets, columns, values }, stored, batch)
 
   cuts = cut_into_jobs(batch.offsets, share)
   gaps = count_gaps(Rows { offsets, columns, values }, batch, cuts)
@@ -143,10 +129,10 @@ pub fn add<V: Value>(
   open_gaps(gaps, edit offsets, edit columns, edit values)
   spec (opened_columns, opened_values) = (columns, values)
   spec opened = Rows { offsets, columns: opened_columns, values: opened_values }
-  prove every row, gap in gaps { opened.has_behind_gap(row, gap, stored) }
+  prove every row, gap in gaps { has_behind_gap(opened, row, gap, stored) }
   merge_jobs(cuts, offsets, gaps, edit columns, edit values, batch)
   spec merged = Rows { offsets, columns, values }
-  prove every row, gap in gaps { merged.at(row).is_sum_of(stored.at(row), batch.at(row)) } by {
+  prove every row, gap in gaps { is_sum_of(merged.at(row), stored.at(row), batch.at(row)) } by {
     row_is_added(merged, opened, stored, batch, row, gap)
   }
 }
@@ -178,7 +164,7 @@ fn open_gaps<V: Value>(gaps: [Size], edit offsets: [Int], edit columns: [u32], e
   proved require are_offsets(offsets, columns.size - gaps.sum())
   claim are_offsets(offsets, columns.size)
   claim every row, gap in gaps {
-    Rows { offsets, columns, values }.has_behind_gap(row, gap, given)
+    has_behind_gap(Rows { offsets, columns, values }, row, gap, given)
   }
 
   claim never allocates
@@ -194,9 +180,10 @@ fn open_gaps<V: Value>(gaps: [Size], edit offsets: [Int], edit columns: [u32], e
       offset == given.offsets[i] + if i > row { shifts[i] } else { 0 }
     }
 
-    invariant given.is_copied_to(columns, values, 0, end, 0)
+    invariant is_copied_to(given, columns, values, 0, end, 0)
     invariant every later in moved..gaps.size {
-      given.is_copied_to(
+      is_copied_to(
+        given,
         columns,
         values,
         given.offsets[later],

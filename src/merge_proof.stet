@@ -24,8 +24,8 @@ spec fn running_totals(gaps: [Size]) -> [Int] {
 }
 
 // The entries at start..end are in the other lists too, `shift` places further on.
-spec fn Rows.is_copied_to(
-  self,
+spec fn is_copied_to<V: Value>(
+  given: Rows<V>,
   columns: [u32],
   values: [V],
   start: Int,
@@ -33,15 +33,16 @@ spec fn Rows.is_copied_to(
   shift: Int,
 ) -> Bool {
   every at in start + shift..end + shift {
-    columns[at] == @columns[at - shift] and identical(values[at], @values[at - shift])
+    columns[at] == given.columns[at - shift] and identical(values[at], given.values[at - shift])
   }
 }
 
 // The row's stretch has a gap, and then the entries that it was given.
-spec fn Rows.has_behind_gap(self, row: Int, gap: Int, given: Rows<V>) -> Bool {
+spec fn has_behind_gap<V: Value>(opened: Rows<V>, row: Int, gap: Int, given: Rows<V>) -> Bool {
   (start, end) = (given.offsets[row], given.offsets[row + 1])
-  shift = @offsets[row + 1] - end
-  @offsets[row] + gap == start + shift and given.is_copied_to(@columns, @values, start, end, shift)
+  shift = opened.offsets[row + 1] - end
+  opened.offsets[row] + gap == start + shift
+    and is_copied_to(given, opened.columns, opened.values, start, end, shift)
 }
 
 // The rows at first..end exist, and have `size` entries between them.
@@ -77,7 +78,7 @@ spec fn are_merged<V: Value>(
 ) -> Bool {
   every row in first..end {
     (from, to) = (offsets[row] - offsets[first], offsets[row + 1] - offsets[first])
-    part_of(now, from, to).has_merged(part_of(before, from, to), gaps[row], batch.at(row))
+    has_merged(part_of(now, from, to), part_of(before, from, to), gaps[row], batch.at(row))
   }
 }
 
@@ -92,9 +93,9 @@ proof fn row_is_added<V: Value>(
   require can_add(stored, batch), merged.agree(), opened.agree()
   require merged.offsets.size == opened.offsets.size == batch.offsets.size,
     0 <= row < batch.offsets.size - 1
-  require gap == gap_for(stored, batch, row), opened.has_behind_gap(row, gap, stored)
-  require merged.at(row).has_merged(opened.at(row), gap, batch.at(row))
-  claim merged.at(row).is_sum_of(stored.at(row), batch.at(row))
+  require gap == gap_for(stored, batch, row), has_behind_gap(opened, row, gap, stored)
+  require has_merged(merged.at(row), opened.at(row), gap, batch.at(row))
+  claim is_sum_of(merged.at(row), stored.at(row), batch.at(row))
 
   prove opened.at(row).columns[gap..] == stored.at(row).columns
   prove identical(opened.at(row).values[gap..], stored.at(row).values)

@@ -3,58 +3,11 @@
 
 part merge_row_proof
 
+import ./compressed { Row, are_rising }
 import ./pattern { never_falls }
-import ./terms { integer_in, one_more }
+import ./terms { integer_in }
 import ./values/value {
   Value, add_counting, add_to, carried, fits, is_integer, justifies_overflow, modulus,
-}
-
-pub data Row<V: Value> { columns: [u32], values: [V] } where columns.size == values.size
-
-// The value that's stored in a column.
-pub spec fn Row.get(self, column: Int) -> V? {
-  opaque
-
-  claim (result is none) == every at in 0..@columns.size { @columns[at] != column }
-  claim if are_rising(@columns, @columns.size) {
-    every at in 0..@columns.size {
-      if @columns[at] == column { identical(result, some(@values[at])) }
-    }
-  }
-
-  @values[try @columns.find_where(other => other == column)]
-}
-
-// What `start` comes to, once a column's entries before `end` are added to it in order.
-pub spec fn Row.added_to(self, start: V?, end: Int, column: Int) -> V? {
-  decreases max(end, 0)
-  claim if 0 <= end <= @columns.size {
-    if any at in 0..end { @columns[at] == column } {
-      result is not none
-    } else {
-      identical(result, start)
-    }
-  }
-
-  if not 0 < end <= @columns.size { return start }
-  before = @added_to(start, end - 1, column)
-  if @columns[end - 1] == column { one_more(before, @values[end - 1]) } else { before }
-}
-
-// The true sum of a column's entries before `end`.
-pub spec fn Row.total(self, end: Int, column: Int) -> Int {
-  decreases max(end, 0)
-  claim result == 0 or any at in 0..min(end, @columns.size) { @columns[at] == column }
-
-  if not 0 < end <= @columns.size { return 0 }
-  @total(end - 1, column)
-    + if @columns[end - 1] == column { @values[end - 1].as_integer() } else { 0 }
-}
-
-pub spec fn are_rising(columns: [u32], end: Int) -> Bool {
-  end <= columns.size and every later in 0..end {
-    every earlier in 0..later { columns[earlier] < columns[later] }
-  }
 }
 
 pub spec fn can_merge(stored: [u32], batch: [u32]) -> Bool {
@@ -183,21 +136,21 @@ pub fn find_overflow<V: Value>(stored: Row<V>, batch: Row<V>) -> u32? {
 }
 
 // Each column has what was stored there, with the batch's entries added to it in order.
-pub spec fn Row.is_sum_of(self, stored: Row<V>, batch: Row<V>) -> Bool {
-  are_rising(@columns, @columns.size) and every column in 0..1 << 32 {
-    identical(@get(column), batch.added_to(stored.get(column), batch.columns.size, column))
+pub spec fn is_sum_of<V: Value>(sum: Row<V>, stored: Row<V>, batch: Row<V>) -> Bool {
+  are_rising(sum.columns, sum.columns.size) and every column in 0..1 << 32 {
+    identical(sum.get(column), batch.added_to(stored.get(column), batch.columns.size, column))
   }
 }
 
 // If `before` had the right gap in front of its entries, this is their sum with the batch.
-pub spec fn Row.has_merged(self, before: Row<V>, gap: Int, batch: Row<V>) -> Bool {
+pub spec fn has_merged<V: Value>(now: Row<V>, before: Row<V>, gap: Int, batch: Row<V>) -> Bool {
   opaque
 
   if not 0 <= gap <= before.columns.size { return false }
   stored = Row { columns: before.columns[gap..], values: before.values[gap..] }
   if can_merge(stored.columns, batch.columns)
       and gap == new_count(stored.columns, batch.columns, batch.columns.size) {
-    @is_sum_of(stored, batch)
+    is_sum_of(now, stored, batch)
   }
 }
 
@@ -205,7 +158,8 @@ pub spec fn Row.has_merged(self, before: Row<V>, gap: Int, batch: Row<V>) -> Boo
 // wrap, so ask `find_overflow` first.
 pub fn merge<V: Value>(edit columns: [u32], edit values: [V], gap: Size, batch: Row<V>) {
   require gap <= columns.size, values.size == columns.size
-  claim Row { columns, values }.has_merged(
+  claim has_merged(
+    Row { columns, values },
     Row { columns: old columns, values: old values },
     gap,
     batch,

@@ -85,7 +85,7 @@ proof fn rest_is_in_place<V: Value>(
   require none_is_missed(columns, written, stored.columns, written - gap)
   require none_is_missed(columns, written, batch.columns, size)
 
-  claim merged.is_sum_of(stored, batch)
+  claim is_sum_of(merged, stored, batch)
 
   prove are_rising(columns, columns.size)
   prove are_written(columns, merged.values, columns.size, stored, batch, size)
@@ -95,7 +95,7 @@ proof fn rest_is_in_place<V: Value>(
 }
 
 pub proof fn sum_stays_inside<V: Value>(sum: Row<V>, stored: Row<V>, batch: Row<V>, limit: Int) {
-  require sum.is_sum_of(stored, batch)
+  require is_sum_of(sum, stored, batch)
   require every column in stored.columns { column < limit }
   require every column in batch.columns { column < limit }
   claim every column in sum.columns { column < limit } by {

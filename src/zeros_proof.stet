@@ -3,59 +3,65 @@
 part of zeros
 
 // The number of rows that end by position `at`.
-spec fn Lists.rows_done(self, at: Int) -> Int {
+spec fn rows_done<V: Value>(given: Rows<V>, at: Int) -> Int {
   opaque
 
-  claim 0 <= result <= max(@offsets.size - 1, 0)
-  claim if @agree() {
-    every row in 1..@offsets.size { (@offsets[row] <= at) == (row <= result) }
+  claim 0 <= result <= max(given.offsets.size - 1, 0)
+  claim if given.agree() {
+    every row in 1..given.offsets.size { (given.offsets[row] <= at) == (row <= result) }
   }
 
-  if @offsets.size == 0 { return 0 }
-  @offsets[1..].find_where(end => end > at) else (@offsets.size - 1)
+  if given.offsets.size == 0 { return 0 }
+  given.offsets[1..].find_where(end => end > at) else (given.offsets.size - 1)
 }
 
 // The entries before `at` are done, and left `kept` of them. The others haven't been touched.
-spec fn Lists.has_reached(self, at: Int, kept: Int, columns: [u32], values: [V]) -> Bool {
-  columns.size == values.size == @columns.size == @values.size
-    and @are_kept(0, at, columns, values)
-    and kept == @kept_before(at)
+spec fn has_reached<V: Value>(
+  given: Rows<V>,
+  at: Int,
+  kept: Int,
+  columns: [u32],
+  values: [V],
+) -> Bool {
+  columns.size == values.size == given.columns.size == given.values.size
+    and are_kept(given, 0, at, columns, values)
+    and kept == kept_before(given, at)
     and every later in at..values.size {
-      columns[later] == @columns[later] and identical(values[later], @values[later])
+      columns[later] == given.columns[later] and identical(values[later], given.values[later])
     }
 }
 
 // The offsets up to that of `row` are done, and the others haven't been touched.
-spec fn Lists.has_reached_row(self, row: Int, offsets: [Int]) -> Bool {
-  offsets.size == @offsets.size and every i, offset in offsets {
-    offset == if i <= row { @kept_before(@offsets[i]) } else { @offsets[i] }
+spec fn has_reached_row<V: Value>(given: Rows<V>, row: Int, offsets: [Int]) -> Bool {
+  offsets.size == given.offsets.size and every i, offset in offsets {
+    offset == if i <= row { kept_before(given, given.offsets[i]) } else { given.offsets[i] }
   }
 }
 
 // The output is what's left of the entries at start..end, and of the rows that end among them.
-spec fn Lists.has_share(self, start: Int, end: Int, output: Output<V>) -> Bool {
-  (first, first_row) = (@kept_before(start), @rows_done(start) + 1)
-  output.columns.size == output.values.size == @kept_before(end) - first
-    and @are_kept(start, end, output.columns, output.values)
-    and output.ends.size == @rows_done(end) - @rows_done(start)
-    and every row in first_row..@rows_done(end) + 1 {
-      output.ends[row - first_row] == @kept_before(@offsets[row]) - first
+spec fn has_share<V: Value>(given: Rows<V>, start: Int, end: Int, output: Output<V>) -> Bool {
+  (first, first_row) = (kept_before(given, start), rows_done(given, start) + 1)
+  output.columns.size == output.values.size == kept_before(given, end) - first
+    and are_kept(given, start, end, output.columns, output.values)
+    and output.ends.size == rows_done(given, end) - rows_done(given, start)
+    and every row in first_row..rows_done(given, end) + 1 {
+      output.ends[row - first_row] == kept_before(given, given.offsets[row]) - first
     }
 }
 
 // Each of the first few shares is written where its entries and its rows belong.
 proof fn shares_line_up<V: Value>(
-  given: Lists<V>,
+  given: Rows<V>,
   cuts: [Int],
   outputs: [read Output<V>],
   count: Int,
 ) {
   require 0 <= count <= outputs.size, cuts.size == outputs.size + 1
-  require every k, output in outputs { given.has_share(cuts[k], cuts[k + 1], output) }
+  require every k, output in outputs { has_share(given, cuts[k], cuts[k + 1], output) }
   decreases count
   claim every k in 0..count + 1 {
-    entries_before(outputs, k) == given.kept_before(cuts[k]) - given.kept_before(cuts[0])
-      and rows_before(outputs, k) == given.rows_done(cuts[k]) - given.rows_done(cuts[0])
+    entries_before(outputs, k) == kept_before(given, cuts[k]) - kept_before(given, cuts[0])
+      and rows_before(outputs, k) == rows_done(given, cuts[k]) - rows_done(given, cuts[0])
   }
 
   if count > 0 { shares_line_up(given, cuts, outputs, count - 1) }
@@ -63,18 +69,18 @@ proof fn shares_line_up<V: Value>(
 
 // What's left of a row still rises.
 proof fn row_stays_sound<V: Value>(
-  given: Lists<V>,
+  given: Rows<V>,
   columns: [u32],
   values: [V],
   start: Int,
   end: Int,
   limit: Int,
 ) {
-  require given.agree(), given.are_kept(0, given.values.size, columns, values)
-  require columns.size == given.kept_before(given.values.size),
+  require given.agree(), are_kept(given, 0, given.values.size, columns, values)
+  require columns.size == kept_before(given, given.values.size),
     is_row(given.columns, start, end, limit)
   decreases end - start
-  claim is_row(columns, given.kept_before(start), given.kept_before(end), limit)
+  claim is_row(columns, kept_before(given, start), kept_before(given, end), limit)
 
   if start < end {
     row_stays_sound(given, columns, values, start, end - 1, given.columns[end - 1])
@@ -82,13 +88,13 @@ proof fn row_stays_sound<V: Value>(
 }
 
 pub proof fn stays_sound<V: Value>(
-  given: Lists<V>,
-  left: Lists<V>,
+  given: Rows<V>,
+  left: Rows<V>,
   row_count: Int,
   column_count: Int,
 ) {
   require given.agree(),
-    given.without_zeros_is(left),
+    is_without_zeros(left, given),
     is_sound(given.offsets, given.columns, row_count, column_count)
   claim is_sound(left.offsets, left.columns, row_count, column_count)
 
