@@ -74,7 +74,8 @@ fn assemble_by_blocks<V: Value>(
   wants_trail: Bool,
 ) -> Sorted {
   proved require plan.layout.suits(loose(rows, columns, values)), rows.size == columns.size
-  claim result.hold(columns, values, loose(old rows, old columns, old values))
+  spec given = loose(old rows, old columns, old values)
+  claim result.hold(columns, values, given)
   claim result.is_combined or rows.size == old rows.size
   claim result.offsets.size == plan.layout.total_rows() + 1, result.offsets[0] == 0
 
@@ -89,36 +90,22 @@ fn assemble_by_blocks<V: Value>(
     small_values_can_combine(Goal.of(task, blocks), rows, old columns, old values)
   }
 
-  has_trail = wants_trail and is_combined
-  trail_size = if has_trail { rows.size } else { 0 }
+  // A trail needs a u32 for each entry. The blocks know their own rows by now, and a combined
+  // matrix can't fail and need them back, so the trail takes over their list and saves making one.
+  trail_room: List<u32>? = if wants_trail and is_combined { rows.take() } else { none }
 
   // Sorting takes a lane the most memory, and unlike the other tasks, is about as fast in place.
   scratch = if is_combined { sizes.scratch } else { min(2 * sizes.share, sizes.scratch) }
   limits = Sizes { ..sizes, scratch }
-  offsets = sweep(edit blocks, edit columns, edit values, limits, task, edit rows[..trail_size])
+  sorted = sweep(edit blocks, edit columns, edit values, limits, task, trail_room)
   proof if is_combined {
-    rows_are_totals(
-      Goal.of(task, blocks),
-      offsets,
-      columns,
-      values,
-      loose(old rows, old columns, old values),
-    )
+    rows_are_totals(Goal.of(task, blocks), sorted.offsets, columns, values, given)
   } else {
-    rows_are_all_there(
-      Goal.of(task, blocks),
-      offsets,
-      columns,
-      values,
-      loose(old rows, old columns, old values),
-    )
+    rows_are_all_there(Goal.of(task, blocks), sorted.offsets, columns, values, given)
   }
 
-  if not has_trail { return Sorted { offsets, is_combined } }
-
-  trail = blocks.trail(rows.take())
-  proof trail_suits_entries(blocks, trail, loose(old rows, old columns, old values))
-  Sorted { offsets, is_combined, trail }
+  proof if sorted.trail is some(trail) { trail_suits_entries(blocks, trail, given) }
+  sorted
 }
 
 // Sorts the columns and values, keeping every duplicate, and returns the rows' offsets. `rows` no
@@ -156,10 +143,9 @@ fn sort_by_blocks<V: Value>(
   prove identical(located(Listed { rows }, columns, values), given)
   Plan { layout, sizes } = take plan
   var blocks = deal(edit columns, edit values, layout, sizes.block_bits, Listed { rows })
-  var no_trail = List<u32>()
 
   // This takes all of the scratch space, so that long rows of duplicates keep up with combining.
-  offsets = sweep(edit blocks, edit columns, edit values, sizes, :sort, edit no_trail)
+  offsets = sweep(edit blocks, edit columns, edit values, sizes, :sort).offsets
   proof rows_are_all_there(Goal.of(:sort, blocks), offsets, columns, values, given)
   offsets
 }
@@ -267,37 +253,38 @@ fn transpose_by_blocks<V: Value>(
   Plan { layout, sizes } = take plan
   var blocks = deal(edit columns, edit values, layout, sizes.block_bits, source)
 
-  var no_trail = List<u32>()
-
   // Blocks keep the entries in order of their old rows, so each new row is already sorted.
-  new_offsets = sweep(edit blocks, edit columns, edit values, sizes, :place, edit no_trail)
+  new_offsets = sweep(edit blocks, edit columns, edit values, sizes, :place).offsets
   proof rows_are_all_there(Goal.of(:place, blocks), new_offsets, columns, values, given)
   new_offsets
 }
 
-// Finishes all of the bands, and returns the rows' offsets. Unless `trail` is empty, it gets each
-// entry's place in its band.
+// Finishes all of the bands. If it's given room for a trail, which is a list with an item for each
+// entry, it writes each entry's place in its band there, and returns that as the trail.
 fn sweep<V: Value>(
   edit blocks: Blocks<V>,
   edit keys: [u32],
   edit values: [V],
   sizes: Sizes,
   task: Task,
-  edit trail: [u32],
-) -> List<Int> {
+  take trail_room: List<u32>? = none,
+) -> Sorted {
   proved require blocks.keep_bands_from(0, keys, values),
     are_well_routed(blocks),
     Goal.of(task, blocks).is_possible()
+  proved require if trail_room is some(room) { task is :combine and room.size == keys.size }
   spec goal = Goal.of(task, old blocks)
-  claim result.size == blocks.layout.total_rows() + 1, blocks.are_like(old blocks)
-  claim goal.is_met_before(result.size - 1, result, keys, values)
-  claim if task is :combine and trail.size > 0 {
-    is_trail_before(trail, blocks, blocks.layout.first_rows.size - 1)
+  claim result.offsets.size == blocks.layout.total_rows() + 1, blocks.are_like(old blocks)
+  claim goal.is_met_before(result.offsets.size - 1, result.offsets, keys, values)
+  claim result.is_combined == (task is :combine), (result.trail is none) == (old trail_room is none)
+  claim if result.trail is some(trail) {
+    blocks.have_left(trail)
+      and trail.places.size == keys.size
+      and is_trail_before(trail.places, blocks, blocks.layout.first_rows.size - 1)
   }
 
   claim blocks.start_of(blocks.layout.first_rows.size - 1) == keys.size
 
-  wants_trail = task is :combine and trail.size > 0
   band_count = blocks.layout.band_count()
   var offsets = List.filled(blocks.layout.first_rows[band_count] + 1, 0), band: Size = 0
   var lanes = Lanes.new(Finisher<V>.new())
@@ -306,7 +293,10 @@ fn sweep<V: Value>(
     decreases band_count - band
     invariant blocks.are_like(old blocks), blocks.keep_bands_from(band, keys, values)
     invariant goal.is_met_before(blocks.layout.first_rows[band], offsets, keys, values)
-    invariant if wants_trail { is_trail_before(trail, old blocks, band) }
+    invariant (trail_room is none) == (old trail_room is none)
+    invariant if trail_room is some(places) {
+      places.size == keys.size and is_trail_before(places, old blocks, band)
+    }
 
     if blocks.band_size(band) > longest {
       var end = band + 1
@@ -335,11 +325,16 @@ fn sweep<V: Value>(
     finish_shares(edit lanes, task, blocks, cuts, keys, values)
     outputs: List<read Output<V>> = List.filled_by(lane_count, k => lanes.get(k).output)
     write_wave(outputs, cuts, edit blocks, edit offsets, edit keys, edit values, proof_only(goal))
-    if wants_trail { save_places(lanes, blocks, cuts, edit trail) }
+    if edit trail_room is some(places) { save_places(lanes, blocks, cuts, edit places) }
     band = next
   }
 
-  offsets
+  trail: Trail? = match take trail_room {
+    some(places) => blocks.trail(places)
+    none => none
+  }
+
+  Sorted { offsets, is_combined: task is :combine, trail }
 }
 
 // Has lane k finish the bands at cuts[k]..cuts[k + 1].
