@@ -161,9 +161,7 @@ pub fn Refillable.refill(edit self, values: [V]) fails WrongValueCount | Overflo
   }
 
   if sums.find_overflow(@placement, values, @matrix.values.size) is some(position) {
-    line = @matrix.offsets.partition_point(offset => offset <= position) - 1
-    (row, column) = @matrix.order.orient(u32(line), @matrix.indexes[position])
-    prove @matrix.is_at(position, row, column)
+    (row, column) = @matrix.coordinate_at(position)
     fail Overflow { row, column }
   }
 

@@ -25,8 +25,7 @@ pub fn Matrix.resize(edit self, shape: Shape) fails OutOfRange {
 
   (line_count, line_length) = @order.orient(shape.rows, shape.columns)
   if @find_outside(line_count, line_length) is some(entry) {
-    line = @offsets.partition_point(offset => offset <= entry) - 1
-    (row, column) = @order.orient(u32(line), @indexes[entry])
+    (row, column) = @coordinate_at(entry)
     fail OutOfRange { entry, row, column }
   }
 

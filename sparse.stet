@@ -280,6 +280,16 @@ pub fn Matrix.position(self, row: Int, column: Int) -> Int? {
   if try stretch.get(at) == index { @offsets[line] + at } else { none }
 }
 
+// Returns the row and column of the entry at a position of `indexes` and `values`.
+fn Matrix.coordinate_at(self, at: Int) -> (u32, u32) {
+  require 0 <= at < @indexes.size
+  claim never panics
+  claim @is_at(at, result.0, result.1)
+
+  line = @offsets.partition_point(offset => offset <= at) - 1
+  @order.orient(u32(line), @indexes[at])
+}
+
 // Calls `visit` with each entry's row, column and value, in the order that they're stored.
 pub fn Matrix.each<V: Value, E>(self, visit: fn(u32, u32, V) fails E) fails E {
   claim never panics
