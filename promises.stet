@@ -2,6 +2,20 @@
 
 part of sparse
 
+// The lists are the same size, and every entry is inside the shape.
+pub spec fn Entries.fit(self, shape: Shape) -> Bool {
+  @rows.size == @columns.size == @values.size
+    and every i in 0..@rows.size { @rows[i] < shape.rows and @columns[i] < shape.columns }
+}
+
+// The entry at this position of `indexes` and `values` has this row and column.
+pub spec fn Matrix.is_at(self, at: Int, row: Int, column: Int) -> Bool {
+  (line, index) = if @order is :by_row { (row, column) } else { (column, row) }
+  0 <= line < @offsets.size - 1
+    and @offsets[line] <= at < @offsets[line + 1]
+    and @indexes[at] == index
+}
+
 // Each entry's line, index and value.
 spec fn Entries.cells(self, order: Order) -> [Cell<V>] {
   if order is :by_row { loose(@rows, @columns, @values) } else { loose(@columns, @rows, @values) }
@@ -144,33 +158,7 @@ spec fn Matrix.is_inside_until(self, end: Int, shape: Shape) -> Bool {
   }
 }
 
-proof fn lines_add_up<V: Value>(matrix: Matrix<V>, entries: Entries<V>) {
-  require entries.fit(matrix.shape),
-    are_totals(matrix.offsets, matrix.indexes, matrix.values, entries.cells(matrix.order))
-  claim matrix.adds_up(entries), matrix.has_sums_of(entries)
-
-  (by_row, by_column) = (entries.cells(:by_row), entries.cells(:by_column))
-  prove identical(by_column, mirrored(by_row))
-  prove every row in 0..matrix.shape.rows {
-    every column in 0..matrix.shape.columns {
-      has_entry(by_row, row, column) == has_entry(by_column, column, row)
-        and total_of(by_row, row, column) == total_of(by_column, column, row)
-    }
-  }
-
-  prove every line in 0..matrix.offsets.size - 1 {
-    every index in 0..1 << 32 {
-      has_entry(entries.cells(matrix.order), line, index)
-        == any at in matrix.offsets[line]..matrix.offsets[line + 1] { matrix.indexes[at] == index }
-    }
-  }
-
-  prove if is_integer<V>() {
-    every line in 0..matrix.offsets.size - 1 {
-      every at in matrix.offsets[line]..matrix.offsets[line + 1] {
-        matrix.values[at].as_integer()
-          == total_of(entries.cells(matrix.order), line, matrix.indexes[at])
-      }
-    }
-  }
+// The true total of the values that the map sends to one position.
+spec fn Refillable.total_at(self, values: [V], at: Int) -> Int {
+  sums.total_at(@placement, values, values.size, at)
 }

@@ -85,37 +85,6 @@ pub fn assemble_refillable<V: Value>(
   Refillable { matrix, placement }
 }
 
-// Compressing sorts the entries before it finds an overflow, so this puts them back. `packed` has
-// each one's line and index.
-fn Entries.compress_or_restore(
-  edit self,
-  shape: Shape,
-  order: Order,
-  packed: [Int],
-) -> (Matrix<V>, Trail?) fails Overflow {
-  proved require @fit(shape), packed.size == @rows.size
-  proved require every i, item in packed { unpack(item) == order.orient(@rows[i], @columns[i]) }
-  claim if fails { identical(self, old self) }
-
-  saved: List<V>? = if might_overflow(@values) { copy @values } else { none }
-  @compress(shape, order, wants_trail: true) catch overflow {
-    // Only a caller's own `are_small` can be wrong, so no built-in type reaches the panic.
-    prove if is_integer<V>() and not has_other_parts<V>() { saved is not none } by {
-      (line, index) = order.orient(overflow.row, overflow.column)
-      totals.total_is_between((old self).cells(order), old @values, line, index)
-    }
-
-    values = saved else panic("a sum overflowed, though `are_small` said that none could")
-    @values.copy_from(values)
-    for i, item in packed {
-      (line, index) = unpack(item)
-      (@rows[i], @columns[i]) = order.orient(line, index)
-    }
-
-    fail overflow
-  }
-}
-
 // Replaces the matrix's values. Give one for each original entry, duplicates included, in the order
 // that those were given. If the call fails, the matrix is left as it was.
 pub fn Refillable.refill(edit self, values: [V]) fails WrongValueCount | Overflow {
@@ -176,55 +145,10 @@ pub fn Refillable.refill(edit self, values: [V]) fails WrongValueCount | Overflo
   }
 }
 
-// The true total of the values that the map sends to one position.
-spec fn Refillable.total_at(self, values: [V], at: Int) -> Int {
-  sums.total_at(@placement, values, values.size, at)
-}
-
 // Drops the map, and returns a matrix whose pattern can change again. It can then take a batch, be
 // resized or transposed, switch its order or have its zeros removed.
 pub fn Refillable.into_matrix(take self) -> Matrix<V> {
   claim identical(result, old @matrix)
 
   take @matrix
-}
-
-// The cell has a line and an index.
-spec fn Matrix.has_cell_at(self, at: Int, cell: Cell<V>) -> Bool {
-  if @order is :by_row {
-    @is_at(at, cell.row, cell.column)
-  } else {
-    @is_at(at, cell.column, cell.row)
-  }
-}
-
-// Every entry's coordinate is stored, and a search finds it.
-proof fn entries_can_be_found<V: Value>(matrix: Matrix<V>, given: [Cell<V>], packed: [Int]) {
-  require are_totals(matrix.offsets, matrix.indexes, matrix.values, given),
-    packed.size == given.size
-  require every i, cell in given {
-    cell.row < matrix.offsets.size - 1
-      and unpack(packed[i]).0 == cell.row
-      and unpack(packed[i]).1 == cell.column
-  }
-
-  claim every i, cell in given {
-    any at in matrix.offsets[cell.row]..matrix.offsets[cell.row + 1] {
-      matrix.indexes[at] == cell.column
-        and is_found_at(matrix.offsets, matrix.indexes, packed[i], at)
-    }
-  }
-
-  totals.coordinates_rise(matrix.offsets, matrix.indexes, 1 << 32)
-  prove every line in 0..matrix.offsets.size - 1 {
-    every at in matrix.offsets[line]..matrix.offsets[line + 1] {
-      row_at(matrix.offsets, at) == line
-    }
-  }
-
-  prove every cell in given {
-    any at in matrix.offsets[cell.row]..matrix.offsets[cell.row + 1] {
-      matrix.indexes[at] == cell.column
-    }
-  }
 }

@@ -2,7 +2,8 @@
 
 pub module
 
-part batches, batches_proof, promises, refillable, resizing
+part batches, promises, refillable, resizing
+part src/calls/assembly, src/calls/assembly_proof, src/calls/batches_proof
 
 import ./src/bands
 import ./src/batch_totals { is_sorted_from, is_updated }
@@ -110,30 +111,6 @@ pub fn Entries.reserve(edit self, more: Size) {
   @values.reserve(more)
 }
 
-// The lists are the same size, and every entry is inside the shape.
-pub spec fn Entries.fit(self, shape: Shape) -> Bool {
-  @rows.size == @columns.size == @values.size
-    and every i in 0..@rows.size { @rows[i] < shape.rows and @columns[i] < shape.columns }
-}
-
-fn Entries.validate(self, shape: Shape) fails UnevenLists | OutOfRange {
-  claim succeeds == @fit(shape)
-  claim if fails UnevenLists(sizes) { @are_uneven(sizes) }
-  claim if fails OutOfRange(outside) { @first_outside_is(outside, shape) }
-
-  if @columns.size != @rows.size or @values.size != @rows.size {
-    fail UnevenLists { rows: @rows.size, columns: @columns.size, values: @values.size }
-  }
-
-  // The loop is only needed to find the first entry that's outside.
-  if are_below(@rows, shape.rows) and are_below(@columns, shape.columns) { return }
-
-  for entry, row in @rows {
-    column = @columns[entry]
-    if row >= shape.rows or column >= shape.columns { fail OutOfRange { entry, row, column } }
-  }
-}
-
 // Makes a matrix from the entries, adding up those that share a coordinate, and keeping zeros.
 //
 // The matrix takes over two of the entries' lists and the third is freed, so `entries` is left
@@ -161,94 +138,6 @@ pub fn assemble<V: Value>(
   (matrix, _) = entries.compress(shape, order, wants_trail: false)
   proof lines_add_up(matrix, old entries)
   matrix
-}
-
-fn Entries.compress(edit self, shape: Shape, order: Order, wants_trail: Bool) -> (Matrix<V>, Trail?)
-    fails Overflow {
-  proved require @fit(shape)
-
-  match order {
-    :by_row => compress_lines(edit @rows, edit @columns, edit @values, shape, order, wants_trail)
-    :by_column => compress_lines(edit @columns, edit @rows, edit @values, shape, order, wants_trail)
-  }
-}
-
-fn compress_lines<V: Value>(
-  edit lines: List<u32>,
-  edit indexes: List<u32>,
-  edit values: List<V>,
-  shape: Shape,
-  order: Order,
-  wants_trail: Bool,
-) -> (Matrix<V>, Trail?) fails Overflow {
-  require lines.size == indexes.size == values.size
-  proved require every line in lines { line < order.orient(shape.rows, shape.columns).0 }
-  proved require every index in indexes { index < order.orient(shape.rows, shape.columns).1 }
-  spec given = loose(old lines, old indexes, old values)
-  claim if succeeds and result.1 is some(trail) { trail.suits(given) }
-  claim if succeeds {
-    are_totals(result.0.offsets, result.0.indexes, result.0.values, given)
-  }
-
-  claim if succeeds {
-    result.0.shape == shape
-      and result.0.order == order
-      and lines.size == indexes.size == values.size == 0
-  }
-
-  claim if fails {
-    V.can_overflow
-      and lines.size == values.size
-      and are_in_order(lines, indexes)
-      and is_permutation(loose(lines, indexes, values), given)
-  }
-
-  claim if is_integer<V>() and fails Overflow { row, column } {
-    if order is :by_row {
-      overflows_first(given, row, column)
-    } else {
-      overflows_first(given, column, row)
-    }
-  }
-
-  (line_count, line_length) = order.orient(shape.rows, shape.columns)
-  var sorted =
-    sweep.assemble(edit lines, edit indexes, edit values, line_count, line_length, wants_trail)
-  spec (sorted_offsets, sorted_indexes, sorted_values) = (sorted.offsets, indexes, values)
-  if not sorted.is_combined
-      and compact.combine(edit sorted.offsets, edit indexes, edit values) is some((line, index)) {
-    bands.fill_rows(sorted.offsets, edit lines)
-    (row, column) = order.orient(line, index)
-    proof {
-      prove identical(loose(lines, indexes, values), stored(sorted.offsets, indexes, values))
-      if is_integer<V>() {
-        totals.overflow_is_real(sorted.offsets, indexes, values, given, line, index)
-      }
-    }
-
-    fail Overflow { row, column }
-  }
-
-  proof if not sorted.is_combined {
-    totals.combining_gives_totals(
-      sorted.offsets, indexes, values, sorted_offsets, sorted_indexes, sorted_values, given,
-    )
-  }
-
-  proof totals.totals_are_sound(sorted.offsets, indexes, values, given, line_length)
-  lines = []
-  indexes.truncate(sorted.offsets[line_count])
-  values.truncate(sorted.offsets[line_count])
-  sweep.Sorted { offsets, trail, .. } = take sorted
-  (Matrix { shape, order, offsets, indexes: indexes.take(), values: values.take() }, trail)
-}
-
-// The entry at this position of `indexes` and `values` has this row and column.
-pub spec fn Matrix.is_at(self, at: Int, row: Int, column: Int) -> Bool {
-  (line, index) = if @order is :by_row { (row, column) } else { (column, row) }
-  0 <= line < @offsets.size - 1
-    and @offsets[line] <= at < @offsets[line + 1]
-    and @indexes[at] == index
 }
 
 // Returns the value that's stored at a coordinate, if there is one.
