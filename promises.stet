@@ -160,5 +160,5 @@ spec fn Matrix.is_inside_until(self, end: Int, shape: Shape) -> Bool {
 
 // The true total of the values that the map sends to one position.
 spec fn Refillable.total_at(self, values: [V], at: Int) -> Int {
-  sums.total_at(@placement, values, values.size, at)
+  refill_totals.total_at(@placement, values, values.size, at)
 }

@@ -1,9 +1,9 @@
 // This file is only here for its proofs, and the package's users can't import it.
 import ./sparse { Entries, Matrix, Order, Shape }
-import ./src/batch_totals { is_updated }
-import ./src/cells { Cell, loose, mirrored }
-import ./src/terms { integer_in }
-import ./src/totals { has_entry, total_of }
+import ./src/batches/batch_totals { is_updated }
+import ./src/specs/assembly_totals { has_entry, total_of }
+import ./src/specs/cells { Cell, loose, mirrored }
+import ./src/specs/ordered_sums { integer_in }
 import ./src/values/value { Value, added, fits, has_other_parts, is_integer, justifies_overflow }
 
 // For each integer type, a wrapped sum and its carry add up to the true sum.

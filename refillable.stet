@@ -118,7 +118,7 @@ pub fn Refillable.refill(edit self, values: [V]) fails WrongValueCount | Overflo
   // Each value is added once, where the map sends it and in the order given. So an integer is its
   // true total.
   claim if succeeds {
-    sums.are_sums(@matrix.values, 0, @placement, values, values.size)
+    refill_totals.are_sums(@matrix.values, 0, @placement, values, values.size)
   }
 
   claim if succeeds and is_integer<V>() {
@@ -129,7 +129,7 @@ pub fn Refillable.refill(edit self, values: [V]) fails WrongValueCount | Overflo
     fail WrongValueCount { expected: @placement.size, given: values.size }
   }
 
-  if sums.find_overflow(@placement, values, @matrix.values.size) is some(position) {
+  if refill_totals.find_overflow(@placement, values, @matrix.values.size) is some(position) {
     (row, column) = @matrix.coordinate_at(position)
     fail Overflow { row, column }
   }
@@ -137,10 +137,10 @@ pub fn Refillable.refill(edit self, values: [V]) fails WrongValueCount | Overflo
   scatter.add_up(@placement, values, edit @matrix.values)
   proof if is_integer<V>() {
     prove every at in 0..@matrix.values.size {
-      sums.sum_at(@placement, values, values.size, at).as_integer()
-        == sums.total_at(@placement, values, values.size, at)
+      refill_totals.sum_at(@placement, values, values.size, at).as_integer()
+        == refill_totals.total_at(@placement, values, values.size, at)
     } by {
-      sums.sum_is_exact(@placement, values, at)
+      refill_totals.sum_is_exact(@placement, values, at)
     }
   }
 }

@@ -5,27 +5,29 @@ pub module
 part batches, promises, refillable, resizing
 part src/calls/assembly, src/calls/assembly_proof, src/calls/batches_proof
 
-import ./src/bands
-import ./src/batch_totals { is_sorted_from, is_updated }
-import ./src/bounds { are_below }
-import ./src/cells { Cell, are_in_order, loose, mirrored, mirroring_keeps_cells, row_at, stored }
-import ./src/compact
-import ./src/compressed { Rows, are_rising }
-import ./src/counting
-import ./src/merge
-import ./src/merge_row { can_merge }
-import ./src/packing
-import ./src/pattern
-import ./src/placement { Trail, is_found_at, pack_all, search, unpack }
-import ./src/scatter
-import ./src/sums
-import ./src/sweep
-import ./src/terms { integer_in, is_a_sum }
-import ./src/totals { are_totals, has_entry, overflows_first, total_of }
+import ./src/batches/batch_totals { is_sorted_from, is_updated }
+import ./src/batches/merge
+import ./src/batches/merge_row { can_merge }
+import ./src/common/bounds { are_below }
+import ./src/common/compressed { Rows, are_rising }
+import ./src/refills/placement { Trail, is_found_at, pack_all, search, unpack }
+import ./src/refills/refill_totals
+import ./src/refills/scatter
+import ./src/sorting/bands
+import ./src/sorting/compact
+import ./src/sorting/packing
+import ./src/specs/assembly_totals { are_totals, has_entry, overflows_first, total_of }
+import ./src/specs/cells {
+  Cell, are_in_order, loose, mirrored, mirroring_keeps_cells, row_at, stored,
+}
+import ./src/specs/counting
+import ./src/specs/ordered_sums { integer_in, is_a_sum }
+import ./src/specs/pattern
+import ./src/sweep/sweep
 import ./src/values/value as arithmetic {
   fits, has_other_parts, is_integer, justifies_overflow, might_overflow,
 }
-import ./src/zeros
+import ./src/zeros/zeros
 
 // F32, F64 and the integer types of up to 64 bits are Values, and your own type can be one too.
 pub trait Value = arithmetic.Value
@@ -201,7 +203,7 @@ pub fn Matrix.switch_order(edit self, order: Order) {
   (_, line_length) = @order.orient(@shape.rows, @shape.columns)
   prove every at, index in @indexes { row_at(@offsets, at) >= 0 and index < line_length }
   @offsets = sweep.transpose(@offsets, edit @indexes, edit @values, line_length)
-  proof totals.transpose_is_sound(
+  proof assembly_totals.transpose_is_sound(
     @offsets,
     @indexes,
     @values,

@@ -81,7 +81,7 @@ fn compress_lines<V: Value>(
     proof {
       prove identical(loose(lines, indexes, values), stored(sorted.offsets, indexes, values))
       if is_integer<V>() {
-        totals.overflow_is_real(sorted.offsets, indexes, values, given, line, index)
+        assembly_totals.overflow_is_real(sorted.offsets, indexes, values, given, line, index)
       }
     }
 
@@ -89,12 +89,12 @@ fn compress_lines<V: Value>(
   }
 
   proof if not sorted.is_combined {
-    totals.combining_gives_totals(
+    assembly_totals.combining_gives_totals(
       sorted.offsets, indexes, values, sorted_offsets, sorted_indexes, sorted_values, given,
     )
   }
 
-  proof totals.totals_are_sound(sorted.offsets, indexes, values, given, line_length)
+  proof assembly_totals.totals_are_sound(sorted.offsets, indexes, values, given, line_length)
   lines = []
   indexes.truncate(sorted.offsets[line_count])
   values.truncate(sorted.offsets[line_count])
@@ -119,7 +119,7 @@ fn Entries.compress_or_restore(
     // Only a caller's own `are_small` can be wrong, so no built-in type reaches the panic.
     prove if is_integer<V>() and not has_other_parts<V>() { saved is not none } by {
       (line, index) = order.orient(overflow.row, overflow.column)
-      totals.total_is_between((old self).cells(order), old @values, line, index)
+      assembly_totals.total_is_between((old self).cells(order), old @values, line, index)
     }
 
     values = saved else panic("a sum overflowed, though `are_small` said that none could")

@@ -59,7 +59,7 @@ proof fn entries_can_be_found<V: Value>(matrix: Matrix<V>, given: [Cell<V>], pac
     }
   }
 
-  totals.coordinates_rise(matrix.offsets, matrix.indexes, 1 << 32)
+  assembly_totals.coordinates_rise(matrix.offsets, matrix.indexes, 1 << 32)
   prove every line in 0..matrix.offsets.size - 1 {
     every at in matrix.offsets[line]..matrix.offsets[line + 1] {
       row_at(matrix.offsets, at) == line

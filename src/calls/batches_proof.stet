@@ -8,7 +8,7 @@ proof fn nothing_is_added<V: Value>(matrix: Matrix<V>, given: [Cell<V>]) {
 
   prove every line in 0..matrix.offsets.size - 1 {
     every index in 0..1 << 32 {
-      terms.is_a_sum_onto(
+      ordered_sums.is_a_sum_onto(
         matrix.value_at(line, index),
         matrix.value_at(line, index),
         given,
@@ -17,7 +17,7 @@ proof fn nothing_is_added<V: Value>(matrix: Matrix<V>, given: [Cell<V>]) {
       )
     }
   } by {
-    terms.any_order_adds_on(matrix.value_at(line, index), given, given, line, index)
+    ordered_sums.any_order_adds_on(matrix.value_at(line, index), given, given, line, index)
   }
 }
 
