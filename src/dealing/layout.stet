@@ -3,6 +3,9 @@
 // A *section* is as many rows as a key can tell apart. It's usually one band, but one that's
 // crowded is cut into narrower ones. Crowding is judged from a sample, so no band's size is
 // guaranteed.
+
+part layout_proof
+
 import cpu/simd512
 import ../sorting/packing { Dimension, Packing, index_bits, routes_unpack }
 import ../specs/cells as entry_cells { Cell }
@@ -91,17 +94,6 @@ pub spec fn Layout.unpack<V: Plain>(self, cell: Cell<V>) -> Cell<V> {
 
 pub spec fn Layout.is_well_routed<V: Plain>(self, cell: Cell<V>) -> Bool {
   0 <= cell.column < 1 << 32 and has_row(@first_rows, cell.row, @row_of(cell.row, cell.column))
-}
-
-pub proof fn packing_loses_nothing<V: Plain>(layout: Layout, cell: Cell<V>) {
-  require layout.suits([cell])
-  claim layout.is_well_routed(layout.pack(cell)), identical(layout.unpack(layout.pack(cell)), cell)
-
-  (bits, band) = (layout.packing.row_bits, layout.band_of(cell.row))
-  prove identical([cell][0], cell)
-  routes_unpack(layout.packing, u32(cell.row), u32(cell.column), cell.value)
-  prove (layout.first_rows[band + 1] - 1) >> bits == layout.first_rows[band] >> bits
-  prove cell.row >> bits == layout.first_rows[band] >> bits
 }
 
 // Every entry has a row in the layout, and a column that a key has room for.

@@ -1,4 +1,7 @@
 // Copies blocks from one row of slots to another, on several cores.
+
+part moves_proof
+
 import ../common/lanes { lane_count }
 
 // How many entries ahead to ask for blocks that are about to be read or moved.
@@ -61,13 +64,6 @@ pub fn move_blocks<T: Plain>(moves: [Move], size: Size, from: [T], edit to: [T],
   proof shifts_by_slots(first * size, size, to.size)
   prove every at in 0..to.size {
     first * size <= at < (last + 1) * size or source_of(moves, at / size) is none
-  }
-}
-
-pub proof fn shifts_by_slots(start: Int, size: Int, end: Int) {
-  require size > 0, start >= 0, start % size == 0
-  claim every at in start..end {
-    (at - start) / size == at / size - start / size and (at - start) % size == at % size
   }
 }
 

@@ -1,4 +1,7 @@
 // Shares the positions of a matrix among four cores, and says which entries go to each.
+
+part owners_proof
+
 import masks
 import parallel
 import cpu/simd512
@@ -205,13 +208,4 @@ pub spec fn rise_below(numbers: [u16], count: Int, end: Int) -> Bool {
 
 pub spec fn is_listed(numbers: [u16], count: Int, number: Int) -> Bool {
   any i in 0..min(count, numbers.size) { numbers[i] == number }
-}
-
-pub proof fn one_more_listed(before: [u16], now: [u16], count: Int, end: Int) {
-  require rise_below(before, count, end), count < now.size, now[count] >= end
-  require every i in 0..count { now[i] == before[i] }
-  claim rise_below(now, count + 1, now[count] + 1), is_listed(now, count + 1, now[count])
-  claim every number in 0..end {
-    if is_listed(before, count, number) { is_listed(now, count + 1, number) }
-  }
 }

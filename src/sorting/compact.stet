@@ -1,5 +1,8 @@
 // Passes over sorted rows that combine duplicates and close the gaps.
 // Row r is at offsets[r]..offsets[r + 1].
+
+part compact_proof
+
 import ../specs/pattern { are_sorted, never_falls, rises }
 import ../values/value {
   Value, added, excess, fits, is_integer, justifies_overflow, modulus, sum_fits, total,
@@ -52,6 +55,42 @@ pub spec fn is_first_overflow<V: Value>(
     and sums_fit(columns, values, offsets[row], offsets[row + 1], column)
     and every earlier in 0..row {
       sums_fit(columns, values, offsets[earlier], offsets[earlier + 1], 1 << 32)
+    }
+}
+
+// The entries at start..end are sorted integers whose sums all fit.
+spec fn can_combine<V: Value>(columns: [u32], values: [V], start: Int, end: Int) -> Bool {
+  is_integer<V>()
+    and never_falls(columns, start, end)
+    and sums_fit(columns, values, start, end, 1 << 32)
+}
+
+// The entries at first..last have the columns that those given at start..end had, and no others.
+// If those were sorted, each has its column's sum, which is exact for integers whose sums fit.
+spec fn is_combined<V: Value>(
+  columns: [u32],
+  values: [V],
+  first: Int,
+  last: Int,
+  given_columns: [u32],
+  given_values: [V],
+  start: Int,
+  end: Int,
+) -> Bool {
+  0 <= first <= last <= columns.size == values.size
+    and 0 <= start <= end <= given_columns.size
+    and (every at in start..end { columns[first..last].has(given_columns[at]) })
+    and (every at in first..last { given_columns[start..end].has(columns[at]) })
+    and (if never_falls(given_columns, start, end) {
+      rises(columns, first, last) and every at in first..last {
+        identical(values[at], column_sum(given_columns, given_values, start, end, columns[at]))
+      }
+    })
+    and if can_combine(given_columns, given_values, start, end) {
+      every at in first..last {
+        values[at].as_integer()
+          == column_total(given_columns, given_values, start, end, columns[at])
+      }
     }
 }
 
@@ -180,90 +219,6 @@ inline fn overflow_in_row<V: Value>(columns: [u32], values: [V], start: Int, end
   none
 }
 
-proof fn absent_columns_are_zero<V: Value>(columns: [u32], values: [V], start: Int, end: Int) {
-  require 0 <= start <= end <= columns.size
-  decreases end - start
-  claim every column in 0..1 << 32 {
-    column_total(columns, values, start, end, column) == 0
-      or any at in start..end { columns[at] == column }
-  }
-
-  if start < end { absent_columns_are_zero(columns, values, start, end - 1) }
-}
-
-proof fn new_column_starts_at_zero<V: Value>(
-  columns: [u32],
-  values: [V],
-  start: Int,
-  end: Int,
-  column: Int,
-) {
-  require 0 <= start <= end <= columns.size, every at in start..end { columns[at] != column }
-  decreases end - start
-  claim identical(column_sum(columns, values, start, end, column), V.zero)
-
-  if start < end {
-    new_column_starts_at_zero(columns, values, start, end - 1, column)
-  }
-}
-
-// If a column's entries are just those at first..next, their sum is its total.
-proof fn total_of_run<V: Value>(
-  columns: [u32],
-  values: [V],
-  start: Int,
-  end: Int,
-  first: Int,
-  next: Int,
-) {
-  require 0 <= start <= first < next <= end <= columns.size, values.size == columns.size
-  require every at in start..end { (columns[at] == columns[first]) == (first <= at < next) }
-  decreases end
-  claim column_total(columns, values, start, end, columns[first]) == total(values[first..next])
-
-  if end > first + 1 {
-    total_of_run(columns, values, start, end - 1, first, min(next, end - 1))
-  } else {
-    absent_columns_are_zero(columns, values, start, first)
-  }
-}
-
-// The entries at start..end are sorted integers whose sums all fit.
-spec fn can_combine<V: Value>(columns: [u32], values: [V], start: Int, end: Int) -> Bool {
-  is_integer<V>()
-    and never_falls(columns, start, end)
-    and sums_fit(columns, values, start, end, 1 << 32)
-}
-
-// The entries at first..last have the columns that those given at start..end had, and no others.
-// If those were sorted, each has its column's sum, which is exact for integers whose sums fit.
-spec fn is_combined<V: Value>(
-  columns: [u32],
-  values: [V],
-  first: Int,
-  last: Int,
-  given_columns: [u32],
-  given_values: [V],
-  start: Int,
-  end: Int,
-) -> Bool {
-  0 <= first <= last <= columns.size == values.size
-    and 0 <= start <= end <= given_columns.size
-    and (every at in start..end { columns[first..last].has(given_columns[at]) })
-    and (every at in first..last { given_columns[start..end].has(columns[at]) })
-    and (if never_falls(given_columns, start, end) {
-      rises(columns, first, last) and every at in first..last {
-        identical(values[at], column_sum(given_columns, given_values, start, end, columns[at]))
-      }
-    })
-    and if can_combine(given_columns, given_values, start, end) {
-      every at in first..last {
-        values[at].as_integer()
-          == column_total(given_columns, given_values, start, end, columns[at])
-      }
-    }
-}
-
 // Replaces each run of duplicates with its sum. Sums wrap, so ask `find_overflow` first.
 fn combine_duplicates<V: Value>(edit offsets: [Int], edit columns: [u32], edit values: [V]) {
   require values.size == columns.size, offsets.first() == 0
@@ -315,21 +270,6 @@ fn combine_duplicates<V: Value>(edit offsets: [Int], edit columns: [u32], edit v
     offsets[row + 1] = kept
     start = end
   }
-}
-
-spec fn are_same<V: Value>(
-  columns: [u32],
-  values: [V],
-  other_columns: [u32],
-  other_values: [V],
-  start: Int,
-  end: Int,
-) -> Bool {
-  0 <= start <= end <= columns.size
-    and columns.size == values.size == other_columns.size == other_values.size
-    and every at in start..end {
-      columns[at] == other_columns[at] and identical(values[at], other_values[at])
-    }
 }
 
 // Writes the sums of the row at start..end from `first` on, and returns where they end.

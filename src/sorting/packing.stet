@@ -2,6 +2,9 @@
 //
 // Entries are first moved into *bands* of neighboring rows. A band implies the high bits of its
 // rows, so the low bits can travel in the unused top of the column.
+
+part packing_proof
+
 import ../common/loops { unrolled }
 import ../specs/cells { Cell }
 import ../specs/pattern { never_falls }
@@ -53,14 +56,6 @@ pub spec fn Packing.unpack<V: Plain>(self, cell: Cell<V>) -> Cell<V> {
 }
 
 pub spec fn Packing.is_key(self, key: Int) -> Bool { key >> @column_bits < 1 << @row_bits }
-
-pub proof fn routes_unpack<V: Plain>(packing: Packing, row: u32, column: u32, value: V) {
-  require column < 1 << packing.column_bits
-
-  spec (band, key) = (packing.route_of(row, column).0, packing.route_of(row, column).1)
-  claim packing.is_key(key),
-    identical(packing.unpack(Cell { row: band, column: key, value }), Cell { row, column, value })
-}
 
 pub fn Packing.row_in_band(self, key: u32) -> Int { Int(key) >> @column_bits }
 pub fn Packing.column(self, key: u32) -> u32 { key & u32((1 << @column_bits) - 1) }
