@@ -1,5 +1,8 @@
 // The entries that some lists stand for. Code that moves entries claims to permute their cells,
 // which says that none is lost, repeated or altered.
+
+part cells_proof
+
 import ./pattern { are_offsets }
 import ./places { are_distinct, has_just_these }
 
@@ -52,35 +55,3 @@ pub spec fn come_in_order<V: Plain>(cells: [Cell<V>]) -> Bool {
 
 // Entries of one band, which only their keys tell apart.
 pub spec fn keyed<V: Plain>(keys: [u32], values: [V]) -> [Cell<V>] { in_row(0, keys, values) }
-
-// If each item came from a different position, none was lost or repeated.
-pub proof fn came_from<T: Exact>(moved: [T], given: [T], sources: [Int]) {
-  require moved.size == given.size == sources.size, are_distinct(sources)
-  require every at, source in sources {
-    0 <= source < given.size and identical(moved[at], given[source])
-  }
-
-  claim is_permutation(moved, given)
-
-  if given.first() is some(first) {
-    all = range_list(0, given.size)
-    prove every source in sources { all[source] == source and all.has(source) }
-    has_just_these(sources, all)
-    permutation_map(all, sources, at => given.get(at) else first)
-    prove identical(all.map(at => given.get(at) else first), given)
-    prove identical(sources.map(at => given.get(at) else first), moved)
-  }
-}
-
-pub proof fn mirroring_keeps_cells<V: Plain>(cells: [Cell<V>], others: [Cell<V>]) {
-  require is_permutation(cells, mirrored(others))
-  claim is_permutation(mirrored(cells), others)
-
-  permutation_map(cells, mirrored(others), cell => Cell {
-    ..cell,
-    row: cell.column,
-    column: cell.row,
-  })
-
-  prove identical(mirrored(mirrored(others)), others)
-}

@@ -1,5 +1,8 @@
 // What it means to add up a coordinate's entries, for values whose sum depends on their order.
 // Assembly and batches both use it, for what they claim of floats.
+
+part ordered_sums_proof
+
 import ../values/value { Value, added }
 import ./cells as entry_cells { Cell }
 
@@ -62,55 +65,4 @@ pub spec fn is_a_sum_onto<V: Value>(
 
 pub spec fn integer_in<V: Value>(stored: V?) -> Int {
   if stored is some(value) { value.as_integer() } else { 0 }
-}
-
-pub proof fn any_order_gives_a_sum<V: Value>(
-  cells: [Cell<V>],
-  given: [Cell<V>],
-  row: Int,
-  column: Int,
-) {
-  require is_permutation(cells, given)
-  claim is_a_sum(sum_in_order(cells, row, column), given, row, column)
-}
-
-pub proof fn any_order_adds_on<V: Value>(
-  start: V?,
-  cells: [Cell<V>],
-  given: [Cell<V>],
-  row: Int,
-  column: Int,
-) {
-  require is_permutation(cells, given)
-  claim is_a_sum_onto(sum_onto(start, cells, row, column), start, given, row, column)
-}
-
-pub proof fn reordering_keeps_a_sum<V: Value>(
-  sum: V,
-  cells: [Cell<V>],
-  given: [Cell<V>],
-  row: Int,
-  column: Int,
-) {
-  require is_permutation(cells, given), is_a_sum(sum, cells, row, column)
-  claim is_a_sum(sum, given, row, column)
-}
-
-// If a row's cells are all at start..end, the others add nothing to it.
-pub proof fn other_rows_add_nothing<V: Value>(
-  cells: [Cell<V>],
-  row: Int,
-  column: Int,
-  start: Int,
-  end: Int,
-) {
-  require 0 <= start <= end <= cells.size,
-    every at, cell in cells { cell.row != row or start <= at < end }
-  decreases cells.size
-  claim identical(sum_in_order(cells, row, column), sum_in_order(cells[start..end], row, column))
-
-  last = cells.size - 1
-  if last >= 0 {
-    other_rows_add_nothing(cells[..last], row, column, min(start, last), min(end, last))
-  }
 }

@@ -1,5 +1,7 @@
 // What it means for compressed rows to be sound.
 
+part pattern_proof
+
 // The offsets run from 0 to the number of entries, and never fall.
 pub spec fn are_offsets(offsets: [Int], size: Int) -> Bool {
   offsets.size > 0
@@ -8,18 +10,6 @@ pub spec fn are_offsets(offsets: [Int], size: Int) -> Bool {
     and every later in 0..offsets.size {
       every earlier in 0..later + 1 { 0 <= offsets[earlier] <= offsets[later] <= size }
     }
-}
-
-pub proof fn sorted_offsets(offsets: [Int], size: Int) {
-  require offsets.first() == 0,
-    offsets.last() == size,
-    every i in 1..offsets.size { offsets[i - 1] <= offsets[i] }
-  decreases offsets.size
-  claim are_offsets(offsets, size)
-
-  if offsets.size > 1 {
-    sorted_offsets(offsets[..offsets.size - 1], offsets[offsets.size - 2])
-  }
 }
 
 pub spec fn never_falls(columns: [u32], start: Int, end: Int) -> Bool {
