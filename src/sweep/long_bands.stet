@@ -1,4 +1,7 @@
 // Sorts the bands that are too long for a lane, in place and several at a time.
+
+part long_bands_proof
+
 import parallel
 import ../dealing/blocks { Blocks, are_same, bands_survive }
 import ../dealing/stripe { hold }
@@ -112,34 +115,6 @@ spec fn has_sorted<V: Value>(
       keyed(keys[start..end], values[start..end]),
       keyed(old_keys[start..end], old_values[start..end]),
     )
-}
-
-proof fn sorting_keeps_band<V: Value>(
-  blocks: Blocks<V>,
-  band: Int,
-  keys: [u32],
-  values: [V],
-  old_keys: [u32],
-  old_values: [V],
-) {
-  spec (start, end) = (blocks.start_of(band), blocks.start_of(band + 1))
-
-  require blocks.are_in_bands(), 0 <= band < blocks.layout.first_rows.size - 1
-  require has_sorted(keys, values, old_keys, old_values, start, end),
-    hold(old_keys, old_values, start, blocks.cells, start, end - start)
-
-  claim is_sorted(blocks, band, keys, values)
-
-  (now, before) = (
-    keyed(keys[start..end], values[start..end]),
-    keyed(old_keys[start..end], old_values[start..end]),
-  )
-  permutation_map(now, before, cell => Cell { ..cell, row: band })
-  prove identical(
-    now.map(cell => Cell { ..cell, row: band }),
-    in_row(band, keys[start..end], values[start..end]),
-  )
-  prove identical(before.map(cell => Cell { ..cell, row: band }), cells_of(blocks, band))
 }
 
 // Fills in a sorted band's offsets, and turns its keys back into columns.
