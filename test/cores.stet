@@ -2,15 +2,10 @@
 // cores. It's a script because `stet test` runs parallel loops in order.
 import random
 import sparse { Entries, Matrix, Order, Overflow, Shape }
+import ./support/checks { CheckFailed, require_that }
 
 type Pattern = uniform | lopsided | banded | blocks | one_long_row | six_long_rows
 type Cell = (u32, u32, Int)
-
-data CheckFailed { what: Text }
-
-fn require_that(holds: Bool, what: Str) {
-  if not holds { fail CheckFailed { what } }
-}
 
 fn generate(edit rng: random.Rng, pattern: Pattern, shape: Shape, size: Size) -> Entries<Int> {
   var entries = Entries<Int> {}, row = 0

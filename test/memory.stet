@@ -4,7 +4,7 @@
 import exec
 import random
 import sparse { Entries, Matrix, Overflow, Shape }
-import unix { Process }
+import ./support/checks { CheckFailed, peak_bytes, require_that }
 
 type Rows = even | one_long | uneven
 
@@ -30,13 +30,6 @@ fn Case.batch(self) -> Int { @later + 8 }
 // Larger cases take gigabytes, and are left to slow/memory.sh.
 const most_millions = 64
 
-data CheckFailed { what: Text }
-
-fn peak_bytes() -> Int {
-  :ok(_, _, peak) = Process.resource_usage() else fail CheckFailed { what: "no resource usage" }
-  peak
-}
-
 // These add up to the same number however the entries are ordered or combined.
 fn fingerprint(row: u32, column: u32, value: Int) -> Int {
   mixed = (Int(row) * 1_000_003 + column) *% 0x5851_f42d_4c95_7f2d
@@ -46,9 +39,7 @@ fn fingerprint(row: u32, column: u32, value: Int) -> Int {
 fn check_peak(step: Str, baseline: Int, megabytes: Int) {
   extra = peak_bytes() - baseline
   Console.print("  {step}: the peak has grown by {extra.with_commas()} bytes")
-  if extra > megabytes * 1_000_000 {
-    fail CheckFailed { what: "{step} took {extra.with_commas()} bytes" }
-  }
+  require_that(extra <= megabytes * 1_000_000, "{step} took {extra.with_commas()} bytes")
 }
 
 fn fingerprint_stored(matrix: Matrix<Int>) -> Int {
@@ -58,10 +49,7 @@ fn fingerprint_stored(matrix: Matrix<Int>) -> Int {
 }
 
 fn verify(step: Str, matrix: Matrix<Int>, expected: Int, baseline: Int, megabytes: Int) {
-  if fingerprint_stored(matrix) != expected {
-    fail CheckFailed { what: "{step} changed the entries" }
-  }
-
+  require_that(fingerprint_stored(matrix) == expected, "{step} changed the entries")
   for line in 0..matrix.offsets.size - 1 {
     for at in matrix.offsets[line] + 1..matrix.offsets[line + 1] {
       if matrix.indexes[at - 1] >= matrix.indexes[at] {
@@ -177,7 +165,7 @@ fn check_batch(case: Case) {
   (stored, before, baseline) = (matrix.values.size, fingerprint_stored(matrix), peak_bytes())
   added = fingerprint_all(batch) -% 2 *% fingerprint(u32(case.rows - 1), 0, Int.max_value())
   matrix.add_batch(edit batch) catch Overflow(_) { was_refused = true }
-  if not was_refused { fail CheckFailed { what: "no overflow was reported" } }
+  require_that(was_refused, "no overflow was reported")
   verify("refusing a batch", matrix, before, baseline, case.batch())
 
   for _ in 0..2 { batch.add(u32(case.rows - 1), 0, -Int.max_value()) }

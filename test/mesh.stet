@@ -3,20 +3,13 @@
 import exec
 import random
 import sparse { Entries, Matrix, Shape }
-import unix { Process }
+import ./support/checks { peak_megabytes, require_that }
 
 const side = 100
 const brick_count = side.pow(3)
 const bricks_in_batch = brick_count / 16
 const node_count = (side + 1).pow(3)
 const shape = Shape { rows: node_count, columns: node_count }
-
-data CheckFailed { what: Text }
-
-fn peak_megabytes() -> Int {
-  :ok(_, _, peak) = Process.resource_usage() else fail CheckFailed { what: "no resource usage" }
-  peak / 1_000_000
-}
 
 // Node i is called names[i].
 fn node_names(numbering: Str) -> List<u32> {
@@ -70,9 +63,9 @@ fn check_batches(numbering: Str) {
   names = node_names(numbering)
   (matrix, elapsed) = in_batches(names)
   report("in batches", numbering, elapsed)
-  if peak_megabytes() >= 530 { fail CheckFailed { what: "the peak" } }
-  if matrix.values.size != 27_270_901 { fail CheckFailed { what: "the number of entries" } }
-  if matrix != at_once(names).0 { fail CheckFailed { what: "the matrix" } }
+  require_that(peak_megabytes() < 530, "the peak")
+  require_that(matrix.values.size == 27_270_901, "the number of entries")
+  require_that(matrix == at_once(names).0, "the matrix")
 }
 
 fn main() {

@@ -1,21 +1,10 @@
 // Resizes a large matrix on real threads, and checks the time and the real peak memory. An argument
 // sets how many million entries it has.
 import sparse { Entries, Matrix, Order, OutOfRange, Shape }
-import unix { Process }
+import ./support/checks { peak_megabytes, require_that }
 
 const side = 1_000_000
 const steps = 100_000
-
-data CheckFailed { what: Text }
-
-fn require_that(holds: Bool, what: Str) {
-  if not holds { fail CheckFailed { what } }
-}
-
-fn peak_megabytes() -> Int {
-  :ok(_, _, peak) = Process.resource_usage() else fail CheckFailed { what: "no resource usage" }
-  peak / 1_000_000
-}
 
 fn square(size: Int) -> Shape { Shape { rows: size, columns: size } }
 
