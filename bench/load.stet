@@ -3,19 +3,16 @@
 // number of bricks along the mesh's side, and 100 gives each matrix 64 million entries.
 import random
 import sparse { Entries, Matrix, Shape, Value }
+import ../test/support/bricks { names_in_order, shuffled_names }
 
 const refills = 10
 
 // A mesh of eight-node bricks, each of which gives an 8 by 8 block. Node i is called names[i].
 fn mesh(side: Int, names: [u32]) -> Entries<F64> {
-  var entries = Entries<F64> {}, nodes = [u32(0); 8]
+  var entries = Entries<F64> {}
   entries.reserve(64 * side.pow(3))
   for brick in 0..side.pow(3) {
-    (x, y, z) = (brick % side, brick / side % side, brick / side / side)
-    for k in 0..8 {
-      nodes[k] = names[((z + k / 4) * (side + 1) + y + k / 2 % 2) * (side + 1) + x + k % 2]
-    }
-
+    nodes = bricks.corners(brick, side, names)
     for row in nodes {
       for column in nodes { entries.add(row, column, stiffness(entries.values.size, 0)) }
     }
@@ -50,14 +47,6 @@ fn weight(entry: Int, round: Int) -> Int {
 
 // These have the same sum in any order, so any two versions of the package can be compared.
 fn stiffness(entry: Int, round: Int) -> F64 { F64(weight(entry, round)) + 0.0625 }
-
-fn in_order(count: Int) -> List<u32> { List.filled_by(count, i => u32(i)) }
-
-fn shuffled(count: Int) -> List<u32> {
-  var rng = random.new(1), names = in_order(count)
-  rng.shuffle(edit names)
-  names
-}
 
 // The time that each step took, and a hash of all that the steps made.
 type Report { times: List<Duration> = [], hash: u64 = 0 }
@@ -132,11 +121,11 @@ fn main() -> u8 {
   side = argument.to_int() else return usage()
   if not 1 <= side <= 1000 { return usage() }
 
-  (corners, nodes) = ((side + 1).pow(3), 4 * side.pow(3))
+  (corners, nodes) = (bricks.node_count(side), 4 * side.pow(3))
   Console.print("ms          assemble      zeros  transpose     switch   with map    refills  hash")
-  total = measure("mesh", corners, () => mesh(side, in_order(corners)), stiffness, F64.bits)
-    + measure("shuffled", corners, () => mesh(side, shuffled(corners)), stiffness, F64.bits)
-    + measure("graph", nodes, () => graph(shuffled(nodes)), weight, n => u64.wrap(n))
+  total = measure("mesh", corners, () => mesh(side, names_in_order(corners)), stiffness, F64.bits)
+    + measure("shuffled", corners, () => mesh(side, shuffled_names(corners)), stiffness, F64.bits)
+    + measure("graph", nodes, () => graph(shuffled_names(nodes)), weight, n => u64.wrap(n))
   Console.print("{total.ms()} ms in all")
   0
 }

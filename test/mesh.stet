@@ -1,31 +1,24 @@
 // Assembles a mesh of a million bricks in batches, and checks the matrix and the whole program's
 // real peak memory. A peak never falls, so each case runs in a new copy of this program.
 import exec
-import random
 import sparse { Entries, Matrix, Shape }
+import ./support/bricks { names_in_order, shuffled_names }
 import ./support/checks { peak_megabytes, require_that }
 
 const side = 100
 const brick_count = side.pow(3)
 const bricks_in_batch = brick_count / 16
-const node_count = (side + 1).pow(3)
+const node_count = bricks.node_count(side)
 const shape = Shape { rows: node_count, columns: node_count }
 
-// Node i is called names[i].
 fn node_names(numbering: Str) -> List<u32> {
-  var rng = random.new(1), names = List.filled_by(node_count, node => u32(node))
-  if numbering == "shuffled" { rng.shuffle(edit names) }
-  names
+  if numbering == "shuffled" { shuffled_names(node_count) } else { names_in_order(node_count) }
 }
 
 fn add_bricks(edit entries: Entries<F64>, first: Size, count: Size, names: [u32]) {
-  var nodes = [u32(0); 8]
   entries.reserve(64 * count)
   for brick in first..first + count {
-    (x, y, z) = (brick % side, brick / side % side, brick / side / side)
-    for k in 0..8 {
-      nodes[k] = names[((z + k / 4) * (side + 1) + y + k / 2 % 2) * (side + 1) + x + k % 2]
-    }
+    nodes = bricks.corners(brick, side, names)
 
     // Whole numbers have the same sum in any order.
     for pair in 0..64 {

@@ -1,6 +1,7 @@
 // README.md's way to get float sums in the order given.
 import random
 import sparse { Entries, Matrix, Order, Shape }
+import ../test/support/bricks
 
 fn assemble_in_order(take entries: Entries<F64>, shape: Shape, order: Order) -> Matrix<F64> {
   values = copy entries.values
@@ -21,20 +22,17 @@ test "huge values cancel before a small one is added, if they were given first" 
 
 test "a mesh of symmetric bricks gives a symmetric matrix" {
   side = each(7, 8, 11)
+  size = bricks.node_count(side)
+  names = bricks.names_in_order(size)
   var rng = random.new(1), entries = Entries<F64> {}
   for brick in 0..side.pow(3) {
-    (x, y, z) = (brick % side, brick / side % side, brick / side / side)
-    nodes = List.filled_by(8, k => {
-      u32(((z + k / 4) * (side + 1) + y + k / 2 % 2) * (side + 1) + x + k % 2)
-    })
-
+    nodes = bricks.corners(brick, side, names)
     weights = List.filled_by(8, _ => rng.float())
     for i, row in nodes {
       for j, column in nodes { entries.add(row, column, weights[i] * weights[j]) }
     }
   }
 
-  size = (side + 1).pow(3)
   matrix = assemble_in_order(entries, Shape { rows: size, columns: size }, each(Order.all))
   var mirrored = copy matrix
   mirrored.transpose()
