@@ -1,26 +1,6 @@
 import sparse { Entries, Order, OutOfRange, Overflow, Shape, UnevenLists }
-import ./model { Cell, SmallEntry, small, two_by_two }
-
-fn check_assembly(cells: [Cell<i8>], shape: Shape, order: Order) {
-  totals = model.sums(cells)
-  var entries = model.entries_of(cells)
-  matrix = sparse.assemble(edit entries, shape, order) catch Overflow(overflow) {
-    expect model.first_overflow(totals, order) == overflow
-    model.expect_given_back(entries, cells, order)
-    return
-  }
-
-  model.expect_matrix(matrix, shape, order, totals)
-  expect entries == Entries<i8> {}
-
-  var visited = List<Cell<Int>>()
-  matrix.each((row, column, value) => {
-    expect matrix.get(row, column) == value
-    visited.push((row, column, Int(value)))
-  })
-
-  expect visited == model.in_order(totals, order)
-}
+import ./assembly_check { check_assembly }
+import ./model { SmallEntry, small, two_by_two }
 
 test "assembly gives the true sums, or reports the first that overflows" (
   entries: List<SmallEntry>,

@@ -1,41 +1,20 @@
 // What's left of the entries when assembly fails, with or without a placement map.
-import sparse { Entries, Matrix, Order, OutOfRange, Overflow, Shape, UnevenLists }
+import sparse { Order, OutOfRange, Shape, UnevenLists }
+import ./assembly_check { assemble, check_assembly }
 import ./model { Cell, SmallEntry, small }
 
-fn assemble(edit entries: Entries<i8>, shape: Shape, order: Order, has_map: Bool) -> Matrix<i8> {
-  if has_map {
-    return sparse.assemble_refillable(edit entries, shape, order).into_matrix()
-  }
-
-  sparse.assemble(edit entries, shape, order)
-}
-
-// Checks either outcome against the model, and returns whether it was an overflow.
-fn overflows(cells: [Cell<i8>], shape: Shape) -> Bool {
-  (order, has_map, totals) = (each(Order.all), each(false, true), model.sums(cells))
-  var entries = model.entries_of(cells)
-  matrix = assemble(edit entries, shape, order, has_map) catch Overflow(overflow) {
-    expect model.first_overflow(totals, order) == overflow
-    if has_map {
-      expect entries == model.entries_of(cells)
-    } else {
-      model.expect_given_back(entries, cells, order)
-    }
-
-    return true
-  }
-
-  model.expect_matrix(matrix, shape, order, totals)
-  expect entries == Entries<i8> {}
-  false
+fn check_overflow(cells: [Cell<i8>], shape: Shape) {
+  order = each(Order.all)
+  expect model.first_overflow(model.sums(cells), order) is not none
+  check_assembly(cells, shape, order, has_map: each(false, true))
 }
 
 test "entries are either all used up or all given back" (entries: List<SmallEntry>) {
-  _ = overflows(model.small_cells(entries), small)
+  check_assembly(model.small_cells(entries), small, each(Order.all), has_map: each(false, true))
 }
 
 test "the overflow that's reported is the first in the matrix's order" {
-  expect overflows([(2, 0, 127), (0, 4, -128), (1, 1, 0), (2, 0, 1), (0, 4, -1)], small)
+  check_overflow([(2, 0, 127), (0, 4, -128), (1, 1, 0), (2, 0, 1), (0, 4, -1)], small)
 }
 
 test "an overflow gives back entries that were dealt into blocks" {
@@ -43,7 +22,7 @@ test "an overflow gives back entries that were dealt into blocks" {
   shape = Shape { rows: 900, columns: 500 }
   var cells = model.random_cells(shape, 70_000)
   for _ in 0..2 { cells.extend([(899, 0, 127), (1, 499, -128)]) }
-  expect overflows(cells, shape)
+  check_overflow(cells, shape)
 }
 
 test "entries that don't fit the shape are left as they were" {
