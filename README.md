@@ -154,13 +154,7 @@ It can also remove spare rows and columns, but never drops an entry. If a stored
 
 Growing adds an offset for each new row (or column, if it's stored by column), and reads no entries. Making a matrix smaller may take a pass over its indexes, and a second to find the entry that it's refused for. Either may now and then copy the offsets, to make or free their room. With a million rows, growing by one row and column took about 60 ns on average, whether there were 16 or 512 million entries. Resizing back took about 6 and 80 ms. Those come from `stet build test/resize.stet -o tmp/resize`, and then `tmp/resize 512`.
 
-## How it works, and how fast
-Each core deals a stripe of the entries, in place, into blocks that are each for one band of neighboring rows (src/dealing/stripe.stet). The bands are then finished in order, several at a time (src/sweep/sweep.stet). A band's rows are counted and sorted in the cache, any blocks in its stretch are chased out into slots that finished bands have left (src/dealing/blocks.stet), and its sums are written there with no gaps. A row of up to 64 entries is sorted by vector comparisons, and a longer one is first split by radix (src/sorting/ranks.stet). A transpose takes the same path, works out each entry's row from the old offsets, and needs no sorting.
-
-Entries are chased singly, on one core (src/sorting/bands.stet), if there are few of them or if blocks would take too much memory (src/sweep/plan.stet). So are those of a band that outgrows the scratch space, with up to four neighboring bands at once (src/sweep/long_bands.stet). In a refill, each core owns a quarter of the sums (src/refills/scatter.stet).
-
-A batch is sorted in the same ways, but keeps its duplicates until it's known that no sum overflows. The matrix's lists then grow, its rows move up to make room, and each is merged with the batch's row in its own stretch (src/batches/merge.stet).
-
+## How fast it is
 These are milliseconds for 64 million entries, on four cores of a virtual EPYC, as the median of five runs. Runs differ by 20% or more. To measure your own, run `stet build bench/load.stet -o tmp/load`, and then `tmp/load 100`.
 
 | Matrix | `assemble` | `remove_zeros` | `transpose` | `switch_order` | `assemble_refillable` | Ten refills |
